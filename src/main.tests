@@ -1,0 +1,21 @@
+// These tests run the real server. scenes.tests has their helpers.
+import server/db { Schema }
+import server/scenarios { anonymous }
+import server/test_db
+import ./scenes { admin }
+
+with scenarios
+with Keys, KeyChecks = scenes.server_keys()
+
+fn with_server(scene: fn()) { test_db.run(main, database.Migrations.steps, scene) }
+
+// ## Accounts
+
+test "the admin adds accounts, and a stranger can't" {
+  with_server(() => {
+    body = `{"name":"ann","role":"shopper"}`
+    expect admin().post("/accounts", body).status() == 201
+    expect anonymous().post("/accounts", body).status() == 401
+    expect admin().post("/accounts", `{"name":"bo","role":"chef"}`).status() == 400
+  })
+}

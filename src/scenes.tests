@@ -1,0 +1,17 @@
+// Helpers for the tests that run the real server beside an empty database, on a simulated network
+// and clock. Each scene begins on 2027-03-01, just after 09:00 UTC.
+import keys { FakeKeys }
+import server/scenarios { TestClient, as_user }
+
+const admin_token: Str = "the admin's token for tests"
+
+// The test database accepts any client, so its password is empty.
+pub fn server_keys() -> FakeKeys {
+  FakeKeys.with_keys([("DATABASE_URL", "".bytes), ("ADMIN_TOKEN", admin_token.bytes)])
+}
+
+pub fn with_token(name: Str, token: Str) -> TestClient {
+  as_user(name).with_header("authorization", "Bearer {token}")
+}
+
+pub fn admin() -> TestClient { with_token("admin", admin_token) }
