@@ -2,7 +2,7 @@
 import server/db { Schema }
 import server/scenarios { anonymous }
 import server/test_db
-import ./scenes { admin }
+import ./scenes { add_user, admin }
 
 with scenarios
 with Keys, KeyChecks = scenes.server_keys()
@@ -17,5 +17,15 @@ test "the admin adds accounts, and a stranger can't" {
     expect admin().post("/accounts", body).status() == 201
     expect anonymous().post("/accounts", body).status() == 401
     expect admin().post("/accounts", `{"name":"bo","role":"chef"}`).status() == 400
+  })
+}
+
+test "only the admin hands out tokens, and a new token ends the last one" {
+  with_server(() => {
+    ann = add_user("ann", each("shopper", "picker", "catalog"))
+    expect ann.post("/accounts/2/token", "").status() == 403
+    expect admin().post("/accounts/2/token", "").status() == 201
+    expect ann.post("/accounts/2/token", "").status() == 401
+    expect admin().post("/accounts/99/token", "").status() == 404
   })
 }
