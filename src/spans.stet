@@ -59,3 +59,13 @@ fn cut(spans: [Span], hole: Span) -> List<Span> {
 
   left
 }
+
+// Returns the same days, as the fewest spans and in order.
+pub fn joined(spans: [Span]) -> List<Span> {
+  claim every day: Int { covers(result, day) == covers(spans, day) }
+
+  earliest = spans.min_by(span => span.first) else return []
+  latest = spans.max_by(span => span.last) else return []
+  whole = [Span { first: earliest.first, last: latest.last }]
+  without(whole, without(whole, spans))
+}

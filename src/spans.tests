@@ -11,3 +11,6 @@ test "what's left of a span is in order, and no two parts touch" (holes: List<(F
   left = without([span(2, 18)], holes.map(((first, last)) => span(first, last)))
   for at in 1..left.size { expect left[at - 1].last + 1 < left[at].first }
 }
+
+expect joined([span(8, 9), span(1, 3), span(4, 5), span(2, 2)]) == [span(1, 5), span(8, 9)]
+expect joined([]).is_empty()

@@ -1,0 +1,172 @@
+// Decides whether a product meets a shopper's restrictions, and with which printed dates.
+import time { DayNumber }
+import ./shelf {
+  History, Period, could_sell, is_during, is_unrecorded, period_sells, unrecorded_sells,
+}
+import ./spans { Span, covers }
+
+// Only `screen` makes one. `safe_dates` are in order. With no date check, they're simply the dates
+// of all the packages that could be on sale.
+pub type Clearance { pub readonly needs_date_check: Bool, pub readonly safe_dates: List<Span> }
+
+pub spec fn meets(ingredients: List<Text>?, avoided: Set<Text>) -> Bool {
+  ingredients is some(names) and every name in names { not avoided.has(name) }
+}
+
+// Whether a package with this date could be on sale, and meet the restrictions.
+pub spec fn might_suit(history: History, avoided: Set<Text>, today: Int, printed: Int) -> Bool {
+  any period in history.periods {
+    period_sells(period, today, printed) and meets(period.ingredients, avoided)
+  }
+}
+
+// Whether one could be on sale, and not meet them. Two versions can share a date.
+pub spec fn might_harm(history: History, avoided: Set<Text>, today: Int, printed: Int) -> Bool {
+  unrecorded_sells(history, today, printed) or any period in history.periods {
+    period_sells(period, today, printed) and not meets(period.ingredients, avoided)
+  }
+}
+
+// Returns none if no printed date is safe, which includes a product with nothing in date.
+pub fn screen(history: History, avoided: Set<Text>, today: DayNumber) -> Clearance? {
+  claim every printed: Int {
+    (result is some(clearance) and covers(clearance.safe_dates, printed))
+      == (might_suit(history, avoided, today, printed)
+        and not might_harm(history, avoided, today, printed))
+  }
+
+  claim if result is some(clearance) {
+    clearance.needs_date_check == any printed: Int { might_harm(history, avoided, today, printed) }
+  }
+
+  claim if result is some(clearance) {
+    any printed: Int { covers(clearance.safe_dates, printed) }
+  }
+
+  (passing, failing) = split_dates(history, avoided, today)
+  safe_dates = spans.without(spans.joined(passing), failing)
+  prove if failing.first() is some(span) { covers(failing, span.first) }
+  prove if safe_dates.first() is some(span) { covers(safe_dates, span.first) }
+  if safe_dates.is_empty() { return none }
+  Clearance { needs_date_check: not failing.is_empty(), safe_dates }
+}
+
+// Returns the printed dates of the versions on sale that pass, and of those that fail.
+fn split_dates(history: History, avoided: Set<Text>, today: DayNumber) -> (List<Span>, List<Span>) {
+  claim every printed: Int {
+    covers(result.0, printed) == might_suit(history, avoided, today, printed)
+  }
+
+  claim every printed: Int {
+    covers(result.1, printed) == might_harm(history, avoided, today, printed)
+  }
+
+  claim every span in result.1 { span.first <= span.last }
+
+  versions = history.versions_on_sale(today)
+  var passing = List<Span>(), failing = List<Span>()
+  for at, version in versions {
+    invariant every printed: Int {
+      covers(passing, printed) == any each in versions[..at] {
+        each.printed.has(printed) and meets(each.ingredients, avoided)
+      }
+    }
+
+    invariant every printed: Int {
+      covers(failing, printed) == any each in versions[..at] {
+        each.printed.has(printed) and not meets(each.ingredients, avoided)
+      }
+    }
+
+    invariant every span in failing { span.first <= span.last }
+
+    if passes(version.ingredients, avoided) {
+      passing.push(version.printed)
+    } else {
+      failing.push(version.printed)
+    }
+  }
+
+  prove every period in history.periods {
+    every printed: Int {
+      if period_sells(period, today, printed) {
+        could_sell(history, today, printed, period.ingredients)
+      }
+    }
+  }
+
+  prove every printed: Int {
+    if unrecorded_sells(history, today, printed) { could_sell(history, today, printed, none) }
+  }
+
+  prove every version in versions {
+    every printed: Int {
+      if version.printed.has(printed) { could_sell(history, today, printed, version.ingredients) }
+    }
+  }
+
+  (passing, failing)
+}
+
+fn passes(ingredients: List<Text>?, avoided: Set<Text>) -> Bool {
+  claim result == meets(ingredients, avoided)
+
+  ingredients is some(names) and not names.any(name => avoided.has(name))
+}
+
+// Whether the picker may use a package. `printed` is none if they haven't read its date.
+pub fn Clearance.accepts(self, printed: DayNumber?) -> Bool {
+  claim result
+    == if printed is some(day) { covers(@safe_dates, day) } else { not @needs_date_check }
+
+  day = printed else return not @needs_date_check
+  @safe_dates.any(span => span.has(day))
+}
+
+// ## The harm, from the side of a package that's really on the shelf
+
+// It has known ingredients, and none that the shopper avoids, whether or not its date was read.
+pub proof fn an_accepted_package_is_harmless(
+  history: History,
+  avoided: Set<Text>,
+  today: DayNumber,
+  period: Period,
+  made: Int,
+  printed: DayNumber,
+) {
+  require history.periods.has(period), is_during(period, made)
+  require made <= today <= printed, printed == made + period.shelf_life
+  claim if screen(history, avoided, today) is some(clearance)
+      and (clearance.accepts(none) or clearance.accepts(printed)) {
+    period.ingredients is some(names) and every name in names { not avoided.has(name) }
+  }
+
+  prove period_sells(period, today, printed)
+  prove meets(period.ingredients, avoided) or might_harm(history, avoided, today, printed)
+}
+
+pub proof fn an_unrecorded_package_is_never_accepted(
+  history: History,
+  avoided: Set<Text>,
+  today: DayNumber,
+  made: Int,
+  printed: DayNumber,
+) {
+  require is_unrecorded(history, made)
+  require made <= today <= printed <= made + history.longest_shelf_life
+  claim if screen(history, avoided, today) is some(clearance) {
+    not clearance.accepts(none) and not clearance.accepts(printed)
+  }
+
+  prove might_harm(history, avoided, today, printed)
+}
+
+pub proof fn a_past_date_is_never_accepted(
+  history: History,
+  avoided: Set<Text>,
+  today: DayNumber,
+  printed: DayNumber,
+) {
+  require printed < today
+  claim if screen(history, avoided, today) is some(clearance) { not clearance.accepts(printed) }
+}
