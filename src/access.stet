@@ -1,12 +1,15 @@
 // Who is calling, and which rows they may reach. A statement takes each table from one of these
 // functions, so a handler can't forget the rule.
 
+import error
 import json { Json }
 import keys
 import sql { Row }
 import server/auth
-import server/http { Staff }
+import server/http { SignedIn, Staff }
+import server/row_ids
 import server/tables
+import server/verbs { NoDatabase }
 
 // ## Callers
 
@@ -36,6 +39,22 @@ pub fn sign_in(request: http.SignInRequest, admin_token: keys.Key) -> auth.SignI
   })
 }
 
+// Each role has its own job, and none includes another's.
+fn require_role(user: SignedIn<Text>, role: Role) {
+  if user.role != Int(role) { fail error.forbidden() }
+}
+
+pub check Cataloger {}
+
+pub Cataloger is verbs.Caller<Text> {
+  checks = ["catalog"]
+
+  fn admit(take by: SignedIn<Text>, _given: (), edit _tx: NoDatabase) -> Cataloger {
+    require_role(by, :catalog)
+    Cataloger {}
+  }
+}
+
 // ## Accounts
 
 pub type Accounts {}
@@ -48,3 +67,31 @@ Accounts is tables.OfMember {
 pub fn accounts_for_admin(admin: Staff<Text>) -> sql.Writable<Accounts, sql.Everyone> {
   Accounts.whole().for_staff(admin)
 }
+
+// ## The catalog
+// Anyone who's signed in may read it.
+
+pub type Ingredients {}
+
+Ingredients is tables.Shared {
+  name = "ingredient"
+  fixed = ["name"]
+}
+
+pub Ingredients is row_ids.Table {
+  Key = Int
+  fn column() -> row_ids.Column { Ingredients.whole().ids_in("id") }
+}
+
+pub fn ingredients() -> sql.Rows<Ingredients> { Ingredients.rows().read_only() }
+
+pub fn editable_ingredients(_: Cataloger) -> sql.Writable<Ingredients, sql.Everyone> {
+  Ingredients.rows()
+}
+
+pub type Parts {}
+Parts is tables.Shared { name = "ingredient_part" }
+
+pub fn parts() -> sql.Rows<Parts> { Parts.rows().read_only() }
+
+pub fn editable_parts(_: Cataloger) -> sql.Writable<Parts, sql.Everyone> { Parts.rows() }

@@ -22,5 +22,16 @@ pub Migrations is db.Schema {
         insert into account (name, role) values ('admin', 'admin')
         """,
     ),
+    db.step(
+      "create_ingredient",
+      """
+        create table ingredient (id bigserial primary key, name text not null unique);
+        create table ingredient_part (
+          whole text not null references ingredient (name),
+          part text not null references ingredient (name),
+          primary key (whole, part));
+        create index ingredient_by_part on ingredient_part (part)
+        """,
+    ),
   ]
 }

@@ -2,7 +2,7 @@
 import server/db { Schema }
 import server/scenarios { anonymous }
 import server/test_db
-import ./scenes { add_user, admin }
+import ./scenes { add_ingredient, add_user, admin }
 
 with scenarios
 with Keys, KeyChecks = scenes.server_keys()
@@ -27,5 +27,36 @@ test "only the admin hands out tokens, and a new token ends the last one" {
     expect admin().post("/accounts/2/token", "").status() == 201
     expect ann.post("/accounts/2/token", "").status() == 401
     expect admin().post("/accounts/99/token", "").status() == 404
+  })
+}
+
+// ## Ingredients
+
+test "an ingredient has one name, however it's typed" {
+  with_server(() => {
+    staff = add_user("cat", "catalog")
+    expect add_ingredient(staff, " Crème Fraîche ").text_at("name") == "crème fraîche"
+    expect add_ingredient(staff, "CRÈME FRAÎCHE").status() == 409
+    expect add_ingredient(staff, "  ").status() == 400
+    _ = add_ingredient(staff, "oats")
+
+    ann = add_user("ann", "shopper")
+    expect ann.get("/ingredients").int_at("items.size") == 2
+    expect ann.get("/ingredients?search=OAT").text_at("items.0.name") == "oats"
+    expect add_ingredient(ann, "salt").status() == 403
+  })
+}
+
+test "an ingredient contains only what's on the list, and that can be corrected" {
+  with_server(() => {
+    staff = add_user("cat", "catalog")
+    _ = add_ingredient(staff, "milk")
+    refused = add_ingredient(staff, "whey", ["milk", "mlik"])
+    expect refused.status() == 400 and refused.text_at("field") == "contains[1]"
+
+    id = add_ingredient(staff, "whey").int_at("id")
+    expect staff.put("/ingredients/{id}", `{"contains":["Milk","milk"]}`).status() == 200
+    expect staff.get("/ingredients").json_at("items.1.contains") == `["milk"]`
+    expect staff.put("/ingredients/99", `{"contains":[]}`).status() == 404
   })
 }

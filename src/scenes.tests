@@ -2,7 +2,7 @@
 // and clock. Each scene begins on 2027-03-01, just after 09:00 UTC.
 import json
 import keys { FakeKeys }
-import server/scenarios { TestClient, as_user }
+import server/scenarios { Reply, TestClient, as_user }
 
 const admin_token: Str = "the admin's token for tests"
 
@@ -22,4 +22,8 @@ pub fn add_user(name: Str, role: Str) -> TestClient {
     .post("/accounts", json.object().put("name", name).put("role", role).finish())
     .int_at("id")
   with_token(name, admin().post("/accounts/{id}/token", "").text_at("token"))
+}
+
+pub fn add_ingredient(staff: TestClient, name: Str, contains: [Str] = []) -> Reply {
+  staff.post("/ingredients", json.object().put("name", name).put("contains", contains).finish())
 }

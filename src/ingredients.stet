@@ -1,0 +1,90 @@
+// The one list of ingredients that recipes and restrictions both take their names from, and what
+// each contains, as whey contains milk. A name is never changed or removed.
+import error
+import json { Json }
+import sql { Row }
+import unicode
+import server/db { Page, Tx }
+import server/http { Created, SignedIn }
+import server/owned
+import server/row_ids { Id }
+import server/verbs { Verbs }
+import ./access { Cataloger, Ingredients }
+
+pub fn add_routes(edit router: http.Router<Text>) {
+  router.read("GET /ingredients", list_ingredients)
+  router.change("POST /ingredients", add_ingredient)
+  router.change("PUT /ingredients/:id", correct_ingredient)
+}
+
+pub type Name = Text where 1 <= it.char_count() <= 100
+pub type Names = List<Name> where it.size <= 500
+
+// Returns the names as they're stored, in the order given and with no repeats. Fails with 400 if
+// one isn't on the list, and names it by its place in the request's `field`.
+pub fn look_up(edit tx: Tx, field: Str, typed: [Name]) -> List<Text> {
+  names = typed.map(name => unicode.name_key(name))
+  known = Set.of(tx.all<Text>("select name from {access.ingredients()} where name = any({names})"))
+  if names.find_where(name => not known.has(name)) is some(at) {
+    refusal =
+      error.bad_request("That isn't on the list of ingredients.", code: "unknown_ingredient")
+    fail error.with_field(refusal, "{field}[{at}]")
+  }
+
+  Set.of(names).keys()
+}
+
+data Ingredient is Json, Row { id: Id<Ingredients>, name: Text, contains: List<Text> }
+
+fn with_parts() -> sql.Rows<Ingredient> {
+  """
+    select id, name,
+      array(select part from {access.parts()} where whole = ingredient.name order by part) as contains
+    from {access.ingredients()}
+    """
+}
+
+data Search is http.Query { search: Text? = none }
+
+fn list_ingredients(
+  _: SignedIn<Text>,
+  query: Search,
+  paging: owned.Wanted<100>,
+) -> Page<Ingredient> {
+  var rows = with_parts()
+  if query.search is some(word) {
+    rows = rows.where("name like '%' || {db.escape_like(unicode.name_key(word))} || '%'")
+  }
+
+  db.page<Ingredient>(rows, "name", paging.page())
+}
+
+// `contains` has no default, so that nobody adds an ingredient without thinking about it.
+data NewIngredient is Json { name: Name, contains: Names }
+
+fn add_ingredient(staff: Cataloger, edit tx: Tx, new: NewIngredient) -> Created<Ingredient> {
+  name = unicode.name_key(new.name)
+  if name.is_empty() {
+    fail error.with_field(error.bad_request("A name can't be blank."), "name")
+  }
+
+  id = tx.execute_one<Int>("""
+    insert into {access.editable_ingredients(staff)} (name) values ({name})
+    on conflict (name) do nothing returning id
+    """)
+    else fail error.conflict("That ingredient is already on the list.", code: "name_taken")
+
+  Created(correct_ingredient(staff, edit tx, id, Contents { contains: new.contains }))
+}
+
+data Contents is Json { contains: Names }
+data Part is Row { whole: Text, part: Text }
+
+fn correct_ingredient(staff: Cataloger, edit tx: Tx, id: Int, new: Contents) -> Ingredient {
+  ingredient = error.found(tx.find<Ingredient>(with_parts(), id))
+  contains = look_up(edit tx, "contains", new.contains).sorted()
+  parts = access.editable_parts(staff)
+  tx.execute("delete from {parts} where whole = {ingredient.name}")
+  _ = tx.insert_all(parts, contains.map(part => Part { whole: ingredient.name, part }))
+  Ingredient { ..ingredient, contains }
+}
