@@ -95,3 +95,15 @@ Parts is tables.Shared { name = "ingredient_part" }
 pub fn parts() -> sql.Rows<Parts> { Parts.rows().read_only() }
 
 pub fn editable_parts(_: Cataloger) -> sql.Writable<Parts, sql.Everyone> { Parts.rows() }
+
+pub type Products {}
+Products is tables.Shared { name = "product" }
+
+pub Products is row_ids.Table {
+  Key = Int
+  fn column() -> row_ids.Column { Products.whole().ids_in("id") }
+}
+
+pub fn products() -> sql.Rows<Products> { Products.rows().read_only() }
+
+pub fn editable_products(_: Cataloger) -> sql.Writable<Products, sql.Everyone> { Products.rows() }

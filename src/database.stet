@@ -33,5 +33,22 @@ pub Migrations is db.Schema {
         create index ingredient_by_part on ingredient_part (part)
         """,
     ),
+    db.step(
+      "create_product",
+      """
+        create table product (
+          id bigserial primary key,
+          name text not null,
+          category text not null,
+          size bigint not null check (size > 0),
+          unit text not null,
+          price_cents bigint not null check (price_cents >= 0),
+          is_for_sale boolean not null,
+          longest_shelf_life_days integer not null check (longest_shelf_life_days >= 0),
+          first_made_on date,
+          last_made_on date check (last_made_on >= first_made_on));
+        create index product_by_category on product (category, id)
+        """,
+    ),
   ]
 }

@@ -13,10 +13,12 @@ import ./access { Role }
 import ./accounts
 import ./database
 import ./ingredients
+import ./products
 
 fn add_routes(edit router: http.Router<Text>) {
   accounts.add_routes(edit router)
   ingredients.add_routes(edit router)
+  products.add_routes(edit router)
   router.health("/healthz", () => true)
 }
 

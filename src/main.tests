@@ -2,7 +2,7 @@
 import server/db { Schema }
 import server/scenarios { anonymous }
 import server/test_db
-import ./scenes { add_ingredient, add_user, admin }
+import ./scenes { add_ingredient, add_product, add_user, admin }
 
 with scenarios
 with Keys, KeyChecks = scenes.server_keys()
@@ -58,5 +58,38 @@ test "an ingredient contains only what's on the list, and that can be corrected"
     expect staff.put("/ingredients/{id}", `{"contains":["Milk","milk"]}`).status() == 200
     expect staff.get("/ingredients").json_at("items.1.contains") == `["milk"]`
     expect staff.put("/ingredients/99", `{"contains":[]}`).status() == 404
+  })
+}
+
+// ## Products
+
+test "catalog staff add and change products, and anyone who's signed in reads them" {
+  with_server(() => {
+    (staff, ann) = (add_user("cat", "catalog"), add_user("ann", "shopper"))
+    (crunch, flakes) = (add_product(staff, "Crunch"), add_product(staff, "Flakes"))
+    expect staff.patch("/products/{flakes}", `{"category":" CEREAL"}`).status() == 200
+    expect staff.patch("/products/{crunch}", `{"price_cents":450}`).status() == 200
+    expect ann.patch("/products/{crunch}", `{"price_cents":1}`).status() == 403
+
+    shown = ann.get("/products/{crunch}")
+    expect shown.int_at("price_cents") == 450 and shown.text_at("name") == "Crunch"
+    cereals = ann.get("/products?category=Cereal")
+    expect cereals.int_at("items.size") == 1 and cereals.int_at("items.0.id") == flakes
+  })
+}
+
+test "a product's details have to make sense" {
+  with_server(() => {
+    staff = add_user("cat", "catalog")
+    path = "/products/{add_product(staff, "Crunch")}"
+    for body in [
+      `{"price_cents":-1}`,
+      `{"size":0}`,
+      `{"unit":"cup"}`,
+      `{"category":" "}`,
+      `{"first_made_on":"2027-02-02","last_made_on":"2027-02-01"}`,
+    ] {
+      expect staff.patch(path, body).status() == 400
+    }
   })
 }

@@ -27,3 +27,16 @@ pub fn add_user(name: Str, role: Str) -> TestClient {
 pub fn add_ingredient(staff: TestClient, name: Str, contains: [Str] = []) -> Reply {
   staff.post("/ingredients", json.object().put("name", name).put("contains", contains).finish())
 }
+
+// Adds a kind of granola, which keeps for 30 days at most, and returns its id.
+pub fn add_product(staff: TestClient, name: Str, grams: Int = 500, cents: Int = 400) -> Int {
+  body = json.object()
+    .put("name", name)
+    .put("category", "Granola")
+    .put("size", grams)
+    .put("unit", "g")
+    .put("price_cents", cents)
+    .put("longest_shelf_life_days", 30)
+    .finish()
+  staff.post("/products", body).int_at("id")
+}

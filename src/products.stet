@@ -1,0 +1,101 @@
+// The products, as catalog staff describe them.
+import error
+import format { Flat }
+import json { Json }
+import sql { Row }
+import time { Date }
+import unicode
+import server/db { Page, Tx }
+import server/http { Created, SignedIn }
+import server/owned
+import server/row
+import server/row_ids { Id }
+import server/verbs { Verbs }
+import ./access { Cataloger, Products }
+import ./shelf { ShelfLife }
+
+pub fn add_routes(edit router: http.Router<Text>) {
+  router.read("GET /products", list_products)
+  router.query("GET /products/:id", show_product)
+  router.change("POST /products", add_product)
+  router.change("PATCH /products/:id", change_product)
+}
+
+pub type Cents = Int where 0 <= it <= 100_000_000
+pub type Amount = Int where 1 <= it <= 1_000_000_000
+
+pub type Unit = g | ml | count
+pub Unit is Json
+pub Unit is Row
+
+pub type Label = Text where 1 <= it.char_count() <= 200
+
+// A product can stand in for another of the same `category` and `unit`. The last three fields say
+// what could be on the shelf from days that no production period covers.
+pub data Details {
+  name: Label,
+  category: Label,
+  size: Amount,
+  unit: Unit,
+  price_cents: Cents,
+  is_for_sale: Bool = true,
+  longest_shelf_life_days: ShelfLife,
+  first_made_on: Date? = none,
+  last_made_on: Date? = none,
+}
+
+pub Details is Json { writes_null = true }
+pub Details is Row
+
+pub data Product { id: Id<Products>, details: Flat<Details> }
+pub Product is Json
+pub Product is Row
+
+pub fn find(edit tx: Tx, id: Int) -> Product {
+  error.found(tx.find<Product>(access.products(), id))
+}
+
+data Filter is http.Query { category: Text? = none }
+
+fn list_products(_: SignedIn<Text>, filter: Filter, paging: owned.Wanted<100>) -> Page<Product> {
+  var rows = access.products()
+  if filter.category is some(category) {
+    rows = rows.where("category = {unicode.name_key(category)}")
+  }
+
+  db.page<Product>(rows, "id", paging.page())
+}
+
+fn show_product(_: SignedIn<Text>, edit tx: Tx, id: Int) -> Product { find(edit tx, id) }
+
+// Returns the details as they're stored, or fails with 400.
+fn checked(take details: Details) -> Details {
+  key = unicode.name_key(details.category)
+  category = error.check_field("category", Label.of(key), "is blank or too long")
+
+  if details.first_made_on is some(first) and details.last_made_on is some(last) and last < first {
+    fail error.with_field(error.bad_request("That's before first_made_on."), "last_made_on")
+  }
+
+  Details { ..details, category }
+}
+
+fn add_product(staff: Cataloger, edit tx: Tx, given: Details) -> Created<Product> {
+  new = checked(given)
+  Created(row.required(tx.execute_one<Product>("""
+    insert into {access.editable_products(staff)} (
+      name, category, size, unit, price_cents, is_for_sale,
+      longest_shelf_life_days, first_made_on, last_made_on)
+    values (
+      {new.name}, {new.category}, {new.size}, {new.unit}, {new.price_cents}, {new.is_for_sale},
+      {new.longest_shelf_life_days}, {new.first_made_on}, {new.last_made_on})
+    returning *
+    """)))
+}
+
+fn change_product(staff: Cataloger, edit tx: Tx, id: Int, patch: http.Patch<Details>) -> Product {
+  before = find(edit tx, id)
+  after = Product { id: before.id, details: Flat(checked(patch.applied_to(before.details.value))) }
+  tx.save(access.editable_products(staff), before, after)
+  after
+}
