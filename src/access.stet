@@ -107,3 +107,19 @@ pub Products is row_ids.Table {
 pub fn products() -> sql.Rows<Products> { Products.rows().read_only() }
 
 pub fn editable_products(_: Cataloger) -> sql.Writable<Products, sql.Everyone> { Products.rows() }
+
+pub type Periods {}
+
+Periods is tables.Shared {
+  name = "production_period"
+  fixed = ["product_id"]
+}
+
+pub Periods is row_ids.Table {
+  Key = Int
+  fn column() -> row_ids.Column { Periods.whole().ids_in("id") }
+}
+
+pub fn periods() -> sql.Rows<Periods> { Periods.rows().read_only() }
+
+pub fn editable_periods(_: Cataloger) -> sql.Writable<Periods, sql.Everyone> { Periods.rows() }

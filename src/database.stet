@@ -1,5 +1,6 @@
 // The tables, and the rules that the database itself keeps.
 import server/db
+import server/db_rules
 import server/idempotency_sql
 
 pub type Migrations {}
@@ -49,6 +50,30 @@ pub Migrations is db.Schema {
           last_made_on date check (last_made_on >= first_made_on));
         create index product_by_category on product (category, id)
         """,
+    ),
+    db.step(
+      "create_production_period",
+      """
+        create table production_period (
+          id bigserial primary key,
+          product_id bigint not null references product,
+          made_from date not null,
+          made_through date check (made_through >= made_from),
+          shelf_life_days integer not null check (shelf_life_days >= 0),
+          ingredients text[] check (cardinality(ingredients) > 0));
+        create index period_by_product on production_period (product_id)
+        """,
+    ),
+    db_rules.always(
+      "longest_shelf_life_is_longest",
+      "product",
+      """
+        not exists (
+          select 1 from production_period period
+          where period.product_id = product.id
+            and period.shelf_life_days > product.longest_shelf_life_days)
+        """,
+      message: "No period's shelf life may be over its product's longest_shelf_life_days.",
     ),
   ]
 }

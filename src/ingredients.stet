@@ -20,18 +20,18 @@ pub fn add_routes(edit router: http.Router<Text>) {
 pub type Name = Text where 1 <= it.char_count() <= 100
 pub type Names = List<Name> where it.size <= 500
 
-// Returns the names as they're stored, in the order given and with no repeats. Fails with 400 if
+// Returns the names as they're stored, sorted and with no repeats. Fails with 400 if
 // one isn't on the list, and names it by its place in the request's `field`.
-pub fn look_up(edit tx: Tx, field: Str, typed: [Name]) -> List<Text> {
+pub fn look_up(edit tx: Tx, field: Str, typed: Names) -> Names {
   names = typed.map(name => unicode.name_key(name))
-  known = Set.of(tx.all<Text>("select name from {access.ingredients()} where name = any({names})"))
+  known = tx.all<Name>("select name from {access.ingredients()} where name = any({names})")
   if names.find_where(name => not known.has(name)) is some(at) {
     refusal =
       error.bad_request("That isn't on the list of ingredients.", code: "unknown_ingredient")
     fail error.with_field(refusal, "{field}[{at}]")
   }
 
-  Set.of(names).keys()
+  known.sorted()
 }
 
 data Ingredient is Json, Row { id: Id<Ingredients>, name: Text, contains: List<Text> }
@@ -63,11 +63,7 @@ fn list_ingredients(
 data NewIngredient is Json { name: Name, contains: Names }
 
 fn add_ingredient(staff: Cataloger, edit tx: Tx, new: NewIngredient) -> Created<Ingredient> {
-  name = unicode.name_key(new.name)
-  if name.is_empty() {
-    fail error.with_field(error.bad_request("A name can't be blank."), "name")
-  }
-
+  name = error.check_field("name", Name.of(unicode.name_key(new.name)), "is blank or too long")
   id = tx.execute_one<Int>("""
     insert into {access.editable_ingredients(staff)} (name) values ({name})
     on conflict (name) do nothing returning id
@@ -82,7 +78,7 @@ data Part is Row { whole: Text, part: Text }
 
 fn correct_ingredient(staff: Cataloger, edit tx: Tx, id: Int, new: Contents) -> Ingredient {
   ingredient = error.found(tx.find<Ingredient>(with_parts(), id))
-  contains = look_up(edit tx, "contains", new.contains).sorted()
+  contains = look_up(edit tx, "contains", new.contains)
   parts = access.editable_parts(staff)
   tx.execute("delete from {parts} where whole = {ingredient.name}")
   _ = tx.insert_all(parts, contains.map(part => Part { whole: ingredient.name, part }))

@@ -13,12 +13,14 @@ import ./access { Role }
 import ./accounts
 import ./database
 import ./ingredients
+import ./periods
 import ./products
 
 fn add_routes(edit router: http.Router<Text>) {
   accounts.add_routes(edit router)
   ingredients.add_routes(edit router)
   products.add_routes(edit router)
+  periods.add_routes(edit router)
   router.health("/healthz", () => true)
 }
 

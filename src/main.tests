@@ -2,7 +2,7 @@
 import server/db { Schema }
 import server/scenarios { anonymous }
 import server/test_db
-import ./scenes { add_ingredient, add_product, add_user, admin }
+import ./scenes { add_cataloger, add_ingredient, add_period, add_product, add_user, admin }
 
 with scenarios
 with Keys, KeyChecks = scenes.server_keys()
@@ -91,5 +91,42 @@ test "a product's details have to make sense" {
     ] {
       expect staff.patch(path, body).status() == 400
     }
+  })
+}
+
+// ## Production periods
+
+test "catalog staff record, end and remove production periods" {
+  with_server(() => {
+    staff = add_cataloger()
+    crunch = add_product(staff, "Crunch")
+    first = add_period(staff, crunch, "2026-01-01", none, "Oats,whey").int_at("id")
+    second = add_period(staff, crunch, "2027-02-11", none, "?").int_at("id")
+    expect staff.patch("/periods/{first}", `{"made_through":"2027-02-10"}`).status() == 200
+
+    listed = staff.get("/products/{crunch}/periods")
+    expect listed.json_at("items.0.ingredients") == `["oats","whey"]`
+    expect listed.text_at("items.0.made_through") == "2027-02-10"
+    expect listed.json_at("items.1.ingredients") == "null"
+
+    expect staff.patch("/periods/{first}", `{"ingredients":null}`).json_at("ingredients") == "null"
+    expect staff.delete("/periods/{second}").status() == 204
+    expect staff.get("/products/{crunch}/periods").int_at("items.size") == 1
+  })
+}
+
+test "a period that would mislead the screening is refused" {
+  with_server(() => {
+    staff = add_cataloger()
+    crunch = add_product(staff, "Crunch")
+    expect add_period(staff, crunch, "2027-02-02", "2027-02-01", "oats").status() == 400
+    expect add_period(staff, crunch, "2027-02-01", none, "peanut").status() == 400
+    expect add_period(staff, 99, "2027-02-01", none, "oats").status() == 404
+
+    id = add_period(staff, crunch, "2027-02-01", none, "oats").int_at("id")
+    expect staff.patch("/periods/{id}", `{"ingredients":["peanut"]}`).status() == 400
+    expect staff.patch("/periods/{id}", `{"ingredients":[]}`).status() == 400
+    expect staff.patch("/periods/{id}", `{"shelf_life_days":31}`).status() == 409
+    expect staff.patch("/products/{crunch}", `{"longest_shelf_life_days":29}`).status() == 409
   })
 }

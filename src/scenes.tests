@@ -1,6 +1,6 @@
 // Helpers for the tests that run the real server beside an empty database, on a simulated network
 // and clock. Each scene begins on 2027-03-01, just after 09:00 UTC.
-import json
+import json { Json }
 import keys { FakeKeys }
 import server/scenarios { Reply, TestClient, as_user }
 
@@ -39,4 +39,28 @@ pub fn add_product(staff: TestClient, name: Str, grams: Int = 500, cents: Int = 
     .put("longest_shelf_life_days", 30)
     .finish()
   staff.post("/products", body).int_at("id")
+}
+
+data NewPeriod is Json {
+  made_from: Text,
+  made_through: Text?,
+  shelf_life_days: Int = 30,
+  ingredients: List<Text>?,
+}
+
+// `recipe` has commas between its ingredients, or is "?" if they're unknown.
+pub fn add_period(staff: TestClient, product: Int, from: Str, through: Str?, recipe: Str) -> Reply {
+  names: List<Text> = recipe.split(',').map(name => copy name)
+  ingredients = if recipe == "?" { none } else { some(names) }
+  period = NewPeriod { made_from: from, made_through: through, ingredients }
+  staff.post("/products/{product}/periods", json.encode(period))
+}
+
+// Returns catalog staff, who have listed a few ingredients.
+pub fn add_cataloger() -> TestClient {
+  staff = add_user("cat", "catalog")
+  for name in ["oats", "milk", "peanuts"] { _ = add_ingredient(staff, name) }
+  _ = add_ingredient(staff, "whey", ["milk"])
+  _ = add_ingredient(staff, "protein blend", ["whey", "oats"])
+  staff
 }

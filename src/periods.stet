@@ -1,0 +1,98 @@
+// Production periods: what a product was made from between two dates, and how long it kept.
+import error
+import format { Flat }
+import json { Json }
+import sql { Row }
+import time { Date }
+import server/db { Tx }
+import server/http { Created, SignedIn }
+import server/row
+import server/row_ids { Id }
+import server/verbs { Verbs }
+import ./access { Cataloger, Periods }
+import ./ingredients
+import ./products
+import ./shelf { ShelfLife }
+
+pub fn add_routes(edit router: http.Router<Text>) {
+  router.query("GET /products/:id/periods", list_periods)
+  router.change("POST /products/:id/periods", add_period)
+  router.change("PATCH /periods/:id", correct_period)
+  router.change("DELETE /periods/:id", remove_period)
+}
+
+const max_periods_per_product = 100
+
+// With no `made_through` it's still being made. With no `ingredients`, they're unknown.
+data Details {
+  made_from: Date,
+  made_through: Date? = none,
+  shelf_life_days: ShelfLife,
+  ingredients: ingredients.Names? = none,
+}
+
+Details is Json { writes_null = true }
+Details is Row
+
+data Period is Json, Row { id: Id<Periods>, product_id: Int, details: Flat<Details> }
+data Listing is Json { items: List<Period> }
+
+fn list_periods(_: SignedIn<Text>, edit tx: Tx, id: Int) -> Listing {
+  product = products.find(edit tx, id)
+  Listing {
+    items: tx.all<Period>(
+      "select * from {access.periods()} where product_id = {product.id} order by made_from, id"
+    ),
+  }
+}
+
+// Returns the details as they're stored, or fails with 400.
+fn checked(edit tx: Tx, take details: Details) -> Details {
+  if details.made_through is some(last) and last < details.made_from {
+    fail error.with_field(error.bad_request("That's before made_from."), "made_through")
+  }
+
+  typed = details.ingredients else return details
+
+  // An empty list would meet every restriction, and is far more likely to mean "not filled in".
+  if typed.is_empty() {
+    refusal = error.bad_request("List at least one, or send null if they're unknown.")
+    fail error.with_field(refusal, "ingredients")
+  }
+
+  Details { ..details, ingredients: ingredients.look_up(edit tx, "ingredients", typed) }
+}
+
+fn add_period(staff: Cataloger, edit tx: Tx, id: Int, given: Details) -> Created<Period> {
+  product = products.find(edit tx, id)
+  new = checked(edit tx, given)
+  periods = access.editable_periods(staff)
+  count =
+    row.required(tx.one<Int>("select count(*) from {periods} where product_id = {product.id}"))
+  if count >= max_periods_per_product {
+    fail error.conflict("Remove a period that's long out of date first.", code: "too_many_periods")
+  }
+
+  names = new.ingredients else []  // A statement can't take an optional list.
+  Created(row.required(tx.execute_one<Period>("""
+    insert into {periods} (product_id, made_from, made_through, shelf_life_days, ingredients)
+    values (
+      {product.id}, {new.made_from}, {new.made_through}, {new.shelf_life_days},
+      nullif({names}::text[], '\{}'))
+    returning *
+    """)))
+}
+
+fn correct_period(staff: Cataloger, edit tx: Tx, id: Int, patch: http.Patch<Details>) -> Period {
+  periods = access.editable_periods(staff)
+  before = error.found(tx.find<Period>(periods, id))
+  details = checked(edit tx, patch.applied_to(before.details.value))
+  after = Period { ..copy before, details: Flat(details) }
+  tx.save(periods, before, after)
+  after
+}
+
+// Its days become unrecorded, unless another period covers them.
+fn remove_period(staff: Cataloger, edit tx: Tx, id: Int) {
+  tx.must_change("delete from {access.editable_periods(staff)} where id = {id}")
+}
