@@ -1,13 +1,16 @@
 // These tests run the real server. scenes.tests has their helpers.
 import server/db { Schema }
-import server/scenarios { anonymous }
+import server/scenarios { anonymous, move_clock }
 import server/test_db
 import ./scenes { add_cataloger, add_ingredient, add_period, add_product, add_user, admin }
 
 with scenarios
 with Keys, KeyChecks = scenes.server_keys()
 
-fn with_server(scene: fn()) { test_db.run(main, database.Migrations.steps, scene) }
+// That zone is six hours behind UTC in early March, so a scene begins at 03:00 there.
+fn with_server(scene: fn()) {
+  test_db.run(main, database.Migrations.steps, settings: ["STORE_TIME_ZONE=America/Chicago"], scene)
+}
 
 // ## Accounts
 
@@ -128,5 +131,43 @@ test "a period that would mislead the screening is refused" {
     expect staff.patch("/periods/{id}", `{"ingredients":[]}`).status() == 400
     expect staff.patch("/periods/{id}", `{"shelf_life_days":31}`).status() == 409
     expect staff.patch("/products/{crunch}", `{"longest_shelf_life_days":29}`).status() == 409
+  })
+}
+
+test "an old version is on sale until its last date ends in the store's time zone" {
+  with_server(() => {
+    staff = add_cataloger()
+    crunch = add_product(staff, "Crunch")
+    _ = add_period(staff, crunch, "2026-01-01", "2027-01-30", "oats,whey")
+    _ = add_period(staff, crunch, "2027-01-31", none, "oats")
+
+    move_clock(20h)  // It's 23:00 in the store, and already March 2 in UTC.
+    late = staff.get("/products/{crunch}/versions")
+    expect late.int_at("versions.size") == 2
+    expect late.json_at("versions.0.printed_dates")
+      == `{"from":"2027-03-01","through":"2027-03-01"}`
+    expect late.json_at("versions.1.printed_dates")
+      == `{"from":"2027-03-02","through":"2027-03-31"}`
+
+    move_clock(1h)
+    next_day = staff.get("/products/{crunch}/versions")
+    expect next_day.int_at("versions.size") == 1
+    expect next_day.json_at("versions.0.ingredients") == `["oats"]`
+  })
+}
+
+test "unrecorded days show as an unknown version, between the product's first and last days" {
+  with_server(() => {
+    staff = add_cataloger()
+    crunch = add_product(staff, "Crunch")
+    path = "/products/{crunch}"
+    _ = add_period(staff, crunch, "2027-02-10", "2027-02-20", "oats")
+    expect staff.get("{path}/versions").text_at("versions.1.printed_dates.through") == "2027-03-31"
+    expect staff.get("{path}/versions").json_at("versions.1.ingredients") == "null"
+
+    _ = staff.patch(path, `{"last_made_on":"2027-02-20"}`)
+    expect staff.get("{path}/versions").text_at("versions.1.printed_dates.through") == "2027-03-11"
+    _ = staff.patch(path, `{"first_made_on":"2027-02-10"}`)
+    expect staff.get("{path}/versions").int_at("versions.size") == 1
   })
 }

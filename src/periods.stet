@@ -10,12 +10,14 @@ import server/row
 import server/row_ids { Id }
 import server/verbs { Verbs }
 import ./access { Cataloger, Periods }
+import ./calendar { DateRange }
 import ./ingredients
-import ./products
-import ./shelf { ShelfLife }
+import ./products { Product }
+import ./shelf { History, ShelfLife }
 
 pub fn add_routes(edit router: http.Router<Text>) {
   router.query("GET /products/:id/periods", list_periods)
+  router.query("GET /products/:id/versions", list_versions)
   router.change("POST /products/:id/periods", add_period)
   router.change("PATCH /periods/:id", correct_period)
   router.change("DELETE /periods/:id", remove_period)
@@ -95,4 +97,53 @@ fn correct_period(staff: Cataloger, edit tx: Tx, id: Int, patch: http.Patch<Deta
 // Its days become unrecorded, unless another period covers them.
 fn remove_period(staff: Cataloger, edit tx: Tx, id: Int) {
   tx.must_change("delete from {access.editable_periods(staff)} where id = {id}")
+}
+
+// ## What's on the shelf
+
+// Returns each product's history, in the same order.
+pub fn histories(edit tx: Tx, wanted: [Product]) -> List<History> {
+  ids = wanted.map(product => product.id.value)
+  recorded = tx.all<Period>(
+    "select * from {access.periods()} where product_id = any({ids}) order by made_from, id"
+  )
+
+  wanted.map(product => {
+    details = product.details.value
+    History {
+      first_made: details.first_made_on.map(date => date.day_number()),
+      last_made: details.last_made_on.map(date => date.day_number()),
+      longest_shelf_life: details.longest_shelf_life_days,
+      periods: recorded.filter_map(period => {
+        if period.product_id == product.id.value { period.details.value.in_days() } else { none }
+      }),
+    }
+  })
+}
+
+fn Details.in_days(self) -> shelf.Period {
+  shelf.Period {
+    made_from: @made_from.day_number(),
+    made_through: @made_through.map(date => date.day_number()),
+    shelf_life: @shelf_life_days,
+    ingredients: @ingredients.map(names => names.map(name => Text(name))),
+  }
+}
+
+data Version { printed_dates: DateRange, ingredients: List<Text>? }
+Version is Json { writes_null = true }
+
+data OnSale is Json { today: Date, versions: List<Version> }
+
+fn list_versions(_: SignedIn<Text>, edit tx: Tx, id: Int) -> OnSale {
+  history = histories(edit tx, [products.find(edit tx, id)])[0]
+  today = calendar.today()
+  versions = history.versions_on_sale(today.day_number()).map(version => {
+    Version {
+      printed_dates: calendar.date_range(version.printed),
+      ingredients: version.ingredients,
+    }
+  })
+
+  OnSale { today, versions }
 }
