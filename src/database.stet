@@ -75,5 +75,19 @@ pub Migrations is db.Schema {
         """,
       message: "No period's shelf life may be over its product's longest_shelf_life_days.",
     ),
+    // Days outside a product's own are taken to have made nothing. A period out there shows that
+    // they're wrong, and that the unrecorded days beside it would be overlooked.
+    db_rules.always(
+      "periods_are_within_product_days",
+      "product",
+      """
+        not exists (
+          select 1 from production_period period
+          where period.product_id = product.id
+            and (period.made_from < product.first_made_on
+              or coalesce(period.made_through, period.made_from) > product.last_made_on))
+        """,
+      message: "A period has to lie between its product's first_made_on and last_made_on.",
+    ),
   ]
 }

@@ -171,3 +171,15 @@ test "unrecorded days show as an unknown version, between the product's first an
     expect staff.get("{path}/versions").int_at("versions.size") == 1
   })
 }
+
+test "a product's first and last days can't contradict its periods" {
+  with_server(() => {
+    staff = add_cataloger()
+    crunch = add_product(staff, "Crunch")
+    _ = add_period(staff, crunch, "2027-02-10", "2027-02-20", "oats")
+    expect staff.patch("/products/{crunch}", `{"first_made_on":"2027-02-11"}`).status() == 409
+    expect staff.patch("/products/{crunch}", `{"last_made_on":"2027-02-19"}`).status() == 409
+    expect staff.patch("/products/{crunch}", `{"last_made_on":"2027-02-20"}`).status() == 200
+    expect add_period(staff, crunch, "2027-02-25", none, "oats").status() == 409
+  })
+}
