@@ -55,6 +55,21 @@ pub Cataloger is verbs.Caller<Text> {
   }
 }
 
+pub check Shopper { pub id: Int }
+
+pub Shopper is verbs.Caller<Text> {
+  checks = ["shopper"]
+
+  fn admit(take by: SignedIn<Text>, _given: (), edit _tx: NoDatabase) -> Shopper {
+    require_role(by, :shopper)
+    Shopper { id: account_id(by) }
+  }
+}
+
+fn account_id(user: SignedIn<Text>) -> Int {
+  user.id.to_int() else panic("sign_in makes each id from a number")
+}
+
 // ## Accounts
 
 pub type Accounts {}
@@ -123,3 +138,16 @@ pub Periods is row_ids.Table {
 pub fn periods() -> sql.Rows<Periods> { Periods.rows().read_only() }
 
 pub fn editable_periods(_: Cataloger) -> sql.Writable<Periods, sql.Everyone> { Periods.rows() }
+
+// ## Restrictions
+
+pub type Restrictions {}
+
+Restrictions is tables.Shared {
+  name = "restriction"
+  fixed = ["shopper_id"]
+}
+
+pub fn own_restrictions(shopper: Shopper) -> sql.Writable<Restrictions, sql.Everyone> {
+  Restrictions.rows().restrict_to("shopper_id = {shopper.id}")
+}

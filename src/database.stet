@@ -89,5 +89,14 @@ pub Migrations is db.Schema {
         """,
       message: "A period has to lie between its product's first_made_on and last_made_on.",
     ),
+    db.step(
+      "create_restriction",
+      """
+        create table restriction (
+          shopper_id bigint not null references account,
+          ingredient text not null references ingredient (name),
+          primary key (shopper_id, ingredient))
+        """,
+    ),
   ]
 }

@@ -16,12 +16,14 @@ import ./database
 import ./ingredients
 import ./periods
 import ./products
+import ./restrictions
 
 fn add_routes(edit router: http.Router<Text>) {
   accounts.add_routes(edit router)
   ingredients.add_routes(edit router)
   products.add_routes(edit router)
   periods.add_routes(edit router)
+  restrictions.add_routes(edit router)
   router.health("/healthz", () => true)
 }
 

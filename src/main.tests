@@ -2,7 +2,7 @@
 import server/db { Schema }
 import server/scenarios { anonymous, move_clock }
 import server/test_db
-import ./scenes { add_cataloger, add_ingredient, add_period, add_product, add_user, admin }
+import ./scenes { add_cataloger, add_ingredient, add_period, add_product, add_user, admin, avoid }
 
 with scenarios
 with Keys, KeyChecks = scenes.server_keys()
@@ -181,5 +181,22 @@ test "a product's first and last days can't contradict its periods" {
     expect staff.patch("/products/{crunch}", `{"last_made_on":"2027-02-19"}`).status() == 409
     expect staff.patch("/products/{crunch}", `{"last_made_on":"2027-02-20"}`).status() == 200
     expect add_period(staff, crunch, "2027-02-25", none, "oats").status() == 409
+  })
+}
+
+// ## Restrictions
+
+test "each shopper has their own list, which a misspelling leaves as it was" {
+  with_server(() => {
+    _ = add_cataloger()
+    (ann, bo) = (add_user("ann", "shopper"), add_user("bo", "shopper"))
+    expect avoid(ann, ["Peanuts ", "milk", "MILK"]).status() == 204
+    expect avoid(bo, ["oats"]).status() == 204
+    expect avoid(ann, ["milk", "penuts"]).text_at("field") == "avoids[1]"
+    expect ann.put("/restrictions", "\{}").status() == 400
+    expect avoid(bo, []).status() == 204
+
+    expect ann.get("/restrictions").json_at("avoids") == `["milk","peanuts"]`
+    expect bo.get("/restrictions").json_at("avoids") == "[]"
   })
 }

@@ -64,3 +64,7 @@ pub fn add_cataloger() -> TestClient {
   _ = add_ingredient(staff, "protein blend", ["whey", "oats"])
   staff
 }
+
+pub fn avoid(shopper: TestClient, names: [Str]) -> Reply {
+  shopper.put("/restrictions", json.object().put("avoids", names).finish())
+}

@@ -1,0 +1,29 @@
+// The ingredients that each shopper avoids.
+import json { Json }
+import sql { Row }
+import server/db { Tx }
+import server/http
+import server/verbs { Verbs }
+import ./access { Shopper }
+import ./ingredients
+
+pub fn add_routes(edit router: http.Router<Text>) {
+  router.read("GET /restrictions", show_restrictions)
+  router.change("PUT /restrictions", replace_restrictions)
+}
+
+data Restrictions is Json { avoids: ingredients.Names }
+
+fn show_restrictions(shopper: Shopper) -> Restrictions {
+  rows = access.own_restrictions(shopper)
+  Restrictions { avoids: db.all<ingredients.Name>("select ingredient from {rows}").sorted() }
+}
+
+data Avoided is Row { shopper_id: Int, ingredient: Text }
+
+fn replace_restrictions(shopper: Shopper, edit tx: Tx, new: Restrictions) {
+  names = ingredients.look_up(edit tx, "avoids", new.avoids)
+  rows = access.own_restrictions(shopper)
+  tx.execute("delete from {rows}")
+  _ = tx.insert_all(rows, names.map(name => Avoided { shopper_id: shopper.id, ingredient: name }))
+}
