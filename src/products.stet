@@ -12,6 +12,7 @@ import server/row
 import server/row_ids { Id }
 import server/verbs { Verbs }
 import ./access { Cataloger, Products }
+import ./billing { Cents }
 import ./shelf { ShelfLife }
 
 pub fn add_routes(edit router: http.Router<Text>) {
@@ -21,7 +22,6 @@ pub fn add_routes(edit router: http.Router<Text>) {
   router.change("PATCH /products/:id", change_product)
 }
 
-pub type Cents = Int where 0 <= it <= 100_000_000
 pub type Amount = Int where 1 <= it <= 1_000_000_000
 
 pub type Unit = g | ml | count
