@@ -66,6 +66,32 @@ pub Shopper is verbs.Caller<Text> {
   }
 }
 
+pub check Picker {}
+
+pub Picker is verbs.Caller<Text> {
+  checks = ["picker"]
+
+  fn admit(take by: SignedIn<Text>, _given: (), edit _tx: NoDatabase) -> Picker {
+    require_role(by, :picker)
+    Picker {}
+  }
+}
+
+// A shopper, who has their own orders, or a picker, who has everyone's and no `shopper_id`.
+pub check OrderParty { shopper_id: Int? }
+
+pub OrderParty is verbs.Caller<Text> {
+  checks = ["shopper or picker"]
+
+  fn admit(take by: SignedIn<Text>, _given: (), edit _tx: NoDatabase) -> OrderParty {
+    if by.role == Int(Role.picker) { return OrderParty { shopper_id: none } }
+    require_role(by, :shopper)
+    OrderParty { shopper_id: account_id(by) }
+  }
+}
+
+pub fn Shopper.party(self) -> OrderParty { OrderParty { shopper_id: @id } }
+
 fn account_id(user: SignedIn<Text>) -> Int {
   user.id.to_int() else panic("sign_in makes each id from a number")
 }
@@ -151,3 +177,38 @@ Restrictions is tables.Shared {
 pub fn own_restrictions(shopper: Shopper) -> sql.Writable<Restrictions, sql.Everyone> {
   Restrictions.rows().restrict_to("shopper_id = {shopper.id}")
 }
+
+// ## Orders
+
+pub type Orders {}
+
+Orders is tables.Shared {
+  name = "grocery_order"
+  fixed = ["shopper_id"]
+}
+
+pub fn orders(party: OrderParty) -> sql.Rows<Orders> {
+  all = Orders.rows().read_only()
+  if party.shopper_id is some(id) { all.where("shopper_id = {id}") } else { all }
+}
+
+pub fn own_orders(shopper: Shopper) -> sql.Writable<Orders, sql.Everyone> {
+  Orders.rows().restrict_to("shopper_id = {shopper.id}")
+}
+
+pub type Items {}
+
+Items is tables.Shared {
+  name = "order_item"
+  fixed = ["order_id", "product_id", "quantity", "price_cents"]
+}
+
+pub fn items(party: OrderParty) -> sql.Rows<Items> {
+  Items.rows().read_only().where("order_id in (select id from {orders(party)})")
+}
+
+pub fn own_items(shopper: Shopper) -> sql.Writable<Items, sql.Everyone> {
+  Items.rows().restrict_to("order_id in (select id from {own_orders(shopper)})")
+}
+
+pub fn items_to_pick(_: Picker) -> sql.Writable<Items, sql.Everyone> { Items.rows() }

@@ -98,5 +98,24 @@ pub Migrations is db.Schema {
           primary key (shopper_id, ingredient))
         """,
     ),
+    db.step(
+      "create_order",
+      """
+        create table grocery_order (
+          id bigserial primary key,
+          shopper_id bigint not null references account,
+          status text not null);
+        create index order_by_shopper on grocery_order (shopper_id, id);
+        create index order_by_status on grocery_order (status, id);
+        create table order_item (
+          id bigserial primary key,
+          order_id bigint not null references grocery_order,
+          product_id bigint not null references product,
+          quantity integer not null check (quantity > 0),
+          price_cents bigint not null check (price_cents >= 0),
+          missing integer not null default 0 check (missing between 0 and quantity),
+          unique (order_id, product_id))
+        """,
+    ),
   ]
 }

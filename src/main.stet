@@ -14,6 +14,7 @@ import ./accounts
 import ./calendar
 import ./database
 import ./ingredients
+import ./orders
 import ./periods
 import ./products
 import ./restrictions
@@ -24,6 +25,7 @@ fn add_routes(edit router: http.Router<Text>) {
   products.add_routes(edit router)
   periods.add_routes(edit router)
   restrictions.add_routes(edit router)
+  orders.add_routes(edit router)
   router.health("/healthz", () => true)
 }
 

@@ -68,3 +68,15 @@ pub fn add_cataloger() -> TestClient {
 pub fn avoid(shopper: TestClient, names: [Str]) -> Reply {
   shopper.put("/restrictions", json.object().put("avoids", names).finish())
 }
+
+data NewItem is Json { product_id: Int, quantity: Int }
+
+// Each item is a product's id and a quantity.
+pub fn place_order(shopper: TestClient, items: [(Int, Int)]) -> Reply {
+  listed = items.map(((product_id, quantity)) => NewItem { product_id, quantity })
+  shopper.post("/orders", json.object().put("items", listed).finish())
+}
+
+pub fn report_missing(picker: TestClient, item: Int, quantity: Int) -> Reply {
+  picker.put("/items/{item}/missing", json.object().put("quantity", quantity).finish())
+}

@@ -1,0 +1,176 @@
+// Orders, their items, and what's missing from them.
+import error
+import json { Json }
+import sql { Row }
+import server/db { Page, Tx }
+import server/http { Created }
+import server/owned
+import server/row
+import server/row_ids { Id }
+import server/verbs { Verbs }
+import ./access { OrderParty, Picker, Products, Shopper }
+import ./billing { Cents, Line, Missing, Quantity }
+import ./products { Product }
+
+pub fn add_routes(edit router: http.Router<Text>) {
+  router.change("POST /orders", place_order)
+  router.read("GET /orders", list_orders)
+  router.query("GET /orders/:id", show_order)
+  router.change("PUT /items/:id/missing", report_missing)
+}
+
+const max_open_orders_per_shopper = 100
+
+pub type Status = open | finished
+pub Status is Json
+pub Status is Row
+
+pub data Order { id: Int, shopper_id: Int, status: Status }
+pub Order is Json
+pub Order is Row
+
+// `price_cents` is for one package, and is fixed when the order is placed.
+pub data Item {
+  id: Int,
+  order_id: Int,
+  product_id: Id<Products>,
+  quantity: Quantity,
+  price_cents: Cents,
+  missing: Missing,
+}
+
+pub Item is Row
+
+// ## Reading
+
+data Filter is http.Query { status: Status? = none }
+
+fn list_orders(party: OrderParty, filter: Filter, paging: owned.Wanted<100>) -> Page<Order> {
+  var rows = access.orders(party)
+  if filter.status is some(status) { rows = rows.where("status = {status}") }
+  db.page<Order>(rows, "id", paging.page())
+}
+
+data NamedItem is Row { item: Item, name: Text }
+
+data ItemView is Json {
+  id: Int,
+  product_id: Id<Products>,
+  name: Text,
+  quantity: Int,
+  price_cents: Int,
+  missing: Int,
+  total_cents: Int,
+}
+
+pub data OrderView {
+  id: Int,
+  status: Status,
+  items: List<ItemView>,
+  as_ordered_cents: Int,
+  total_cents: Int,
+}
+
+pub OrderView is Json
+
+pub fn show_order(party: OrderParty, edit tx: Tx, id: Int) -> OrderView {
+  order = error.found(tx.find<Order>(access.orders(party), id))
+  named = tx.all<NamedItem>("""
+    select order_item.*, product.name
+    from {access.items(party)} join {access.products()} on product.id = order_item.product_id
+    where order_item.order_id = {order.id} order by order_item.id
+    """)
+
+  var lines = List<Line>(), items = List<ItemView>()
+  for NamedItem { item, name } in named {
+    line = Line {
+      ordered: item.quantity,
+      price: item.price_cents,
+      missing: item.missing,
+      substitutes: [],
+    }
+
+    items.push(ItemView {
+      id: item.id,
+      product_id: item.product_id,
+      name,
+      quantity: item.quantity,
+      price_cents: item.price_cents,
+      missing: item.missing,
+      total_cents: line.total(),
+    })
+
+    lines.push(line)
+  }
+
+  bill = billing.bill(lines)
+  OrderView {
+    id,
+    status: order.status,
+    items,
+    as_ordered_cents: bill.as_ordered,
+    total_cents: bill.to_pay,
+  }
+}
+
+// ## Placing an order
+
+data NewItem is Json { product_id: Int, quantity: Quantity }
+type NewItems = List<NewItem> where 1 <= it.size <= 500
+data NewOrder is Json { items: NewItems }
+data PricedItem is Row { order_id: Int, product_id: Int, quantity: Int, price_cents: Int }
+
+fn place_order(shopper: Shopper, edit tx: Tx, new: NewOrder) -> Created<OrderView> {
+  orders = access.own_orders(shopper)
+  open = row.required(tx.one<Int>("select count(*) from {orders} where status = {Status.open}"))
+  if open >= max_open_orders_per_shopper {
+    fail error.conflict("You have too many open orders.", code: "too_many_orders")
+  }
+
+  ids = new.items.map(item => item.product_id)
+  if Set.of(ids).size < ids.size {
+    fail error.with_field(error.bad_request("List each product only once."), "items")
+  }
+
+  for_sale =
+    tx.all<Product>("select * from {access.products()} where id = any({ids}) and is_for_sale")
+  prices = Map.of(for_sale, product => (product.id.value, product.details.value.price_cents))
+  order_id = row.required(
+    tx.execute_one<Int>(
+      "insert into {orders} (shopper_id, status) values ({shopper.id}, {Status.open}) returning id"
+    )
+  )
+
+  var priced = List<PricedItem>()
+  for at, item in new.items {
+    price_cents = prices.get(item.product_id) else {
+      refusal = error.bad_request("That product isn't for sale.", code: "not_for_sale")
+      fail error.with_field(refusal, "items[{at}].product_id")
+    }
+
+    priced.push(PricedItem {
+      order_id,
+      product_id: item.product_id,
+      quantity: item.quantity,
+      price_cents,
+    })
+  }
+
+  _ = tx.insert_all(access.own_items(shopper), priced)
+  Created(show_order(shopper.party(), edit tx, order_id))
+}
+
+// ## Missing items
+
+data Report is Json { quantity: Missing }
+
+// This sets the count and doesn't add to it, so a picker who finds the item after all reports 0.
+fn report_missing(picker: Picker, edit tx: Tx, id: Int, report: Report) {
+  items = access.items_to_pick(picker)
+  item = error.found(tx.find<Item>(items, id))
+  if report.quantity > item.quantity {
+    fail error.with_field(error.bad_request("That's more than were ordered."), "quantity")
+  }
+
+  tx.must_change("update {items} set missing = {report.quantity} where id = {id}")
+}
