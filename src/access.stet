@@ -92,6 +92,8 @@ pub OrderParty is verbs.Caller<Text> {
 
 pub fn Shopper.party(self) -> OrderParty { OrderParty { shopper_id: @id } }
 
+pub fn Picker.party(self) -> OrderParty { OrderParty { shopper_id: none } }
+
 fn account_id(user: SignedIn<Text>) -> Int {
   user.id.to_int() else panic("sign_in makes each id from a number")
 }
@@ -176,6 +178,11 @@ Restrictions is tables.Shared {
 
 pub fn own_restrictions(shopper: Shopper) -> sql.Writable<Restrictions, sql.Everyone> {
   Restrictions.rows().restrict_to("shopper_id = {shopper.id}")
+}
+
+// For screening. No reply shows them to the picker.
+pub fn restrictions_of(_: Picker, shopper_id: Int) -> sql.Rows<Restrictions> {
+  Restrictions.rows().read_only().where("shopper_id = {shopper_id}")
 }
 
 // ## Orders

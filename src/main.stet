@@ -14,6 +14,7 @@ import ./accounts
 import ./calendar
 import ./database
 import ./ingredients
+import ./offers
 import ./orders
 import ./periods
 import ./products
@@ -26,6 +27,7 @@ fn add_routes(edit router: http.Router<Text>) {
   periods.add_routes(edit router)
   restrictions.add_routes(edit router)
   orders.add_routes(edit router)
+  offers.add_routes(edit router)
   router.health("/healthz", () => true)
 }
 

@@ -1,10 +1,10 @@
 // These tests run the real server. scenes.tests has their helpers.
 import server/db { Schema }
-import server/scenarios { anonymous, move_clock }
+import server/scenarios { anonymous, day, move_clock }
 import server/test_db
 import ./scenes {
-  add_cataloger, add_ingredient, add_period, add_product, add_user, admin, avoid, place_order,
-  report_missing,
+  add_cataloger, add_changed_product, add_steady_product, store_with_missing_item, add_ingredient,
+  add_period, add_product, add_user, admin, avoid, place_order, report_missing,
 }
 
 with scenarios
@@ -247,5 +247,92 @@ test "an order that's refused leaves nothing behind" {
     expect place_order(ann, [(crunch, 0)]).status() == 400
     expect place_order(ann, []).status() == 400
     expect ann.get("/orders").int_at("items.size") == 0
+  })
+}
+
+// ## Offers
+
+test "the picker is told which dates to look for, until the old version is out of date" {
+  with_server(() => {
+    store = store_with_missing_item()
+    _ = add_changed_product(store.staff, "Changed")
+    expect store.offers().json_at("offers.0.needs_date_check") == "true"
+    expect store.offers().json_at("offers.0.safe_dates")
+      == `[{"from":"2027-03-13","through":"2027-03-31"}]`
+
+    move_clock(day * 11 + 20h)  // It's 23:00 on March 12 in the store.
+    expect store.offers().json_at("offers.0.needs_date_check") == "true"
+    move_clock(1h)
+    expect store.offers().json_at("offers.0.needs_date_check") == "false"
+  })
+}
+
+test "offers go by size, then price, and none is charged above the original" {
+  with_server(() => {
+    store = store_with_missing_item()
+    for (name, grams, cents) in [
+      ("far", 900, 100),
+      ("smaller", 450, 300),
+      ("larger", 550, 300),
+      ("near and cheap", 450, 299),
+      ("same size", 500, 401),
+    ] {
+      _ = add_steady_product(store.staff, name, "oats", grams, cents)
+    }
+
+    expect store.offered_names() == ["same size", "near and cheap", "larger", "smaller", "far"]
+    expect store.offers().int_at("offers.0.charge_cents") == 400
+    expect store.offers().int_at("offers.1.charge_cents") == 299
+  })
+}
+
+test "each product is judged by its own recipes, past the end of a batch" {
+  with_server(() => {
+    store = store_with_missing_item()
+    for at in 0..13 {
+      _ = add_steady_product(store.staff, "no. {at}", if at % 3 == 2 { "oats" } else { "milk" })
+    }
+
+    expect store.offered_names() == ["no. 2", "no. 5", "no. 8", "no. 11"]
+  })
+}
+
+test "nothing is offered that contains what's avoided, at any depth, or might" {
+  with_server(() => {
+    store = store_with_missing_item()
+    for recipe in ["oats,milk", "whey", "protein blend", "?", "peanuts"] {
+      _ = add_steady_product(store.staff, recipe, recipe)
+    }
+
+    _ = add_product(store.staff, "no periods")
+    _ = avoid(add_user("bo", "shopper"), ["peanuts"])
+    expect store.offered_names() == ["peanuts"]
+
+    _ = avoid(store.shopper, [])
+    expect store.offered_names() == ["oats,milk", "whey", "protein blend", "peanuts"]
+
+    // Milk and whey now contain each other.
+    milk = store.staff.get("/ingredients?search=milk").int_at("items.0.id")
+    _ = store.staff.put("/ingredients/{milk}", `{"contains":["whey"]}`)
+    _ = avoid(store.shopper, ["whey"])
+    expect store.offered_names() == ["peanuts"]
+  })
+}
+
+test "a replacement is of the same kind, for sale, and not missing itself" {
+  with_server(() => {
+    store = store_with_missing_item()
+    for change in [`{"category":"soap"}`, `{"unit":"ml"}`, `{"is_for_sale":false}`] {
+      _ = store.staff.patch("/products/{add_steady_product(store.staff, "unlike", "oats")}", change)
+    }
+
+    alike = add_steady_product(store.staff, "alike", "oats")
+    order = place_order(store.shopper, [(store.original, 1), (alike, 1)])
+    (first, second) = (order.int_at("items.0.id"), order.int_at("items.1.id"))
+    expect store.picker.get("/items/{first}/offers").text_at("code") == "not_missing"
+
+    for item in [first, second] { _ = report_missing(store.picker, item, 1) }
+    expect store.picker.get("/items/{first}/offers").int_at("offers.size") == 0
+    expect store.offered_names() == ["alike"]
   })
 }

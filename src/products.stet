@@ -13,6 +13,7 @@ import server/row_ids { Id }
 import server/verbs { Verbs }
 import ./access { Cataloger, Products }
 import ./billing { Cents }
+import ./ranking { Amount }
 import ./shelf { ShelfLife }
 
 pub fn add_routes(edit router: http.Router<Text>) {
@@ -21,8 +22,6 @@ pub fn add_routes(edit router: http.Router<Text>) {
   router.change("POST /products", add_product)
   router.change("PATCH /products/:id", change_product)
 }
-
-pub type Amount = Int where 1 <= it <= 1_000_000_000
 
 pub type Unit = g | ml | count
 pub Unit is Json

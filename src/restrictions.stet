@@ -4,7 +4,7 @@ import sql { Row }
 import server/db { Tx }
 import server/http
 import server/verbs { Verbs }
-import ./access { Shopper }
+import ./access { Picker, Shopper }
 import ./ingredients
 
 pub fn add_routes(edit router: http.Router<Text>) {
@@ -26,4 +26,15 @@ fn replace_restrictions(shopper: Shopper, edit tx: Tx, new: Restrictions) {
   rows = access.own_restrictions(shopper)
   tx.execute("delete from {rows}")
   _ = tx.insert_all(rows, names.map(name => Avoided { shopper_id: shopper.id, ingredient: name }))
+}
+
+// Returns what the shopper avoids, and every ingredient that contains one of those, at any depth.
+pub fn ruled_out(picker: Picker, edit tx: Tx, shopper_id: Int) -> Set<Text> {
+  Set.of(tx.all<Text>("""
+    with recursive ruled_out (name) as (
+      select ingredient from {access.restrictions_of(picker, shopper_id)}
+      union
+      select whole from {access.parts()} join ruled_out on part = ruled_out.name)
+    select name from ruled_out
+    """))
 }

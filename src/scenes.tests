@@ -80,3 +80,52 @@ pub fn place_order(shopper: TestClient, items: [(Int, Int)]) -> Reply {
 pub fn report_missing(picker: TestClient, item: Int, quantity: Int) -> Reply {
   picker.put("/items/{item}/missing", json.object().put("quantity", quantity).finish())
 }
+
+// Adds a product that has had one recipe for over a year.
+pub fn add_steady_product(
+  staff: TestClient,
+  name: Str,
+  recipe: Str,
+  grams: Int = 500,
+  cents: Int = 400,
+) -> Int {
+  id = add_product(staff, name, grams, cents)
+  expect add_period(staff, id, "2026-01-01", none, recipe).status() == 201
+  id
+}
+
+// Adds a product that dropped whey on February 11. Old packages are dated through March 12.
+pub fn add_changed_product(staff: TestClient, name: Str, cents: Int = 400) -> Int {
+  id = add_product(staff, name, cents: cents)
+  expect add_period(staff, id, "2026-01-01", "2027-02-10", "oats,whey").status() == 201
+  expect add_period(staff, id, "2027-02-11", none, "oats").status() == 201
+  id
+}
+
+pub data Store {
+  staff: TestClient,
+  shopper: TestClient,
+  picker: TestClient,
+  original: Int,
+  order: Int,
+  item: Int,
+}
+
+// A shopper who avoids milk has ordered three packages of 500 g at $4, and two are missing.
+pub fn store_with_missing_item() -> Store {
+  (staff, shopper, picker) =
+    (add_cataloger(), add_user("ann", "shopper"), add_user("pat", "picker"))
+  original = add_steady_product(staff, "Original", "oats")
+  expect avoid(shopper, ["milk"]).status() == 204
+  order = place_order(shopper, [(original, 3)])
+  item = order.int_at("items.0.id")
+  expect report_missing(picker, item, 2).status() == 204
+  Store { staff, shopper, picker, original, order: order.int_at("id"), item }
+}
+
+pub fn Store.offers(self) -> Reply { @picker.get("/items/{@item}/offers") }
+
+pub fn Store.offered_names(self) -> List<Text> {
+  reply = @offers()
+  List.filled_by(reply.int_at("offers.size"), at => reply.text_at("offers.{at}.name"))
+}

@@ -1,0 +1,106 @@
+// The replacements that a picker is offered for a missing item. They're worked out afresh on every
+// request, from the recipes and restrictions as they then are.
+import error
+import json { Json }
+import sql
+import time { Date }
+import server/db { Tx }
+import server/http
+import server/verbs { Verbs }
+import ./access { Picker, Products }
+import ./billing
+import ./calendar { DateRange }
+import ./orders { Item, Order }
+import ./periods
+import ./products { Product, Unit }
+import ./ranking { Offer }
+import ./restrictions
+import ./screening
+
+pub fn add_routes(edit router: http.Router<Text>) {
+  router.query("GET /items/:id/offers", list_offers)
+}
+
+// Only this many products' recipes are in memory at once, however large the category is.
+const products_per_batch = 10
+
+pub data MissingItem { item: Item, original: Product, avoided: Set<Text> }
+
+// Fails with 409 unless the item has been reported missing.
+pub fn find_missing(picker: Picker, edit tx: Tx, id: Int) -> MissingItem {
+  item = error.found(tx.find<Item>(access.items(picker.party()), id))
+  order = error.found(tx.find<Order>(access.orders(picker.party()), item.order_id))
+  if item.missing == 0 {
+    fail error.conflict("Report it missing first.", code: "not_missing")
+  }
+
+  MissingItem {
+    original: products.find(edit tx, item.product_id.value),
+    avoided: restrictions.ruled_out(picker, edit tx, order.shopper_id),
+    item,
+  }
+}
+
+// The products of the same kind, leaving out any that this order's picker has found missing.
+pub fn candidates(picker: Picker, missing: MissingItem) -> sql.Rows<Products> {
+  original = missing.original.details.value
+  access.products().where("""
+    category = {original.category} and unit = {original.unit} and is_for_sale
+    and id not in (
+      select order_item.product_id from {access.items(picker.party())}
+      where order_item.order_id = {missing.item.order_id} and order_item.missing > 0)
+    """)
+}
+
+data OfferView is Json {
+  product_id: Int,
+  name: Text,
+  size: Int,
+  unit: Unit,
+  price_cents: Int,
+  charge_cents: Int,
+  needs_date_check: Bool,
+  safe_dates: List<DateRange>,
+}
+
+data Offers is Json { today: Date, offers: List<OfferView> }
+
+fn list_offers(picker: Picker, edit tx: Tx, id: Int) -> Offers {
+  missing = find_missing(picker, edit tx, id)
+  today = calendar.today()
+  alike = tx.all<Product>("select * from {candidates(picker, missing)} order by id")
+
+  var suitable = List<Offer>()
+  for batch in alike.chunks(products_per_batch) {
+    for at, history in periods.histories(edit tx, batch) {
+      clearance = screening.screen(history, missing.avoided, today.day_number()) else continue
+      details = batch[at].details.value
+      suitable.push(Offer {
+        product_id: batch[at].id.value,
+        name: details.name,
+        size: details.size,
+        price: details.price_cents,
+        clearance,
+      })
+    }
+  }
+
+  ranked = ranking.rank(suitable, missing.original.details.value.size)
+  Offers { today, offers: ranked.map(offer => view(offer, missing)) }
+}
+
+fn view(offer: Offer, missing: MissingItem) -> OfferView {
+  claim result.needs_date_check == offer.clearance.needs_date_check
+  claim result.charge_cents <= missing.item.price_cents
+
+  OfferView {
+    product_id: offer.product_id,
+    name: offer.name,
+    size: offer.size,
+    unit: missing.original.details.value.unit,
+    price_cents: offer.price,
+    charge_cents: billing.substitute_charge(missing.item.price_cents, offer.price),
+    needs_date_check: offer.clearance.needs_date_check,
+    safe_dates: offer.clearance.safe_dates.map(span => calendar.date_range(span)),
+  }
+}
