@@ -219,3 +219,22 @@ pub fn own_items(shopper: Shopper) -> sql.Writable<Items, sql.Everyone> {
 }
 
 pub fn items_to_pick(_: Picker) -> sql.Writable<Items, sql.Everyone> { Items.rows() }
+
+pub type Substitutions {}
+Substitutions is tables.Shared { name = "substitution" }
+
+fn reachable_substitutions(party: OrderParty) -> sql.Writable<Substitutions, sql.Everyone> {
+  Substitutions.rows().where("item_id in (select id from {items(party)})")
+}
+
+pub fn substitutions(party: OrderParty) -> sql.Rows<Substitutions> {
+  reachable_substitutions(party).read_only()
+}
+
+pub fn remove_substitution(party: OrderParty, id: Int) -> sql.Statement {
+  "delete from {reachable_substitutions(party)} where id = {id}"
+}
+
+pub fn substitutions_for_picker(_: Picker) -> sql.Writable<Substitutions, sql.Everyone> {
+  Substitutions.rows()
+}

@@ -117,5 +117,25 @@ pub Migrations is db.Schema {
           unique (order_id, product_id))
         """,
     ),
+    db.step(
+      "create_substitution",
+      """
+        create table substitution (
+          id bigserial primary key,
+          item_id bigint not null references order_item,
+          product_id bigint not null references product,
+          quantity integer not null check (quantity > 0),
+          price_cents bigint not null check (price_cents >= 0),
+          printed_date date,
+          picked_on date not null);
+        create index substitution_by_item on substitution (item_id)
+        """,
+    ),
+    db_rules.always(
+      "only_missing_packages_are_replaced",
+      "order_item",
+      "missing >= (select coalesce(sum(quantity), 0) from substitution where item_id = order_item.id)",
+      message: "There would be more substitutes than missing packages.",
+    ),
   ]
 }

@@ -19,6 +19,7 @@ import ./orders
 import ./periods
 import ./products
 import ./restrictions
+import ./substitutions
 
 fn add_routes(edit router: http.Router<Text>) {
   accounts.add_routes(edit router)
@@ -28,6 +29,7 @@ fn add_routes(edit router: http.Router<Text>) {
   restrictions.add_routes(edit router)
   orders.add_routes(edit router)
   offers.add_routes(edit router)
+  substitutions.add_routes(edit router)
   router.health("/healthz", () => true)
 }
 

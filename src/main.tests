@@ -1,10 +1,11 @@
 // These tests run the real server. scenes.tests has their helpers.
+import tasks
 import server/db { Schema }
 import server/scenarios { anonymous, day, move_clock }
 import server/test_db
 import ./scenes {
-  add_cataloger, add_changed_product, add_steady_product, store_with_missing_item, add_ingredient,
-  add_period, add_product, add_user, admin, avoid, place_order, report_missing,
+  Store, add_cataloger, add_changed_product, add_steady_product, store_with_missing_item,
+  add_ingredient, add_period, add_product, add_user, admin, avoid, place_order, report_missing,
 }
 
 with scenarios
@@ -334,5 +335,84 @@ test "a replacement is of the same kind, for sale, and not missing itself" {
     for item in [first, second] { _ = report_missing(store.picker, item, 1) }
     expect store.picker.get("/items/{first}/offers").int_at("offers.size") == 0
     expect store.offered_names() == ["alike"]
+  })
+}
+
+// ## Substitutions
+
+test "where versions differ, only a package with a safe date goes in the bag" {
+  with_server(() => {
+    store = store_with_missing_item()
+    changed = add_changed_product(store.staff, "Changed")
+    expect store.substitute(changed).text_at("code") == "date_needed"
+    for printed in ["2027-02-28", "2027-03-12", "2027-04-01", "9999-12-31"] {
+      expect store.substitute(changed, printed: printed).text_at("code") == "date_not_safe"
+    }
+
+    expect store.substitute(changed, printed: "2027-03-13").status() == 201
+    expect store.shown_order().int_at("items.0.substitutions.size") == 1
+    expect store.shown_order().text_at("items.0.substitutions.0.printed_date") == "2027-03-13"
+  })
+}
+
+test "an offer is checked again when it's taken" {
+  with_server(() => {
+    store = store_with_missing_item()
+    nutty = add_steady_product(store.staff, "Nutty", "peanuts")
+    expect store.offered_names() == ["Nutty"]
+    _ = avoid(store.shopper, ["peanuts"])
+    expect store.substitute(nutty, printed: "2027-03-20").text_at("code") == "not_suitable"
+    expect store.substitute(store.original).text_at("code") == "not_a_replacement"
+  })
+}
+
+test "the shopper pays the lower price, whatever happens to prices later" {
+  with_server(() => {
+    store = store_with_missing_item()
+    dear = add_steady_product(store.staff, "Dear", "oats", cents: 401)
+    cheap = add_steady_product(store.staff, "Cheap", "oats", cents: 150)
+    _ = store.staff.patch("/products/{store.original}", `{"price_cents":900}`)
+    expect store.substitute(dear).int_at("charge_cents") == 400
+    taken = store.substitute(cheap).int_at("id")
+    _ = store.staff.patch("/products/{cheap}", `{"price_cents":900}`)
+    expect store.shown_order().int_at("total_cents") == 950
+
+    expect add_user("bo", "shopper").delete("/substitutions/{taken}").status() == 404
+    expect store.shopper.delete("/substitutions/{taken}").status() == 204
+    expect store.shown_order().int_at("total_cents") == 800
+  })
+}
+
+test "no more packages are replaced than are missing" {
+  with_server(() => {
+    store = store_with_missing_item()
+    plain = add_steady_product(store.staff, "Plain", "oats")
+    expect store.substitute(plain, 3).status() == 409
+    expect store.substitute(plain, 2).status() == 201
+    expect store.substitute(plain, 1).status() == 409
+    expect report_missing(store.picker, store.item, 1).status() == 409
+    expect store.shown_order().int_at("total_cents") == 1_200
+  })
+}
+
+test "when pickers replace the same packages at once, the shopper pays for them once" {
+  with_server(() => {
+    store = store_with_missing_item()
+    plain = add_steady_product(store.staff, "Plain", "oats")
+    stores = [copy store, Store { ..copy store, picker: add_user("kim", "picker") }]
+    statuses = tasks.map_index(4, at => stores[at % 2].substitute(plain).status())
+    expect statuses.sorted() == [201, 201, 409, 409]
+    expect store.shown_order().int_at("total_cents") == 1_200
+  })
+}
+
+test "a retry doesn't substitute twice, even if a reply is lost" {
+  with_server(() => {
+    store = store_with_missing_item()
+    plain = add_steady_product(store.staff, "Plain", "oats")
+    keyed = Store { ..copy store, picker: store.picker.with_header("idempotency-key", "k") }
+    _ = simulate(only: [:lost_reply], () => keyed.substitute(plain))
+    expect keyed.substitute(plain).status() == 201
+    expect store.shown_order().int_at("items.0.substitutions.size") == 1
   })
 }

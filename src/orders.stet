@@ -2,6 +2,7 @@
 import error
 import json { Json }
 import sql { Row }
+import time { Date }
 import server/db { Page, Tx }
 import server/http { Created }
 import server/owned
@@ -9,7 +10,7 @@ import server/row
 import server/row_ids { Id }
 import server/verbs { Verbs }
 import ./access { OrderParty, Picker, Products, Shopper }
-import ./billing { Cents, Line, Missing, Quantity }
+import ./billing { Cents, Line, Missing, Quantity, Substitute }
 import ./products { Product }
 
 pub fn add_routes(edit router: http.Router<Text>) {
@@ -41,6 +42,20 @@ pub data Item {
 
 pub Item is Row
 
+// `price_cents` is the substitute's own price when it was picked, which may be more than is
+// charged.
+pub data Substitution {
+  id: Int,
+  item_id: Int,
+  product_id: Id<Products>,
+  quantity: Quantity,
+  price_cents: Cents,
+  printed_date: Date?,
+  picked_on: Date,
+}
+
+pub Substitution is Row
+
 // ## Reading
 
 data Filter is http.Query { status: Status? = none }
@@ -49,6 +64,36 @@ fn list_orders(party: OrderParty, filter: Filter, paging: owned.Wanted<100>) -> 
   var rows = access.orders(party)
   if filter.status is some(status) { rows = rows.where("status = {status}") }
   db.page<Order>(rows, "id", paging.page())
+}
+
+pub data SubstitutionView {
+  id: Int,
+  product_id: Id<Products>,
+  quantity: Int,
+  printed_date: Date?,
+  charge_cents: Int,
+}
+
+pub SubstitutionView is Json { writes_null = true }
+
+pub fn Substitution.view(self, replaced: Item) -> SubstitutionView {
+  claim result.charge_cents <= replaced.price_cents
+
+  SubstitutionView {
+    id: @id,
+    product_id: @product_id,
+    quantity: @quantity,
+    printed_date: @printed_date,
+    charge_cents: billing.substitute_charge(replaced.price_cents, @price_cents),
+  }
+}
+
+pub fn substitutions_in(party: OrderParty, edit tx: Tx, order: Order) -> List<Substitution> {
+  tx.all<Substitution>("""
+    select substitution.*
+    from {access.substitutions(party)} join {access.items(party)} on order_item.id = substitution.item_id
+    where order_item.order_id = {order.id} order by substitution.id
+    """)
 }
 
 data NamedItem is Row { item: Item, name: Text }
@@ -60,6 +105,7 @@ data ItemView is Json {
   quantity: Int,
   price_cents: Int,
   missing: Int,
+  substitutions: List<SubstitutionView>,
   total_cents: Int,
 }
 
@@ -74,6 +120,8 @@ pub data OrderView {
 pub OrderView is Json
 
 pub fn show_order(party: OrderParty, edit tx: Tx, id: Int) -> OrderView {
+  claim if succeeds { 0 <= result.total_cents <= result.as_ordered_cents }
+
   order = error.found(tx.find<Order>(access.orders(party), id))
   named = tx.all<NamedItem>("""
     select order_item.*, product.name
@@ -81,13 +129,16 @@ pub fn show_order(party: OrderParty, edit tx: Tx, id: Int) -> OrderView {
     where order_item.order_id = {order.id} order by order_item.id
     """)
 
+  substitutions = substitutions_in(party, edit tx, order)
+
   var lines = List<Line>(), items = List<ItemView>()
   for NamedItem { item, name } in named {
+    own = substitutions.filter(each => each.item_id == item.id)
     line = Line {
       ordered: item.quantity,
       price: item.price_cents,
       missing: item.missing,
-      substitutes: [],
+      substitutes: own.map(each => Substitute { quantity: each.quantity, price: each.price_cents }),
     }
 
     items.push(ItemView {
@@ -97,6 +148,7 @@ pub fn show_order(party: OrderParty, edit tx: Tx, id: Int) -> OrderView {
       quantity: item.quantity,
       price_cents: item.price_cents,
       missing: item.missing,
+      substitutions: own.map(each => each.view(item)),
       total_cents: line.total(),
     })
 

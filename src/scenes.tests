@@ -129,3 +129,12 @@ pub fn Store.offered_names(self) -> List<Text> {
   reply = @offers()
   List.filled_by(reply.int_at("offers.size"), at => reply.text_at("offers.{at}.name"))
 }
+
+data Choice is Json { product_id: Int, quantity: Int, printed_date: Text? }
+
+pub fn Store.substitute(self, product_id: Int, quantity: Int = 1, printed: Str? = none) -> Reply {
+  choice = Choice { product_id, quantity, printed_date: printed }
+  @picker.post("/items/{@item}/substitutions", json.encode(choice))
+}
+
+pub fn Store.shown_order(self) -> Reply { @shopper.get("/orders/{@order}") }
