@@ -203,6 +203,8 @@ pub fn own_orders(shopper: Shopper) -> sql.Writable<Orders, sql.Everyone> {
   Orders.rows().restrict_to("shopper_id = {shopper.id}")
 }
 
+pub fn orders_to_pick(_: Picker) -> sql.Writable<Orders, sql.Everyone> { Orders.rows() }
+
 pub type Items {}
 
 Items is tables.Shared {

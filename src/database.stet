@@ -137,5 +137,32 @@ pub Migrations is db.Schema {
       "missing >= (select coalesce(sum(quantity), 0) from substitution where item_id = order_item.id)",
       message: "There would be more substitutes than missing packages.",
     ),
+    // A finished order's bill can't change, and nothing gets into its bag after the last check.
+    db_rules.on_update(
+      "missing_only_while_open",
+      "order_item",
+      "exists (select 1 from grocery_order where id = new.order_id and status = 'open')",
+      message: "That order is finished.",
+    ),
+    db_rules.on_insert(
+      "substitute_only_while_open",
+      "substitution",
+      """
+        exists (
+          select 1 from order_item join grocery_order on grocery_order.id = order_item.order_id
+          where order_item.id = new.item_id and grocery_order.status = 'open')
+        """,
+      message: "That order is finished.",
+    ),
+    db_rules.on_delete(
+      "take_out_only_while_open",
+      "substitution",
+      """
+        exists (
+          select 1 from order_item join grocery_order on grocery_order.id = order_item.order_id
+          where order_item.id = old.item_id and grocery_order.status = 'open')
+        """,
+      message: "That order is finished.",
+    ),
   ]
 }

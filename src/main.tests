@@ -416,3 +416,62 @@ test "a retry doesn't substitute twice, even if a reply is lost" {
     expect store.shown_order().int_at("items.0.substitutions.size") == 1
   })
 }
+
+// ## Finishing an order
+
+test "a finished order doesn't change" {
+  with_server(() => {
+    store = store_with_missing_item()
+    cheap = add_steady_product(store.staff, "Cheap", "oats", cents: 150)
+    taken = store.substitute(cheap).int_at("id")
+    finished = store.finish()
+    expect finished.text_at("status") == "finished" and finished.int_at("total_cents") == 550
+
+    expect store.substitute(cheap).status() == 409
+    expect report_missing(store.picker, store.item, 1).status() == 409
+    expect store.shopper.delete("/substitutions/{taken}").status() == 409
+    expect store.finish().body == finished.body
+    expect store.picker.get("/orders?status=open").int_at("items.size") == 0
+  })
+}
+
+test "an order can't be finished with a substitute that has since been ruled out" {
+  with_server(() => {
+    store = store_with_missing_item()
+    taken = store.substitute(add_steady_product(store.staff, "Nutty", "peanuts")).int_at("id")
+    _ = avoid(store.shopper, ["peanuts"])
+    expect store.finish().text_at("error") == "Take out substitution {taken} first."
+    expect store.picker.delete("/substitutions/{taken}").status() == 204
+    expect store.finish().int_at("total_cents") == 400
+  })
+}
+
+test "a corrected recipe counts against a package that was picked on its last day" {
+  with_server(() => {
+    store = store_with_missing_item()
+    plain = add_steady_product(store.staff, "Plain", "oats")
+    expect store.substitute(plain).status() == 201
+
+    move_clock(day)
+    _ = add_period(store.staff, plain, "2027-01-30", "2027-01-30", "milk")
+    expect store.offers().json_at("offers.0.needs_date_check") == "false"
+    expect store.finish().text_at("code") == "no_longer_suitable"
+  })
+}
+
+test "a substitution that races the finish is either on its bill or refused" {
+  with_server(() => {
+    store = store_with_missing_item()
+    plain = add_steady_product(store.staff, "Plain", "oats")
+    finisher = each(0, 1)
+    replies = tasks.map_index(2, at => if at == finisher {
+      store.finish()
+    } else {
+      store.substitute(plain)
+    })
+
+    (billed, status) = (replies[finisher].int_at("total_cents"), replies[1 - finisher].status())
+    expect (billed, status) == (800, 201) or (billed, status) == (400, 409)
+    expect store.shown_order().int_at("total_cents") == billed
+  })
+}

@@ -98,7 +98,7 @@ pub fn substitutions_in(party: OrderParty, edit tx: Tx, order: Order) -> List<Su
 
 data NamedItem is Row { item: Item, name: Text }
 
-data ItemView is Json {
+pub data ItemView is Json {
   id: Int,
   product_id: Id<Products>,
   name: Text,

@@ -138,3 +138,5 @@ pub fn Store.substitute(self, product_id: Int, quantity: Int = 1, printed: Str? 
 }
 
 pub fn Store.shown_order(self) -> Reply { @shopper.get("/orders/{@order}") }
+
+pub fn Store.finish(self) -> Reply { @picker.post("/orders/{@order}/finish", "") }

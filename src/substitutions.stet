@@ -1,4 +1,4 @@
-// What the picker put in the bag in place of a missing package.
+// What the picker put in the bag in place of a missing package, and the last check of it.
 import error
 import json { Json }
 import time { Date }
@@ -10,14 +10,16 @@ import ./access { OrderParty, Picker }
 import ./billing { Quantity }
 import ./calendar
 import ./offers
-import ./orders { Item, Substitution, SubstitutionView }
+import ./orders { Item, Order, OrderView, Status, Substitution, SubstitutionView }
 import ./periods
 import ./products { Product }
+import ./restrictions
 import ./screening
 
 pub fn add_routes(edit router: http.Router<Text>) {
   router.change("POST /items/:id/substitutions", substitute)
   router.change("DELETE /substitutions/:id", take_out)
+  router.change("POST /orders/:id/finish", finish)
 }
 
 // Packages with different dates are recorded separately.
@@ -88,4 +90,25 @@ fn refusal(
 // The picker may undo a substitution, and the shopper may decline it.
 fn take_out(party: OrderParty, edit tx: Tx, id: Int) {
   tx.must_change(access.remove_substitution(party, id))
+}
+
+// A recipe may have been corrected since a substitute was picked, or the shopper may avoid more. So
+// each is screened again, against what could have been on the shelf on the day that it was picked.
+fn finish(picker: Picker, edit tx: Tx, id: Int) -> OrderView {
+  order = error.found(tx.find<Order>(access.orders(picker.party()), id))
+  if order.status is :open {
+    avoided = restrictions.ruled_out(picker, edit tx, order.shopper_id)
+    for picked in orders.substitutions_in(picker.party(), edit tx, order) {
+      product = products.find(edit tx, picked.product_id.value)
+      if refusal(edit tx, product, avoided, picked.picked_on, picked.printed_date) is not none {
+        fail error.conflict("Take out substitution {picked.id} first.", code: "no_longer_suitable")
+      }
+    }
+
+    tx.must_change(
+      "update {access.orders_to_pick(picker)} set status = {Status.finished} where id = {id}"
+    )
+  }
+
+  orders.show_order(picker.party(), edit tx, id)
 }
