@@ -25,7 +25,7 @@ pub type Names = List<Name> where it.size <= 500
 pub fn look_up(edit tx: Tx, field: Str, typed: Names) -> Names {
   names = typed.map(name => unicode.name_key(name))
   known = tx.all<Name>("select name from {access.ingredients()} where name = any({names})")
-  if names.find_where(name => not known.has(name)) is some(at) {
+  if names.find_where(name => not (Name.of(name) is some(valid) and known.has(valid))) is some(at) {
     refusal =
       error.bad_request("That isn't on the list of ingredients.", code: "unknown_ingredient")
     fail error.with_field(refusal, "{field}[{at}]")

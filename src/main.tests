@@ -197,6 +197,7 @@ test "each shopper has their own list, which a misspelling leaves as it was" {
     expect avoid(ann, ["Peanuts ", "milk", "MILK"]).status() == 204
     expect avoid(bo, ["oats"]).status() == 204
     expect avoid(ann, ["milk", "penuts"]).text_at("field") == "avoids[1]"
+    expect avoid(ann, [" "]).text_at("field") == "avoids[0]"
     expect ann.put("/restrictions", "\{}").status() == 400
     expect avoid(bo, []).status() == 204
 
