@@ -1,5 +1,6 @@
 // These tests run the real server. scenes.tests has their helpers.
 import tasks
+import server/access_test { Customer }
 import server/db { Schema }
 import server/scenarios { anonymous, day, move_clock }
 import server/test_db
@@ -475,4 +476,84 @@ test "a substitution that races the finish is either on its bill or refused" {
     expect (billed, status) == (800, 201) or (billed, status) == (400, 409)
     expect store.shown_order().int_at("total_cents") == billed
   })
+}
+
+// ## Who may do what
+
+test "each job's routes refuse the other roles" {
+  with_server(() => {
+    store = store_with_missing_item()
+    callers = [
+      ("admin", admin()),
+      ("catalog", store.staff),
+      ("picker", store.picker),
+      ("shopper", store.shopper),
+    ]
+    for (method, path, allowed) in [
+      ("POST", "/accounts", "admin"),
+      ("POST", "/accounts/9/token", "admin"),
+      ("POST", "/ingredients", "catalog"),
+      ("PUT", "/ingredients/9", "catalog"),
+      ("POST", "/products", "catalog"),
+      ("PATCH", "/products/9", "catalog"),
+      ("POST", "/products/9/periods", "catalog"),
+      ("PATCH", "/periods/9", "catalog"),
+      ("DELETE", "/periods/9", "catalog"),
+      ("GET", "/restrictions", "shopper"),
+      ("PUT", "/restrictions", "shopper"),
+      ("POST", "/orders", "shopper"),
+      ("GET", "/orders", "shopper picker"),
+      ("GET", "/orders/9", "shopper picker"),
+      ("DELETE", "/substitutions/9", "shopper picker"),
+      ("PUT", "/items/9/missing", "picker"),
+      ("GET", "/items/9/offers", "picker"),
+      ("POST", "/items/9/substitutions", "picker"),
+      ("POST", "/orders/9/finish", "picker"),
+    ] {
+      expect anonymous().call(method, path, "").status() == 401
+      for (role, caller) in callers {
+        expect (caller.call(method, path, "").status() == 403) == not allowed.contains(role)
+      }
+    }
+  })
+}
+
+fn set_up_shopper(name: Str) -> Customer {
+  (shopper, staff, picker) = (
+    add_user(name, "shopper"),
+    add_user("cat of {name}", "catalog"),
+    add_user("pat of {name}", "picker"),
+  )
+  (avoided, harmless) = ("{name} seed", "{name} grain")
+  for ingredient in [avoided, harmless] { _ = add_ingredient(staff, ingredient) }
+  _ = avoid(shopper, [avoided])
+  original = add_steady_product(staff, "Original", harmless)
+  other = add_steady_product(staff, "Other", harmless)
+
+  for _ in 0..2 {
+    order = place_order(shopper, [(original, 3)])
+    item = order.int_at("items.0.id")
+    _ = report_missing(picker, item, 3)
+    store = Store { staff, shopper, picker, original, order: order.int_at("id"), item }
+    _ = store.substitute(other)
+    _ = shopper.delete("/substitutions/{store.substitute(other).int_at("id")}")
+  }
+
+  _ = shopper.get("/orders?after={shopper.get("/orders?limit=1").text_at("next")}")
+  Customer {
+    people: [shopper],
+    staff: [picker, staff, admin()],
+    staff_only: ["/accounts/*", "/periods/*", "/items/*", "POST /orders/:id/finish"],
+  }
+}
+
+// This finds each route by itself, and fails if one shopper can see or change another's data.
+test "each route keeps shoppers apart" {
+  set_time_limit(5m)
+  access_test.run(with_server, set_up_shopper, [
+    // The catalog is everyone's.
+    :shared("/ingredients/*"),
+    :shared("/products/*"),
+    :shared_input("POST /orders", "product_id"),
+  ])
 }
