@@ -289,7 +289,7 @@ test "offers go by size, then price, and none is charged above the original" {
   })
 }
 
-test "each product is judged by its own recipes, past the end of a batch" {
+test "each product is judged by its own recipes" {
   with_server(() => {
     store = store_with_missing_item()
     for at in 0..13 {

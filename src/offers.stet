@@ -21,9 +21,6 @@ pub fn add_routes(edit router: http.Router<Text>) {
   router.query("GET /items/:id/offers", list_offers)
 }
 
-// Only this many products' recipes are in memory at once, however large the category is.
-const products_per_batch = 10
-
 pub data MissingItem { item: Item, original: Product, avoided: Set<Text> }
 
 // Fails with 409 unless the item has been reported missing.
@@ -70,19 +67,19 @@ fn list_offers(picker: Picker, edit tx: Tx, id: Int) -> Offers {
   today = calendar.today()
   alike = tx.all<Product>("select * from {candidates(picker, missing)} order by id")
 
+  // One product's recipes can run to megabytes. Reading ten at once overran a request's CPU time.
   var suitable = List<Offer>()
-  for batch in alike.chunks(products_per_batch) {
-    for at, history in periods.histories(edit tx, batch) {
-      clearance = screening.screen(history, missing.avoided, today.day_number()) else continue
-      details = batch[at].details.value
-      suitable.push(Offer {
-        product_id: batch[at].id.value,
-        name: details.name,
-        size: details.size,
-        price: details.price_cents,
-        clearance,
-      })
-    }
+  for product in alike {
+    history = periods.history(edit tx, product)
+    clearance = screening.screen(history, missing.avoided, today.day_number()) else continue
+    details = product.details.value
+    suitable.push(Offer {
+      product_id: product.id.value,
+      name: details.name,
+      size: details.size,
+      price: details.price_cents,
+      clearance,
+    })
   }
 
   ranked = ranking.rank(suitable, missing.original.details.value.size)

@@ -39,13 +39,15 @@ Details is Row
 data Period is Json, Row { id: Id<Periods>, product_id: Int, details: Flat<Details> }
 data Listing is Json { items: List<Period> }
 
+fn periods_of(edit tx: Tx, product: Product) -> List<Period> {
+  tx.all<Period>(
+    "select * from {access.periods()} where product_id = {product.id} order by made_from, id"
+  )
+}
+
 fn list_periods(_: SignedIn<Text>, edit tx: Tx, id: Int) -> Listing {
   product = products.find(edit tx, id)
-  Listing {
-    items: tx.all<Period>(
-      "select * from {access.periods()} where product_id = {product.id} order by made_from, id"
-    ),
-  }
+  Listing { items: periods_of(edit tx, product) }
 }
 
 // Returns the details as they're stored, or fails with 400.
@@ -101,24 +103,14 @@ fn remove_period(staff: Cataloger, edit tx: Tx, id: Int) {
 
 // ## What's on the shelf
 
-// Returns each product's history, in the same order.
-pub fn histories(edit tx: Tx, wanted: [Product]) -> List<History> {
-  ids = wanted.map(product => product.id.value)
-  recorded = tx.all<Period>(
-    "select * from {access.periods()} where product_id = any({ids}) order by made_from, id"
-  )
-
-  wanted.map(product => {
-    details = product.details.value
-    History {
-      first_made: details.first_made_on.map(date => date.day_number()),
-      last_made: details.last_made_on.map(date => date.day_number()),
-      longest_shelf_life: details.longest_shelf_life_days,
-      periods: recorded.filter_map(period => {
-        if period.product_id == product.id.value { period.details.value.in_days() } else { none }
-      }),
-    }
-  })
+pub fn history(edit tx: Tx, product: Product) -> History {
+  details = product.details.value
+  History {
+    first_made: details.first_made_on.map(date => date.day_number()),
+    last_made: details.last_made_on.map(date => date.day_number()),
+    longest_shelf_life: details.longest_shelf_life_days,
+    periods: periods_of(edit tx, product).map(period => period.details.value.in_days()),
+  }
 }
 
 fn Details.in_days(self) -> shelf.Period {
@@ -136,9 +128,9 @@ Version is Json { writes_null = true }
 data OnSale is Json { today: Date, versions: List<Version> }
 
 fn list_versions(_: SignedIn<Text>, edit tx: Tx, id: Int) -> OnSale {
-  history = histories(edit tx, [products.find(edit tx, id)])[0]
+  product = products.find(edit tx, id)
   today = calendar.today()
-  versions = history.versions_on_sale(today.day_number()).map(version => {
+  versions = history(edit tx, product).versions_on_sale(today.day_number()).map(version => {
     Version {
       printed_dates: calendar.date_range(version.printed),
       ingredients: version.ingredients,

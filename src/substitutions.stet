@@ -81,7 +81,7 @@ fn refusal(
 ) -> Refusal? {
   claim if succeeds and result is none { screening.Clearance.accepts returned true }
 
-  history = periods.histories(edit tx, [product])[0]
+  history = periods.history(edit tx, product)
   clearance = screening.screen(history, avoided, day.day_number()) else return :not_suitable
   if clearance.accepts(printed.map(date => date.day_number())) { return none }
   if printed is none { :date_needed } else { :date_not_safe }

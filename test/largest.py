@@ -1,0 +1,140 @@
+#!/usr/bin/env python3
+"""Runs the built server on the largest requests that its limits allow, and on a large category."""
+import datetime
+import http.client
+import json
+import os
+import subprocess
+import time
+
+ADMIN = "the-admin-token-for-this-script"
+TODAY = datetime.datetime.now(datetime.timezone.utc).date()
+MOST_CENTS = 100_000_000
+
+
+def call(token, method, path, body=None, status=None):
+    connection = http.client.HTTPConnection("127.0.0.1", int(os.environ["PORT"]), timeout=60)
+    headers = {"authorization": f"Bearer {token}", "content-type": "application/json"}
+    began = time.monotonic()
+    connection.request(method, path, None if body is None else json.dumps(body), headers)
+    reply = connection.getresponse()
+    text = reply.read()
+    connection.close()
+    seconds = time.monotonic() - began
+    if seconds > 0.1:
+        print(f"{method} {path}: {seconds:.2f} s")
+    assert (reply.status == status if status else reply.status < 300), (path, reply.status, text)
+    return json.loads(text) if text else None
+
+
+def wait_until_up():
+    for _ in range(600):
+        try:
+            return call(ADMIN, "GET", "/products")
+        except ConnectionError:
+            time.sleep(0.1)
+    raise AssertionError("the server didn't start")
+
+
+def add_user(role):
+    account = call(ADMIN, "POST", "/accounts", {"name": role, "role": role})
+    return call(ADMIN, "POST", f"/accounts/{account['id']}/token")["token"]
+
+
+def days_ago(days):
+    return str(TODAY - datetime.timedelta(days))
+
+
+def add_product(staff, category, size):
+    return call(staff, "POST", "/products", {
+        "name": "n" * 200, "category": category, "size": size, "unit": "g",
+        "price_cents": MOST_CENTS, "longest_shelf_life_days": 36_500,
+        "first_made_on": days_ago(200),
+    })["id"]
+
+
+def add_period(staff, product, first, last, ingredients, status=None):
+    call(staff, "POST", f"/products/{product}/periods", {
+        "made_from": first, "made_through": last, "shelf_life_days": 36_500,
+        "ingredients": ingredients,
+    }, status)
+
+
+def order_and_miss(shopper, picker, products):
+    items = [{"product_id": product, "quantity": 1_000} for product in products]
+    order = call(shopper, "POST", "/orders", {"items": items})
+    for item in order["items"]:
+        call(picker, "PUT", f"/items/{item['id']}/missing", {"quantity": 1_000})
+    return order
+
+
+def longest_histories(staff, shopper, picker, harmless, avoided):
+    """Ten products have the most periods, and every other period is ruled out."""
+    products = [add_product(staff, "long", 1) for _ in range(11)]
+    for product in products[1:]:
+        for at in range(100):
+            last = days_ago(199 - 2 * at) if at < 99 else None
+            recipe = harmless if at % 2 else harmless[1:] + avoided[:1]
+            add_period(staff, product, days_ago(200 - 2 * at), last, recipe)
+    add_period(staff, products[1], days_ago(1), None, harmless, status=409)
+    assert len(call(staff, "GET", f"/products/{products[1]}/periods")["items"]) == 100
+    assert len(call(staff, "GET", f"/products/{products[1]}/versions")["versions"]) == 100
+
+    item = order_and_miss(shopper, picker, products[:1])["items"][0]["id"]
+    offers = call(picker, "GET", f"/items/{item}/offers")["offers"]
+    assert len(offers) == 10
+    assert all(offer["needs_date_check"] and len(offer["safe_dates"]) == 50 for offer in offers)
+
+
+def largest_order(staff, shopper, picker, harmless):
+    """Every package of the largest order is replaced, from a category of 2,000 products."""
+    products = [add_product(staff, "wide", size) for size in range(1, 2_001)]
+    for product in products:
+        add_period(staff, product, days_ago(200), None, harmless[:40])
+    order = order_and_miss(shopper, picker, products[:500])
+
+    offers = call(picker, "GET", f"/items/{order['items'][0]['id']}/offers")["offers"]
+    assert [offer["product_id"] for offer in offers] == products[500:]
+    for item, product in zip(order["items"], products[500:]):
+        choice = {"product_id": product, "quantity": 1_000}
+        call(picker, "POST", f"/items/{item['id']}/substitutions", choice)
+    finished = call(picker, "POST", f"/orders/{order['id']}/finish")
+    assert finished["total_cents"] == 500 * 1_000 * MOST_CENTS
+
+
+def most_orders(staff):
+    shopper = add_user("shopper")
+    order = {"items": [{"product_id": add_product(staff, "other", 1), "quantity": 1}]}
+    for _ in range(100):
+        call(shopper, "POST", "/orders", order)
+    call(shopper, "POST", "/orders", order, status=409)
+
+
+def run():
+    wait_until_up()
+    staff, shopper, picker = add_user("catalog"), add_user("shopper"), add_user("picker")
+    names = [f"{at:04}".ljust(100, "x") for at in range(1_000)]
+    for name in names:
+        call(staff, "POST", "/ingredients", {"name": name, "contains": []})
+    harmless, avoided = names[:500], names[500:]
+    call(staff, "POST", "/ingredients", {"name": "everything", "contains": avoided})
+    call(shopper, "PUT", "/restrictions", {"avoids": avoided})
+
+    longest_histories(staff, shopper, picker, harmless, avoided)
+    largest_order(staff, shopper, picker, harmless)
+    most_orders(staff)
+
+
+settings = dict(os.environ, ADMIN_TOKEN=ADMIN, STORE_TIME_ZONE="Nowhere/At_All")
+refused = subprocess.run([os.environ["PROGRAM"]], env=settings, capture_output=True, timeout=30)
+assert refused.returncode == 2 and b"STORE_TIME_ZONE" in refused.stderr, refused
+
+with open("server.log", "w") as log:
+    server = subprocess.Popen(
+        [os.environ["PROGRAM"]], env=dict(settings, STORE_TIME_ZONE="UTC"), stderr=log
+    )
+    try:
+        run()
+    finally:
+        server.terminate()
+        server.wait()
