@@ -22,6 +22,9 @@ pub fn add_routes(edit router: http.Router<Text>) {
   router.change("POST /orders/:id/finish", finish)
 }
 
+// Finishing an order screens them all in one request.
+const max_substitutions_per_order = 2_000
+
 // Packages with different dates are recorded separately.
 data Choice is Json { product_id: Int, quantity: Quantity, printed_date: Date? = none }
 
@@ -38,7 +41,19 @@ fn substitute(picker: Picker, edit tx: Tx, id: Int, choice: Choice) -> Created<S
     fail reason.error()
   }
 
+  if count_in_order(picker, edit tx, missing.item.order_id) >= max_substitutions_per_order {
+    fail error.conflict("That order has too many substitutions.", code: "too_many_substitutions")
+  }
+
   Created(save(picker, edit tx, missing.item, product, choice, today).view(missing.item))
+}
+
+fn count_in_order(picker: Picker, edit tx: Tx, order_id: Int) -> Int {
+  row.required(tx.one<Int>("""
+    select count(*) from {access.substitutions(picker.party())}
+    where item_id in (
+      select order_item.id from {access.items(picker.party())} where order_item.order_id = {order_id})
+    """))
 }
 
 fn save(

@@ -87,8 +87,8 @@ def longest_histories(staff, shopper, picker, harmless, avoided):
 
 
 def largest_order(staff, shopper, picker, harmless):
-    """Every package of the largest order is replaced, from a category of 2,000 products."""
-    products = [add_product(staff, "wide", size) for size in range(1, 2_001)]
+    """Every package of the largest order is replaced, from a category of 1,000 products."""
+    products = [add_product(staff, "wide", size) for size in range(1, 1_001)]
     for product in products:
         add_period(staff, product, days_ago(200), None, harmless[:40])
     order = order_and_miss(shopper, picker, products[:500])
@@ -96,8 +96,11 @@ def largest_order(staff, shopper, picker, harmless):
     offers = call(picker, "GET", f"/items/{order['items'][0]['id']}/offers")["offers"]
     assert [offer["product_id"] for offer in offers] == products[500:]
     for item, product in zip(order["items"], products[500:]):
-        choice = {"product_id": product, "quantity": 1_000}
-        call(picker, "POST", f"/items/{item['id']}/substitutions", choice)
+        path = f"/items/{item['id']}/substitutions"
+        choice = {"product_id": product, "quantity": 250}
+        for _ in range(4):
+            call(picker, "POST", path, choice)
+    assert call(picker, "POST", path, choice, status=409)["code"] == "too_many_substitutions"
     finished = call(picker, "POST", f"/orders/{order['id']}/finish")
     assert finished["total_cents"] == 500 * 1_000 * MOST_CENTS
 
