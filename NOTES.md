@@ -10,6 +10,8 @@
 - **Does "unknown ingredients never pass" hold for a shopper who avoids nothing?** We take "never"
   at its word.
 - **Can two small packages replace a large one?** We say no: one package replaces one package.
+- **Could a package past its date still be on the shelf?** We assume that the store has pulled it. A
+  picker who's asked for no date check isn't warned about those.
 
 ## Rules that must always hold
 1. I'm offered a substitute with no date check only if every version that could be on sale is free
@@ -20,3 +22,30 @@
 4. I never pay a cent more than I would have for what I ordered.
 5. A suitable replacement isn't kept from me, and the nearest in size comes first, then the cheapest.
 6. No other shopper sees or changes my order or what I avoid, and only catalog staff change recipes.
+
+## Other rules
+- A package's printed date is the day it was made plus its shelf life. It's on sale through that
+  date, in the store's time zone, and from the day that it's made.
+- Periods may overlap, and both versions then count. So a new period doesn't end the one before it.
+- Days before a product's `first_made_on` or after its `last_made_on` made nothing. Any other day
+  that no period covers is unrecorded, so ending a period without starting another stops all offers
+  of that product, until `last_made_on` is set.
+- A period can't lie outside those days, or keep longer than its product's longest shelf life.
+- An empty list of ingredients is refused. Unknown ones are null.
+- Ingredients and categories are compared without regard to case or surrounding spaces, and are shown
+  in lower case. An ingredient is never renamed or removed.
+- Avoiding an ingredient rules out whatever contains it, at any depth, but not the other way round.
+- A replacement has the same category and unit, is for sale, and isn't missing in the same order.
+  Stock isn't tracked otherwise, and no size is too far off to be listed.
+- Between offers that are as near in size and cost the same, the larger comes first, then the one
+  that was added to the catalog first.
+- A date that the picker sends has to be a safe one, even if no date check was asked for.
+- An item's price is fixed when it's ordered, and a substitute's when it's recorded. A missing
+  package that isn't replaced is free. A saving on one substitute doesn't go toward another.
+- A shopper's restrictions as they are now apply to all of their open orders. Pickers aren't shown
+  them. Any picker may work on any order.
+- An order can't be finished while it has a substitute that no longer passes, as judged for the day
+  it was picked. Nothing is screened after that, and what the shopper ordered themselves never is.
+- Limits: 64 KiB in a request, 500 names in a list, 100 periods for a product, 100 years of shelf
+  life, $1,000,000 for a package, 100 open orders for a shopper, and in an order 500 items of up to
+  1,000 packages each, and 2,000 substitutions.

@@ -1,4 +1,102 @@
 # Substitutes With Changing Recipes
 
 A grocery substitution service, on HTTP and Postgres. Before it offers a replacement for a missing
-item, it checks every recipe version that might still be on the shelf.
+item, it checks every recipe version that might still be on the shelf. Where versions differ, it
+tells the picker which printed expiration dates meet the shopper's restrictions.
+
+## Running it
+Postgres 14 or later has to be installed. This builds the server, and runs it at
+http://127.0.0.1:8080 on a development database:
+
+    export ADMIN_TOKEN=$(openssl rand -hex 16) STORE_TIME_ZONE=America/Chicago
+    stet build
+    kit/bin/with-database tmp/main &
+
+For a database of your own, set DATABASE_URL. HOST and PORT say where to listen, and HOSTS which
+names to answer to. Any number of copies can share a database.
+
+## An example
+In the same shell, with an empty database. Granola B dropped whey ten days ago, and Ann avoids milk.
+
+    api() { curl -s -X "$2" "127.0.0.1:8080$3" -H "Authorization: Bearer $1" \
+      -H 'Content-Type: application/json' -d "${4:-}"; echo; }
+    account() {
+      id=$(api $ADMIN_TOKEN POST /accounts "{\"name\":\"$1\",\"role\":\"$2\"}" | tr -dc 0-9)
+      api $ADMIN_TOKEN POST /accounts/$id/token | cut -d'"' -f4
+    }
+    cat=$(account Cat catalog) ann=$(account Ann shopper) pat=$(account Pat picker)
+
+    api $cat POST /ingredients '{"name":"oats","contains":[]}'
+    api $cat POST /ingredients '{"name":"milk","contains":[]}'
+    api $cat POST /ingredients '{"name":"whey","contains":["milk"]}'
+    kind='"category":"granola","size":500,"unit":"g","longest_shelf_life_days":30'
+    api $cat POST /products '{"name":"Granola A","price_cents":400,'$kind'}'
+    api $cat POST /products '{"name":"Granola B","price_cents":450,'$kind'}'
+    api $cat POST /products/2/periods '{"made_from":"2020-01-01","shelf_life_days":30,
+      "made_through":"'$(date -I -d '-11 days')'","ingredients":["oats","whey"]}'
+    api $cat POST /products/2/periods '{"made_from":"'$(date -I -d '-10 days')'",
+      "shelf_life_days":30,"ingredients":["oats"]}'
+
+    api $ann PUT /restrictions '{"avoids":["milk"]}'
+    api $ann POST /orders '{"items":[{"product_id":1,"quantity":1}]}'
+
+    api $pat PUT /items/1/missing '{"quantity":1}'
+    api $pat GET /items/1/offers
+    api $pat POST /items/1/substitutions '{"product_id":2,"quantity":1,
+      "printed_date":"'$(date -I -d '+25 days')'"}'
+    api $pat POST /orders/1/finish
+
+On January 6, 2027, the offer is this, and Ann pays 400 cents:
+
+    {"product_id":2,"name":"Granola B","size":500,"unit":"g","price_cents":450,"charge_cents":400,
+     "needs_date_check":true,"safe_dates":[{"from":"2027-01-26","through":"2027-02-05"}]}
+
+## Routes
+Callers send a bearer token. Every date range includes both ends, and a price is for one package.
+Fields with a `?` may be left out. The lists of ingredients, products and orders come in pages: pass
+a reply's `next` as `after`. A write that's repeated with the same `Idempotency-Key` is done once.
+
+| Who | Route | Body, or what it does |
+|-|-|-|
+| admin | `POST /accounts` | `name`, and a `role`: shopper, picker, catalog or admin |
+| admin | `POST /accounts/:id/token` | Makes a token, and ends the last one. It ignores `Idempotency-Key` |
+| catalog | `POST /ingredients` | `name`, and the ingredients that it `contains` |
+| catalog | `PUT /ingredients/:id` | `contains` |
+| catalog | `POST /products`, `PATCH /products/:id` | `name`, `category`, `size`, `unit` (g, ml or count), `price_cents`, `longest_shelf_life_days`, `is_for_sale?`, `first_made_on?`, `last_made_on?` |
+| catalog | `POST /products/:id/periods`, `PATCH /periods/:id` | `made_from`, `made_through?` (null while it's still made), `shelf_life_days`, `ingredients?` (null if unknown) |
+| catalog | `DELETE /periods/:id` | Removes a period |
+| any role | `GET /ingredients?search=`, `/products?category=`, `/products/:id`, `/products/:id/periods` | Reads the catalog |
+| any role | `GET /products/:id/versions` | The versions that could be on sale today, with their printed dates |
+| shopper | `GET /restrictions`, `PUT /restrictions` | `avoids`, a list of ingredients |
+| shopper | `POST /orders` | `items`, each with a `product_id` and a `quantity` |
+| shopper, picker | `GET /orders?status=`, `GET /orders/:id` | Orders, which are open or finished, and each one's bill |
+| picker | `PUT /items/:id/missing` | The `quantity` that's missing |
+| picker | `GET /items/:id/offers` | Suitable replacements, best first |
+| picker | `POST /items/:id/substitutions` | `product_id`, `quantity`, `printed_date?` |
+| shopper, picker | `DELETE /substitutions/:id` | Declines or undoes one |
+| picker | `POST /orders/:id/finish` | Screens the substitutes once more, and fixes the bill |
+
+NOTES.md has the finer rules, and the questions that the spec left open.
+
+## What's proved, and what isn't
+**Proved,** for any production periods, any set of ingredients to avoid and any day:
+- Screening passes a product with no date check only if every version that could be on sale has
+  known ingredients, and none from that set. It asks for a date check only if some version fails.
+- The safe dates are exactly those that could be on a suitable package and on no unsuitable one. A
+  product passes if and only if it has such a date.
+- Screening never accepts a package with unknown ingredients, one made on an unrecorded day, or a
+  printed date that's past.
+- Ranking drops no offer, and orders them by nearness in size, then by price.
+- An order's total is at most its items' quantities times their prices. Each substitute is charged
+  the lower of its own price and the item's.
+- The route that records a substitution saves it only after a screening has accepted a package.
+
+**Checked as it runs,** by the database: no more packages are replaced than are missing, a finished
+order's missing counts and substitutions don't change, and periods agree with their product's dates
+and longest shelf life.
+
+**Only tested:** all that feeds those rules or shows their answers. That includes loading the right
+periods, restrictions and prices, following what each ingredient contains, the store's date, choosing
+candidates, the last check when an order is finished, who may see and do what, races and retries.
+Screening is also compared with a slow model that makes every package, and test/largest.py sends the
+largest requests to the built server.
