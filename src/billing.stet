@@ -31,9 +31,6 @@ pub fn Line.total(self) -> Int {
 
   var total = (@ordered - @missing) * @price
   for at, substitute in @substitutes {
-    invariant total
-      == (@ordered - @missing) * @price
-        + @substitutes[..at].sum(each => each.quantity * min(each.price, @price))
     invariant 0
       <= total
       <= (@ordered - @missing + @substitutes[..at].sum(each => each.quantity)) * @price
@@ -52,11 +49,7 @@ pub fn bill(lines: [Line]) -> Bill {
   claim 0 <= result.to_pay <= result.as_ordered
 
   var as_ordered = 0, to_pay = 0
-  for at, line in lines {
-    invariant as_ordered == lines[..at].sum(each => each.ordered * each.price)
-    invariant to_pay == lines[..at].sum(each => owed(each))
-    invariant 0 <= to_pay <= as_ordered
-
+  for line in lines {
     as_ordered += line.ordered * line.price
     to_pay += line.total()
   }

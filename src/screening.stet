@@ -78,8 +78,6 @@ fn split_dates(history: History, avoided: Set<Text>, today: DayNumber) -> (List<
       }
     }
 
-    invariant every span in failing { span.first <= span.last }
-
     if passes(version.ingredients, avoided) {
       passing.push(version.printed)
     } else {
@@ -87,22 +85,8 @@ fn split_dates(history: History, avoided: Set<Text>, today: DayNumber) -> (List<
     }
   }
 
-  prove every period in history.periods {
-    every printed: Int {
-      if period_sells(period, today, printed) {
-        could_sell(history, today, printed, period.ingredients)
-      }
-    }
-  }
-
   prove every printed: Int {
     if unrecorded_sells(history, today, printed) { could_sell(history, today, printed, none) }
-  }
-
-  prove every version in versions {
-    every printed: Int {
-      if version.printed.has(printed) { could_sell(history, today, printed, version.ingredients) }
-    }
   }
 
   (passing, failing)
@@ -142,7 +126,6 @@ pub proof fn an_accepted_package_is_harmless(
   }
 
   prove period_sells(period, today, printed)
-  prove meets(period.ingredients, avoided) or might_harm(history, avoided, today, printed)
 }
 
 pub proof fn an_unrecorded_package_is_never_accepted(

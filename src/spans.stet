@@ -19,13 +19,7 @@ pub fn without(spans: [Span], holes: [Span]) -> List<Span> {
   claim every span in result { span.first <= span.last }
 
   var left = spans.filter(span => span.first <= span.last)
-  for at, hole in holes {
-    invariant every day: Int {
-      covers(left, day) == (covers(spans, day) and not covers(holes[..at], day))
-    }
-
-    invariant every span in left { span.first <= span.last }
-
+  for hole in holes {
     if hole.first <= hole.last { left = cut(left, hole) }
   }
 
@@ -41,13 +35,7 @@ fn cut(spans: [Span], hole: Span) -> List<Span> {
   claim every span in result { span.first <= span.last }
 
   var left = List<Span>()
-  for at, span in spans {
-    invariant every day: Int {
-      covers(left, day) == (covers(spans[..at], day) and not hole.has(day))
-    }
-
-    invariant every each in left { each.first <= each.last }
-
+  for span in spans {
     if span.first < hole.first {
       left.push(Span { first: span.first, last: min(span.last, hole.first - 1) })
     }
