@@ -270,6 +270,42 @@ test "the picker is told which dates to look for, until the old version is out o
   })
 }
 
+test "the dates of a bad recipe that lies between two good ones aren't shown, or accepted" {
+  with_server(() => {
+    store = store_with_missing_item()
+    twice = add_product(store.staff, "Changed twice")
+    _ = add_period(store.staff, twice, "2026-01-01", "2027-02-05", "oats")
+    _ = add_period(store.staff, twice, "2027-02-06", "2027-02-15", "oats,whey")
+    _ = add_period(store.staff, twice, "2027-02-16", none, "oats")
+    expect store.offers().json_at("offers.0.safe_dates")
+      == `[{"from":"2027-03-01","through":"2027-03-07"},{"from":"2027-03-18","through":"2027-03-31"}]`
+
+    for printed in ["2027-03-08", "2027-03-17"] {
+      expect store.substitute(twice, printed: printed).text_at("code") == "date_not_safe"
+    }
+
+    for printed in ["2027-03-07", "2027-03-18"] {
+      expect store.substitute(twice, printed: printed).status() == 201
+    }
+  })
+}
+
+test "each version has its own shelf life, and unrecorded days have the longest" {
+  with_server(() => {
+    store = store_with_missing_item()
+    crunch = add_product(store.staff, "Crunch")
+    old_recipe =
+      add_period(store.staff, crunch, "2026-01-01", "2027-02-04", "whey", 26).int_at("id")
+    _ = add_period(store.staff, crunch, "2027-02-05", none, "oats", 10)
+    expect store.offers().json_at("offers.0.safe_dates")
+      == `[{"from":"2027-03-03","through":"2027-03-11"}]`
+
+    _ = store.staff.delete("/periods/{old_recipe}")
+    expect store.offers().json_at("offers.0.safe_dates")
+      == `[{"from":"2027-03-07","through":"2027-03-11"}]`
+  })
+}
+
 test "offers go by size, then price, and none is charged above the original" {
   with_server(() => {
     store = store_with_missing_item()
@@ -458,6 +494,47 @@ test "a corrected recipe counts against a package that was picked on its last da
     _ = add_period(store.staff, plain, "2027-01-30", "2027-01-30", "milk")
     expect store.offers().json_at("offers.0.needs_date_check") == "false"
     expect store.finish().text_at("code") == "no_longer_suitable"
+  })
+}
+
+test "a package whose date was read is checked again, by that date" {
+  with_server(() => {
+    store = store_with_missing_item()
+    changed = add_changed_product(store.staff, "Changed")
+    old_recipe = store.staff.get("/products/{changed}/periods").int_at("items.0.id")
+    early = store.substitute(changed, printed: "2027-03-13").int_at("id")
+    expect store.substitute(changed, printed: "2027-03-14").status() == 201
+
+    // The old recipe was made for one more day, so its packages are dated through March 13.
+    _ = store.staff.patch("/periods/{old_recipe}", `{"made_through":"2027-02-11"}`)
+    expect store.finish().text_at("error") == "Take out substitution {early} first."
+    expect store.shown_order().text_at("status") == "open"
+    _ = store.picker.delete("/substitutions/{early}")
+    expect store.finish().text_at("status") == "finished"
+  })
+}
+
+test "every substitute is checked again, wherever it is in the order" {
+  with_server(() => {
+    store = store_with_missing_item()
+    (plain, nutty) = (
+      add_steady_product(store.staff, "Plain", "oats"),
+      add_steady_product(store.staff, "Nutty", "peanuts"),
+    )
+
+    order =
+      place_order(store.shopper, [(store.original, 2), (add_product(store.staff, "Other"), 2)])
+    nutty_at = each(0..4)
+    taken = List.filled_by(4, at => {
+      item = order.int_at("items.{at / 2}.id")
+      _ = report_missing(store.picker, item, 2)
+      Store { ..copy store, item }.substitute(if at == nutty_at { nutty } else { plain })
+        .int_at("id")
+    })
+
+    _ = avoid(store.shopper, ["peanuts"])
+    expect Store { ..store, order: order.int_at("id") }.finish().text_at("error")
+      == "Take out substitution {taken[nutty_at]} first."
   })
 }
 

@@ -44,15 +44,22 @@ pub fn add_product(staff: TestClient, name: Str, grams: Int = 500, cents: Int = 
 data NewPeriod is Json {
   made_from: Text,
   made_through: Text?,
-  shelf_life_days: Int = 30,
+  shelf_life_days: Int,
   ingredients: List<Text>?,
 }
 
 // `recipe` has commas between its ingredients, or is "?" if they're unknown.
-pub fn add_period(staff: TestClient, product: Int, from: Str, through: Str?, recipe: Str) -> Reply {
+pub fn add_period(
+  staff: TestClient,
+  product: Int,
+  from: Str,
+  through: Str?,
+  recipe: Str,
+  shelf_life_days: Int = 30,
+) -> Reply {
   names: List<Text> = recipe.split(',').map(name => copy name)
   ingredients = if recipe == "?" { none } else { some(names) }
-  period = NewPeriod { made_from: from, made_through: through, ingredients }
+  period = NewPeriod { made_from: from, made_through: through, shelf_life_days, ingredients }
   staff.post("/products/{product}/periods", json.encode(period))
 }
 
