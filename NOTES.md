@@ -30,7 +30,8 @@
 - Days before a product's `first_made_on` or after its `last_made_on` made nothing. Any other day
   that no period covers is unrecorded, so ending a period without starting another stops all offers
   of that product, until `last_made_on` is set.
-- A period can't lie outside those days, or keep longer than its product's longest shelf life.
+- A period can't lie outside those days, or keep longer than its product's longest shelf life. One
+  that's left open ends on `last_made_on`, so staff have to clear that if production starts again.
 - An empty list of ingredients is refused. Unknown ones are null.
 - Ingredients and categories are compared without regard to case or surrounding spaces, and are shown
   in lower case. An ingredient is never renamed or removed.

@@ -306,6 +306,20 @@ test "each version has its own shelf life, and unrecorded days have the longest"
   })
 }
 
+test "a period that was left open ends on its product's last day" {
+  with_server(() => {
+    store = store_with_missing_item()
+    gone = add_steady_product(store.staff, "Gone", "oats")
+    expect store.staff.patch("/products/{gone}", `{"last_made_on":"2027-01-30"}`).status() == 200
+    expect store.offers().json_at("offers.0.safe_dates")
+      == `[{"from":"2027-03-01","through":"2027-03-01"}]`
+
+    move_clock(day)  // Every package of it is now out of date.
+    expect store.offered_names().is_empty()
+    expect store.substitute(gone).text_at("code") == "not_suitable"
+  })
+}
+
 test "offers go by size, then price, and none is charged above the original" {
   with_server(() => {
     store = store_with_missing_item()
