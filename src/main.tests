@@ -8,6 +8,7 @@ import ./scenes {
   Store, add_cataloger, add_changed_product, add_steady_product, store_with_missing_item,
   add_ingredient, add_period, add_product, add_user, admin, avoid, place_order, report_missing,
 }
+import ./trial
 
 with scenarios
 with Keys, KeyChecks = scenes.server_keys()
@@ -567,6 +568,26 @@ test "a substitution that races the finish is either on its bill or refused" {
     expect (billed, status) == (800, 201) or (billed, status) == (400, 409)
     expect store.shown_order().int_at("total_cents") == billed
   })
+}
+
+// ## Against a plain model
+
+test "the offers, refusals and bills of a long run agree with a plain model's" {
+  set_time_limit(5m)
+  with_server(() => {
+    seen = trial.run(1, 600)
+    for answer in [
+      "no date check", "date check", "several ranges", "not_a_replacement", "not_suitable",
+      "date_needed", "date_not_safe", "dearer", "no dearer", "dated taken out", "undated taken out",
+    ] {
+      expect seen.has(answer)
+    }
+  })
+}
+
+test "the offers, refusals and bills of any drawn store agree with a plain model's" (seed: u64) {
+  set_time_limit(5m)
+  with_server(() => { _ = trial.run(seed, 40) })
 }
 
 // ## Who may do what

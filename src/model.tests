@@ -1,0 +1,225 @@
+// A slow model of the whole service, written from SPEC.md and NOTES.md. It makes every package, and
+// then looks at each. It imports none of the service's code, and has to stay that way.
+import json { Json }
+import time { Date }
+
+// A day is counted from the one on which a scene begins.
+pub fn date(day: Int) -> Date {
+  Date { year: 2027, month: 3, day: 1 }.plus_days(day) else panic("a trial's days are few")
+}
+
+pub data Period { id: Int, from: Int, through: Int?, shelf_life: Int, recipe: List<Text>? }
+
+pub data Product {
+  id: Int,
+  category: Text,
+  unit: Text,
+  size: Int,
+  price: Int,
+  is_for_sale: Bool,
+  longest_shelf_life: Int,
+  first_made: Int?,
+  last_made: Int?,
+  periods: List<Period>,
+}
+
+pub data Pick { id: Int, product_id: Int, quantity: Int, price: Int, printed: Int?, day: Int }
+
+pub data Item {
+  id: Int,
+  product_id: Int,
+  quantity: Int,
+  price: Int,
+  missing: Int = 0,
+  picks: List<Pick> = [],
+}
+
+pub data Order { id: Int, shopper: Int, items: List<Item>, is_finished: Bool = false }
+
+pub data Model {
+  today: Int = 0,
+  contains: Map<Text, List<Text>> = Map(),
+  avoids: List<List<Text>> = [[], []],  // for each shopper
+  products: List<Product> = [],
+  orders: List<Order> = [],
+}
+
+pub fn Model.product(self, id: Int) -> Product {
+  @products.first_where(product => product.id == id) else panic("no product is removed")
+}
+
+pub fn Product.agrees_with_periods(self) -> Bool {
+  @periods.all(period => {
+    ends = [period.from, period.through else period.from]
+    period.shelf_life <= @longest_shelf_life and ends.all(day => @may_be_made_on(day))
+  })
+}
+
+fn Product.may_be_made_on(self, day: Int) -> Bool {
+  (@first_made else day) <= day <= (@last_made else day)
+}
+
+// ## The shelf
+
+data Package { printed: Int, is_fine: Bool }
+
+// Everything that's in these ingredients, including themselves.
+fn Model.contents(self, recipe: [Text]) -> Set<Text> {
+  var found = Set.of(recipe)
+  for _ in 0..@contains.size {
+    for whole, parts in @contains {
+      if found.has(whole) { found.extend(parts) }
+    }
+  }
+
+  found
+}
+
+fn Model.packages(self, product: Product, shopper: Int, day: Int) -> List<Package> {
+  var all = List<Package>()
+  for made in day - product.longest_shelf_life..=day {
+    if not product.may_be_made_on(made) { continue }
+    going = product.periods.filter(period => period.from <= made <= (period.through else made))
+    for period in going {
+      is_fine = period.recipe is some(recipe)
+        and not @avoids[shopper].any(name => @contents(recipe).has(name))
+      all.push(Package { printed: made + period.shelf_life, is_fine })
+    }
+
+    if going.is_empty() {
+      for life in 0..=product.longest_shelf_life {
+        all.push(Package { printed: made + life, is_fine: false })
+      }
+    }
+  }
+
+  all.filter(package => package.printed >= day)
+}
+
+fn safe_days(packages: [Package]) -> List<Int> {
+  Set.of(packages.map(package => package.printed))
+    .keys()
+    .filter(day => packages.all(package => package.is_fine or package.printed != day))
+    .sorted()
+}
+
+// Returns the code that the server should refuse this package with, or none.
+pub fn Model.refusal(self, shopper: Int, pick: Pick) -> Text? {
+  packages = @packages(@product(pick.product_id), shopper, pick.day)
+  safe = safe_days(packages)
+  if safe.is_empty() { return "not_suitable" }
+  if pick.printed is some(day) {
+    if not safe.has(day) { return "date_not_safe" }
+  } else if packages.any(package => not package.is_fine) {
+    return "date_needed"
+  }
+
+  none
+}
+
+// ## Offers, as a reply has them
+
+pub data Range { from: Date, through: Date }
+
+pub data Offer {
+  product_id: Int,
+  size: Int,
+  unit: Text,
+  price_cents: Int,
+  charge_cents: Int,
+  needs_date_check: Bool,
+  safe_dates: List<Range>,
+}
+
+pub data Offers { today: Date, offers: List<Offer> }
+pub Offers is Json
+
+pub fn Model.can_replace(self, order: Order, item: Item, product: Product) -> Bool {
+  original = @product(item.product_id)
+  product.is_for_sale
+    and (product.category, product.unit) == (original.category, original.unit)
+    and not order.items.any(other => other.product_id == product.id and other.missing > 0)
+}
+
+pub fn Model.offers(self, order: Order, item: Item) -> Offers {
+  var offers = List<Offer>()
+  for product in @products {
+    packages = @packages(product, order.shopper, @today)
+    safe = safe_days(packages)
+    if safe.is_empty() or not @can_replace(order, item, product) { continue }
+
+    (firsts, lasts) =
+      (safe.filter(day => not safe.has(day - 1)), safe.filter(day => not safe.has(day + 1)))
+    offers.push(Offer {
+      product_id: product.id,
+      size: product.size,
+      unit: product.unit,
+      price_cents: product.price,
+      charge_cents: min(product.price, item.price),
+      needs_date_check: packages.any(package => not package.is_fine),
+      safe_dates: List.filled_by(firsts.size, at => {
+        Range { from: date(firsts[at]), through: date(lasts[at]) }
+      }),
+    })
+  }
+
+  wanted = @product(item.product_id).size
+  offers.sort_by(offer => {
+    ((offer.size - wanted).abs(), offer.price_cents, -offer.size, offer.product_id)
+  })
+
+  Offers { today: date(@today), offers }
+}
+
+// ## The bill, as a reply has it
+
+pub data Charge { id: Int, product_id: Int, quantity: Int, printed_date: Date?, charge_cents: Int }
+
+pub data Line {
+  id: Int,
+  product_id: Int,
+  quantity: Int,
+  price_cents: Int,
+  missing: Int,
+  substitutions: List<Charge>,
+  total_cents: Int,
+}
+
+pub data Bill { status: Text, items: List<Line>, as_ordered_cents: Int, total_cents: Int }
+pub Bill is Json
+
+// Adds up the packages in the bag, one by one.
+fn Item.line(self) -> Line {
+  var bag = List.filled(@quantity - @missing, @price), charges = List<Charge>()
+  for pick in @picks {
+    charge_cents = min(pick.price, @price)
+    bag.grow_by(pick.quantity, charge_cents)
+    charges.push(Charge {
+      id: pick.id,
+      product_id: pick.product_id,
+      quantity: pick.quantity,
+      printed_date: pick.printed.map(day => date(day)),
+      charge_cents,
+    })
+  }
+
+  Line {
+    id: @id,
+    product_id: @product_id,
+    quantity: @quantity,
+    price_cents: @price,
+    missing: @missing,
+    substitutions: charges,
+    total_cents: bag.sum(),
+  }
+}
+
+pub fn Order.bill(self) -> Bill {
+  lines = @items.map(item => item.line())
+  Bill {
+    status: if @is_finished { "finished" } else { "open" },
+    as_ordered_cents: @items.sum(item => item.quantity * item.price),
+    total_cents: lines.sum(line => line.total_cents),
+    items: lines,
+  }
+}

@@ -1,0 +1,315 @@
+// Takes drawn steps through the server's routes and through model.tests, and compares the two after
+// each. It draws from a seed, because generated records would seldom add up to a product that's
+// offered.
+import json { Json }
+import random
+import server/scenarios { Reply, TestClient, day, move_clock }
+import ./model { Item, Model, Order, Period, Pick, Product, date }
+import ./scenes { add_ingredient, add_user, avoid, place_order, report_missing }
+
+const names: List<Text> = ["a", "b", "c", "d", "e", "f", "g", "h"]
+
+type Trial {
+  rng: random.Rng,
+  staff: TestClient,
+  picker: TestClient,
+  shoppers: List<TestClient>,
+  ingredient_ids: List<Int>,
+  model: Model = Model {},
+  seen: Set<Text> = Set(),
+}
+
+// Returns the kinds of answer that came up, so that a test can tell that it wasn't an idle run.
+pub fn run(seed: u64, steps: Int) -> Set<Text> {
+  move_clock(19h)  // It's late evening in the store, so UTC's date is the wrong one.
+  staff = add_user("cat", "catalog")
+  var trial = Trial {
+    rng: random.new(seed),
+    picker: add_user("pat", "picker"),
+    shoppers: [add_user("ann", "shopper"), add_user("bo", "shopper")],
+    ingredient_ids: names.map(name => add_ingredient(staff, name).int_at("id")),
+    staff,
+  }
+
+  for _ in 0..4 { trial.link() }
+  for _ in 0..8 { trial.add_product() }
+  for shopper in 0..2 {
+    trial.restrict(shopper)
+    trial.place_order(shopper)
+  }
+
+  for _ in 0..steps { trial.step() }
+  for order in copy trial.model.orders { trial.compare(order) }
+  trial.seen
+}
+
+fn Trial.step(edit self) {
+  var at = @rng.below(@model.orders.size)
+  match @rng.below(10) {
+    0 => if @rng.chance(0.5) { @link() } else { @restrict(@rng.below(2)) }
+    1 => @change_product()
+    2 => @correct_period()
+    3 => {
+      move_clock(day)
+      @model.today += 1
+    }
+    else => at = @pick_order()
+  }
+
+  @compare(@model.orders[at])
+}
+
+fn Trial.compare(edit self, order: Order) {
+  expect json.decode<model.Bill>(@shoppers[order.shopper].get("/orders/{order.id}").body)
+    == order.bill()
+  for item in order.items.filter(item => item.missing > 0) {
+    expected = @model.offers(order, item)
+    expect json.decode<model.Offers>(@picker.get("/items/{item.id}/offers").body) == expected
+    for offer in expected.offers {
+      @seen.add(if offer.needs_date_check { "date check" } else { "no date check" })
+      if offer.safe_dates.size > 1 { @seen.add("several ranges") }
+    }
+  }
+}
+
+// ## The catalog and the restrictions
+
+fn Trial.one_of(edit self, choices: [Int]) -> Int { choices[@rng.below(choices.size)] }
+
+fn Trial.some_names(edit self, least: Int, most: Int) -> List<Text> {
+  @rng.sample(names, @rng.between(least, most))
+}
+
+fn Trial.link(edit self) {
+  (at, parts) = (@rng.below(names.size), @some_names(0, 2))
+  body = json.object().put("contains", parts).finish()
+  expect @staff.put("/ingredients/{@ingredient_ids[at]}", body).status() == 200
+  @model.contains[names[at]] = parts
+}
+
+fn Trial.restrict(edit self, shopper: Int) {
+  @model.avoids[shopper] = @some_names(0, 2)
+  expect avoid(@shoppers[shopper], @model.avoids[shopper]).status() == 204
+}
+
+fn product_body(product: Product) -> Text {
+  json.object()
+    .put("name", "Drawn")
+    .put("category", product.category)
+    .put("unit", product.unit)
+    .put("size", product.size)
+    .put("price_cents", product.price)
+    .put("is_for_sale", product.is_for_sale)
+    .put("longest_shelf_life_days", product.longest_shelf_life)
+    .put("first_made_on", product.first_made.map(made => date(made)))
+    .put("last_made_on", product.last_made.map(made => date(made)))
+    .finish()
+}
+
+fn period_body(period: Period) -> Text {
+  json.object()
+    .put("made_from", date(period.from))
+    .put("made_through", period.through.map(made => date(made)))
+    .put("shelf_life_days", period.shelf_life)
+    .put("ingredients", period.recipe)
+    .finish()
+}
+
+fn Trial.draw_period(edit self, from: Int, through: Int?, longest: Int) -> Period {
+  shelf_life = if @rng.chance(0.2) { @rng.between(0, longest) } else { longest - @rng.below(3) }
+  recipe = if @rng.chance(0.1) { none } else { some(@some_names(1, 2)) }
+  Period { id: 0, from, through, shelf_life, recipe }
+}
+
+// Its periods mostly follow on, with some overlaps and gaps.
+fn Trial.add_product(edit self) {
+  var from = -@rng.between(4, 16)
+  var product = Product {
+    id: 0,
+    category: if @rng.chance(0.1) { "soap" } else { "granola" },
+    unit: if @rng.chance(0.1) { "ml" } else { "g" },
+    size: @one_of([400, 500, 500, 600, 900]),
+    price: @one_of([0, 399, 400, 400, 401]),
+    is_for_sale: true,
+    longest_shelf_life: @rng.between(6, 14),
+    first_made: if @rng.chance(0.5) { from - @rng.below(2) } else { none },
+    last_made: none,
+    periods: [],
+  }
+
+  product.id = @staff.post("/products", product_body(product)).int_at("id")
+  for left in reverse 0..@rng.between(1, 5) {
+    last = from + @rng.between(1, 6)
+    through = if left == 0 and @rng.chance(0.9) { none } else { some(last) }
+    period = @draw_period(from, through, product.longest_shelf_life)
+    id = @staff.post("/products/{product.id}/periods", period_body(period)).int_at("id")
+    product.periods.push(Period { ..period, id })
+    from = last + @one_of([0, 1, 1, 1, 1, 2])
+  }
+
+  @model.products.push(product)
+}
+
+// The change is kept only if the product still agrees with its periods.
+fn Trial.settle(edit self, at: Int, take changed: Product, reply: Reply) {
+  expect reply.status() == if changed.agrees_with_periods() { 200 } else { 409 }
+  if changed.agrees_with_periods() { @model.products[at] = changed }
+}
+
+fn Trial.change_product(edit self) {
+  at = @rng.below(@model.products.size)
+  var product = @model.products[at]
+  match @rng.below(4) {
+    0 => product.price = @rng.between(300, 500)
+    1 => product.is_for_sale = @rng.chance(0.7)
+    2 => product.longest_shelf_life = @rng.between(6, 16)
+    else => product.last_made = if @rng.chance(0.7) { @model.today - @rng.below(4) } else { none }
+  }
+
+  reply = @staff.patch("/products/{product.id}", product_body(product))
+  @settle(at, product, reply)
+}
+
+fn Trial.correct_period(edit self) {
+  at = @rng.below(@model.products.size)
+  var product = @model.products[at]
+  which = @rng.below(product.periods.size)
+  before = product.periods[which]
+  if which > 0 and @rng.chance(0.2) {
+    expect @staff.delete("/periods/{before.id}").status() == 204
+    @model.products[at].periods.remove(which)
+    return
+  }
+
+  through = before.through.map(last => max(before.from, last + @rng.between(-2, 3)))
+  period = Period {
+    ..@draw_period(before.from, through, product.longest_shelf_life),
+    id: before.id,
+  }
+
+  product.periods[which] = period
+  @settle(at, product, @staff.patch("/periods/{period.id}", period_body(period)))
+}
+
+// ## Orders
+
+fn Trial.place_order(edit self, shopper: Int) {
+  products = @rng.sample(@model.products.filter(product => product.is_for_sale), 2)
+  if products.is_empty() { return }
+  wanted = products.map(product => (product.id, @rng.between(2, 5)))
+  reply = place_order(@shoppers[shopper], wanted)
+  items = List.filled_by(products.size, at => Item {
+    id: reply.int_at("items.{at}.id"),
+    product_id: products[at].id,
+    quantity: wanted[at].1,
+    price: products[at].price,
+  })
+
+  @model.orders.push(Order { id: reply.int_at("id"), shopper, items })
+}
+
+// Takes a step in one of the orders, usually an open one, and returns that order's place.
+fn Trial.pick_order(edit self) -> Int {
+  weights = @model.orders.map(order => if order.is_finished { 0.03 } else { 1.0 })
+  at = @rng.weighted(weights) else panic("there's always an order")
+  var order = @model.orders[at]
+  which = @rng.below(order.items.size)
+  match @rng.below(12) {
+    0 => @finish(edit order)
+    1 => @take_out(edit order, which)
+    2 => @report(edit order, which)
+    else => if order.items[which].missing == 0 and @rng.chance(0.9) {
+      @report(edit order, which)
+    } else {
+      @substitute(edit order, which)
+    }
+  }
+
+  @model.orders[at] = order
+  at
+}
+
+fn Trial.report(edit self, edit order: Order, which: Int) {
+  edit item = order.items[which]
+  missing = item.quantity - @rng.below(3)
+  is_allowed = not order.is_finished and item.picks.sum(pick => pick.quantity) <= missing
+  expect report_missing(@picker, item.id, missing).status() == if is_allowed { 204 } else { 409 }
+  if is_allowed { item.missing = missing }
+}
+
+// The picker usually takes an offer, with a date at or just past an end of one of its ranges.
+fn Trial.draw_pick(edit self, order: Order, item: Item) -> Pick {
+  var product_id = @model.products[@rng.below(@model.products.size)].id
+  var printed = @model.today + @rng.between(-1, 14)
+  if @rng.chance(0.8) and @rng.choice(@model.offers(order, item).offers) is some(offer) {
+    range = offer.safe_dates[@rng.below(offer.safe_dates.size)]
+    end = if @rng.chance(0.5) { range.from } else { range.through }
+    product_id = offer.product_id
+    printed = end.day_number() - date(0).day_number() + @one_of([-1, 0, 0, 0, 1])
+  }
+
+  Pick {
+    id: 0,
+    product_id,
+    quantity: @one_of([1, 1, 1, 2]),
+    price: @model.product(product_id).price,
+    printed: if @rng.chance(0.7) { printed } else { none },
+    day: @model.today,
+  }
+}
+
+fn Trial.substitute(edit self, edit order: Order, which: Int) {
+  item = order.items[which]
+  pick = @draw_pick(order, item)
+  body = json.object()
+    .put("product_id", pick.product_id)
+    .put("quantity", pick.quantity)
+    .put("printed_date", pick.printed.map(printed => date(printed)))
+    .finish()
+  reply = @picker.post("/items/{item.id}/substitutions", body)
+  refusal: Text? = if item.missing == 0 {
+    "not_missing"
+  } else if not @model.can_replace(order, item, @model.product(pick.product_id)) {
+    "not_a_replacement"
+  } else {
+    @model.refusal(order.shopper, pick)
+  }
+
+  if refusal is some(code) {
+    expect reply.status() == 409 and reply.text_at("code") == code
+    @seen.add(code)
+  } else if order.is_finished
+      or item.picks.sum(other => other.quantity) + pick.quantity > item.missing {
+    expect reply.status() == 409
+  } else {
+    expect reply.status() == 201 and reply.int_at("charge_cents") == min(pick.price, item.price)
+    @seen.add(if pick.price > item.price { "dearer" } else { "no dearer" })
+    order.items[which].picks.push(Pick { ..pick, id: reply.int_at("id") })
+  }
+}
+
+fn Trial.take_out(edit self, edit order: Order, which: Int) {
+  pick = order.items[which].picks.first() else return
+  reply = @shoppers[order.shopper].delete("/substitutions/{pick.id}")
+  expect reply.status() == if order.is_finished { 409 } else { 204 }
+  if not order.is_finished { order.items[which].picks.remove(0) }
+}
+
+// The picker takes out each substitute that's refused, until the order finishes.
+fn Trial.finish(edit self, edit order: Order) {
+  path = "/orders/{order.id}/finish"
+  if not order.is_finished {
+    for pick in order.items.flat_map(item => item.picks).sorted_by(pick => pick.id) {
+      if @model.refusal(order.shopper, pick) is none { continue }
+      expect @picker.post(path, "").text_at("error") == "Take out substitution {pick.id} first."
+      expect @picker.delete("/substitutions/{pick.id}").status() == 204
+      for edit item in order.items { item.picks.retain(other => other.id != pick.id) }
+      @seen.add(if pick.printed is none { "undated taken out" } else { "dated taken out" })
+    }
+
+    order.is_finished = true
+    @place_order(order.shopper)
+  }
+
+  expect json.decode<model.Bill>(@picker.post(path, "").body) == order.bill()
+}
