@@ -21,6 +21,10 @@ import ./products
 import ./restrictions
 import ./substitutions
 
+// No other route can save a substitute, and so get around the claims on `substitute`.
+claim never uses access.substitutions_for_picker except [substitutions.save]
+claim never uses substitutions.save except [substitutions.substitute]
+
 fn add_routes(edit router: http.Router<Text>) {
   accounts.add_routes(edit router)
   ingredients.add_routes(edit router)

@@ -25,8 +25,25 @@ pub data MissingItem { item: Item, original: Product, avoided: Set<Text> }
 
 // Fails with 409 unless the item has been reported missing.
 pub fn find_missing(picker: Picker, edit tx: Tx, id: Int) -> MissingItem {
-  item = error.found(tx.find<Item>(access.items(picker.party()), id))
-  order = error.found(tx.find<Order>(access.orders(picker.party()), item.order_id))
+  claim if succeeds {
+    any orders.find_item(_, _, asked) returned item { asked == id and item == result.item }
+  }
+
+  claim if succeeds {
+    any products.find(_, asked) returned product {
+      asked == result.item.product_id.value and product == result.original
+    }
+  }
+
+  // The restrictions are those of the shopper whose order has this item.
+  claim if succeeds {
+    any orders.find_order(_, _, asked) returned order {
+      asked == result.item.order_id and restrictions.were_loaded(order.shopper_id, result.avoided)
+    }
+  }
+
+  item = orders.find_item(picker.party(), edit tx, id)
+  order = orders.find_order(picker.party(), edit tx, item.order_id)
   if item.missing == 0 {
     fail error.conflict("Report it missing first.", code: "not_missing")
   }

@@ -58,6 +58,14 @@ pub Substitution is Row
 
 // ## Reading
 
+pub fn find_order(party: OrderParty, edit tx: Tx, id: Int) -> Order {
+  error.found(tx.find<Order>(access.orders(party), id))
+}
+
+pub fn find_item(party: OrderParty, edit tx: Tx, id: Int) -> Item {
+  error.found(tx.find<Item>(access.items(party), id))
+}
+
 data Filter is http.Query { status: Status? = none }
 
 fn list_orders(party: OrderParty, filter: Filter, paging: owned.Wanted<100>) -> Page<Order> {
@@ -122,7 +130,7 @@ pub OrderView is Json
 pub fn show_order(party: OrderParty, edit tx: Tx, id: Int) -> OrderView {
   claim if succeeds { 0 <= result.total_cents <= result.as_ordered_cents }
 
-  order = error.found(tx.find<Order>(access.orders(party), id))
+  order = find_order(party, edit tx, id)
   named = tx.all<NamedItem>("""
     select order_item.*, product.name
     from {access.items(party)} join {access.products()} on product.id = order_item.product_id

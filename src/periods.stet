@@ -104,6 +104,12 @@ fn remove_period(staff: Cataloger, edit tx: Tx, id: Int) {
 // ## What's on the shelf
 
 pub fn history(edit tx: Tx, product: Product) -> History {
+  claim if succeeds {
+    any periods_of(_, asked) returned stored {
+      asked == product and describes(result, product, stored)
+    }
+  }
+
   details = product.details.value
   History {
     first_made: details.first_made_on.map(date => date.day_number()),
@@ -116,11 +122,49 @@ pub fn history(edit tx: Tx, product: Product) -> History {
 
 // Nothing was made after the product's last day, even in a period that was left open.
 fn Details.in_days(self, last_made_on: Date?) -> shelf.Period {
+  claim is_same_period(result, self, last_made_on)
+
   shelf.Period {
     made_from: @made_from.day_number(),
     made_through: (@made_through else last_made_on).map(date => date.day_number()),
     shelf_life: @shelf_life_days,
     ingredients: @ingredients.map(names => names.map(name => Text(name))),
+  }
+}
+
+// Whether the history says just what the product's and its periods' rows do.
+spec fn describes(history: History, product: Product, stored: [Period]) -> Bool {
+  details = product.details.value
+  is_same_day(history.first_made, details.first_made_on)
+    and is_same_day(history.last_made, details.last_made_on)
+    and history.longest_shelf_life == details.longest_shelf_life_days
+    and history.periods.size == stored.size
+    and every at in 0..stored.size {
+      is_same_period(history.periods[at], stored[at].details.value, details.last_made_on)
+    }
+}
+
+spec fn is_same_period(period: shelf.Period, stored: Details, last_made_on: Date?) -> Bool {
+  period.made_from == stored.made_from.day_number()
+    and is_same_day(
+      period.made_through,
+      if stored.made_through is none { last_made_on } else { stored.made_through },
+    )
+    and period.shelf_life == stored.shelf_life_days
+    and if stored.ingredients is some(names) {
+      period.ingredients is some(same)
+        and same.size == names.size
+        and every at in 0..names.size { same[at] == names[at] }
+    } else {
+      period.ingredients is none
+    }
+}
+
+spec fn is_same_day(day: Int?, date: Date?) -> Bool {
+  if date is some(known) {
+    day is some(number) and number == known.day_number()
+  } else {
+    day is none
   }
 }
 

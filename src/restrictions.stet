@@ -38,3 +38,8 @@ pub fn ruled_out(picker: Picker, edit tx: Tx, shopper_id: Int) -> Set<Text> {
     select name from ruled_out
     """))
 }
+
+// Whether `avoided` is what has been read from the database for this shopper.
+pub spec fn were_loaded(shopper_id: Int, avoided: Set<Text>) -> Bool {
+  any ruled_out(_, _, asked) returned names { asked == shopper_id and identical(names, avoided) }
+}

@@ -27,6 +27,20 @@ pub spec fn might_harm(history: History, avoided: Set<Text>, today: Int, printed
   }
 }
 
+pub spec fn is_safe_date(history: History, avoided: Set<Text>, today: Int, printed: Int) -> Bool {
+  might_suit(history, avoided, today, printed) and not might_harm(history, avoided, today, printed)
+}
+
+// Whether a package may go in the bag. If its date wasn't read, it could be any that's on sale.
+pub spec fn may_use(history: History, avoided: Set<Text>, today: Int, printed: DayNumber?) -> Bool {
+  if printed is some(day) {
+    is_safe_date(history, avoided, today, day)
+  } else {
+    (any day: Int { might_suit(history, avoided, today, day) })
+      and every day: Int { not might_harm(history, avoided, today, day) }
+  }
+}
+
 // Returns none if no printed date is safe, which includes a product with nothing in date.
 pub fn screen(history: History, avoided: Set<Text>, today: DayNumber) -> Clearance? {
   claim every printed: Int {

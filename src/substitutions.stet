@@ -7,9 +7,9 @@ import server/http { Created }
 import server/row
 import server/verbs { Verbs }
 import ./access { OrderParty, Picker }
-import ./billing { Quantity }
+import ./billing { Cents, Quantity }
 import ./calendar
-import ./offers
+import ./offers { MissingItem }
 import ./orders { Item, Order, OrderView, Status, Substitution, SubstitutionView }
 import ./periods
 import ./products { Product }
@@ -28,14 +28,44 @@ const max_substitutions_per_order = 2_000
 // Packages with different dates are recorded separately.
 data Choice is Json { product_id: Int, quantity: Quantity, printed_date: Date? = none }
 
+// A row that's about to be saved.
+data Picked {
+  item_id: Int,
+  product_id: Int,
+  quantity: Quantity,
+  price_cents: Cents,
+  printed_date: Date?,
+  picked_on: Date,
+}
+
 // An offer may be stale by now, so the product is screened again in the same transaction.
 fn substitute(picker: Picker, edit tx: Tx, id: Int, choice: Choice) -> Created<SubstitutionView> {
-  claim before save(_, _, _, saved, _, _) { refusal(product: saved) returned none }
+  // What's saved is what was sent, on the store's day.
+  claim before save(_, _, saved) {
+    saved.quantity == choice.quantity
+      and saved.printed_date == choice.printed_date
+      and calendar.today returned saved.picked_on
+  }
+
+  // It's the product that was asked for, at its own price, and it passed for this item's shopper.
+  claim before save(_, _, saved) {
+    any offers.find_missing(_, _, item_id) returned missing {
+      item_id == id
+        and saved.item_id == missing.item.id
+        and any find_candidate(_, _, replaced, product_id) returned product {
+          identical(replaced, missing)
+            and product_id == choice.product_id
+            and saved.product_id == product.id.value
+            and saved.price_cents == product.details.value.price_cents
+            and has_passed(product, missing.avoided, saved.picked_on, saved.printed_date)
+        }
+    }
+  }
+
+  claim if succeeds { save.calls.size == 1 }
 
   missing = offers.find_missing(picker, edit tx, id)
-  product = tx.find<Product>(offers.candidates(picker, missing), choice.product_id)
-    else fail error.conflict("That product can't replace this one.", code: "not_a_replacement")
-
+  product = find_candidate(picker, edit tx, missing, choice.product_id)
   today = calendar.today()
   if refusal(edit tx, product, missing.avoided, today, choice.printed_date) is some(reason) {
     fail reason.error()
@@ -45,7 +75,21 @@ fn substitute(picker: Picker, edit tx: Tx, id: Int, choice: Choice) -> Created<S
     fail error.conflict("That order has too many substitutions.", code: "too_many_substitutions")
   }
 
-  Created(save(picker, edit tx, missing.item, product, choice, today).view(missing.item))
+  picked = Picked {
+    item_id: missing.item.id,
+    product_id: product.id.value,
+    quantity: choice.quantity,
+    price_cents: product.details.value.price_cents,
+    printed_date: choice.printed_date,
+    picked_on: today,
+  }
+
+  Created(save(picker, edit tx, picked).view(missing.item))
+}
+
+fn find_candidate(picker: Picker, edit tx: Tx, missing: MissingItem, id: Int) -> Product {
+  tx.find<Product>(offers.candidates(picker, missing), id)
+    else fail error.conflict("That product can't replace this one.", code: "not_a_replacement")
 }
 
 fn count_in_order(picker: Picker, edit tx: Tx, order_id: Int) -> Int {
@@ -56,20 +100,13 @@ fn count_in_order(picker: Picker, edit tx: Tx, order_id: Int) -> Int {
     """))
 }
 
-fn save(
-  picker: Picker,
-  edit tx: Tx,
-  item: Item,
-  product: Product,
-  choice: Choice,
-  today: Date,
-) -> Substitution {
+fn save(picker: Picker, edit tx: Tx, new: Picked) -> Substitution {
   row.required(tx.execute_one<Substitution>("""
     insert into {access.substitutions_for_picker(picker)}
       (item_id, product_id, quantity, price_cents, printed_date, picked_on)
     values (
-      {item.id}, {product.id}, {choice.quantity}, {product.details.value.price_cents},
-      {choice.printed_date}, {today})
+      {new.item_id}, {new.product_id}, {new.quantity}, {new.price_cents},
+      {new.printed_date}, {new.picked_on})
     returning *
     """))
 }
@@ -94,12 +131,29 @@ fn refusal(
   day: Date,
   printed: Date?,
 ) -> Refusal? {
-  claim if succeeds and result is none { screening.Clearance.accepts returned true }
+  claim if succeeds {
+    any periods.history(_, asked) returned history {
+      asked == product
+        and (result is none) == screening.may_use(
+          history,
+          avoided,
+          day.day_number(),
+          printed.map(date => date.day_number()),
+        )
+    }
+  }
 
   history = periods.history(edit tx, product)
   clearance = screening.screen(history, avoided, day.day_number()) else return :not_suitable
   if clearance.accepts(printed.map(date => date.day_number())) { return none }
   if printed is none { :date_needed } else { :date_not_safe }
+}
+
+// Whether `refusal` has been asked about exactly this package, and found nothing against it.
+spec fn has_passed(product: Product, avoided: Set<Text>, day: Date, printed: Date?) -> Bool {
+  any refusal(_, asked, names, picked_on, read) returned none {
+    asked == product and identical(names, avoided) and picked_on == day and read == printed
+  }
 }
 
 // The picker may undo a substitution, and the shopper may decline it.
