@@ -25,6 +25,10 @@ import ./substitutions
 claim never uses access.substitutions_for_picker except [substitutions.save]
 claim never uses substitutions.save except [substitutions.substitute]
 
+// Nor can one finish an order without the last check.
+claim never uses access.orders_to_pick except [substitutions.mark_finished]
+claim never uses substitutions.mark_finished except [substitutions.finish]
+
 fn add_routes(edit router: http.Router<Text>) {
   accounts.add_routes(edit router)
   ingredients.add_routes(edit router)

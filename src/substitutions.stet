@@ -164,20 +164,56 @@ fn take_out(party: OrderParty, edit tx: Tx, id: Int) {
 // A recipe may have been corrected since a substitute was picked, or the shopper may avoid more. So
 // each is screened again, against what could have been on the shelf on the day that it was picked.
 fn finish(picker: Picker, edit tx: Tx, id: Int) -> OrderView {
-  order = error.found(tx.find<Order>(access.orders(picker.party()), id))
+  claim before mark_finished(_, _, finished) {
+    (any orders.find_order(_, _, asked) returned order { asked == id and order == finished })
+      and screen_again(order: finished) returned none
+  }
+
+  order = orders.find_order(picker.party(), edit tx, id)
   if order.status is :open {
-    avoided = restrictions.ruled_out(picker, edit tx, order.shopper_id)
-    for picked in orders.substitutions_in(picker.party(), edit tx, order) {
-      product = products.find(edit tx, picked.product_id.value)
-      if refusal(edit tx, product, avoided, picked.picked_on, picked.printed_date) is not none {
-        fail error.conflict("Take out substitution {picked.id} first.", code: "no_longer_suitable")
-      }
+    if screen_again(picker, edit tx, order) is some(unsuitable) {
+      fail error.conflict("Take out substitution {unsuitable} first.", code: "no_longer_suitable")
     }
 
-    tx.must_change(
-      "update {access.orders_to_pick(picker)} set status = {Status.finished} where id = {id}"
-    )
+    mark_finished(picker, edit tx, order)
   }
 
   orders.show_order(picker.party(), edit tx, id)
+}
+
+// Returns the id of the first substitution that no longer passes, or none if they all do.
+fn screen_again(picker: Picker, edit tx: Tx, order: Order) -> Int? {
+  claim if succeeds and result is none {
+    any restrictions.ruled_out(_, _, shopper_id) returned avoided {
+      shopper_id == order.shopper_id and any orders.substitutions_in(_, _, asked) returned bag {
+        asked == order and every picked in bag { still_passes(picked, avoided) }
+      }
+    }
+  }
+
+  avoided = restrictions.ruled_out(picker, edit tx, order.shopper_id)
+  bag = orders.substitutions_in(picker.party(), edit tx, order)
+  for at, picked in bag {
+    invariant every earlier in bag[..at] { still_passes(earlier, avoided) }
+
+    product = products.find(edit tx, picked.product_id.value)
+    if refusal(edit tx, product, avoided, picked.picked_on, picked.printed_date) is not none {
+      return picked.id
+    }
+  }
+
+  none
+}
+
+spec fn still_passes(picked: Substitution, avoided: Set<Text>) -> Bool {
+  any products.find(_, id) returned product {
+    id == picked.product_id.value
+      and has_passed(product, avoided, picked.picked_on, picked.printed_date)
+  }
+}
+
+fn mark_finished(picker: Picker, edit tx: Tx, order: Order) {
+  tx.must_change(
+    "update {access.orders_to_pick(picker)} set status = {Status.finished} where id = {order.id}"
+  )
 }
