@@ -5,7 +5,7 @@ import settings
 import time { Date }
 import tzdata
 import zone { Zone }
-import ./spans { Span }
+import ./spans { Span, covers }
 
 // There's no default, since a wrong zone would go unnoticed.
 pub fn zone_from_settings() -> Zone {
@@ -20,5 +20,17 @@ pub data DateRange { from: Date, through: Date }
 pub DateRange is Json
 
 pub fn date_range(span: Span) -> DateRange {
+  claim result.from.day_number() == span.first and result.through.day_number() == span.last
+
   DateRange { from: Date.from_day_number(span.first), through: Date.from_day_number(span.last) }
+}
+
+pub spec fn includes(ranges: [DateRange], day: Int) -> Bool {
+  any range in ranges { range.from.day_number() <= day <= range.through.day_number() }
+}
+
+pub fn date_ranges(spans: [Span]) -> List<DateRange> {
+  claim every day: Int { includes(result, day) == covers(spans, day) }
+
+  spans.map(span => date_range(span))
 }

@@ -15,7 +15,8 @@ import ./periods
 import ./products { Product, Unit }
 import ./ranking { Offer }
 import ./restrictions
-import ./screening
+import ./screening { is_safe_date, might_harm }
+import ./spans { covers }
 
 pub fn add_routes(edit router: http.Router<Text>) {
   router.query("GET /items/:id/offers", list_offers)
@@ -80,32 +81,85 @@ data OfferView is Json {
 data Offers is Json { today: Date, offers: List<OfferView> }
 
 fn list_offers(picker: Picker, edit tx: Tx, id: Int) -> Offers {
+  claim if succeeds { calendar.today returned result.today }
+
+  // The reply is right for this item, its shopper and the candidates that were found.
+  claim if succeeds {
+    any find_missing(_, _, item_id) returned missing {
+      item_id == id and any all_candidates(_, _, replaced) returned alike {
+        identical(replaced, missing)
+          and (every shown in result.offers {
+            any product in alike { is_true_of(shown, product, missing, result.today) }
+          })
+          and (every product in alike {
+            has_no_safe_date(product, missing, result.today)
+              or any shown in result.offers { shown.product_id == product.id.value }
+          })
+          and is_best_first(result.offers, missing.original.details.value.size)
+      }
+    }
+  }
+
   missing = find_missing(picker, edit tx, id)
   today = calendar.today()
-  alike = tx.all<Product>("select * from {candidates(picker, missing)} order by id")
+  alike = all_candidates(picker, edit tx, missing)
 
   // One product's recipes can run to megabytes. Reading ten at once overran a request's CPU time.
   var suitable = List<Offer>()
-  for product in alike {
-    history = periods.history(edit tx, product)
-    clearance = screening.screen(history, missing.avoided, today.day_number()) else continue
-    details = product.details.value
-    suitable.push(Offer {
-      product_id: product.id.value,
-      name: details.name,
-      size: details.size,
-      price: details.price_cents,
-      clearance,
-    })
+  for at, product in alike {
+    invariant every offer in suitable {
+      any earlier in alike { was_screened(offer, earlier, missing, today) }
+    }
+
+    invariant every earlier in alike[..at] {
+      has_no_safe_date(earlier, missing, today)
+        or any offer in suitable { offer.product_id == earlier.id.value }
+    }
+
+    if offer_of(edit tx, product, missing, today) is some(offer) { suitable.push(offer) }
   }
 
-  ranked = ranking.rank(suitable, missing.original.details.value.size)
-  Offers { today, offers: ranked.map(offer => view(offer, missing)) }
+  Offers { today, offers: ranked_views(suitable, missing) }
+}
+
+fn all_candidates(picker: Picker, edit tx: Tx, missing: MissingItem) -> List<Product> {
+  tx.all<Product>("select * from {candidates(picker, missing)} order by id")
+}
+
+fn offer_of(edit tx: Tx, product: Product, missing: MissingItem, today: Date) -> Offer? {
+  claim if succeeds and result is some(offer) { was_screened(offer, product, missing, today) }
+  claim if succeeds and result is none { has_no_safe_date(product, missing, today) }
+
+  history = periods.history(edit tx, product)
+  clearance = try screening.screen(history, missing.avoided, today.day_number())
+  details = product.details.value
+  Offer {
+    product_id: product.id.value,
+    name: details.name,
+    size: details.size,
+    price: details.price_cents,
+    clearance,
+  }
+}
+
+fn ranked_views(take suitable: List<Offer>, missing: MissingItem) -> List<OfferView> {
+  claim every shown in result {
+    any offer in old suitable { shows(shown, offer, missing) }
+  }
+
+  claim every offer in old suitable {
+    any shown in result { shown.product_id == offer.product_id }
+  }
+
+  claim is_best_first(result, missing.original.details.value.size)
+
+  ranking.rank(suitable, missing.original.details.value.size).map(offer => view(offer, missing))
 }
 
 fn view(offer: Offer, missing: MissingItem) -> OfferView {
   claim result.needs_date_check == offer.clearance.needs_date_check
   claim result.charge_cents <= missing.item.price_cents
+  claim shows(result, offer, missing)
 
   OfferView {
     product_id: offer.product_id,
@@ -115,6 +169,73 @@ fn view(offer: Offer, missing: MissingItem) -> OfferView {
     price_cents: offer.price,
     charge_cents: billing.substitute_charge(missing.item.price_cents, offer.price),
     needs_date_check: offer.clearance.needs_date_check,
-    safe_dates: offer.clearance.safe_dates.map(span => calendar.date_range(span)),
+    safe_dates: calendar.date_ranges(offer.clearance.safe_dates),
   }
+}
+
+// ## What the claims mean
+
+// Whether all that the picker is told is true of this product, by the history that was read for it.
+spec fn is_true_of(shown: OfferView, product: Product, missing: MissingItem, today: Date) -> Bool {
+  details = product.details.value
+  day = today.day_number()
+  shown.product_id == product.id.value
+    and shown.size == details.size
+    and shown.price_cents == details.price_cents
+    and shown.charge_cents == min(details.price_cents, missing.item.price_cents)
+    and any periods.history(_, asked) returned history {
+      asked == product
+        and (any printed: Int { is_safe_date(history, missing.avoided, day, printed) })
+        and (every printed: Int {
+          calendar.includes(shown.safe_dates, printed)
+            == is_safe_date(history, missing.avoided, day, printed)
+        })
+        and shown.needs_date_check
+          == any printed: Int { might_harm(history, missing.avoided, day, printed) }
+    }
+}
+
+spec fn has_no_safe_date(product: Product, missing: MissingItem, today: Date) -> Bool {
+  any periods.history(_, asked) returned history {
+    asked == product and every printed: Int {
+      not is_safe_date(history, missing.avoided, today.day_number(), printed)
+    }
+  }
+}
+
+spec fn is_best_first(offers: [OfferView], wanted_size: Int) -> Bool {
+  every at in 1..offers.size {
+    (a, b) = (offers[at - 1], offers[at])
+    (a_off, b_off) = ((a.size - wanted_size).abs(), (b.size - wanted_size).abs())
+    a_off < b_off or (a_off == b_off and a.price_cents <= b.price_cents)
+  }
+}
+
+spec fn was_screened(offer: Offer, product: Product, missing: MissingItem, today: Date) -> Bool {
+  details = product.details.value
+  day = today.day_number()
+  offer.product_id == product.id.value
+    and offer.size == details.size
+    and offer.price == details.price_cents
+    and any periods.history(_, asked) returned history {
+      asked == product
+        and (any printed: Int { is_safe_date(history, missing.avoided, day, printed) })
+        and (every printed: Int {
+          covers(offer.clearance.safe_dates, printed)
+            == is_safe_date(history, missing.avoided, day, printed)
+        })
+        and offer.clearance.needs_date_check
+          == any printed: Int { might_harm(history, missing.avoided, day, printed) }
+    }
+}
+
+spec fn shows(shown: OfferView, offer: Offer, missing: MissingItem) -> Bool {
+  shown.product_id == offer.product_id
+    and shown.size == offer.size
+    and shown.price_cents == offer.price
+    and shown.charge_cents == min(offer.price, missing.item.price_cents)
+    and shown.needs_date_check == offer.clearance.needs_date_check
+    and every printed: Int {
+      calendar.includes(shown.safe_dates, printed) == covers(offer.clearance.safe_dates, printed)
+    }
 }
