@@ -86,6 +86,7 @@ pub SubstitutionView is Json { writes_null = true }
 
 pub fn Substitution.view(self, replaced: Item) -> SubstitutionView {
   claim result.charge_cents <= replaced.price_cents
+  claim result.charge_cents == min(@price_cents, replaced.price_cents)
 
   SubstitutionView {
     id: @id,
@@ -129,37 +130,41 @@ pub OrderView is Json
 
 pub fn show_order(party: OrderParty, edit tx: Tx, id: Int) -> OrderView {
   claim if succeeds { 0 <= result.total_cents <= result.as_ordered_cents }
+  claim if succeeds {
+    result.total_cents == result.items.sum(shown => shown.total_cents)
+  }
+
+  claim if succeeds {
+    result.as_ordered_cents == result.items.sum(shown => shown.quantity * shown.price_cents)
+  }
+
+  // Each item is billed by the rows that were read for this order.
+  claim if succeeds {
+    any find_order(_, _, asked) returned order {
+      asked == id and any items_in(_, _, items_of) returned named {
+        items_of == order and any substitutions_in(_, _, bag_of) returned bag {
+          bag_of == order
+            and result.items.size == named.size
+            and every at in 0..named.size { is_billed(result.items[at], named[at].item, bag) }
+        }
+      }
+    }
+  }
 
   order = find_order(party, edit tx, id)
-  named = tx.all<NamedItem>("""
-    select order_item.*, product.name
-    from {access.items(party)} join {access.products()} on product.id = order_item.product_id
-    where order_item.order_id = {order.id} order by order_item.id
-    """)
-
+  named = items_in(party, edit tx, order)
   substitutions = substitutions_in(party, edit tx, order)
 
   var lines = List<Line>(), items = List<ItemView>()
-  for NamedItem { item, name } in named {
-    own = substitutions.filter(each => each.item_id == item.id)
-    line = Line {
-      ordered: item.quantity,
-      price: item.price_cents,
-      missing: item.missing,
-      substitutes: own.map(each => Substitute { quantity: each.quantity, price: each.price_cents }),
-    }
+  for at, each_named in named {
+    invariant items.size == at
+      and every done in 0..at { is_billed(items[done], named[done].item, substitutions) }
+    invariant items.sum(shown => shown.total_cents) == lines.sum(line => billing.owed(line))
+    invariant items.sum(shown => shown.quantity * shown.price_cents)
+      == lines.sum(line => line.ordered * line.price)
 
-    items.push(ItemView {
-      id: item.id,
-      product_id: item.product_id,
-      name,
-      quantity: item.quantity,
-      price_cents: item.price_cents,
-      missing: item.missing,
-      substitutions: own.map(each => each.view(item)),
-      total_cents: line.total(),
-    })
-
+    (shown, line) = bill_item(each_named, substitutions)
+    items.push(shown)
     lines.push(line)
   }
 
@@ -171,6 +176,55 @@ pub fn show_order(party: OrderParty, edit tx: Tx, id: Int) -> OrderView {
     as_ordered_cents: bill.as_ordered,
     total_cents: bill.to_pay,
   }
+}
+
+fn items_in(party: OrderParty, edit tx: Tx, order: Order) -> List<NamedItem> {
+  tx.all<NamedItem>("""
+    select order_item.*, product.name
+    from {access.items(party)} join {access.products()} on product.id = order_item.product_id
+    where order_item.order_id = {order.id} order by order_item.id
+    """)
+}
+
+// `bag` has the substitutions of the item's whole order.
+fn bill_item(named: NamedItem, bag: [Substitution]) -> (ItemView, Line) {
+  claim is_billed(result.0, named.item, bag)
+  claim result.0.total_cents == billing.owed(result.1)
+  claim result.0.quantity == result.1.ordered and result.0.price_cents == result.1.price
+
+  NamedItem { item, name } = named
+  own = bag.filter(each => each.item_id == item.id)
+  line = Line {
+    ordered: item.quantity,
+    price: item.price_cents,
+    missing: item.missing,
+    substitutes: own.map(each => Substitute { quantity: each.quantity, price: each.price_cents }),
+  }
+
+  shown = ItemView {
+    id: item.id,
+    product_id: item.product_id,
+    name,
+    quantity: item.quantity,
+    price_cents: item.price_cents,
+    missing: item.missing,
+    substitutions: own.map(each => each.view(item)),
+    total_cents: line.total(),
+  }
+
+  (shown, line)
+}
+
+// The shopper pays for what was found and for the item's own substitutes, and never more than for
+// what they ordered.
+spec fn is_billed(shown: ItemView, item: Item, bag: [Substitution]) -> Bool {
+  own = bag.filter(each => each.item_id == item.id)
+  shown.quantity == item.quantity
+    and shown.price_cents == item.price_cents
+    and shown.total_cents
+      == (item.quantity - item.missing) * item.price_cents
+        + own.sum(each => each.quantity * min(each.price_cents, item.price_cents))
+    and shown.total_cents <= item.quantity * item.price_cents
 }
 
 // ## Placing an order
