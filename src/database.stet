@@ -164,5 +164,30 @@ pub Migrations is db.Schema {
         """,
       message: "That order is finished.",
     ),
+    // No route does what these refuse. Each would change a bill, or get a package past screening.
+    db_rules.on_update("substitution_is_final", "substitution", "false"),
+    db_rules.on_update(
+      "finished_order_is_final",
+      "grocery_order",
+      "old.status = 'open' and new.shopper_id = old.shopper_id",
+    ),
+    db_rules.on_update(
+      "item_stays_as_ordered",
+      "order_item",
+      """
+        new.order_id = old.order_id and new.product_id = old.product_id
+          and new.quantity = old.quantity and new.price_cents = old.price_cents
+        """,
+    ),
+    db_rules.on_insert(
+      "add_item_only_while_open",
+      "order_item",
+      "exists (select 1 from grocery_order where id = new.order_id and status = 'open')",
+    ),
+    db_rules.on_delete(
+      "remove_item_only_while_open",
+      "order_item",
+      "not exists (select 1 from grocery_order where id = old.order_id and status <> 'open')",
+    ),
   ]
 }

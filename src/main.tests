@@ -1,4 +1,5 @@
 // These tests run the real server. scenes.tests has their helpers.
+import sql
 import tasks
 import server/access_test { Customer }
 import server/db { Schema }
@@ -567,6 +568,47 @@ test "a substitution that races the finish is either on its bill or refused" {
     (billed, status) = (replies[finisher].int_at("total_cents"), replies[1 - finisher].status())
     expect (billed, status) == (800, 201) or (billed, status) == (400, 409)
     expect store.shown_order().int_at("total_cents") == billed
+  })
+}
+
+// ## What the database itself refuses
+
+// Whether the database refuses a write that no route sends.
+fn is_refused(write: sql.Statement) -> Bool {
+  with db.Pool = db.new_pool(), db.Db = test_db.of_scene() {
+    db.transaction(tx => tx.execute(write)) catch _ { return true }
+  }
+
+  false
+}
+
+test "no statement can alter a substitute, or what was ordered" {
+  with_server(() => {
+    store = store_with_missing_item()
+    _ = store.substitute(add_steady_product(store.staff, "Plain", "oats"))
+    before = store.shown_order().body
+    expect is_refused("update substitution set product_id = 1")
+    expect is_refused("update substitution set printed_date = '2027-03-02'")
+    expect is_refused("update order_item set price_cents = 401")
+    expect is_refused("update order_item set quantity = 4")
+    expect is_refused("update order_item set product_id = 2")
+    expect is_refused("update grocery_order set shopper_id = 1")
+    expect not is_refused("update order_item set missing = 2")
+    expect store.shown_order().body == before
+  })
+}
+
+test "no statement can reopen a finished order, or change its items" {
+  with_server(() => {
+    store = store_with_missing_item()
+    _ = add_product(store.staff, "Other")
+    before = store.finish().body
+    expect is_refused("update grocery_order set status = 'open'")
+    expect is_refused("delete from order_item")
+    expect is_refused(
+      "insert into order_item (order_id, product_id, quantity, price_cents) values (1, 2, 1, 400)"
+    )
+    expect store.shown_order().body == before
   })
 }
 
