@@ -5,6 +5,7 @@ import server/access_test { Customer }
 import server/db { Schema }
 import server/scenarios { anonymous, day, move_clock }
 import server/test_db
+import server/two_worlds
 import ./scenes {
   Store, add_cataloger, add_changed_product, add_steady_product, store_with_missing_item,
   add_ingredient, add_period, add_product, add_user, admin, avoid, place_order, report_missing,
@@ -710,4 +711,64 @@ test "each route keeps shoppers apart" {
     :shared("/products/*"),
     :shared_input("POST /orders", "product_id"),
   ])
+}
+
+// ## What's private
+// Each scene is run in two worlds that differ in one secret, and outsiders try every route in both.
+
+test "no other shopper, and none of the catalog staff, can tell what a shopper avoids" {
+  set_time_limit(5m)
+  two_worlds.run(with_server, worlds => {
+    store = store_with_missing_item()
+    bo = add_user("bo", "shopper")
+    _ = store.substitute(add_steady_product(store.staff, "Nutty", "peanuts"))
+    _ = worlds.secretly_either(
+      owner: store.shopper,
+      outsiders: [bo, store.staff],
+      () => avoid(store.shopper, ["milk"]),
+      () => avoid(store.shopper, ["peanuts", "whey"]),
+    )
+
+    _ = avoid(bo, ["milk"])
+    _ = place_order(bo, [(store.original, 1)])
+  })
+}
+
+// Ids are counted up, so the two orders have as many items.
+test "no other shopper can tell what's in an order" {
+  set_time_limit(5m)
+  two_worlds.run(with_server, worlds => {
+    (staff, ann, bo) = (add_cataloger(), add_user("ann", "shopper"), add_user("bo", "shopper"))
+    (crunch, flakes) = (add_product(staff, "Crunch"), add_product(staff, "Flakes", cents: 250))
+    _ = worlds.secretly_either(
+      owner: ann,
+      outsiders: [bo],
+      () => place_order(ann, [(crunch, 3)]),
+      () => place_order(ann, [(flakes, 1)]),
+    )
+
+    _ = place_order(bo, [(crunch, 1)])
+  })
+}
+
+// A picker has to learn which packages pass, and so can guess at the reason.
+test "a picker can't tell apart two restrictions that rule out the same packages" {
+  set_time_limit(5m)
+  two_worlds.run(with_server, worlds => {
+    store = store_with_missing_item()
+    changed = add_changed_product(store.staff, "Changed")
+    _ = avoid(store.shopper, [])
+    expect store.substitute(changed).status() == 201
+    _ = worlds.secretly_either(
+      owner: store.shopper,
+      outsiders: [store.picker],
+      () => avoid(store.shopper, ["milk"]),
+      () => avoid(store.shopper, ["peanuts", "whey"]),
+    )
+
+    expect store.offers().json_at("offers.0.needs_date_check") == "true"
+    expect store.substitute(changed).text_at("code") == "date_needed"
+    expect store.substitute(changed, printed: "2027-03-12").text_at("code") == "date_not_safe"
+    expect store.finish().text_at("code") == "no_longer_suitable"
+  })
 }
