@@ -210,6 +210,18 @@ test "each shopper has their own list, which a misspelling leaves as it was" {
   })
 }
 
+test "two lists that are sent at once aren't mixed" {
+  with_server(() => {
+    _ = add_cataloger()
+    ann = add_user("ann", "shopper")
+    lists = [["milk", "oats"], ["peanuts", "whey"]]
+    statuses = simulate(only: [], () => tasks.map_index(2, at => avoid(ann, lists[at]).status()))
+    expect statuses == [204, 204]
+    kept = ann.get("/restrictions").json_at("avoids")
+    expect kept == `["milk","oats"]` or kept == `["peanuts","whey"]`
+  })
+}
+
 // ## Orders
 
 test "an order keeps its prices, and a missing package costs nothing" {
@@ -457,6 +469,27 @@ test "when pickers replace the same packages at once, the shopper pays for them 
     stores = [copy store, Store { ..copy store, picker: add_user("kim", "picker") }]
     statuses = tasks.map_index(4, at => stores[at % 2].substitute(plain).status())
     expect statuses.sorted() == [201, 201, 409, 409]
+    expect store.shown_order().int_at("total_cents") == 1_200
+  })
+}
+
+test "a package isn't both found after all and replaced" {
+  with_server(() => {
+    store = store_with_missing_item()
+    (plain, kim) = (add_steady_product(store.staff, "Plain", "oats"), add_user("kim", "picker"))
+    finder = each(0, 1)
+    statuses = simulate(only: [], () => tasks.map_index(2, at => if at == finder {
+      report_missing(kim, store.item, 0).status()
+    } else {
+      store.substitute(plain, 2).status()
+    }))
+
+    outcome = (
+      statuses[finder],
+      statuses[1 - finder],
+      store.shown_order().int_at("items.0.substitutions.size"),
+    )
+    expect outcome == (204, 409, 0) or outcome == (409, 201, 1)
     expect store.shown_order().int_at("total_cents") == 1_200
   })
 }
