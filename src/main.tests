@@ -653,8 +653,18 @@ test "the offers, refusals and bills of a long run agree with a plain model's" {
   with_server(() => {
     seen = trial.run(1, 600)
     for answer in [
-      "no date check", "date check", "several ranges", "not_a_replacement", "not_suitable",
-      "date_needed", "date_not_safe", "dearer", "no dearer", "dated taken out", "undated taken out",
+      "no date check",
+      "date check",
+      "several ranges",
+      "not_a_replacement",
+      "not_suitable",
+      "date_needed",
+      "date_not_safe",
+      "dearer",
+      "no dearer",
+      "dated taken out",
+      "undated taken out",
+      "later one taken out",
     ] {
       expect seen.has(answer)
     }

@@ -196,7 +196,7 @@ fn Trial.correct_period(edit self) {
 fn Trial.place_order(edit self, shopper: Int) {
   products = @rng.sample(@model.products.filter(product => product.is_for_sale), 2)
   if products.is_empty() { return }
-  wanted = products.map(product => (product.id, @rng.between(2, 5)))
+  wanted = products.map(product => (product.id, @rng.between(2, 8)))
   reply = place_order(@shoppers[shopper], wanted)
   items = List.filled_by(products.size, at => Item {
     id: reply.int_at("items.{at}.id"),
@@ -214,8 +214,10 @@ fn Trial.pick_order(edit self) -> Int {
   at = @rng.weighted(weights) else panic("there's always an order")
   var order = @model.orders[at]
   which = @rng.below(order.items.size)
+  is_well_along = order.items.sum(item => item.picks.size) >= 4
   match @rng.below(12) {
-    0 => @finish(edit order)
+    0 if @rng.chance(0.3) => @finish(edit order)
+    3 | 4 | 5 if is_well_along => @finish(edit order)
     1 => @take_out(edit order, which)
     2 => @report(edit order, which)
     else => if order.items[which].missing == 0 and @rng.chance(0.9) {
@@ -299,12 +301,19 @@ fn Trial.take_out(edit self, edit order: Order, which: Int) {
 fn Trial.finish(edit self, edit order: Order) {
   path = "/orders/{order.id}/finish"
   if not order.is_finished {
+    if @rng.chance(0.5) { @restrict(order.shopper) }
+    var has_kept_one = false
     for pick in order.items.flat_map(item => item.picks).sorted_by(pick => pick.id) {
-      if @model.refusal(order.shopper, pick) is none { continue }
+      if @model.refusal(order.shopper, pick) is none {
+        has_kept_one = true
+        continue
+      }
+
       expect @picker.post(path, "").text_at("error") == "Take out substitution {pick.id} first."
       expect @picker.delete("/substitutions/{pick.id}").status() == 204
       for edit item in order.items { item.picks.retain(other => other.id != pick.id) }
       @seen.add(if pick.printed is none { "undated taken out" } else { "dated taken out" })
+      if has_kept_one { @seen.add("later one taken out") }
     }
 
     order.is_finished = true
