@@ -1,10 +1,14 @@
 #!/usr/bin/env python3
-"""Runs the built server on the largest requests that its limits allow, and on a large category."""
+"""Runs the built server on the largest requests that its limits allow.
+
+The largest order takes a minute to build, so it's only sent with --order, by slow/largest_order.sh.
+"""
 import datetime
 import http.client
 import json
 import os
 import subprocess
+import sys
 import time
 
 ADMIN = "the-admin-token-for-this-script"
@@ -124,7 +128,8 @@ def run():
     call(shopper, "PUT", "/restrictions", {"avoids": avoided})
 
     longest_histories(staff, shopper, picker, harmless, avoided)
-    largest_order(staff, shopper, picker, harmless)
+    if "--order" in sys.argv:
+        largest_order(staff, shopper, picker, harmless)
     most_orders(staff)
 
 
