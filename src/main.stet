@@ -27,6 +27,7 @@ claim never uses substitutions.save except [substitutions.substitute]
 
 // Nor can one finish an order without the last check.
 claim never uses access.orders_to_pick except [substitutions.mark_finished]
+claim never uses access.own_orders except [orders.place_order]
 claim never uses substitutions.mark_finished except [substitutions.finish]
 
 fn add_routes(edit router: http.Router<Text>) {
