@@ -79,24 +79,46 @@ a reply's `next` as `after`. A write that's repeated with the same `Idempotency-
 NOTES.md has the finer rules, and the questions that the spec left open.
 
 ## What's proved, and what isn't
-**Proved,** for any production periods, any set of ingredients to avoid and any day:
-- Screening passes a product with no date check only if every version that could be on sale has
-  known ingredients, and none from that set. It asks for a date check only if some version fails.
+A proof can't see what a SQL statement does. So the proofs about routes start at the rows that were
+read, and stop at the row that's handed over to be saved, or at the reply before it becomes JSON.
+
+**Proved of screening,** for any production periods, any set of ingredients to avoid and any day:
+- It passes a product with no date check only if every version that could be on sale has known
+  ingredients, and none from that set. It asks for a date check only if some version fails.
 - The safe dates are exactly those that could be on a suitable package and on no unsuitable one. A
   product passes if and only if it has such a date.
-- Screening never accepts a package with unknown ingredients, one made on an unrecorded day, or a
-  printed date that's past.
-- Ranking drops no offer, and orders them by nearness in size, then by price.
-- An order's total is at most its items' quantities times their prices. Each substitute is charged
-  the lower of its own price and the item's.
-- The route that records a substitution saves it only after a screening has accepted a package.
+- It never accepts a package with unknown ingredients, one made on an unrecorded day, or a printed
+  date that's past.
 
-**Checked as it runs,** by the database: no more packages are replaced than are missing, a finished
-order's missing counts and substitutions don't change, and periods agree with their product's dates
-and longest shelf life.
+**Proved of the routes,** which screen a product by its own periods, and by the restrictions of the
+shopper whose order it is:
+- The picker is offered every candidate that has a safe date, and nothing else. Each offer shows
+  exactly its safe dates, and asks for a date check just when some version fails. The nearest in size
+  comes first, then the cheapest.
+- A substitute is saved only if it passed on the store's day, with the printed date that was sent.
+  That date, that day and the product's own price are the ones handed over to be saved.
+- An order is finished only if each of its substitutes has passed again, with its saved date and for
+  the day that it was picked.
+- No later route can get around those two by using what src/access.stet now offers.
+- Each item is billed for the packages that were found, and for its own substitutes at the lower of
+  the two prices. That's never more than its quantity times its price, and the order's total is the
+  sum of its items'. This relies on the first check below.
 
-**Only tested:** all that feeds those rules or shows their answers. That includes loading the right
-periods, restrictions and prices, following what each ingredient contains, the store's date, choosing
-candidates, the last check when an order is finished, who may see and do what, races and retries.
-Screening is also compared with a slow model that makes every package, and test/largest.py sends the
-largest requests to the built server.
+**Checked as it runs,** by the database:
+- No more packages are replaced than are missing.
+- A substitution is never altered, and nor is an item's product, quantity or price.
+- A finished order isn't reopened, and its items and substitutions don't change.
+- Periods agree with their product's dates and longest shelf life.
+
+**Only tested:**
+- That each statement reads and writes the right rows. That includes choosing the candidates,
+  following what each ingredient contains, and fixing an item's price when it's ordered.
+- The store's date, the order of the date ranges, and that a good substitute is accepted and a good
+  order finishes. For these and the statements, src/trial.tests takes drawn periods, links,
+  restrictions and prices through the routes and the database. It compares the offers, refusals and
+  bills with a model that makes every package.
+- Who may see and do what, races and retries.
+- Privacy. Other shoppers get the same replies whatever a shopper avoids or has ordered. So does a
+  picker, for two lists that rule out the same packages.
+- The largest requests, which test/largest.py sends to the built server. The largest order takes
+  longer, so run slow/largest_order.sh for that by hand.
