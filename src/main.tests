@@ -335,6 +335,41 @@ test "a period that was left open ends on its product's last day" {
   })
 }
 
+test "a recipe that staff record as still being made is refused, if it wouldn't be screened" {
+  with_server(() => {
+    store = store_with_missing_item()
+    back = add_product(store.staff, "Back")
+    _ = add_period(store.staff, back, "2026-01-01", "2027-02-14", "oats")
+    _ = store.staff.patch("/products/{back}", `{"last_made_on":"2027-02-14"}`)
+    expect add_period(store.staff, back, "2027-02-10", none, "milk", 10).status() == 409
+
+    ended = add_period(store.staff, back, "2027-02-10", "2027-02-14", "milk", 10).int_at("id")
+    expect store.staff.patch("/periods/{ended}", `{"made_through":null}`).status() == 409
+    expect store.offers().json_at("offers.0.needs_date_check") == "false"
+
+    _ = store.staff.patch("/products/{back}", `{"last_made_on":null}`)
+    expect store.staff.patch("/periods/{ended}", `{"made_through":null}`).status() == 200
+    expect store.offers().json_at("offers.0.safe_dates")
+      == `[{"from":"2027-03-12","through":"2027-03-16"}]`
+  })
+}
+
+test "a product that's made again isn't taken to have its old recipe" {
+  with_server(() => {
+    store = store_with_missing_item()
+    back = add_steady_product(store.staff, "Back", "oats")
+    expect store.staff.patch("/products/{back}", `{"last_made_on":"2026-06-30"}`).status() == 200
+    restart = each(`{"last_made_on":null}`, `{"last_made_on":"2027-02-28"}`)
+    expect store.staff.patch("/products/{back}", restart).status() == 200
+    expect store.offered_names().is_empty()
+    expect store.substitute(back).text_at("code") == "not_suitable"
+
+    _ = add_period(store.staff, back, "2027-01-01", "2027-02-28", "peanuts")
+    _ = store.staff.patch("/products/{back}", `{"last_made_on":"2027-02-28"}`)
+    expect store.offered_names() == ["Back"]
+  })
+}
+
 test "offers go by size, then price, and none is charged above the original" {
   with_server(() => {
     store = store_with_missing_item()
