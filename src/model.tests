@@ -51,8 +51,15 @@ pub fn Model.product(self, id: Int) -> Product {
 pub fn Product.agrees_with_periods(self) -> Bool {
   @periods.all(period => {
     ends = [period.from, period.through else period.from]
-    period.shelf_life <= @longest_shelf_life and ends.all(day => @may_be_made_on(day))
+    period.shelf_life <= @longest_shelf_life
+      and ends.all(day => @may_be_made_on(day))
+      and (period.through is not none or @last_made is none)
   })
+}
+
+pub fn Product.set_last_made(edit self, day: Int?) {
+  @last_made = day
+  for edit period in @periods { period.through = period.through else day }
 }
 
 fn Product.may_be_made_on(self, day: Int) -> Bool {
@@ -78,7 +85,6 @@ fn Model.contents(self, recipe: [Text]) -> Set<Text> {
 fn Model.packages(self, product: Product, shopper: Int, day: Int) -> List<Package> {
   var all = List<Package>()
   for made in day - product.longest_shelf_life..=day {
-    if not product.may_be_made_on(made) { continue }
     going = product.periods.filter(period => period.from <= made <= (period.through else made))
     for period in going {
       is_fine = period.recipe is some(recipe)
@@ -86,7 +92,7 @@ fn Model.packages(self, product: Product, shopper: Int, day: Int) -> List<Packag
       all.push(Package { printed: made + period.shelf_life, is_fine })
     }
 
-    if going.is_empty() {
+    if going.is_empty() and product.may_be_made_on(made) {
       for life in 0..=product.longest_shelf_life {
         all.push(Package { printed: made + life, is_fine: false })
       }

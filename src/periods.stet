@@ -122,7 +122,7 @@ pub fn history(edit tx: Tx, product: Product) -> History {
 
 // Nothing was made after the product's last day, even in a period that was left open.
 fn Details.in_days(self, last_made_on: Date?) -> shelf.Period {
-  claim is_same_period(result, self, last_made_on)
+  claim is_same_period(result, self)
 
   shelf.Period {
     made_from: @made_from.day_number(),
@@ -140,16 +140,13 @@ spec fn describes(history: History, product: Product, stored: [Period]) -> Bool 
     and history.longest_shelf_life == details.longest_shelf_life_days
     and history.periods.size == stored.size
     and every at in 0..stored.size {
-      is_same_period(history.periods[at], stored[at].details.value, details.last_made_on)
+      is_same_period(history.periods[at], stored[at].details.value)
     }
 }
 
-spec fn is_same_period(period: shelf.Period, stored: Details, last_made_on: Date?) -> Bool {
+spec fn is_same_period(period: shelf.Period, stored: Details) -> Bool {
   period.made_from == stored.made_from.day_number()
-    and is_same_day(
-      period.made_through,
-      if stored.made_through is none { last_made_on } else { stored.made_through },
-    )
+    and is_same_day(period.made_through, stored.made_through)
     and period.shelf_life == stored.shelf_life_days
     and if stored.ingredients is some(names) {
       period.ingredients is some(same)

@@ -163,7 +163,8 @@ fn Trial.change_product(edit self) {
     0 => product.price = @rng.between(300, 500)
     1 => product.is_for_sale = @rng.chance(0.7)
     2 => product.longest_shelf_life = @rng.between(6, 16)
-    else => product.last_made = if @rng.chance(0.7) { @model.today - @rng.below(4) } else { none }
+    else =>
+      product.set_last_made(if @rng.chance(0.7) { @model.today - @rng.below(4) } else { none })
   }
 
   reply = @staff.patch("/products/{product.id}", product_body(product))
@@ -181,7 +182,8 @@ fn Trial.correct_period(edit self) {
     return
   }
 
-  through = before.through.map(last => max(before.from, last + @rng.between(-2, 3)))
+  moved = before.through.map(last => max(before.from, last + @rng.between(-2, 3)))
+  through = if @rng.chance(0.2) { none } else { moved }
   period = Period {
     ..@draw_period(before.from, through, product.longest_shelf_life),
     id: before.id,
