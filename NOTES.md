@@ -12,8 +12,6 @@
 - **Can two small packages replace a large one?** We say no: one package replaces one package.
 - **Could a package past its date still be on the shelf?** We assume that the store has pulled it. A
   picker who's asked for no date check isn't warned about those.
-- **What if a period is left open, and its product has a `last_made_on`?** We believe the product, and
-  end the period on that day. So staff have to clear it if production starts again.
 - **How private is private?** A picker can guess what a shopper avoids from what's offered. And ids
   are counted up, so a shopper can tell how many orders and items others have had. We accept both.
 
@@ -35,6 +33,8 @@
   that no period covers is unrecorded, so ending a period without starting another stops all offers
   of that product, until `last_made_on` is set.
 - A period can't lie outside those days, or keep longer than its product's longest shelf life.
+- Setting `last_made_on` ends the product's open periods on that day, and none can be opened while
+  it's set. They stay ended if it's cleared or moved later, so staff have to record what's made then.
 - An empty list of ingredients is refused. Unknown ones are null.
 - Ingredients and categories are compared without regard to case or surrounding spaces, and are shown
   in lower case. An ingredient is never renamed or removed.

@@ -189,5 +189,22 @@ pub Migrations is db.Schema {
       "order_item",
       "not exists (select 1 from grocery_order where id = old.order_id and status <> 'open')",
     ),
+    db.step(
+      "end_open_periods",
+      """
+        update production_period set made_through = product.last_made_on from product
+        where product.id = product_id and made_through is null and product.last_made_on is not null
+        """,
+    ),
+    db_rules.always(
+      "no_open_period_after_last_day",
+      "product",
+      """
+        last_made_on is null or not exists (
+          select 1 from production_period period
+          where period.product_id = product.id and period.made_through is null)
+        """,
+      message: "A period has to end by its product's last_made_on.",
+    ),
   ]
 }

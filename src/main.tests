@@ -16,8 +16,10 @@ with scenarios
 with Keys, KeyChecks = scenes.server_keys()
 
 // That zone is six hours behind UTC in early March, so a scene begins at 03:00 there.
+const store_zone: Str = "STORE_TIME_ZONE=America/Chicago"
+
 fn with_server(scene: fn()) {
-  test_db.run(main, database.Migrations.steps, settings: ["STORE_TIME_ZONE=America/Chicago"], scene)
+  test_db.run(main, database.Migrations.steps, settings: [store_zone], scene)
 }
 
 // ## Accounts
@@ -189,7 +191,48 @@ test "a product's first and last days can't contradict its periods" {
     expect staff.patch("/products/{crunch}", `{"last_made_on":"2027-02-19"}`).status() == 409
     expect staff.patch("/products/{crunch}", `{"last_made_on":"2027-02-20"}`).status() == 200
     expect add_period(staff, crunch, "2027-02-25", none, "oats").status() == 409
+
+    flakes = add_steady_product(staff, "Flakes", "oats")
+    expect staff.patch("/products/{flakes}", `{"last_made_on":"2025-12-31"}`).status() == 409
   })
+}
+
+test "a period that's added while its product is being ended isn't left open" {
+  with_server(() => {
+    staff = add_cataloger()
+    crunch = add_product(staff, "Crunch")
+    ender = each(0, 1)
+    statuses = tasks.map_index(2, at => if at == ender {
+      staff.patch("/products/{crunch}", `{"last_made_on":"2027-02-20"}`).status()
+    } else {
+      add_period(staff, crunch, "2027-02-10", none, "oats").status()
+    })
+
+    ends = test_db.rows("select made_through from production_period").map(row => row[0] else "open")
+    outcome = (statuses[ender], statuses[1 - ender], ends.join(" "))
+    expect outcome == (200, 201, "2027-02-20") or outcome == (200, 409, "")
+  })
+}
+
+test "an older database's open periods end on their own product's last day" {
+  old_rows: Sql = """
+    insert into product
+      (name, category, size, unit, price_cents, is_for_sale, longest_shelf_life_days, last_made_on)
+    values ('Gone', 'c', 1, 'g', 1, true, 30, '2027-02-20'), ('Going', 'c', 1, 'g', 1, true, 30, null);
+    insert into production_period (product_id, made_from, made_through, shelf_life_days)
+    values (1, '2026-01-01', '2026-12-31', 30), (1, '2027-01-01', null, 30), (2, '2027-01-01', null, 30)
+    """
+
+  test_db.run(
+    main,
+    database.Migrations.steps[..20],
+    settings: [store_zone],
+    inserts: [old_rows],
+    () => {
+      rows = test_db.rows("select made_through from production_period order by id")
+      expect rows.map(row => row[0] else "open") == ["2026-12-31", "2027-02-20", "open"]
+    },
+  )
 }
 
 // ## Restrictions

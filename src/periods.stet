@@ -115,18 +115,16 @@ pub fn history(edit tx: Tx, product: Product) -> History {
     first_made: details.first_made_on.map(date => date.day_number()),
     last_made: details.last_made_on.map(date => date.day_number()),
     longest_shelf_life: details.longest_shelf_life_days,
-    periods: periods_of(edit tx, product)
-      .map(period => period.details.value.in_days(details.last_made_on)),
+    periods: periods_of(edit tx, product).map(period => period.details.value.in_days()),
   }
 }
 
-// Nothing was made after the product's last day, even in a period that was left open.
-fn Details.in_days(self, last_made_on: Date?) -> shelf.Period {
+fn Details.in_days(self) -> shelf.Period {
   claim is_same_period(result, self)
 
   shelf.Period {
     made_from: @made_from.day_number(),
-    made_through: (@made_through else last_made_on).map(date => date.day_number()),
+    made_through: @made_through.map(date => date.day_number()),
     shelf_life: @shelf_life_days,
     ingredients: @ingredients.map(names => names.map(name => Text(name))),
   }

@@ -96,5 +96,15 @@ fn change_product(staff: Cataloger, edit tx: Tx, id: Int, patch: http.Patch<Deta
   before = find(edit tx, id)
   after = Product { id: before.id, details: Flat(checked(patch.applied_to(before.details.value))) }
   tx.save(access.editable_products(staff), before, after)
+  if after.details.value.last_made_on is some(last) { end_open_periods(staff, edit tx, id, last) }
   after
+}
+
+// They stay ended if production starts again, since its recipe may be another by then. A period
+// that begins after `last` is left for the database's rules to refuse.
+fn end_open_periods(staff: Cataloger, edit tx: Tx, product_id: Int, last: Date) {
+  tx.execute("""
+    update {access.editable_periods(staff)} set made_through = {last}
+    where product_id = {product_id} and made_through is null and made_from <= {last}
+    """)
 }
