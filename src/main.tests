@@ -583,6 +583,20 @@ test "a retry doesn't substitute twice, even if a reply is lost" {
   })
 }
 
+test "a retry isn't told that a substitute is recorded, once it has been taken out" {
+  with_server(() => {
+    store = store_with_missing_item()
+    plain = add_steady_product(store.staff, "Plain", "oats")
+    keyed = Store { ..copy store, picker: store.picker.with_header("idempotency-key", "k") }
+    taken = keyed.substitute(plain).int_at("id")
+    expect keyed.substitute(plain).int_at("id") == taken
+    expect store.shopper.delete("/substitutions/{taken}").status() == 204
+
+    expect keyed.substitute(plain).status() == 409
+    expect store.shown_order().int_at("items.0.substitutions.size") == 0
+  })
+}
+
 // ## Finishing an order
 
 test "a finished order doesn't change" {
