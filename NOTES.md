@@ -44,6 +44,7 @@
 - Between offers that are as near in size and cost the same, the larger comes first, then the one
   that was added to the catalog first.
 - A date that the picker sends has to be a safe one, even if no date check was asked for.
+- A retry of a substitution that has since been taken out gets 409, and doesn't put it back.
 - An item's price is fixed when it's ordered, and a substitute's when it's recorded. A missing
   package that isn't replaced is free. A saving on one substitute doesn't go toward another.
 - A shopper's restrictions as they are now apply to all of their open orders. Pickers aren't shown

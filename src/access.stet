@@ -225,6 +225,11 @@ pub fn items_to_pick(_: Picker) -> sql.Writable<Items, sql.Everyone> { Items.row
 pub type Substitutions {}
 Substitutions is tables.Shared { name = "substitution" }
 
+pub Substitutions is row_ids.Table {
+  Key = Int
+  fn column() -> row_ids.Column { Substitutions.whole().ids_in("id") }
+}
+
 fn reachable_substitutions(party: OrderParty) -> sql.Writable<Substitutions, sql.Everyone> {
   Substitutions.rows().where("item_id in (select id from {items(party)})")
 }

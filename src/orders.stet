@@ -9,7 +9,7 @@ import server/owned
 import server/row
 import server/row_ids { Id }
 import server/verbs { Verbs }
-import ./access { OrderParty, Picker, Products, Shopper }
+import ./access { OrderParty, Picker, Products, Shopper, Substitutions }
 import ./billing { Cents, Line, Missing, Quantity, Substitute }
 import ./products { Product }
 
@@ -45,7 +45,7 @@ pub Item is Row
 // `price_cents` is the substitute's own price when it was picked, which may be more than is
 // charged.
 pub data Substitution {
-  id: Int,
+  id: Id<Substitutions>,
   item_id: Int,
   product_id: Id<Products>,
   quantity: Quantity,
@@ -74,8 +74,9 @@ fn list_orders(party: OrderParty, filter: Filter, paging: owned.Wanted<100>) -> 
   db.page<Order>(rows, "id", paging.page())
 }
 
+// Its `Id` keeps a retry from being sent this again once it has been taken out.
 pub data SubstitutionView {
-  id: Int,
+  id: Id<Substitutions>,
   product_id: Id<Products>,
   quantity: Int,
   printed_date: Date?,

@@ -198,7 +198,7 @@ fn screen_again(picker: Picker, edit tx: Tx, order: Order) -> Int? {
 
     product = products.find(edit tx, picked.product_id.value)
     if refusal(edit tx, product, avoided, picked.picked_on, picked.printed_date) is not none {
-      return picked.id
+      return picked.id.value
     }
   }
 
