@@ -615,6 +615,18 @@ test "a finished order doesn't change" {
   })
 }
 
+test "a finished order's items get no offers, whatever its shopper avoids by now" {
+  with_server(() => {
+    store = store_with_missing_item()
+    nutty = add_steady_product(store.staff, "Nutty", "peanuts")
+    expect store.finish().status() == 200
+    _ = avoid(store.shopper, [each("milk", "peanuts")])
+    for reply in [store.offers(), store.substitute(nutty)] {
+      expect reply.status() == 409 and reply.text_at("error") == "That order is finished."
+    }
+  })
+}
+
 test "an order can't be finished with a substitute that has since been ruled out" {
   with_server(() => {
     store = store_with_missing_item()
