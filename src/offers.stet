@@ -39,7 +39,7 @@ pub fn find_missing(picker: Picker, edit tx: Tx, id: Int) -> MissingItem {
   // The restrictions are those of the shopper whose order has this item.
   claim if succeeds {
     any orders.find_order(_, _, asked) returned order {
-      asked == result.item.order_id and restrictions.were_loaded(order.shopper_id, result.avoided)
+      asked == result.item.order_id and restrictions.were_loaded(order, result.avoided)
     }
   }
 
@@ -51,7 +51,7 @@ pub fn find_missing(picker: Picker, edit tx: Tx, id: Int) -> MissingItem {
 
   MissingItem {
     original: products.find(edit tx, item.product_id.value),
-    avoided: restrictions.ruled_out(picker, edit tx, order.shopper_id),
+    avoided: restrictions.ruled_out(picker, edit tx, order),
     item,
   }
 }

@@ -6,6 +6,7 @@ import server/http
 import server/verbs { Verbs }
 import ./access { Picker, Shopper }
 import ./ingredients
+import ./orders { Order }
 
 pub fn add_routes(edit router: http.Router<Text>) {
   router.read("GET /restrictions", show_restrictions)
@@ -28,18 +29,22 @@ fn replace_restrictions(shopper: Shopper, edit tx: Tx, new: Restrictions) {
   _ = tx.insert_all(rows, names.map(name => Avoided { shopper_id: shopper.id, ingredient: name }))
 }
 
-// Returns what the shopper avoids, and every ingredient that contains one of those, at any depth.
-pub fn ruled_out(picker: Picker, edit tx: Tx, shopper_id: Int) -> Set<Text> {
+// Returns what the order's shopper avoids, and every ingredient that contains one of those, at any
+// depth.
+pub fn ruled_out(picker: Picker, edit tx: Tx, order: Order) -> Set<Text> {
+  // A picker can guess them from what passes, and only has reason to while there's picking to do.
+  proved require order.status is :open
+
   Set.of(tx.all<Text>("""
     with recursive ruled_out (name) as (
-      select ingredient from {access.restrictions_of(picker, shopper_id)}
+      select ingredient from {access.restrictions_of(picker, order.shopper_id)}
       union
       select whole from {access.parts()} join ruled_out on part = ruled_out.name)
     select name from ruled_out
     """))
 }
 
-// Whether `avoided` is what has been read from the database for this shopper.
-pub spec fn were_loaded(shopper_id: Int, avoided: Set<Text>) -> Bool {
-  any ruled_out(_, _, asked) returned names { asked == shopper_id and identical(names, avoided) }
+// Whether `avoided` is what has been read from the database for this order's shopper.
+pub spec fn were_loaded(order: Order, avoided: Set<Text>) -> Bool {
+  any ruled_out(_, _, asked) returned names { asked == order and identical(names, avoided) }
 }

@@ -183,15 +183,16 @@ fn finish(picker: Picker, edit tx: Tx, id: Int) -> OrderView {
 
 // Returns the id of the first substitution that no longer passes, or none if they all do.
 fn screen_again(picker: Picker, edit tx: Tx, order: Order) -> Int? {
+  proved require order.status is :open
   claim if succeeds and result is none {
-    any restrictions.ruled_out(_, _, shopper_id) returned avoided {
-      shopper_id == order.shopper_id and any orders.substitutions_in(_, _, asked) returned bag {
+    any restrictions.ruled_out(_, _, screened) returned avoided {
+      screened == order and any orders.substitutions_in(_, _, asked) returned bag {
         asked == order and every picked in bag { still_passes(picked, avoided) }
       }
     }
   }
 
-  avoided = restrictions.ruled_out(picker, edit tx, order.shopper_id)
+  avoided = restrictions.ruled_out(picker, edit tx, order)
   bag = orders.substitutions_in(picker.party(), edit tx, order)
   for at, picked in bag {
     invariant every earlier in bag[..at] { still_passes(earlier, avoided) }
