@@ -50,7 +50,8 @@
 - A shopper's restrictions as they are now apply to all of their open orders. Pickers aren't shown
   them. Any picker may work on any order.
 - An order can't be finished while it has a substitute that no longer passes, as judged for the day
-  it was picked. Nothing is screened after that, and what the shopper ordered themselves never is.
+  it was picked. What the shopper ordered themselves is never screened.
+- Nothing is screened once an order is finished, so asking for its offers gets 409.
 - Limits: 64 KiB in a request, 500 names in a list, 100 periods for a product, 100 years of shelf
   life, $1,000,000 for a package, 100 open orders for a shopper, and in an order 500 items of up to
   1,000 packages each, and 2,000 substitutions.

@@ -743,6 +743,10 @@ test "no statement can reopen a finished order, or change its items" {
     before = store.finish().body
     expect is_refused("update grocery_order set status = 'open'")
     expect is_refused("delete from order_item")
+    expect is_refused("""
+      insert into substitution (item_id, product_id, quantity, price_cents, picked_on)
+      values (1, 2, 1, 400, '2027-03-01')
+      """)
     expect is_refused(
       "insert into order_item (order_id, product_id, quantity, price_cents) values (1, 2, 1, 400)"
     )

@@ -24,7 +24,7 @@ pub fn add_routes(edit router: http.Router<Text>) {
 
 pub data MissingItem { item: Item, original: Product, avoided: Set<Text> }
 
-// Fails with 409 unless the item has been reported missing.
+// Fails with 409 unless the item has been reported missing, and its order is open.
 pub fn find_missing(picker: Picker, edit tx: Tx, id: Int) -> MissingItem {
   claim if succeeds {
     any orders.find_item(_, _, asked) returned item { asked == id and item == result.item }
@@ -45,6 +45,10 @@ pub fn find_missing(picker: Picker, edit tx: Tx, id: Int) -> MissingItem {
 
   item = orders.find_item(picker.party(), edit tx, id)
   order = orders.find_order(picker.party(), edit tx, item.order_id)
+  if order.status is not :open {
+    fail error.conflict("That order is finished.", code: "finished")
+  }
+
   if item.missing == 0 {
     fail error.conflict("Report it missing first.", code: "not_missing")
   }

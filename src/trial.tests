@@ -63,8 +63,14 @@ fn Trial.compare(edit self, order: Order) {
   expect json.decode<model.Bill>(@shoppers[order.shopper].get("/orders/{order.id}").body)
     == order.bill()
   for item in order.items.filter(item => item.missing > 0) {
+    reply = @picker.get("/items/{item.id}/offers")
+    if order.is_finished {
+      expect reply.status() == 409 and reply.text_at("code") == "finished"
+      continue
+    }
+
     expected = @model.offers(order, item)
-    expect json.decode<model.Offers>(@picker.get("/items/{item.id}/offers").body) == expected
+    expect json.decode<model.Offers>(reply.body) == expected
     for offer in expected.offers {
       @seen.add(if offer.needs_date_check { "date check" } else { "no date check" })
       if offer.safe_dates.size > 1 { @seen.add("several ranges") }
@@ -271,7 +277,9 @@ fn Trial.substitute(edit self, edit order: Order, which: Int) {
     .put("printed_date", pick.printed.map(printed => date(printed)))
     .finish()
   reply = @picker.post("/items/{item.id}/substitutions", body)
-  refusal: Text? = if item.missing == 0 {
+  refusal: Text? = if order.is_finished {
+    "finished"
+  } else if item.missing == 0 {
     "not_missing"
   } else if not @model.can_replace(order, item, @model.product(pick.product_id)) {
     "not_a_replacement"
@@ -282,8 +290,7 @@ fn Trial.substitute(edit self, edit order: Order, which: Int) {
   if refusal is some(code) {
     expect reply.status() == 409 and reply.text_at("code") == code
     @seen.add(code)
-  } else if order.is_finished
-      or item.picks.sum(other => other.quantity) + pick.quantity > item.missing {
+  } else if item.picks.sum(other => other.quantity) + pick.quantity > item.missing {
     expect reply.status() == 409
   } else {
     expect reply.status() == 201 and reply.int_at("charge_cents") == min(pick.price, item.price)
