@@ -1,5 +1,5 @@
 #!/bin/sh
-# Runs test/largest.py with the largest order too, on an empty database. Run it from the project's top.
+# Runs test/largest.py with the largest orders too, on an empty database. Run it from the project's top.
 set -eu
 stet build
 top=$PWD

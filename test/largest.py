@@ -1,7 +1,7 @@
 #!/usr/bin/env python3
 """Runs the built server on the largest requests that its limits allow.
 
-The largest order takes a minute to build, so it's only sent with --order, by slow/largest_order.sh.
+The largest orders take minutes to build, so they're only sent with --order, by slow/largest_order.sh.
 """
 import datetime
 import http.client
@@ -88,6 +88,18 @@ def longest_histories(staff, shopper, picker, harmless, avoided):
     offers = call(picker, "GET", f"/items/{item}/offers")["offers"]
     assert len(offers) == 10
     assert all(offer["needs_date_check"] and len(offer["safe_dates"]) == 50 for offer in offers)
+    return offers
+
+
+def most_substitutes_with_long_histories(staff, shopper, picker, offers):
+    """An order has the most substitutions, and each is of a product with the most periods."""
+    order = order_and_miss(shopper, picker, [add_product(staff, "long", 1) for _ in range(20)])
+    for item, offer in zip(order["items"], offers * 2):
+        for dates in offer["safe_dates"] * 2:
+            choice = {"product_id": offer["product_id"], "quantity": 1, "printed_date": dates["from"]}
+            call(picker, "POST", f"/items/{item['id']}/substitutions", choice)
+    finished = call(picker, "POST", f"/orders/{order['id']}/finish")
+    assert finished["total_cents"] == 2_000 * MOST_CENTS
 
 
 def largest_order(staff, shopper, picker, harmless):
@@ -127,8 +139,9 @@ def run():
     call(staff, "POST", "/ingredients", {"name": "everything", "contains": avoided})
     call(shopper, "PUT", "/restrictions", {"avoids": avoided})
 
-    longest_histories(staff, shopper, picker, harmless, avoided)
+    offers = longest_histories(staff, shopper, picker, harmless, avoided)
     if "--order" in sys.argv:
+        most_substitutes_with_long_histories(staff, shopper, picker, offers)
         largest_order(staff, shopper, picker, harmless)
     most_orders(staff)
 
