@@ -3,7 +3,7 @@ import sql
 import tasks
 import server/access_test { Customer }
 import server/db { Schema }
-import server/scenarios { anonymous, day, move_clock }
+import server/scenarios { anonymous, checkpoint, day, move_clock }
 import server/test_db
 import server/two_worlds
 import ./scenes {
@@ -689,6 +689,32 @@ test "every substitute is checked again, wherever it is in the order" {
     _ = avoid(store.shopper, ["peanuts"])
     expect Store { ..store, order: order.int_at("id") }.finish().text_at("error")
       == "Take out substitution {taken[nutty_at]} first."
+  })
+}
+
+test "finishing takes no more statements for more substitutions of the same products" {
+  with_server(() => {
+    store = store_with_missing_item()
+    alike = ["One", "Two"].map(name => add_changed_product(store.staff, name))
+    statements = [2, 16].map(count => {
+      placed = place_order(store.shopper, [(store.original, count)])
+      picking = Store {
+        ..copy store,
+        order: placed.int_at("id"),
+        item: placed.int_at("items.0.id"),
+      }
+
+      _ = report_missing(store.picker, picking.item, count)
+      for at in 0..count {
+        expect picking.substitute(alike[at % 2], printed: "2027-03-{13 + at}").status() == 201
+      }
+
+      before = checkpoint().requests
+      expect picking.finish().status() == 200
+      checkpoint().requests - before
+    })
+
+    expect 0 < statements[1] <= statements[0]
   })
 }
 
