@@ -651,6 +651,19 @@ test "a corrected recipe counts against a package that was picked on its last da
   })
 }
 
+test "packages of one product are each checked again for their own day" {
+  with_server(() => {
+    store = store_with_missing_item()
+    plain = add_steady_product(store.staff, "Plain", "oats")
+    expect store.substitute(plain).status() == 201
+
+    move_clock(day)
+    later = store.substitute(plain).int_at("id")
+    _ = add_period(store.staff, plain, "2027-03-02", none, "milk")
+    expect store.finish().text_at("error") == "Take out substitution {later} first."
+  })
+}
+
 test "a package whose date was read is checked again, by that date" {
   with_server(() => {
     store = store_with_missing_item()

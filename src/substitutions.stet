@@ -14,7 +14,7 @@ import ./orders { Item, Order, OrderView, Status, Substitution, SubstitutionView
 import ./periods
 import ./products { Product }
 import ./restrictions
-import ./screening
+import ./screening { Clearance }
 
 pub fn add_routes(edit router: http.Router<Text>) {
   router.change("POST /items/:id/substitutions", substitute)
@@ -67,9 +67,8 @@ fn substitute(picker: Picker, edit tx: Tx, id: Int, choice: Choice) -> Created<S
   missing = offers.find_missing(picker, edit tx, id)
   product = find_candidate(picker, edit tx, missing, choice.product_id)
   today = calendar.today()
-  if refusal(edit tx, product, missing.avoided, today, choice.printed_date) is some(reason) {
-    fail reason.error()
-  }
+  screened = screen_product(edit tx, product, missing.avoided, today)
+  if refusal(screened, choice.printed_date) is some(reason) { fail reason.error() }
 
   if count_in_order(picker, edit tx, missing.item.order_id) >= max_substitutions_per_order {
     fail error.conflict("That order has too many substitutions.", code: "too_many_substitutions")
@@ -123,36 +122,38 @@ fn Refusal.error(self) -> error.Error {
   }
 }
 
-// Returns why a package that's picked on this day may not go in the bag, or none if it may.
-fn refusal(
-  edit tx: Tx,
-  product: Product,
-  avoided: Set<Text>,
-  day: Date,
-  printed: Date?,
-) -> Refusal? {
+// Returns why a package may not go in the bag, or none if it may.
+fn refusal(screened: Clearance?, printed: Date?) -> Refusal? {
+  clearance = screened else return :not_suitable
+  if clearance.accepts(printed.map(date => date.day_number())) { return none }
+  if printed is none { :date_needed } else { :date_not_safe }
+}
+
+// Screens the packages that could be picked on this day.
+fn screen_product(edit tx: Tx, product: Product, avoided: Set<Text>, day: Date) -> Clearance? {
   claim if succeeds {
     any periods.history(_, asked) returned history {
-      asked == product
-        and (result is none) == screening.may_use(
+      asked == product and every printed: Date? {
+        (refusal(result, printed) is none) == screening.may_use(
           history,
           avoided,
           day.day_number(),
           printed.map(date => date.day_number()),
         )
+      }
     }
   }
 
-  history = periods.history(edit tx, product)
-  clearance = screening.screen(history, avoided, day.day_number()) else return :not_suitable
-  if clearance.accepts(printed.map(date => date.day_number())) { return none }
-  if printed is none { :date_needed } else { :date_not_safe }
+  screening.screen(periods.history(edit tx, product), avoided, day.day_number())
 }
 
-// Whether `refusal` has been asked about exactly this package, and found nothing against it.
+// Whether exactly this product has been screened, and nothing was found against this package.
 spec fn has_passed(product: Product, avoided: Set<Text>, day: Date, printed: Date?) -> Bool {
-  any refusal(_, asked, names, picked_on, read) returned none {
-    asked == product and identical(names, avoided) and picked_on == day and read == printed
+  any screen_product(_, asked, names, picked_on) returned screened {
+    asked == product
+      and identical(names, avoided)
+      and picked_on == day
+      and refusal(screened, printed) is none
   }
 }
 
@@ -194,13 +195,26 @@ fn screen_again(picker: Picker, edit tx: Tx, order: Order) -> Int? {
 
   avoided = restrictions.ruled_out(picker, edit tx, order)
   bag = orders.substitutions_in(picker.party(), edit tx, order)
+
+  // A product's recipes can run to megabytes, so it's screened once for each day that it was
+  // picked.
+  var screenings = Map<(Int, Date), Clearance?>()
   for at, picked in bag {
     invariant every earlier in bag[..at] { still_passes(earlier, avoided) }
-
-    product = products.find(edit tx, picked.product_id.value)
-    if refusal(edit tx, product, avoided, picked.picked_on, picked.printed_date) is not none {
-      return picked.id.value
+    invariant every other in bag {
+      if screenings.get((other.product_id.value, other.picked_on)) is some(screened)
+          and refusal(screened, other.printed_date) is none {
+        still_passes(other, avoided)
+      }
     }
+
+    key = (picked.product_id.value, picked.picked_on)
+    if not screenings.has(key) {
+      product = products.find(edit tx, picked.product_id.value)
+      screenings[key] = screen_product(edit tx, product, avoided, picked.picked_on)
+    }
+
+    if refusal(screenings[key], picked.printed_date) is not none { return picked.id.value }
   }
 
   none
