@@ -60,6 +60,14 @@ test "an ingredient has one name, however it's typed" {
   })
 }
 
+test "an ingredient can't be listed again with a no-break space" {
+  with_server(() => {
+    staff = add_user("cat", "catalog")
+    expect add_ingredient(staff, "tree nuts").status() == 201
+    expect add_ingredient(staff, "tree\u{a0}nuts").status() == 400
+  })
+}
+
 test "an ingredient contains only what's on the list, and that can be corrected" {
   with_server(() => {
     staff = add_user("cat", "catalog")
