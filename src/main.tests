@@ -1,6 +1,8 @@
 // These tests run the real server. scenes.tests has their helpers.
+import json
 import sql
 import tasks
+import unicode
 import server/access_test { Customer }
 import server/db { Schema }
 import server/scenarios { anonymous, checkpoint, day, move_clock }
@@ -111,6 +113,24 @@ test "a product's details have to make sense" {
       `{"first_made_on":"2027-02-02","last_made_on":"2027-02-01"}`,
     ] {
       expect staff.patch(path, body).status() == 400
+    }
+  })
+}
+
+test "no space or invisible character makes a twin of an ingredient or a category" {
+  with_server(() => {
+    staff = add_user("cat", "catalog")
+    _ = add_ingredient(staff, "ice cream")
+    path = "/products/{add_product(staff, "Vanilla")}"
+    for property in ["White_Space", "Default_Ignorable_Code_Point", "Cc"] {
+      for range in (unicode.property_ranges(property) else panic("Unicode has it")).chunks(2) {
+        odd = Char.of(u32(range[0])) else panic("none of them is a surrogate")
+        for typed in ["{odd}ice cream", "ice {odd}cream", "ice{odd}cream"] {
+          expect add_ingredient(staff, typed).status() is 400 | 409
+          reply = staff.patch(path, json.object().put("category", typed).finish())
+          expect reply.status() == 400 or reply.text_at("category") == "ice cream"
+        }
+      }
     }
   })
 }
