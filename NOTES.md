@@ -38,6 +38,8 @@
 - An empty list of ingredients is refused. Unknown ones are null.
 - Ingredients and categories are compared without regard to case or surrounding spaces, and are shown
   in lower case. An ingredient is never renamed or removed.
+- A new ingredient or category is refused if it has an invisible character, even a joiner, or any
+  space but a single, plain one between its words. Names that are already stored still work.
 - Avoiding an ingredient rules out whatever contains it, at any depth, but not the other way round.
 - A replacement has the same category and unit, is for sale, and isn't missing in the same order.
   Stock isn't tracked otherwise, and no size is too far off to be listed.

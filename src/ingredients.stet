@@ -10,6 +10,7 @@ import server/owned
 import server/row_ids { Id }
 import server/verbs { Verbs }
 import ./access { Cataloger, Ingredients }
+import ./spelling
 
 pub fn add_routes(edit router: http.Router<Text>) {
   router.read("GET /ingredients", list_ingredients)
@@ -63,7 +64,8 @@ fn list_ingredients(
 data NewIngredient is Json { name: Name, contains: Names }
 
 fn add_ingredient(staff: Cataloger, edit tx: Tx, new: NewIngredient) -> Created<Ingredient> {
-  name = error.check_field("name", Name.of(unicode.name_key(new.name)), "is blank or too long")
+  name =
+    error.check_field("name", Name.of(spelling.new_key("name", new.name)), "is blank or too long")
   id = tx.execute_one<Int>("""
     insert into {access.editable_ingredients(staff)} (name) values ({name})
     on conflict (name) do nothing returning id

@@ -135,6 +135,21 @@ test "no space or invisible character makes a twin of an ingredient or a categor
   })
 }
 
+test "a name that's already stored with odd spacing can still be used" {
+  old_rows: Sql = """
+    insert into ingredient (name) values ('tree  nuts');
+    insert into product (name, category, size, unit, price_cents, is_for_sale, longest_shelf_life_days)
+    values ('Vanilla', 'ice  cream', 1, 'g', 1, true, 30)
+    """
+
+  test_db.run(main, database.Migrations.steps, settings: [store_zone], inserts: [old_rows], () => {
+    staff = add_user("cat", "catalog")
+    expect staff.patch("/products/1", `{"is_for_sale":false}`).text_at("category") == "ice  cream"
+    expect add_period(staff, 1, "2027-01-01", none, "tree  nuts").status() == 201
+    expect avoid(add_user("ann", "shopper"), ["tree  nuts"]).status() == 204
+  })
+}
+
 // ## Production periods
 
 test "catalog staff record, end and remove production periods" {

@@ -15,6 +15,7 @@ import ./access { Cataloger, Products }
 import ./billing { Cents }
 import ./ranking { Amount }
 import ./shelf { ShelfLife }
+import ./spelling
 
 pub fn add_routes(edit router: http.Router<Text>) {
   router.read("GET /products", list_products)
@@ -67,15 +68,16 @@ fn list_products(_: SignedIn<Text>, filter: Filter, paging: owned.Wanted<100>) -
 
 fn show_product(_: SignedIn<Text>, edit tx: Tx, id: Int) -> Product { find(edit tx, id) }
 
-// Returns the details as they're stored, or fails with 400.
-fn checked(take details: Details) -> Details {
-  key = unicode.name_key(details.category)
-  category = error.check_field("category", Label.of(key), "is blank or too long")
-
+// Returns the details as they're stored, or fails with 400. A product can always keep the category
+// that it has, however that's spelled.
+fn checked(take details: Details, current_category: Str? = none) -> Details {
   if details.first_made_on is some(first) and details.last_made_on is some(last) and last < first {
     fail error.with_field(error.bad_request("That's before first_made_on."), "last_made_on")
   }
 
+  if current_category == details.category { return details }
+  key = spelling.new_key("category", details.category)
+  category = error.check_field("category", Label.of(key), "is blank or too long")
   Details { ..details, category }
 }
 
@@ -94,7 +96,9 @@ fn add_product(staff: Cataloger, edit tx: Tx, given: Details) -> Created<Product
 
 fn change_product(staff: Cataloger, edit tx: Tx, id: Int, patch: http.Patch<Details>) -> Product {
   before = find(edit tx, id)
-  after = Product { id: before.id, details: Flat(checked(patch.applied_to(before.details.value))) }
+  current = before.details.value
+  details = checked(patch.applied_to(current), current.category)
+  after = Product { id: before.id, details: Flat(details) }
   tx.save(access.editable_products(staff), before, after)
   if after.details.value.last_made_on is some(last) { end_open_periods(staff, edit tx, id, last) }
   after
