@@ -184,6 +184,7 @@ spec fn is_true_of(shown: OfferView, product: Product, missing: MissingItem, tod
   details = product.details.value
   day = today.day_number()
   shown.product_id == product.id.value
+    and shown.name == details.name
     and shown.size == details.size
     and shown.price_cents == details.price_cents
     and shown.charge_cents == min(details.price_cents, missing.item.price_cents)
@@ -219,6 +220,7 @@ spec fn was_screened(offer: Offer, product: Product, missing: MissingItem, today
   details = product.details.value
   day = today.day_number()
   offer.product_id == product.id.value
+    and offer.name == details.name
     and offer.size == details.size
     and offer.price == details.price_cents
     and any periods.history(_, asked) returned history {
@@ -235,6 +237,7 @@ spec fn was_screened(offer: Offer, product: Product, missing: MissingItem, today
 
 spec fn shows(shown: OfferView, offer: Offer, missing: MissingItem) -> Bool {
   shown.product_id == offer.product_id
+    and shown.name == offer.name
     and shown.size == offer.size
     and shown.price_cents == offer.price
     and shown.charge_cents == min(offer.price, missing.item.price_cents)

@@ -222,10 +222,21 @@ spec fn is_billed(shown: ItemView, item: Item, bag: [Substitution]) -> Bool {
   own = bag.filter(each => each.item_id == item.id)
   shown.quantity == item.quantity
     and shown.price_cents == item.price_cents
+    and shown.missing == item.missing
+    and shown.substitutions.size == own.size
+    and (every at in 0..own.size { is_listed(shown.substitutions[at], own[at], item) })
     and shown.total_cents
       == (item.quantity - item.missing) * item.price_cents
         + own.sum(each => each.quantity * min(each.price_cents, item.price_cents))
     and shown.total_cents <= item.quantity * item.price_cents
+}
+
+spec fn is_listed(shown: SubstitutionView, picked: Substitution, item: Item) -> Bool {
+  shown.id == picked.id
+    and shown.product_id == picked.product_id
+    and shown.quantity == picked.quantity
+    and shown.printed_date == picked.printed_date
+    and shown.charge_cents == min(picked.price_cents, item.price_cents)
 }
 
 // ## Placing an order
