@@ -12,8 +12,23 @@
 - **Can two small packages replace a large one?** We say no: one package replaces one package.
 - **Could a package past its date still be on the shelf?** We assume that the store has pulled it. A
   picker who's asked for no date check isn't warned about those.
-- **How private is private?** A picker can guess what a shopper avoids from what's offered. And ids
-  are counted up, so a shopper can tell how many orders and items others have had. We accept both.
+- **Should the last check refuse a substitute that has expired or gone off sale since it was picked?**
+  It doesn't, so an order that's finished a week late can hold one. Judging it on the finishing day
+  too would stop that, but a package whose date wasn't read couldn't be judged.
+- **Does someone who avoids whey avoid milk?** Only if staff say that milk contains whey. Nothing
+  finds a link that they've left out, or two spellings such as "peanut" and "peanuts".
+- **What's the original's price, if it's cut after the order?** The one that it was ordered at, so a
+  substitute can cost more than the original now does. The alternative is the lower of the two.
+- **Should callers have a rate limit?** They have none, since the admin adds each account. So one can
+  keep the database busy, and store any number of idempotency keys for a day.
+- **How is an account closed?** By making it a new token, and throwing that away. Accounts can't be
+  listed, and changing ADMIN_TOKEN doesn't end the tokens that it made, even for the admin's own.
+- **How private is private?** A picker can guess what a shopper avoids from what's offered, while
+  the order is open. And ids are counted up, so a shopper can tell how many orders and items others
+  have had. We accept both.
+- **How large can a category be?** There's no limit, but a request has 30 s. Offers took 2 s for 1,000
+  products that each had 100 periods of 40 ingredients, and 11 s for 500 with the largest recipes
+  allowed. A few times that would time out, as would finishing an order with that many different ones.
 
 ## Rules that must always hold
 1. I'm offered a substitute with no date check only if every version that could be on sale is free

@@ -92,9 +92,9 @@ read, and stop at the row that's handed over to be saved, or at the reply before
 
 **Proved of the routes,** which screen a product by its own periods, and by the restrictions of the
 shopper whose order it is:
-- The picker is offered every candidate that has a safe date, and nothing else. Each offer shows
-  exactly its safe dates, and asks for a date check just when some version fails. The nearest in size
-  comes first, then the cheapest.
+- The picker is offered every candidate that has a safe date, and nothing else. Each offer shows its
+  own name and exactly its safe dates, and asks for a date check just when some version fails. The
+  nearest in size comes first, then the cheapest.
 - A substitute is saved only if it passed on the store's day, with the printed date that was sent.
   That date, that day and the product's own price are the ones handed over to be saved.
 - An order is finished only if each of its substitutes has passed again, with its saved date and for
@@ -102,13 +102,16 @@ shopper whose order it is:
 - No later route can get around those two by using what src/access.stet now offers.
 - Each item is billed for the packages that were found, and for its own substitutes at the lower of
   the two prices. That's never more than its quantity times its price, and the order's total is the
-  sum of its items'. This relies on the first check below.
+  sum of its items'. This relies on the first check below. The item lists just those substitutes, with
+  their printed dates and those charges.
+- A shopper's restrictions are only read for screening when the order is open.
 
 **Checked as it runs,** by the database:
 - No more packages are replaced than are missing.
 - A substitution is never altered, and nor is an item's product, quantity or price.
 - A finished order isn't reopened, and its items and substitutions don't change.
-- Periods agree with their product's dates and longest shelf life.
+- Periods agree with their product's dates and longest shelf life, and none is left open on a product
+  that has a last day.
 
 **Only tested:**
 - That each statement reads and writes the right rows. That includes choosing the candidates,
@@ -118,7 +121,8 @@ shopper whose order it is:
   restrictions and prices through the routes and the database. It compares the offers, refusals and
   bills with a model that makes every package.
 - Who may see and do what, races and retries.
+- That odd spacing or an invisible character can't make a twin of an ingredient or a category.
 - Privacy. Other shoppers get the same replies whatever a shopper avoids or has ordered. So does a
   picker, for two lists that rule out the same packages.
-- The largest requests, which test/largest.py sends to the built server. The largest order takes
-  longer, so run slow/largest_order.sh for that by hand.
+- The largest requests, which test/largest.py sends to the built server. The largest orders take
+  longer, so run slow/largest_order.sh for those by hand.
