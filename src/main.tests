@@ -11,6 +11,7 @@ import server/two_worlds
 import ./scenes {
   Store, add_cataloger, add_changed_product, add_steady_product, store_with_missing_item,
   add_ingredient, add_period, add_product, add_user, admin, avoid, place_order, report_missing,
+  add_fresh_product, correct_first_period,
 }
 import ./trial
 
@@ -745,6 +746,96 @@ test "every substitute is checked again, wherever it is in the order" {
     _ = avoid(store.shopper, ["peanuts"])
     expect Store { ..store, order: order.int_at("id") }.finish().text_at("error")
       == "Take out substitution {taken[nutty_at]} first."
+  })
+}
+
+test "an order can't be finished with a substitute that's past its date" {
+  with_server(() => {
+    store = store_with_missing_item()
+    taken = if each(true, false) {
+      store.substitute(add_fresh_product(store.staff, "Dated"), printed: "2027-03-01").int_at("id")
+    } else {
+      store.substitute(add_fresh_product(store.staff, "Undated", shelf_life_days: 0)).int_at("id")
+    }
+
+    move_clock(day)
+    expect store.refusal_to_finish(taken) == "expired"
+    expect store.picker.delete("/substitutions/{taken}").status() == 204
+    expect store.finish().int_at("total_cents") == 400  // That's the one package that was found.
+  })
+}
+
+test "a substitute is good through its last date, in the store's time zone" {
+  with_server(() => {
+    store = store_with_missing_item()
+    fresh = add_fresh_product(store.staff, "Fresh")
+    (taken, days_left) = if each(true, false) {
+      (store.substitute(fresh, printed: "2027-03-02").int_at("id"), 1)
+    } else {
+      (store.substitute(fresh).int_at("id"), 5)
+    }
+
+    move_clock(day * days_left + 20h)  // It's 23:00 in the store, and the next day in UTC.
+    if each(true, false) {
+      expect store.finish().int_at("total_cents") == 800
+    } else {
+      move_clock(1h)
+      expect store.refusal_to_finish(taken) == "expired"
+    }
+  })
+}
+
+test "a package whose date wasn't read expires by the shelf life that's now recorded" {
+  with_server(() => {
+    store = store_with_missing_item()
+    fresh = add_fresh_product(store.staff, "Fresh")
+    taken = store.substitute(fresh).int_at("id")
+
+    move_clock(day * 3)
+    correct_first_period(store.staff, fresh, `{"shelf_life_days":2}`)
+    expect store.refusal_to_finish(taken) == "expired"
+
+    move_clock(day * 4)
+    correct_first_period(store.staff, fresh, `{"shelf_life_days":7}`)
+    expect store.finish().status() == 200
+  })
+}
+
+test "a package whose date wasn't read passes until the last of its ranges of safe dates ends" {
+  with_server(() => {
+    store = store_with_missing_item()
+    fresh = add_fresh_product(store.staff, "Fresh")
+    _ = add_period(store.staff, fresh, "2027-03-01", "2027-03-01", "oats", 20)
+    expect store.offers().int_at("offers.0.safe_dates.size") == 2
+    expect store.substitute(fresh).status() == 201
+
+    move_clock(day * 10)  // This day lies between the two.
+    expect store.finish().status() == 200
+  })
+}
+
+test "a recipe that began after a package was picked doesn't count against it" {
+  with_server(() => {
+    store = store_with_missing_item()
+    fresh = add_fresh_product(store.staff, "Fresh")
+    correct_first_period(store.staff, fresh, `{"made_through":"2027-03-01"}`)
+    expect add_period(store.staff, fresh, "2027-03-02", none, "milk", 5).status() == 201
+    expect store.substitute(fresh).status() == 201
+
+    move_clock(day)
+    expect store.finish().status() == 200
+  })
+}
+
+test "packages of one product, picked on one day, each expire on their own date" {
+  with_server(() => {
+    store = store_with_missing_item()
+    fresh = add_fresh_product(store.staff, "Fresh")
+    expect store.substitute(fresh, printed: "2027-03-02").status() == 201
+    older = store.substitute(fresh, printed: "2027-03-01").int_at("id")
+
+    move_clock(day)
+    expect store.refusal_to_finish(older) == "expired"
   })
 }
 

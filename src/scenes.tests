@@ -101,6 +101,18 @@ pub fn add_steady_product(
   id
 }
 
+// Adds a product of oats that has always kept for just a few days.
+pub fn add_fresh_product(staff: TestClient, name: Str, shelf_life_days: Int = 5) -> Int {
+  id = add_product(staff, name)
+  expect add_period(staff, id, "2026-01-01", none, "oats", shelf_life_days).status() == 201
+  id
+}
+
+pub fn correct_first_period(staff: TestClient, product: Int, change: Str) {
+  id = staff.get("/products/{product}/periods").int_at("items.0.id")
+  expect staff.patch("/periods/{id}", change).status() == 200
+}
+
 // Adds a product that dropped whey on February 11. Old packages are dated through March 12.
 pub fn add_changed_product(staff: TestClient, name: Str, cents: Int = 400) -> Int {
   id = add_product(staff, name, cents: cents)
@@ -147,3 +159,13 @@ pub fn Store.substitute(self, product_id: Int, quantity: Int = 1, printed: Str? 
 pub fn Store.shown_order(self) -> Reply { @shopper.get("/orders/{@order}") }
 
 pub fn Store.finish(self) -> Reply { @picker.post("/orders/{@order}/finish", "") }
+
+// Expects that finishing is refused for this substitution, and changes nothing. Returns the code.
+pub fn Store.refusal_to_finish(self, substitution: Int) -> Text {
+  before = @shown_order()
+  reply = @finish()
+  expect reply.status() == 409
+  expect reply.text_at("error") == "Take out substitution {substitution} first."
+  expect before.text_at("status") == "open" and @shown_order().body == before.body
+  reply.text_at("code")
+}
