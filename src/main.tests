@@ -943,8 +943,12 @@ test "the offers, refusals and bills of a long run agree with a plain model's" {
       "date_not_safe",
       "dearer",
       "no dearer",
-      "dated taken out",
-      "undated taken out",
+      "dated no_longer_suitable",
+      "undated no_longer_suitable",
+      "dated expired",
+      "undated expired",
+      "dated kept overnight",
+      "undated kept overnight",
       "later one taken out",
     ] {
       expect seen.has(answer)

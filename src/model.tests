@@ -123,6 +123,16 @@ pub fn Model.refusal(self, shopper: Int, pick: Pick) -> Text? {
   none
 }
 
+// Returns the code that the server should refuse to finish this package's order with, or none.
+pub fn Model.refusal_to_finish(self, shopper: Int, pick: Pick) -> Text? {
+  if @refusal(shopper, pick) is not none { return "no_longer_suitable" }
+
+  could_be = @packages(@product(pick.product_id), shopper, pick.day)
+    .filter(package => pick.printed is none or pick.printed == package.printed)
+  if could_be.all(package => package.printed < @today) { return "expired" }
+  none
+}
+
 // ## Offers, as a reply has them
 
 pub data Range { from: Date, through: Date }

@@ -41,6 +41,24 @@ pub spec fn may_use(history: History, avoided: Set<Text>, today: Int, printed: D
   }
 }
 
+// Whether a package that was accepted on `picked_on` could still be in date today. If its date
+// wasn't read, it could have any that was safe then.
+pub spec fn might_be_in_date(
+  history: History,
+  avoided: Set<Text>,
+  picked_on: Int,
+  printed: DayNumber?,
+  today: Int,
+) -> Bool {
+  if printed is some(day) {
+    today <= day
+  } else {
+    any day: Int {
+      today <= day and is_safe_date(history, avoided, picked_on, day)
+    }
+  }
+}
+
 // Returns none if no printed date is safe, which includes a product with nothing in date.
 pub fn screen(history: History, avoided: Set<Text>, today: DayNumber) -> Clearance? {
   claim every printed: Int {

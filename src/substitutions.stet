@@ -193,6 +193,17 @@ fn screen_again(picker: Picker, edit tx: Tx, order: Order) -> Int? {
     }
   }
 
+  // Nothing that's known to be past its date goes out.
+  claim if succeeds and result is none {
+    any restrictions.ruled_out(_, _, screened) returned avoided {
+      screened == order and any orders.substitutions_in(_, _, asked) returned bag {
+        asked == order and any calendar.today returned today {
+          every picked in bag { might_be_fresh(picked, avoided, today) }
+        }
+      }
+    }
+  }
+
   avoided = restrictions.ruled_out(picker, edit tx, order)
   bag = orders.substitutions_in(picker.party(), edit tx, order)
 
@@ -224,6 +235,21 @@ spec fn still_passes(picked: Substitution, avoided: Set<Text>) -> Bool {
   any products.find(_, id) returned product {
     id == picked.product_id.value
       and has_passed(product, avoided, picked.picked_on, picked.printed_date)
+  }
+}
+
+spec fn might_be_fresh(picked: Substitution, avoided: Set<Text>, today: Date) -> Bool {
+  any products.find(_, id) returned product {
+    id == picked.product_id.value and any periods.history(_, asked) returned history {
+      asked == product
+        and screening.might_be_in_date(
+          history,
+          avoided,
+          picked.picked_on.day_number(),
+          picked.printed_date.map(date => date.day_number()),
+          today.day_number(),
+        )
+    }
   }
 }
 

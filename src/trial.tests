@@ -313,15 +313,19 @@ fn Trial.finish(edit self, edit order: Order) {
     if @rng.chance(0.5) { @restrict(order.shopper) }
     var has_kept_one = false
     for pick in order.items.flat_map(item => item.picks).sorted_by(pick => pick.id) {
-      if @model.refusal(order.shopper, pick) is none {
+      kind = if pick.printed is none { "undated" } else { "dated" }
+      code = @model.refusal_to_finish(order.shopper, pick) else {
+        if pick.day < @model.today { @seen.add("{kind} kept overnight") }
         has_kept_one = true
         continue
       }
 
-      expect @picker.post(path, "").text_at("error") == "Take out substitution {pick.id} first."
+      reply = @picker.post(path, "")
+      expect reply.status() == 409 and reply.text_at("code") == code
+      expect reply.text_at("error") == "Take out substitution {pick.id} first."
       expect @picker.delete("/substitutions/{pick.id}").status() == 204
       for edit item in order.items { item.picks.retain(other => other.id != pick.id) }
-      @seen.add(if pick.printed is none { "undated taken out" } else { "dated taken out" })
+      @seen.add("{kind} {code}")
       if has_kept_one { @seen.add("later one taken out") }
     }
 
