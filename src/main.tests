@@ -932,7 +932,7 @@ test "no statement can reopen a finished order, or change its items" {
 test "the offers, refusals and bills of a long run agree with a plain model's" {
   set_time_limit(5m)
   with_server(() => {
-    seen = trial.run(1, 600)
+    seen = trial.run(1, 1_200)
     for answer in [
       "no date check",
       "date check",

@@ -8,6 +8,7 @@ import ./spans { Span, covers }
 // Only `screen` makes one. `safe_dates` are in order. With no date check, they're simply the dates
 // of all the packages that could be on sale.
 pub type Clearance { pub readonly needs_date_check: Bool, pub readonly safe_dates: List<Span> }
+  claim every span in @safe_dates { span.first <= span.last }
 
 pub spec fn meets(ingredients: List<Text>?, avoided: Set<Text>) -> Bool {
   ingredients is some(names) and every name in names { not avoided.has(name) }
@@ -139,6 +140,18 @@ pub fn Clearance.accepts(self, printed: DayNumber?) -> Bool {
   @safe_dates.any(span => span.has(day))
 }
 
+// Whether a package that this accepted is known to be past its date by `today`.
+pub fn Clearance.has_expired(self, printed: DayNumber?, today: DayNumber) -> Bool {
+  claim if printed is none {
+    result == every day: Int {
+      if covers(@safe_dates, day) { day < today }
+    }
+  }
+
+  prove every span in @safe_dates { covers(@safe_dates, span.last) }
+  if printed is some(day) { day < today } else { @safe_dates.all(span => span.last < today) }
+}
+
 // ## The harm, from the side of a package that's really on the shelf
 
 // It has known ingredients, and none that the shopper avoids, whether or not its date was read.
@@ -184,4 +197,24 @@ pub proof fn a_past_date_is_never_accepted(
 ) {
   require printed < today
   claim if screen(history, avoided, today) is some(clearance) { not clearance.accepts(printed) }
+}
+
+// Good food isn't thrown out, whether or not its date was read.
+pub proof fn a_package_in_date_is_never_called_expired(
+  history: History,
+  avoided: Set<Text>,
+  picked_on: DayNumber,
+  period: Period,
+  made: Int,
+  printed: DayNumber,
+  today: DayNumber,
+) {
+  require history.periods.has(period), is_during(period, made)
+  require made <= picked_on <= today <= printed, printed == made + period.shelf_life
+  claim if screen(history, avoided, picked_on) is some(clearance) {
+    not clearance.has_expired(printed, today)
+      and if clearance.accepts(none) { not clearance.has_expired(none, today) }
+  }
+
+  prove period_sells(period, picked_on, printed)
 }

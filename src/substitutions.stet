@@ -164,6 +164,7 @@ fn take_out(party: OrderParty, edit tx: Tx, id: Int) {
 
 // A recipe may have been corrected since a substitute was picked, or the shopper may avoid more. So
 // each is screened again, against what could have been on the shelf on the day that it was picked.
+// It may also have expired while the order waited.
 fn finish(picker: Picker, edit tx: Tx, id: Int) -> OrderView {
   claim before mark_finished(_, _, finished) {
     (any orders.find_order(_, _, asked) returned order { asked == id and order == finished })
@@ -172,18 +173,31 @@ fn finish(picker: Picker, edit tx: Tx, id: Int) -> OrderView {
 
   order = orders.find_order(picker.party(), edit tx, id)
   if order.status is :open {
-    if screen_again(picker, edit tx, order) is some(unsuitable) {
-      fail error.conflict("Take out substitution {unsuitable} first.", code: "no_longer_suitable")
-    }
-
+    if screen_again(picker, edit tx, order) is some((taken, reason)) { fail reason.error(taken) }
     mark_finished(picker, edit tx, order)
   }
 
   orders.show_order(picker.party(), edit tx, id)
 }
 
-// Returns the id of the first substitution that no longer passes, or none if they all do.
-fn screen_again(picker: Picker, edit tx: Tx, order: Order) -> Int? {
+type Objection = no_longer_suitable | expired
+
+fn Objection.error(self, substitution_id: Int) -> error.Error {
+  error.conflict("Take out substitution {substitution_id} first.", code: "{self}")
+}
+
+// Returns why a package has to come out of the bag, or none if it may stay. `screened` is for the
+// day that it was picked.
+fn objection(screened: Clearance?, printed: Date?, today: Date) -> Objection? {
+  clearance = screened else return :no_longer_suitable
+  day = printed.map(date => date.day_number())
+  if not clearance.accepts(day) { return :no_longer_suitable }
+  if clearance.has_expired(day, today.day_number()) { return :expired }
+  none
+}
+
+// Returns the id of the first substitution that has to come out, and why, or none if all may stay.
+fn screen_again(picker: Picker, edit tx: Tx, order: Order) -> (Int, Objection)? {
   proved require order.status is :open
   claim if succeeds and result is none {
     any restrictions.ruled_out(_, _, screened) returned avoided {
@@ -206,16 +220,20 @@ fn screen_again(picker: Picker, edit tx: Tx, order: Order) -> Int? {
 
   avoided = restrictions.ruled_out(picker, edit tx, order)
   bag = orders.substitutions_in(picker.party(), edit tx, order)
+  today = calendar.today()
 
   // A product's recipes can run to megabytes, so it's screened once for each day that it was
   // picked.
   var screenings = Map<(Int, Date), Clearance?>()
   for at, picked in bag {
-    invariant every earlier in bag[..at] { still_passes(earlier, avoided) }
+    invariant every earlier in bag[..at] {
+      still_passes(earlier, avoided) and might_be_fresh(earlier, avoided, today)
+    }
+
     invariant every other in bag {
       if screenings.get((other.product_id.value, other.picked_on)) is some(screened)
-          and refusal(screened, other.printed_date) is none {
-        still_passes(other, avoided)
+          and objection(screened, other.printed_date, today) is none {
+        still_passes(other, avoided) and might_be_fresh(other, avoided, today)
       }
     }
 
@@ -225,7 +243,9 @@ fn screen_again(picker: Picker, edit tx: Tx, order: Order) -> Int? {
       screenings[key] = screen_product(edit tx, product, avoided, picked.picked_on)
     }
 
-    if refusal(screenings[key], picked.printed_date) is not none { return picked.id.value }
+    if objection(screenings[key], picked.printed_date, today) is some(reason) {
+      return (picked.id.value, reason)
+    }
   }
 
   none

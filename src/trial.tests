@@ -49,14 +49,16 @@ fn Trial.step(edit self) {
     0 => if @rng.chance(0.5) { @link() } else { @restrict(@rng.below(2)) }
     1 => @change_product()
     2 => @correct_period()
-    3 => {
-      move_clock(day)
-      @model.today += 1
-    }
+    3 => @pass_days(1)
     else => at = @pick_order()
   }
 
   @compare(@model.orders[at])
+}
+
+fn Trial.pass_days(edit self, days: Int) {
+  move_clock(day * days)
+  @model.today += days
 }
 
 fn Trial.compare(edit self, order: Order) {
@@ -93,8 +95,10 @@ fn Trial.link(edit self) {
   @model.contains[names[at]] = parts
 }
 
-fn Trial.restrict(edit self, shopper: Int) {
-  @model.avoids[shopper] = @some_names(0, 2)
+fn Trial.restrict(edit self, shopper: Int) { @set_avoided(shopper, @some_names(0, 2)) }
+
+fn Trial.set_avoided(edit self, shopper: Int, take avoided: List<Text>) {
+  @model.avoids[shopper] = avoided
   expect avoid(@shoppers[shopper], @model.avoids[shopper]).status() == 204
 }
 
@@ -251,11 +255,13 @@ fn Trial.report(edit self, edit order: Order, which: Int) {
 fn Trial.draw_pick(edit self, order: Order, item: Item) -> Pick {
   var product_id = @model.products[@rng.below(@model.products.size)].id
   var printed = @model.today + @rng.between(-1, 14)
+  var chance_of_reading = 0.7
   if @rng.chance(0.8) and @rng.choice(@model.offers(order, item).offers) is some(offer) {
     range = offer.safe_dates[@rng.below(offer.safe_dates.size)]
     end = if @rng.chance(0.5) { range.from } else { range.through }
     product_id = offer.product_id
     printed = end.day_number() - date(0).day_number() + @one_of([-1, 0, 0, 0, 1])
+    if not offer.needs_date_check { chance_of_reading = 0.4 }
   }
 
   Pick {
@@ -263,7 +269,7 @@ fn Trial.draw_pick(edit self, order: Order, item: Item) -> Pick {
     product_id,
     quantity: @one_of([1, 1, 1, 2]),
     price: @model.product(product_id).price,
-    printed: if @rng.chance(0.7) { printed } else { none },
+    printed: if @rng.chance(chance_of_reading) { printed } else { none },
     day: @model.today,
   }
 }
@@ -306,13 +312,30 @@ fn Trial.take_out(edit self, edit order: Order, which: Int) {
   if not order.is_finished { order.items[which].picks.remove(0) }
 }
 
+// Aims a change at one substitute, since the other steps seldom hit one whose date wasn't read.
+fn Trial.upset(edit self, order: Order, pick: Pick) {
+  product = @model.product(pick.product_id)
+  latest = product.periods.last() else panic("a product keeps its first period")
+  match @rng.below(3) {
+    0 => @set_avoided(order.shopper, latest.recipe else [])
+    else => {
+      last_day = pick.printed else (pick.day + latest.shelf_life)
+      if @model.today <= last_day { @pass_days(last_day - @model.today + @rng.below(2)) }
+    }
+  }
+}
+
 // The picker takes out each substitute that's refused, until the order finishes.
 fn Trial.finish(edit self, edit order: Order) {
   path = "/orders/{order.id}/finish"
   if not order.is_finished {
     if @rng.chance(0.5) { @restrict(order.shopper) }
+    picks = order.items.flat_map(item => item.picks).sorted_by(pick => pick.id)
+    target = picks.first_where(pick => pick.printed is none) else @rng.choice(picks)
+    if target is some(pick) and @rng.chance(0.8) { @upset(order, pick) }
+
     var has_kept_one = false
-    for pick in order.items.flat_map(item => item.picks).sorted_by(pick => pick.id) {
+    for pick in picks {
       kind = if pick.printed is none { "undated" } else { "dated" }
       code = @model.refusal_to_finish(order.shopper, pick) else {
         if pick.day < @model.today { @seen.add("{kind} kept overnight") }
