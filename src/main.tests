@@ -11,7 +11,7 @@ import server/two_worlds
 import ./scenes {
   Store, add_cataloger, add_changed_product, add_steady_product, store_with_missing_item,
   add_ingredient, add_period, add_product, add_user, admin, avoid, place_order, report_missing,
-  add_fresh_product, correct_first_period,
+  add_fresh_product, correct_first_period, set_for_sale,
 }
 import ./trial
 
@@ -836,6 +836,97 @@ test "packages of one product, picked on one day, each expire on their own date"
 
     move_clock(day)
     expect store.refusal_to_finish(older) == "expired"
+  })
+}
+
+test "an order can't be finished while a substitute is off sale, though its original may be" {
+  with_server(() => {
+    store = store_with_missing_item()
+    fresh = add_fresh_product(store.staff, "Fresh")
+    taken = store.substitute(fresh).int_at("id")
+    set_for_sale(store.staff, fresh, false)
+    expect store.refusal_to_finish(taken) == "not_for_sale"
+
+    set_for_sale(store.staff, fresh, true)
+    set_for_sale(store.staff, store.original, false)
+    expect store.finish().int_at("total_cents") == 800
+  })
+}
+
+test "the substitution with the lowest id is named first, whatever is wrong with the others" {
+  with_server(() => {
+    store = store_with_missing_item()
+    (one, two) = (add_fresh_product(store.staff, "One"), add_fresh_product(store.staff, "Two"))
+    first = store.substitute(one, printed: "2027-03-01").int_at("id")
+    second = store.substitute(two, printed: "2027-03-04").int_at("id")
+    set_for_sale(store.staff, two, false)
+
+    move_clock(day)
+    expect store.refusal_to_finish(first) == "expired"
+    expect store.picker.delete("/substitutions/{first}").status() == 204
+    expect store.refusal_to_finish(second) == "not_for_sale"
+  })
+}
+
+test "a substitute that fails in several ways is unsuitable first, then off sale, then expired" {
+  with_server(() => {
+    store = store_with_missing_item()
+    fresh = add_fresh_product(store.staff, "Fresh")
+    taken = store.substitute(fresh, printed: "2027-03-01").int_at("id")
+    set_for_sale(store.staff, fresh, false)
+
+    move_clock(day)
+    expect store.refusal_to_finish(taken) == "not_for_sale"
+    correct_first_period(store.staff, fresh, `{"ingredients":["oats","milk"]}`)
+    expect store.refusal_to_finish(taken) == "no_longer_suitable"
+  })
+}
+
+test "finishing an order again checks nothing" {
+  with_server(() => {
+    store = store_with_missing_item()
+    fresh = add_fresh_product(store.staff, "Fresh")
+    expect store.substitute(fresh, printed: "2027-03-02").status() == 201
+
+    move_clock(day)
+    finished = store.finish()
+    expect finished.int_at("items.0.substitutions.0.charge_cents") == 400
+    set_for_sale(store.staff, fresh, false)
+
+    move_clock(day)
+    again = store.finish()
+    expect again.status() == 200 and again.body == finished.body
+  })
+}
+
+test "a retry of a finish that was refused is checked afresh" {
+  with_server(() => {
+    store = store_with_missing_item()
+    fresh = add_fresh_product(store.staff, "Fresh")
+    taken = store.substitute(fresh).int_at("id")
+    keyed = Store { ..copy store, picker: store.picker.with_header("idempotency-key", "k") }
+    set_for_sale(store.staff, fresh, false)
+    expect keyed.refusal_to_finish(taken) == "not_for_sale"
+    set_for_sale(store.staff, fresh, true)
+    expect keyed.finish().status() == 200
+  })
+}
+
+test "an order that's still open after a recall isn't finished by a request that raced it" {
+  with_server(() => {
+    store = store_with_missing_item()
+    fresh = add_fresh_product(store.staff, "Fresh")
+    expect store.substitute(fresh).status() == 201
+    finisher = each(0, 1)
+    replies = simulate(only: [], () => tasks.map_index(2, at => if at == finisher {
+      store.finish()
+    } else {
+      set_for_sale(store.staff, fresh, false)
+      store.shown_order()
+    }))
+
+    outcome = (replies[finisher].status(), replies[1 - finisher].text_at("status"))
+    expect outcome == (200, "finished") or outcome == (409, "open")
   })
 }
 

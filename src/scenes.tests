@@ -113,6 +113,11 @@ pub fn correct_first_period(staff: TestClient, product: Int, change: Str) {
   expect staff.patch("/periods/{id}", change).status() == 200
 }
 
+pub fn set_for_sale(staff: TestClient, product: Int, is_for_sale: Bool) {
+  body = json.object().put("is_for_sale", is_for_sale).finish()
+  expect staff.patch("/products/{product}", body).status() == 200
+}
+
 // Adds a product that dropped whey on February 11. Old packages are dated through March 12.
 pub fn add_changed_product(staff: TestClient, name: Str, cents: Int = 400) -> Int {
   id = add_product(staff, name, cents: cents)
