@@ -1036,6 +1036,8 @@ test "the offers, refusals and bills of a long run agree with a plain model's" {
       "no dearer",
       "dated no_longer_suitable",
       "undated no_longer_suitable",
+      "dated not_for_sale",
+      "undated not_for_sale",
       "dated expired",
       "undated expired",
       "dated kept overnight",

@@ -126,6 +126,7 @@ pub fn Model.refusal(self, shopper: Int, pick: Pick) -> Text? {
 // Returns the code that the server should refuse to finish this package's order with, or none.
 pub fn Model.refusal_to_finish(self, shopper: Int, pick: Pick) -> Text? {
   if @refusal(shopper, pick) is not none { return "no_longer_suitable" }
+  if not @product(pick.product_id).is_for_sale { return "not_for_sale" }
 
   could_be = @packages(@product(pick.product_id), shopper, pick.day)
     .filter(package => pick.printed is none or pick.printed == package.printed)

@@ -218,6 +218,13 @@ fn screen_again(picker: Picker, edit tx: Tx, order: Order) -> (Int, Objection)? 
     }
   }
 
+  // Nor does anything that's off sale.
+  claim if succeeds and result is none {
+    any orders.substitutions_in(_, _, asked) returned bag {
+      asked == order and every picked in bag { is_still_for_sale(picked) }
+    }
+  }
+
   avoided = restrictions.ruled_out(picker, edit tx, order)
   bag = orders.substitutions_in(picker.party(), edit tx, order)
   today = calendar.today()
@@ -255,6 +262,12 @@ spec fn still_passes(picked: Substitution, avoided: Set<Text>) -> Bool {
   any products.find(_, id) returned product {
     id == picked.product_id.value
       and has_passed(product, avoided, picked.picked_on, picked.printed_date)
+  }
+}
+
+spec fn is_still_for_sale(picked: Substitution) -> Bool {
+  any products.find(_, id) returned product {
+    id == picked.product_id.value and product.details.value.is_for_sale
   }
 }
 

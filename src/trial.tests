@@ -5,7 +5,7 @@ import json { Json }
 import random
 import server/scenarios { Reply, TestClient, day, move_clock }
 import ./model { Item, Model, Order, Period, Pick, Product, date }
-import ./scenes { add_ingredient, add_user, avoid, place_order, report_missing }
+import ./scenes { add_ingredient, add_user, avoid, place_order, report_missing, set_for_sale }
 
 const names: List<Text> = ["a", "b", "c", "d", "e", "f", "g", "h"]
 
@@ -316,8 +316,14 @@ fn Trial.take_out(edit self, edit order: Order, which: Int) {
 fn Trial.upset(edit self, order: Order, pick: Pick) {
   product = @model.product(pick.product_id)
   latest = product.periods.last() else panic("a product keeps its first period")
-  match @rng.below(3) {
+  match @rng.below(4) {
     0 => @set_avoided(order.shopper, latest.recipe else [])
+    1 => {
+      set_for_sale(@staff, product.id, false)
+      for edit other in @model.products {
+        if other.id == product.id { other.is_for_sale = false }
+      }
+    }
     else => {
       last_day = pick.printed else (pick.day + latest.shelf_life)
       if @model.today <= last_day { @pass_days(last_day - @model.today + @rng.below(2)) }
