@@ -245,3 +245,15 @@ pub fn remove_substitution(party: OrderParty, id: Int) -> sql.Statement {
 pub fn substitutions_for_picker(_: Picker) -> sql.Writable<Substitutions, sql.Everyone> {
   Substitutions.rows()
 }
+
+// A lock takes writable rows. Only the statement is given out, so a picker can't change a product.
+pub fn lock_substitute_products(picker: Picker, order_id: Int) -> sql.Statement<Int> {
+  in_bag = Products.rows().where("""
+    id in (
+      select substitution.product_id
+      from {substitutions(picker.party())}
+        join {items(picker.party())} on order_item.id = substitution.item_id
+      where order_item.order_id = {order_id})
+    """)
+  "select id from {in_bag} order by id for share"
+}

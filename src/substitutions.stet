@@ -164,7 +164,7 @@ fn take_out(party: OrderParty, edit tx: Tx, id: Int) {
 
 // A recipe may have been corrected since a substitute was picked, or the shopper may avoid more. So
 // each is screened again, against what could have been on the shelf on the day that it was picked.
-// It may also have expired while the order waited.
+// It may also have expired or gone off sale while the order waited.
 fn finish(picker: Picker, edit tx: Tx, id: Int) -> OrderView {
   claim before mark_finished(_, _, finished) {
     (any orders.find_order(_, _, asked) returned order { asked == id and order == finished })
@@ -180,18 +180,21 @@ fn finish(picker: Picker, edit tx: Tx, id: Int) -> OrderView {
   orders.show_order(picker.party(), edit tx, id)
 }
 
-type Objection = no_longer_suitable | expired
+type Objection = no_longer_suitable | not_for_sale | expired
 
 fn Objection.error(self, substitution_id: Int) -> error.Error {
   error.conflict("Take out substitution {substitution_id} first.", code: "{self}")
 }
 
-// Returns why a package has to come out of the bag, or none if it may stay. `screened` is for the
-// day that it was picked.
-fn objection(screened: Clearance?, printed: Date?, today: Date) -> Objection? {
-  clearance = screened else return :no_longer_suitable
+// A product as it's now recorded. `screened` is for the day that a package of it was picked.
+data Standing { is_for_sale: Bool, screened: Clearance? }
+
+// Returns why that package has to come out of the bag, or none if it may stay.
+fn Standing.objection(self, printed: Date?, today: Date) -> Objection? {
+  clearance = @screened else return :no_longer_suitable
   day = printed.map(date => date.day_number())
   if not clearance.accepts(day) { return :no_longer_suitable }
+  if not @is_for_sale { return :not_for_sale }
   if clearance.has_expired(day, today.day_number()) { return :expired }
   none
 }
@@ -231,26 +234,33 @@ fn screen_again(picker: Picker, edit tx: Tx, order: Order) -> (Int, Objection)? 
 
   // A product's recipes can run to megabytes, so it's screened once for each day that it was
   // picked.
-  var screenings = Map<(Int, Date), Clearance?>()
+  var standings = Map<(Int, Date), Standing>()
   for at, picked in bag {
     invariant every earlier in bag[..at] {
-      still_passes(earlier, avoided) and might_be_fresh(earlier, avoided, today)
+      still_passes(earlier, avoided)
+        and is_still_for_sale(earlier)
+        and might_be_fresh(earlier, avoided, today)
     }
 
     invariant every other in bag {
-      if screenings.get((other.product_id.value, other.picked_on)) is some(screened)
-          and objection(screened, other.printed_date, today) is none {
-        still_passes(other, avoided) and might_be_fresh(other, avoided, today)
+      if standings.get((other.product_id.value, other.picked_on)) is some(standing)
+          and standing.objection(other.printed_date, today) is none {
+        still_passes(other, avoided)
+          and is_still_for_sale(other)
+          and might_be_fresh(other, avoided, today)
       }
     }
 
     key = (picked.product_id.value, picked.picked_on)
-    if not screenings.has(key) {
+    if not standings.has(key) {
       product = products.find(edit tx, picked.product_id.value)
-      screenings[key] = screen_product(edit tx, product, avoided, picked.picked_on)
+      standings[key] = Standing {
+        is_for_sale: product.details.value.is_for_sale,
+        screened: screen_product(edit tx, product, avoided, picked.picked_on),
+      }
     }
 
-    if objection(screenings[key], picked.printed_date, today) is some(reason) {
+    if standings[key].objection(picked.printed_date, today) is some(reason) {
       return (picked.id.value, reason)
     }
   }
@@ -287,6 +297,10 @@ spec fn might_be_fresh(picked: Substitution, avoided: Set<Text>, today: Date) ->
 }
 
 fn mark_finished(picker: Picker, edit tx: Tx, order: Order) {
+  // Being serializable isn't enough: an order could finish after a recall was answered, and count
+  // as having come first. With the lock, a product that has changed since it was read makes this
+  // transaction run again. It's taken last, so that a recall doesn't wait for a long check.
+  _ = tx.all<Int>(access.lock_substitute_products(picker, order.id))
   tx.must_change(
     "update {access.orders_to_pick(picker)} set status = {Status.finished} where id = {order.id}"
   )
