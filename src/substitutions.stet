@@ -14,7 +14,7 @@ import ./orders { Item, Order, OrderView, Status, Substitution, SubstitutionView
 import ./periods
 import ./products { Product }
 import ./restrictions
-import ./screening { Clearance }
+import ./screening { Clearance, may_use, might_be_in_date }
 
 pub fn add_routes(edit router: http.Router<Text>) {
   router.change("POST /items/:id/substitutions", substitute)
@@ -134,12 +134,8 @@ fn screen_product(edit tx: Tx, product: Product, avoided: Set<Text>, day: Date) 
   claim if succeeds {
     any periods.history(_, asked) returned history {
       asked == product and every printed: Date? {
-        (refusal(result, printed) is none) == screening.may_use(
-          history,
-          avoided,
-          day.day_number(),
-          printed.map(date => date.day_number()),
-        )
+        (refusal(result, printed) is none)
+          == may_use(history, avoided, day.day_number(), printed.map(date => date.day_number()))
       }
     }
   }
@@ -170,6 +166,8 @@ fn finish(picker: Picker, edit tx: Tx, id: Int) -> OrderView {
     (any orders.find_order(_, _, asked) returned order { asked == id and order == finished })
       and screen_again(order: finished) returned none
   }
+
+  claim after screen_again(_, _, passed) returned none { mark_finished(order: passed) called }
 
   order = orders.find_order(picker.party(), edit tx, id)
   if order.status is :open {
@@ -202,29 +200,24 @@ fn Standing.objection(self, printed: Date?, today: Date) -> Objection? {
 // Returns the id of the first substitution that has to come out, and why, or none if all may stay.
 fn screen_again(picker: Picker, edit tx: Tx, order: Order) -> (Int, Objection)? {
   proved require order.status is :open
-  claim if succeeds and result is none {
-    any restrictions.ruled_out(_, _, screened) returned avoided {
-      screened == order and any orders.substitutions_in(_, _, asked) returned bag {
-        asked == order and every picked in bag { still_passes(picked, avoided) }
-      }
-    }
-  }
 
-  // Nothing that's known to be past its date goes out.
-  claim if succeeds and result is none {
+  // Nothing that's unsuitable, off sale or known to be past its date goes out. And a refusal is
+  // always deserved, by the first substitution that deserves one.
+  claim if succeeds {
     any restrictions.ruled_out(_, _, screened) returned avoided {
       screened == order and any orders.substitutions_in(_, _, asked) returned bag {
         asked == order and any calendar.today returned today {
-          every picked in bag { might_be_fresh(picked, avoided, today) }
+          if result is some((id, reason)) {
+            any at in 0..bag.size {
+              bag[at].id.value == id
+                and deserves(bag[at], reason, avoided, today)
+                and every earlier in bag[..at] { may_stay(earlier, avoided, today) }
+            }
+          } else {
+            every picked in bag { may_stay(picked, avoided, today) }
+          }
         }
       }
-    }
-  }
-
-  // Nor does anything that's off sale.
-  claim if succeeds and result is none {
-    any orders.substitutions_in(_, _, asked) returned bag {
-      asked == order and every picked in bag { is_still_for_sale(picked) }
     }
   }
 
@@ -236,30 +229,15 @@ fn screen_again(picker: Picker, edit tx: Tx, order: Order) -> (Int, Objection)? 
   // picked.
   var standings = Map<(Int, Date), Standing>()
   for at, picked in bag {
-    invariant every earlier in bag[..at] {
-      still_passes(earlier, avoided)
-        and is_still_for_sale(earlier)
-        and might_be_fresh(earlier, avoided, today)
-    }
-
+    invariant every earlier in bag[..at] { may_stay(earlier, avoided, today) }
     invariant every other in bag {
-      if standings.get((other.product_id.value, other.picked_on)) is some(standing)
-          and standing.objection(other.printed_date, today) is none {
-        still_passes(other, avoided)
-          and is_still_for_sale(other)
-          and might_be_fresh(other, avoided, today)
+      if standings.get((other.product_id.value, other.picked_on)) is some(standing) {
+        is_right_about(standing, other, avoided, today)
       }
     }
 
     key = (picked.product_id.value, picked.picked_on)
-    if not standings.has(key) {
-      product = products.find(edit tx, picked.product_id.value)
-      standings[key] = Standing {
-        is_for_sale: product.details.value.is_for_sale,
-        screened: screen_product(edit tx, product, avoided, picked.picked_on),
-      }
-    }
-
+    if not standings.has(key) { standings[key] = find_standing(edit tx, picked, avoided) }
     if standings[key].objection(picked.printed_date, today) is some(reason) {
       return (picked.id.value, reason)
     }
@@ -268,30 +246,64 @@ fn screen_again(picker: Picker, edit tx: Tx, order: Order) -> (Int, Objection)? 
   none
 }
 
-spec fn still_passes(picked: Substitution, avoided: Set<Text>) -> Bool {
-  any products.find(_, id) returned product {
-    id == picked.product_id.value
-      and has_passed(product, avoided, picked.picked_on, picked.printed_date)
+fn find_standing(edit tx: Tx, picked: Substitution, avoided: Set<Text>) -> Standing {
+  claim if succeeds {
+    every alike: Substitution, today: Date {
+      if alike.product_id.value == picked.product_id.value and alike.picked_on == picked.picked_on {
+        is_right_about(result, alike, avoided, today)
+      }
+    }
+  }
+
+  product = products.find(edit tx, picked.product_id.value)
+  Standing {
+    is_for_sale: product.details.value.is_for_sale,
+    screened: screen_product(edit tx, product, avoided, picked.picked_on),
   }
 }
 
-spec fn is_still_for_sale(picked: Substitution) -> Bool {
-  any products.find(_, id) returned product {
-    id == picked.product_id.value and product.details.value.is_for_sale
+spec fn is_right_about(
+  standing: Standing,
+  picked: Substitution,
+  avoided: Set<Text>,
+  today: Date,
+) -> Bool {
+  if standing.objection(picked.printed_date, today) is some(reason) {
+    deserves(picked, reason, avoided, today)
+  } else {
+    may_stay(picked, avoided, today)
   }
 }
 
-spec fn might_be_fresh(picked: Substitution, avoided: Set<Text>, today: Date) -> Bool {
+// Whether a package is suitable, for sale and not known to have expired, by the rows that were
+// read.
+spec fn may_stay(picked: Substitution, avoided: Set<Text>, today: Date) -> Bool {
+  picked_on = picked.picked_on.day_number()
+  printed = picked.printed_date.map(date => date.day_number())
   any products.find(_, id) returned product {
     id == picked.product_id.value and any periods.history(_, asked) returned history {
       asked == product
-        and screening.might_be_in_date(
-          history,
-          avoided,
-          picked.picked_on.day_number(),
-          picked.printed_date.map(date => date.day_number()),
-          today.day_number(),
-        )
+        and may_use(history, avoided, picked_on, printed)
+        and product.details.value.is_for_sale
+        and might_be_in_date(history, avoided, picked_on, printed, today.day_number())
+    }
+  }
+}
+
+// Whether `reason` names the first of those three that's false.
+spec fn deserves(picked: Substitution, reason: Objection, avoided: Set<Text>, today: Date) -> Bool {
+  picked_on = picked.picked_on.day_number()
+  printed = picked.printed_date.map(date => date.day_number())
+  any products.find(_, id) returned product {
+    id == picked.product_id.value and any periods.history(_, asked) returned history {
+      suits = may_use(history, avoided, picked_on, printed)
+      is_for_sale = product.details.value.is_for_sale
+      is_fresh = might_be_in_date(history, avoided, picked_on, printed, today.day_number())
+      asked == product and match reason {
+        :no_longer_suitable => not suits
+        :not_for_sale => suits and not is_for_sale
+        :expired => suits and is_for_sale and not is_fresh
+      }
     }
   }
 }
