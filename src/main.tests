@@ -912,21 +912,43 @@ test "a retry of a finish that was refused is checked afresh" {
   })
 }
 
-test "an order that's still open after a recall isn't finished by a request that raced it" {
-  with_server(() => {
-    store = store_with_missing_item()
-    fresh = add_fresh_product(store.staff, "Fresh")
-    expect store.substitute(fresh).status() == 201
-    finisher = each(0, 1)
-    replies = simulate(only: [], () => tasks.map_index(2, at => if at == finisher {
-      store.finish()
-    } else {
-      set_for_sale(store.staff, fresh, false)
-      store.shown_order()
-    }))
+// `rule_out` is given the product in the bag. If the order is still open after that, it must stay
+// so.
+fn race_the_finish(rule_out: fn(Store, Int)) {
+  store = store_with_missing_item()
+  fresh = add_fresh_product(store.staff, "Fresh")
+  expect store.substitute(fresh).status() == 201
 
-    outcome = (replies[finisher].status(), replies[1 - finisher].text_at("status"))
-    expect outcome == (200, "finished") or outcome == (409, "open")
+  move_clock(day)
+  finisher = each(0, 1)
+  replies = simulate(only: [], () => tasks.map_index(2, at => if at == finisher {
+    store.finish()
+  } else {
+    rule_out(store, fresh)
+    store.shown_order()
+  }))
+
+  outcome = (replies[finisher].status(), replies[1 - finisher].text_at("status"))
+  expect outcome == (200, "finished") or outcome == (409, "open")
+}
+
+test "an order that's still open after a recall isn't finished by a request that raced it" {
+  with_server(() => race_the_finish((store, product) => set_for_sale(store.staff, product, false)))
+}
+
+test "an order that's still open after a period changes isn't finished by a request that raced it" {
+  set_time_limit(5m)
+  with_server(() => {
+    method = each("PATCH", "POST", "DELETE")
+    race_the_finish((store, product) => {
+      path = "/periods/2"  // The first is the original's.
+      match method {
+        "PATCH" => expect store.staff.patch(path, `{"shelf_life_days":0}`).status() == 200
+        "POST" =>
+          expect add_period(store.staff, product, "2027-03-01", none, "milk").status() == 201
+        else => expect store.staff.delete(path).status() == 204
+      }
+    })
   })
 }
 
