@@ -168,6 +168,7 @@ test "catalog staff record, end and remove production periods" {
 
     expect staff.patch("/periods/{first}", `{"ingredients":null}`).json_at("ingredients") == "null"
     expect staff.delete("/periods/{second}").status() == 204
+    expect staff.delete("/periods/{second}").status() == 404
     expect staff.get("/products/{crunch}/periods").int_at("items.size") == 1
   })
 }

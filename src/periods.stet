@@ -77,6 +77,7 @@ fn add_period(staff: Cataloger, edit tx: Tx, id: Int, given: Details) -> Created
     fail error.conflict("Remove a period that's long out of date first.", code: "too_many_periods")
   }
 
+  products.mark_changed(staff, edit tx, id)
   names = new.ingredients else []  // A statement can't take an optional list.
   Created(row.required(tx.execute_one<Period>("""
     insert into {periods} (product_id, made_from, made_through, shelf_life_days, ingredients)
@@ -92,13 +93,17 @@ fn correct_period(staff: Cataloger, edit tx: Tx, id: Int, patch: http.Patch<Deta
   before = error.found(tx.find<Period>(periods, id))
   details = checked(edit tx, patch.applied_to(before.details.value))
   after = Period { ..copy before, details: Flat(details) }
+  products.mark_changed(staff, edit tx, before.product_id)
   tx.save(periods, before, after)
   after
 }
 
 // Its days become unrecorded, unless another period covers them.
 fn remove_period(staff: Cataloger, edit tx: Tx, id: Int) {
-  tx.must_change("delete from {access.editable_periods(staff)} where id = {id}")
+  periods = access.editable_periods(staff)
+  period = error.found(tx.find<Period>(periods, id))
+  products.mark_changed(staff, edit tx, period.product_id)
+  tx.must_change("delete from {periods} where id = {id}")
 }
 
 // ## What's on the shelf
