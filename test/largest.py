@@ -117,6 +117,10 @@ def largest_order(staff, shopper, picker, harmless):
         for _ in range(4):
             call(picker, "POST", path, choice)
     assert call(picker, "POST", path, choice, status=409)["code"] == "too_many_substitutions"
+
+    call(staff, "PATCH", f"/products/{products[-1]}", {"is_for_sale": False})
+    assert call(picker, "POST", f"/orders/{order['id']}/finish", status=409)["code"] == "not_for_sale"
+    call(staff, "PATCH", f"/products/{products[-1]}", {"is_for_sale": True})
     finished = call(picker, "POST", f"/orders/{order['id']}/finish")
     assert finished["total_cents"] == 500 * 1_000 * MOST_CENTS
 
