@@ -1,34 +1,9 @@
 # Notes
 
 ## Open questions about the spec
-- **What was made on a day that no recorded period covers?** The spec doesn't say. We take it to be
-  an unknown recipe, which never passes, and which could carry any expiration date up to the
-  product's longest shelf life.
-- **When is an ingredient one that the shopper avoids?** Comparing free text would let "whey" past
-  someone who avoids milk, and a misspelling would protect nobody. So catalog staff keep one list of
-  ingredients, and say what each contains. A name that isn't on it is refused, even from a shopper.
-- **Does "unknown ingredients never pass" hold for a shopper who avoids nothing?** We take "never"
-  at its word.
-- **Can two small packages replace a large one?** We say no: one package replaces one package.
-- **Could a package past its date still be on the shelf?** We assume that the store has pulled it. A
-  picker who's asked for no date check isn't warned about those.
-- **Should the last check refuse a substitute that has expired or gone off sale since it was picked?**
-  It doesn't, so an order that's finished a week late can hold one. Judging it on the finishing day
-  too would stop that, but a package whose date wasn't read couldn't be judged.
-- **Does someone who avoids whey avoid milk?** Only if staff say that milk contains whey. Nothing
-  finds a link that they've left out, or two spellings such as "peanut" and "peanuts".
-- **What's the original's price, if it's cut after the order?** The one that it was ordered at, so a
-  substitute can cost more than the original now does. The alternative is the lower of the two.
-- **Should callers have a rate limit?** They have none, since the admin adds each account. So one can
-  keep the database busy, and store any number of idempotency keys for a day.
-- **How is an account closed?** By making it a new token, and throwing that away. Accounts can't be
-  listed, and changing ADMIN_TOKEN doesn't end the tokens that it made, even for the admin's own.
-- **How private is private?** A picker can guess what a shopper avoids from what's offered, while
-  the order is open. And ids are counted up, so a shopper can tell how many orders and items others
-  have had. We accept both.
-- **How large can a category be?** There's no limit, but a request has 30 s. Offers took 2 s for 1,000
-  products that each had 100 periods of 40 ingredients, and 11 s for 500 with the largest recipes
-  allowed. A few times that would time out, as would finishing an order with that many different ones.
+- **Should a change of restrictions stop a finish that's already running?** A change to a substitute's
+  product or periods does. But what the shopper avoids, what each ingredient contains and the store's
+  date are read as the last check begins, so a change to those in that moment isn't seen.
 
 ## Rules that must always hold
 1. I'm offered a substitute with no date check only if every version that could be on sale is free
@@ -39,23 +14,35 @@
 4. I never pay a cent more than I would have for what I ordered.
 5. A suitable replacement isn't kept from me, and the nearest in size comes first, then the cheapest.
 6. No other shopper sees or changes my order or what I avoid, and only catalog staff change recipes.
+7. My order is never finished with a substitute that the service can tell is past its date that day.
+8. My order is never finished with a substitute that the store has taken off sale.
+9. An order whose substitutes are all still suitable, for sale and not expired can be finished.
 
 ## Other rules
 - A package's printed date is the day it was made plus its shelf life. It's on sale through that
   date, in the store's time zone, and from the day that it's made.
+- The store is assumed to pull packages that are past their date. A picker who's asked for no date
+  check isn't warned about those.
 - Periods may overlap, and both versions then count. So a new period doesn't end the one before it.
 - Days before a product's `first_made_on` or after its `last_made_on` made nothing. Any other day
   that no period covers is unrecorded, so ending a period without starting another stops all offers
   of that product, until `last_made_on` is set.
+- An unrecorded day made an unknown recipe, which could carry any date up to the product's longest
+  shelf life. Unknown ingredients don't pass even for a shopper who avoids nothing.
 - A period can't lie outside those days, or keep longer than its product's longest shelf life.
 - Setting `last_made_on` ends the product's open periods on that day, and none can be opened while
   it's set. They stay ended if it's cleared or moved later, so staff have to record what's made then.
 - An empty list of ingredients is refused. Unknown ones are null.
+- Catalog staff keep one list of ingredients, and say what each contains. A name that isn't on it is
+  refused, even from a shopper.
 - Ingredients and categories are compared without regard to case or surrounding spaces, and are shown
   in lower case. An ingredient is never renamed or removed.
 - A new ingredient or category is refused if it has an invisible character, even a joiner, or any
   space but a single, plain one between its words. Names that are already stored still work.
 - Avoiding an ingredient rules out whatever contains it, at any depth, but not the other way round.
+  So avoiding whey rules out milk only if staff say that milk contains whey. Nothing finds a link
+  that they've left out, or two spellings such as "peanut" and "peanuts".
+- One package replaces one package, so two small ones can't replace a large one.
 - A replacement has the same category and unit, is for sale, and isn't missing in the same order.
   Stock isn't tracked otherwise, and no size is too far off to be listed.
 - Between offers that are as near in size and cost the same, the larger comes first, then the one
@@ -64,11 +51,21 @@
 - A retry of a substitution that has since been taken out gets 409, and doesn't put it back.
 - An item's price is fixed when it's ordered, and a substitute's when it's recorded. A missing
   package that isn't replaced is free. A saving on one substitute doesn't go toward another.
+- A substitute's charge is capped at the ordered price, even if the original's price is cut later.
 - A shopper's restrictions as they are now apply to all of their open orders. Pickers aren't shown
   them. Any picker may work on any order.
-- An order can't be finished while it has a substitute that no longer passes, as judged for the day
-  it was picked. What the shopper ordered themselves is never screened.
+- What the shopper ordered themselves is never checked, for ingredients, dates or being for sale,
+  once the order is placed.
 - Nothing is screened once an order is finished, so asking for its offers gets 409.
+- A picker can guess what a shopper avoids from what's offered, while the order is open. Ids are
+  counted up, so a shopper can tell how many orders and items others have had.
+- An account is closed by making it a new token, and throwing that away. Accounts can't be listed.
+  Changing ADMIN_TOKEN ends no other token, even one that was made for the admin's own account.
+- There's no rate limit, so a caller can keep the database busy, and store any number of idempotency
+  keys for a day.
+- A category can be of any size, but a request has 30 s. Offers took 2 s for 1,000 products that each
+  had 100 periods of 40 ingredients, and 11 s for 500 with the largest recipes allowed. A few times
+  that would time out, as would finishing an order with that many different ones.
 - Limits: 64 KiB in a request, 500 names in a list, 100 periods for a product, 100 years of shelf
   life, $1,000,000 for a package, 100 open orders for a shopper, and in an order 500 items of up to
   1,000 packages each, and 2,000 substitutions.

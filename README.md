@@ -74,9 +74,24 @@ a reply's `next` as `after`. A write that's repeated with the same `Idempotency-
 | picker | `GET /items/:id/offers` | Suitable replacements, best first |
 | picker | `POST /items/:id/substitutions` | `product_id`, `quantity`, `printed_date?` |
 | shopper, picker | `DELETE /substitutions/:id` | Declines or undoes one |
-| picker | `POST /orders/:id/finish` | Screens the substitutes once more, and fixes the bill |
+| picker | `POST /orders/:id/finish` | Checks the substitutes once more, and fixes the bill |
 
-NOTES.md has the finer rules, and the questions that the spec left open.
+NOTES.md has the finer rules and the limits.
+
+## Finishing an order
+Finishing gets 409 while a substitute has to come out. The refusal names the failing substitution
+with the lowest id, and changes nothing. Its code is the first of these that applies:
+
+| Code | When |
+|-|-|
+| `no_longer_suitable` | It no longer passes for the day that it was picked, by the recipes and restrictions as they are now |
+| `not_for_sale` | Its product is off sale at the moment of finishing |
+| `expired` | Its printed date is before the store's day. If no date was sent, all the safe dates for the day that it was picked are, by the recipes as they're now recorded |
+
+**A package whose date wasn't read can expire unnoticed while its order waits.** It's refused only once
+the freshest package that could have been picked has expired, so send the date if an order may wait.
+
+Finishing an order that's already finished gets 200, and checks nothing.
 
 ## What's proved, and what isn't
 A proof can't see what a SQL statement does. So the proofs about routes start at the rows that were
@@ -89,6 +104,7 @@ read, and stop at the row that's handed over to be saved, or at the reply before
   product passes if and only if it has such a date.
 - It never accepts a package with unknown ingredients, one made on an unrecorded day, or a printed
   date that's past.
+- It never calls a package that it accepted expired while that package is in date.
 
 **Proved of the routes,** which screen a product by its own periods, and by the restrictions of the
 shopper whose order it is:
@@ -98,8 +114,12 @@ shopper whose order it is:
 - A substitute is saved only if it passed on the store's day, with the printed date that was sent.
   That date, that day and the product's own price are the ones handed over to be saved.
 - An order is finished only if each of its substitutes has passed again, with its saved date and for
-  the day that it was picked.
+  the day that it was picked, was for sale when its product was read, and hasn't expired by the rule
+  above.
 - No later route can get around those two by using what src/access.stet now offers.
+- The last check objects only to a substitute that fails one of those three. It picks the first such
+  row that was read, and the first reason that applies. If it has no objection, the order is handed
+  over to be finished.
 - Each item is billed for the packages that were found, and for its own substitutes at the lower of
   the two prices. That's never more than its quantity times its price, and the order's total is the
   sum of its items'. This relies on the first check below. The item lists just those substitutes, with
@@ -116,11 +136,13 @@ shopper whose order it is:
 **Only tested:**
 - That each statement reads and writes the right rows. That includes choosing the candidates,
   following what each ingredient contains, and fixing an item's price when it's ordered.
-- The store's date, the order of the date ranges, and that a good substitute is accepted and a good
-  order finishes. For these and the statements, src/trial.tests takes drawn periods, links,
-  restrictions and prices through the routes and the database. It compares the offers, refusals and
-  bills with a model that makes every package.
-- Who may see and do what, races and retries.
+- The store's date, the order of the date ranges, that a good substitute is accepted, and that the
+  last check's objection becomes a 409 with its code and the lowest id. For these and the statements,
+  src/trial.tests takes drawn periods, links, restrictions, prices, recalls and waits through the
+  routes and the database. It compares the offers, refusals and bills with a model that makes every
+  package.
+- Who may see and do what, races and retries. That includes a recall or a change of periods that's
+  made while an order is being finished.
 - That odd spacing or an invisible character can't make a twin of an ingredient or a category.
 - Privacy. Other shoppers get the same replies whatever a shopper avoids or has ordered. So does a
   picker, for two lists that rule out the same packages.
