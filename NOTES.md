@@ -1,9 +1,9 @@
 # Notes
 
 ## Open questions about the spec
-- **Should a change of restrictions stop a finish that's already running?** A change to a substitute's
-  product or periods does. But what the shopper avoids, what each ingredient contains and the store's
-  date are read as the last check begins, so a change to those in that moment isn't seen.
+- **Should a finished order keep its products' names too?** Its sizes, units, charges and totals are
+  fixed. But an item has always shown its product's current name, and a substitution does the same, so
+  renaming a product renames it on finished orders.
 
 ## Rules that must always hold
 1. I'm offered a substitute with no date check only if every version that could be on sale is free
@@ -11,12 +11,20 @@
 2. A printed date that the picker is told to look for can't be on a package that has something I
    avoid, even where two versions share that date.
 3. A package whose ingredients are unknown never passes, and nor does one that's out of date.
-4. I never pay a cent more than I would have for what I ordered.
-5. A suitable replacement isn't kept from me, and the nearest in size comes first, then the cheapest.
+4. I never pay a cent more than I would have for what I ordered, however an item is made up.
+5. A suitable replacement isn't kept from me. The one whose packages come nearest to the amount that
+   I'm short comes first, then the cheapest for those packages.
 6. No other shopper sees or changes my order or what I avoid, and only catalog staff change recipes.
 7. My order is never finished with a substitute that the service can tell is past its date that day.
 8. My order is never finished with a substitute that the store has taken off sale.
 9. An order whose substitutes are all still suitable, for sale and not expired can be finished.
+10. I never pay more for each gram, milliliter or piece of a substitute than for what I ordered,
+    unless my order was finished before substitutes were charged by amount.
+11. An item's substitutes always fit. Either there are no more packages than are missing, or there are
+    at most four for each missing one, and the item would be short without the smallest.
+12. An offer's quantity above 0, sent with a safe date while nothing has changed, is never refused as
+    too much.
+13. A finished order's bill never changes, whether by an upgrade or by later edits to the catalog.
 
 ## Other rules
 - A package's printed date is the day it was made plus its shelf life. It's on sale through that
@@ -42,20 +50,25 @@
 - Avoiding an ingredient rules out whatever contains it, at any depth, but not the other way round.
   So avoiding whey rules out milk only if staff say that milk contains whey. Nothing finds a link
   that they've left out, or two spellings such as "peanut" and "peanuts".
-- One package replaces one package, so two small ones can't replace a large one.
-- A replacement has the same category and unit, is for sale, and isn't missing in the same order.
-  Stock isn't tracked otherwise, and no size is too far off to be listed.
-- Between offers that are as near in size and cost the same, the larger comes first, then the one
-  that was added to the catalog first.
+- A replacement has the unit that the item was ordered in, and the category that the item's product
+  has now. It's for sale, and isn't missing in the same order. Stock isn't tracked otherwise, and no
+  size is too far off to be listed.
+- An offer's quantity is at most 1,000, which is all that one substitution can record. It takes no
+  account of the limit on an order's substitutions.
+- Offers with a quantity of 0 go by how near they are to the size that the item was ordered in.
 - A date that the picker sends has to be a safe one, even if no date check was asked for.
 - A retry of a substitution that has since been taken out gets 409, and doesn't put it back.
-- An item's price is fixed when it's ordered, and a substitute's when it's recorded. A missing
-  package that isn't replaced is free. A saving on one substitute doesn't go toward another.
-- A substitute's charge is capped at the ordered price, even if the original's price is cut later.
+- Any other retry of a substitution gets its first reply, even if its charge has changed since.
+- An item's price, size and unit are fixed when it's ordered, and a substitute's price and size when
+  it's recorded. What's missing and isn't replaced is free. A saving on one substitute doesn't raise
+  another's charge.
+- A substitute's charge is capped by the ordered price, even if the original's price is cut later.
 - A shopper's restrictions as they are now apply to all of their open orders. Pickers aren't shown
   them. Any picker may work on any order.
 - What the shopper ordered themselves is never checked, for ingredients, dates or being for sale,
   once the order is placed.
+- A change to a substitute's product or periods stops a finish that's already running. A change of
+  restrictions, ingredient links or day doesn't, since those are read as the last check begins.
 - Nothing is screened once an order is finished, so asking for its offers gets 409.
 - A picker can guess what a shopper avoids from what's offered, while the order is open. Ids are
   counted up, so a shopper can tell how many orders and items others have had.
