@@ -209,7 +209,7 @@ pub type Items {}
 
 Items is tables.Shared {
   name = "order_item"
-  fixed = ["order_id", "product_id", "quantity", "price_cents"]
+  fixed = ["order_id", "product_id", "quantity", "price_cents", "size", "unit"]
 }
 
 pub fn items(party: OrderParty) -> sql.Rows<Items> {

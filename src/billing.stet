@@ -1,6 +1,7 @@
 // What a shopper pays.
 
 pub type Cents = Int where 0 <= it <= 100_000_000
+pub type Amount = Int where 1 <= it <= 1_000_000_000  // Of grams, milliliters or pieces.
 pub type Quantity = Int where 1 <= it <= 1_000
 pub type Missing = Int where 0 <= it <= 1_000
 

@@ -206,5 +206,32 @@ pub Migrations is db.Schema {
         """,
       message: "A period has to end by its product's last_made_on.",
     ),
+    // The rules above would refuse these two fills. They're off only inside each step's
+    // transaction, which has the table locked. An older build can't add rows without the new
+    // columns.
+    db.step(
+      "add_item_size",
+      """
+        alter table order_item
+          add column size bigint check (size > 0), add column unit text, disable trigger user;
+        update order_item set size = product.size, unit = product.unit
+        from product where product.id = product_id;
+        alter table order_item
+          alter column size set not null, alter column unit set not null, enable trigger user
+        """,
+    ).block_rollback(),
+    db.step(
+      "add_substitution_size",
+      """
+        alter table substitution add column size bigint check (size > 0), disable trigger user;
+        update substitution set size = product.size from product where product.id = product_id;
+        alter table substitution alter column size set not null, enable trigger user
+        """,
+    ),
+    db_rules.on_update(
+      "item_keeps_its_size",
+      "order_item",
+      "new.size = old.size and new.unit = old.unit",
+    ),
   ]
 }

@@ -11,7 +11,7 @@ import server/two_worlds
 import ./scenes {
   Store, add_cataloger, add_changed_product, add_steady_product, store_with_missing_item,
   add_ingredient, add_period, add_product, add_user, admin, avoid, place_order, report_missing,
-  add_fresh_product, correct_first_period, set_for_sale,
+  add_fresh_product, correct_first_period, set_for_sale, Flour, store_without_flour,
 }
 import ./trial
 
@@ -642,6 +642,71 @@ test "a retry isn't told that a substitute is recorded, once it has been taken o
   })
 }
 
+// ## Amounts
+
+test "an order keeps its sizes and units, whatever happens to the catalog" {
+  with_server(() => {
+    store = store_without_flour()
+    expect store.substitute(Flour.b.id()).text_at("name") == "B"
+    _ = store.staff.patch("/products/{store.original}", `{"size":2000,"unit":"ml"}`)
+    _ = store.staff.patch("/products/{Flour.b.id()}", `{"size":250}`)
+    _ = store.staff.patch("/products/{Flour.c.id()}", `{"unit":"ml"}`)
+    expect store.offered_names() == ["A", "D", "B", "E", "F"]
+    expect store.offers().text_at("offers.0.unit") == "g"
+    expect store.substitute(Flour.c.id()).text_at("code") == "not_a_replacement"
+
+    shown = store.shown_order()
+    expect shown.int_at("items.0.size") == 1_000 and shown.text_at("items.0.unit") == "g"
+    expect shown.text_at("items.0.substitutions.0.name") == "B"
+    expect shown.int_at("items.0.substitutions.0.size") == 500
+
+    finished = store.finish()
+    expect finished.int_at("total_cents") == 380
+    for product in [store.original, Flour.b.id()] {
+      change = `{"size":7,"unit":"count","price_cents":1}`
+      expect store.staff.patch("/products/{product}", change).status() == 200
+    }
+
+    expect store.shown_order().body == finished.body
+  })
+}
+
+// Before sizes were kept, two orders each had 40 g in place of 1,000 g. The first was finished.
+fn with_old_orders(scene: fn()) {
+  old_rows: Sql = """
+    insert into product (name, category, size, unit, price_cents, is_for_sale, longest_shelf_life_days)
+    values ('Flour', 'c', 1000, 'g', 800, true, 30), ('E', 'c', 40, 'g', 790, true, 30);
+    insert into grocery_order (shopper_id, status) values (1, 'open'), (1, 'open');
+    insert into order_item (order_id, product_id, quantity, price_cents, missing)
+    values (1, 1, 1, 800, 1), (2, 1, 1, 800, 1);
+    insert into substitution (item_id, product_id, quantity, price_cents, picked_on)
+    values (1, 2, 1, 790, '2027-02-28'), (2, 2, 1, 790, '2027-02-28');
+    set constraints all immediate;
+    update grocery_order set status = 'finished' where id = 1
+    """
+
+  steps = database.Migrations.steps[..22]
+  test_db.run(main, steps, settings: [store_zone], inserts: [old_rows], scene)
+}
+
+test "an older database's orders take their sizes and units from the catalog, once" {
+  with_old_orders(() => {
+    (staff, picker) = (add_user("cat", "catalog"), add_user("pat", "picker"))
+    for id in 1..=2 {
+      expect staff.patch("/products/{id}", `{"size":7,"unit":"ml"}`).status() == 200
+    }
+
+    for id in 1..=2 {
+      shown = picker.get("/orders/{id}")
+      expect shown.int_at("items.0.size") == 1_000 and shown.text_at("items.0.unit") == "g"
+      expect shown.int_at("items.0.substitutions.0.size") == 40
+    }
+
+    expect picker.delete("/substitutions/1").text_at("error") == "That order is finished."
+    expect report_missing(picker, 1, 1).text_at("error") == "That order is finished."
+  })
+}
+
 // ## Finishing an order
 
 test "a finished order doesn't change" {
@@ -1015,6 +1080,8 @@ test "no statement can alter a substitute, or what was ordered" {
     expect is_refused("update substitution set product_id = 1")
     expect is_refused("update substitution set printed_date = '2027-03-02'")
     expect is_refused("update order_item set price_cents = 401")
+    expect is_refused("update order_item set size = 501")
+    expect is_refused("update order_item set unit = 'ml'")
     expect is_refused("update order_item set quantity = 4")
     expect is_refused("update order_item set product_id = 2")
     expect is_refused("update grocery_order set shopper_id = 1")
@@ -1031,12 +1098,13 @@ test "no statement can reopen a finished order, or change its items" {
     expect is_refused("update grocery_order set status = 'open'")
     expect is_refused("delete from order_item")
     expect is_refused("""
-      insert into substitution (item_id, product_id, quantity, price_cents, picked_on)
-      values (1, 2, 1, 400, '2027-03-01')
+      insert into substitution (item_id, product_id, quantity, size, price_cents, picked_on)
+      values (1, 2, 1, 500, 400, '2027-03-01')
       """)
-    expect is_refused(
-      "insert into order_item (order_id, product_id, quantity, price_cents) values (1, 2, 1, 400)"
-    )
+    expect is_refused("""
+      insert into order_item (order_id, product_id, quantity, size, unit, price_cents)
+      values (1, 2, 1, 500, 'g', 400)
+      """)
     expect store.shown_order().body == before
   })
 }

@@ -23,12 +23,22 @@ pub data Product {
   periods: List<Period>,
 }
 
-pub data Pick { id: Int, product_id: Int, quantity: Int, price: Int, printed: Int?, day: Int }
+pub data Pick {
+  id: Int,
+  product_id: Int,
+  quantity: Int,
+  size: Int,
+  price: Int,
+  printed: Int?,
+  day: Int,
+}
 
 pub data Item {
   id: Int,
   product_id: Int,
   quantity: Int,
+  size: Int,
+  unit: Text,
   price: Int,
   missing: Int = 0,
   picks: List<Pick> = [],
@@ -154,7 +164,7 @@ pub Offers is Json
 pub fn Model.can_replace(self, order: Order, item: Item, product: Product) -> Bool {
   original = @product(item.product_id)
   product.is_for_sale
-    and (product.category, product.unit) == (original.category, original.unit)
+    and (product.category, product.unit) == (original.category, item.unit)
     and not order.items.any(other => other.product_id == product.id and other.missing > 0)
 }
 
@@ -180,9 +190,8 @@ pub fn Model.offers(self, order: Order, item: Item) -> Offers {
     })
   }
 
-  wanted = @product(item.product_id).size
   offers.sort_by(offer => {
-    ((offer.size - wanted).abs(), offer.price_cents, -offer.size, offer.product_id)
+    ((offer.size - item.size).abs(), offer.price_cents, -offer.size, offer.product_id)
   })
 
   Offers { today: date(@today), offers }
@@ -190,11 +199,20 @@ pub fn Model.offers(self, order: Order, item: Item) -> Offers {
 
 // ## The bill, as a reply has it
 
-pub data Charge { id: Int, product_id: Int, quantity: Int, printed_date: Date?, charge_cents: Int }
+pub data Charge {
+  id: Int,
+  product_id: Int,
+  size: Int,
+  quantity: Int,
+  printed_date: Date?,
+  charge_cents: Int,
+}
 
 pub data Line {
   id: Int,
   product_id: Int,
+  size: Int,
+  unit: Text,
   quantity: Int,
   price_cents: Int,
   missing: Int,
@@ -214,6 +232,7 @@ fn Item.line(self) -> Line {
     charges.push(Charge {
       id: pick.id,
       product_id: pick.product_id,
+      size: pick.size,
       quantity: pick.quantity,
       printed_date: pick.printed.map(day => date(day)),
       charge_cents,
@@ -223,6 +242,8 @@ fn Item.line(self) -> Line {
   Line {
     id: @id,
     product_id: @product_id,
+    size: @size,
+    unit: @unit,
     quantity: @quantity,
     price_cents: @price,
     missing: @missing,

@@ -64,7 +64,7 @@ pub fn find_missing(picker: Picker, edit tx: Tx, id: Int) -> MissingItem {
 pub fn candidates(picker: Picker, missing: MissingItem) -> sql.Rows<Products> {
   original = missing.original.details.value
   access.products().where("""
-    category = {original.category} and unit = {original.unit} and is_for_sale
+    category = {original.category} and unit = {missing.item.unit} and is_for_sale
     and id not in (
       select order_item.product_id from {access.items(picker.party())}
       where order_item.order_id = {missing.item.order_id} and order_item.missing > 0)
@@ -99,7 +99,7 @@ fn list_offers(picker: Picker, edit tx: Tx, id: Int) -> Offers {
             has_no_safe_date(product, missing, result.today)
               or any shown in result.offers { shown.product_id == product.id.value }
           })
-          and is_best_first(result.offers, missing.original.details.value.size)
+          and is_best_first(result.offers, missing.item.size)
       }
     }
   }
@@ -155,9 +155,9 @@ fn ranked_views(take suitable: List<Offer>, missing: MissingItem) -> List<OfferV
     any shown in result { shown.product_id == offer.product_id }
   }
 
-  claim is_best_first(result, missing.original.details.value.size)
+  claim is_best_first(result, missing.item.size)
 
-  ranking.rank(suitable, missing.original.details.value.size).map(offer => view(offer, missing))
+  ranking.rank(suitable, missing.item.size).map(offer => view(offer, missing))
 }
 
 fn view(offer: Offer, missing: MissingItem) -> OfferView {
@@ -169,7 +169,7 @@ fn view(offer: Offer, missing: MissingItem) -> OfferView {
     product_id: offer.product_id,
     name: offer.name,
     size: offer.size,
-    unit: missing.original.details.value.unit,
+    unit: missing.item.unit,
     price_cents: offer.price,
     charge_cents: billing.substitute_charge(missing.item.price_cents, offer.price),
     needs_date_check: offer.clearance.needs_date_check,

@@ -10,8 +10,8 @@ import server/row
 import server/row_ids { Id }
 import server/verbs { Verbs }
 import ./access { OrderParty, Picker, Products, Shopper, Substitutions }
-import ./billing { Cents, Line, Missing, Quantity, Substitute }
-import ./products { Product }
+import ./billing { Amount, Cents, Line, Missing, Quantity, Substitute }
+import ./products { Product, Unit }
 
 pub fn add_routes(edit router: http.Router<Text>) {
   router.change("POST /orders", place_order)
@@ -30,24 +30,28 @@ pub data Order { id: Int, shopper_id: Int, status: Status }
 pub Order is Json
 pub Order is Row
 
-// `price_cents` is for one package, and is fixed when the order is placed.
+// `price_cents`, `size` and `unit` are for one package, and are fixed when the order is placed.
 pub data Item {
   id: Int,
   order_id: Int,
   product_id: Id<Products>,
   quantity: Quantity,
   price_cents: Cents,
+  size: Amount,
+  unit: Unit,
   missing: Missing,
 }
 
 pub Item is Row
 
-// `price_cents` is the substitute's own price when it was picked, which may be more than is
-// charged.
+// `size` and `price_cents` are the substitute's own when it was picked, and it may be charged less.
+// `name` is read from its product.
 pub data Substitution {
   id: Id<Substitutions>,
   item_id: Int,
   product_id: Id<Products>,
+  name: Text,
+  size: Amount,
   quantity: Quantity,
   price_cents: Cents,
   printed_date: Date?,
@@ -78,6 +82,8 @@ fn list_orders(party: OrderParty, filter: Filter, paging: owned.Wanted<100>) -> 
 pub data SubstitutionView {
   id: Id<Substitutions>,
   product_id: Id<Products>,
+  name: Text,
+  size: Int,
   quantity: Int,
   printed_date: Date?,
   charge_cents: Int,
@@ -92,6 +98,8 @@ pub fn Substitution.view(self, replaced: Item) -> SubstitutionView {
   SubstitutionView {
     id: @id,
     product_id: @product_id,
+    name: @name,
+    size: @size,
     quantity: @quantity,
     printed_date: @printed_date,
     charge_cents: billing.substitute_charge(replaced.price_cents, @price_cents),
@@ -100,8 +108,9 @@ pub fn Substitution.view(self, replaced: Item) -> SubstitutionView {
 
 pub fn substitutions_in(party: OrderParty, edit tx: Tx, order: Order) -> List<Substitution> {
   tx.all<Substitution>("""
-    select substitution.*
+    select substitution.*, product.name
     from {access.substitutions(party)} join {access.items(party)} on order_item.id = substitution.item_id
+      join {access.products()} on product.id = substitution.product_id
     where order_item.order_id = {order.id} order by substitution.id
     """)
 }
@@ -112,6 +121,8 @@ pub data ItemView is Json {
   id: Int,
   product_id: Id<Products>,
   name: Text,
+  size: Int,
+  unit: Unit,
   quantity: Int,
   price_cents: Int,
   missing: Int,
@@ -206,6 +217,8 @@ fn bill_item(named: NamedItem, bag: [Substitution]) -> (ItemView, Line) {
     id: item.id,
     product_id: item.product_id,
     name,
+    size: item.size,
+    unit: item.unit,
     quantity: item.quantity,
     price_cents: item.price_cents,
     missing: item.missing,
@@ -222,6 +235,8 @@ spec fn is_billed(shown: ItemView, item: Item, bag: [Substitution]) -> Bool {
   own = bag.filter(each => each.item_id == item.id)
   shown.quantity == item.quantity
     and shown.price_cents == item.price_cents
+    and shown.size == item.size
+    and shown.unit == item.unit
     and shown.missing == item.missing
     and shown.substitutions.size == own.size
     and (every at in 0..own.size { is_listed(shown.substitutions[at], own[at], item) })
@@ -234,6 +249,8 @@ spec fn is_billed(shown: ItemView, item: Item, bag: [Substitution]) -> Bool {
 spec fn is_listed(shown: SubstitutionView, picked: Substitution, item: Item) -> Bool {
   shown.id == picked.id
     and shown.product_id == picked.product_id
+    and shown.name == picked.name
+    and shown.size == picked.size
     and shown.quantity == picked.quantity
     and shown.printed_date == picked.printed_date
     and shown.charge_cents == min(picked.price_cents, item.price_cents)
@@ -244,7 +261,15 @@ spec fn is_listed(shown: SubstitutionView, picked: Substitution, item: Item) -> 
 data NewItem is Json { product_id: Int, quantity: Quantity }
 type NewItems = List<NewItem> where 1 <= it.size <= 500
 data NewOrder is Json { items: NewItems }
-data PricedItem is Row { order_id: Int, product_id: Int, quantity: Int, price_cents: Int }
+
+data PricedItem is Row {
+  order_id: Int,
+  product_id: Int,
+  quantity: Int,
+  price_cents: Int,
+  size: Int,
+  unit: Unit,
+}
 
 fn place_order(shopper: Shopper, edit tx: Tx, new: NewOrder) -> Created<OrderView> {
   orders = access.own_orders(shopper)
@@ -260,7 +285,7 @@ fn place_order(shopper: Shopper, edit tx: Tx, new: NewOrder) -> Created<OrderVie
 
   for_sale =
     tx.all<Product>("select * from {access.products()} where id = any({ids}) and is_for_sale")
-  prices = Map.of(for_sale, product => (product.id.value, product.details.value.price_cents))
+  catalog = Map.of(for_sale, product => (product.id.value, product.details.value))
   order_id = row.required(
     tx.execute_one<Int>(
       "insert into {orders} (shopper_id, status) values ({shopper.id}, {Status.open}) returning id"
@@ -269,7 +294,7 @@ fn place_order(shopper: Shopper, edit tx: Tx, new: NewOrder) -> Created<OrderVie
 
   var priced = List<PricedItem>()
   for at, item in new.items {
-    price_cents = prices.get(item.product_id) else {
+    details = catalog.get(item.product_id) else {
       refusal = error.bad_request("That product isn't for sale.", code: "not_for_sale")
       fail error.with_field(refusal, "items[{at}].product_id")
     }
@@ -278,7 +303,9 @@ fn place_order(shopper: Shopper, edit tx: Tx, new: NewOrder) -> Created<OrderVie
       order_id,
       product_id: item.product_id,
       quantity: item.quantity,
-      price_cents,
+      price_cents: details.price_cents,
+      size: details.size,
+      unit: details.unit,
     })
   }
 

@@ -12,8 +12,7 @@ import server/row
 import server/row_ids { Id }
 import server/verbs { Verbs }
 import ./access { Cataloger, Products }
-import ./billing { Cents }
-import ./ranking { Amount }
+import ./billing { Amount, Cents }
 import ./shelf { ShelfLife }
 import ./spelling
 

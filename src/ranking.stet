@@ -1,8 +1,6 @@
 // Puts suitable replacements in order.
-import ./billing { Cents }
+import ./billing { Amount, Cents }
 import ./screening { Clearance }
-
-pub type Amount = Int where 1 <= it <= 1_000_000_000  // Of grams, milliliters or pieces.
 
 pub data Offer { product_id: Int, name: Text, size: Amount, price: Cents, clearance: Clearance }
 

@@ -174,3 +174,38 @@ pub fn Store.refusal_to_finish(self, substitution: Int) -> Text {
   expect before.text_at("status") == "open" and @shown_order().body == before.body
   reply.text_at("code")
 }
+
+// ## Flour
+
+// Returns this store with a new order, for just this product.
+pub fn Store.with_order(self, original: Int, ordered: Int, missing: Int) -> Store {
+  order = place_order(@shopper, [(original, ordered)])
+  item = order.int_at("items.0.id")
+  expect report_missing(@picker, item, missing).status() == 204
+  Store { ..copy self, original, order: order.int_at("id"), item }
+}
+
+pub table Flour | grams: Int | cents: Int {
+  a             | 1_000      | 900
+  b             | 500        | 380
+  c             | 990        | 850
+  d             | 400        | 350
+  e             | 40         | 790
+  f             | 2_000      | 1_500
+}
+
+// They're the first products that `store_without_flour` adds.
+pub fn Flour.id(self) -> Int { Int(self) + 1 }
+
+// A shopper has ordered bags of 1,000 g at $8, and all are missing.
+pub fn store_without_flour(bags: Int = 1) -> Store {
+  (staff, shopper, picker) =
+    (add_cataloger(), add_user("ann", "shopper"), add_user("pat", "picker"))
+  for flour in Flour.all {
+    name = flour.name.upper_ascii()
+    expect add_steady_product(staff, name, "oats", flour.grams, flour.cents) == flour.id()
+  }
+
+  original = add_steady_product(staff, "Flour", "oats", 1_000, 800)
+  Store { staff, shopper, picker, original, order: 0, item: 0 }.with_order(original, bags, bags)
+}

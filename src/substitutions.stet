@@ -7,7 +7,7 @@ import server/http { Created }
 import server/row
 import server/verbs { Verbs }
 import ./access { OrderParty, Picker }
-import ./billing { Cents, Quantity }
+import ./billing { Amount, Cents, Quantity }
 import ./calendar
 import ./offers { MissingItem }
 import ./orders { Item, Order, OrderView, Status, Substitution, SubstitutionView }
@@ -33,6 +33,7 @@ data Picked {
   item_id: Int,
   product_id: Int,
   quantity: Quantity,
+  size: Amount,
   price_cents: Cents,
   printed_date: Date?,
   picked_on: Date,
@@ -47,7 +48,8 @@ fn substitute(picker: Picker, edit tx: Tx, id: Int, choice: Choice) -> Created<S
       and calendar.today returned saved.picked_on
   }
 
-  // It's the product that was asked for, at its own price, and it passed for this item's shopper.
+  // It's the product that was asked for, at its own size and price, and it passed for this item's
+  // shopper.
   claim before save(_, _, saved) {
     any offers.find_missing(_, _, item_id) returned missing {
       item_id == id
@@ -56,6 +58,7 @@ fn substitute(picker: Picker, edit tx: Tx, id: Int, choice: Choice) -> Created<S
           identical(replaced, missing)
             and product_id == choice.product_id
             and saved.product_id == product.id.value
+            and saved.size == product.details.value.size
             and saved.price_cents == product.details.value.price_cents
             and has_passed(product, missing.avoided, saved.picked_on, saved.printed_date)
         }
@@ -78,6 +81,7 @@ fn substitute(picker: Picker, edit tx: Tx, id: Int, choice: Choice) -> Created<S
     item_id: missing.item.id,
     product_id: product.id.value,
     quantity: choice.quantity,
+    size: product.details.value.size,
     price_cents: product.details.value.price_cents,
     printed_date: choice.printed_date,
     picked_on: today,
@@ -102,11 +106,12 @@ fn count_in_order(picker: Picker, edit tx: Tx, order_id: Int) -> Int {
 fn save(picker: Picker, edit tx: Tx, new: Picked) -> Substitution {
   row.required(tx.execute_one<Substitution>("""
     insert into {access.substitutions_for_picker(picker)}
-      (item_id, product_id, quantity, price_cents, printed_date, picked_on)
+      (item_id, product_id, quantity, size, price_cents, printed_date, picked_on)
     values (
-      {new.item_id}, {new.product_id}, {new.quantity}, {new.price_cents},
+      {new.item_id}, {new.product_id}, {new.quantity}, {new.size}, {new.price_cents},
       {new.printed_date}, {new.picked_on})
-    returning *
+    returning *, (
+      select product.name from {access.products()} where product.id = substitution.product_id) as name
     """))
 }
 

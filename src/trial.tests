@@ -8,6 +8,7 @@ import ./model { Item, Model, Order, Period, Pick, Product, date }
 import ./scenes { add_ingredient, add_user, avoid, place_order, report_missing, set_for_sale }
 
 const names: List<Text> = ["a", "b", "c", "d", "e", "f", "g", "h"]
+const sizes: List<Int> = [40, 250, 400, 500, 500, 600, 900]
 
 type Trial {
   rng: random.Rng,
@@ -138,7 +139,7 @@ fn Trial.add_product(edit self) {
     id: 0,
     category: if @rng.chance(0.1) { "soap" } else { "granola" },
     unit: if @rng.chance(0.1) { "ml" } else { "g" },
-    size: @one_of([400, 500, 500, 600, 900]),
+    size: @one_of(sizes),
     price: @one_of([0, 399, 400, 400, 401]),
     is_for_sale: true,
     longest_shelf_life: @rng.between(6, 14),
@@ -169,10 +170,12 @@ fn Trial.settle(edit self, at: Int, take changed: Product, reply: Reply) {
 fn Trial.change_product(edit self) {
   at = @rng.below(@model.products.size)
   var product = @model.products[at]
-  match @rng.below(4) {
+  match @rng.below(6) {
     0 => product.price = @rng.between(300, 500)
     1 => product.is_for_sale = @rng.chance(0.7)
     2 => product.longest_shelf_life = @rng.between(6, 16)
+    3 => product.size = @one_of(sizes)
+    4 => product.unit = if @rng.chance(0.1) { "ml" } else { "g" }
     else =>
       product.set_last_made(if @rng.chance(0.7) { @model.today - @rng.below(4) } else { none })
   }
@@ -214,6 +217,8 @@ fn Trial.place_order(edit self, shopper: Int) {
     id: reply.int_at("items.{at}.id"),
     product_id: products[at].id,
     quantity: wanted[at].1,
+    size: products[at].size,
+    unit: products[at].unit,
     price: products[at].price,
   })
 
@@ -268,6 +273,7 @@ fn Trial.draw_pick(edit self, order: Order, item: Item) -> Pick {
     id: 0,
     product_id,
     quantity: @one_of([1, 1, 1, 2]),
+    size: @model.product(product_id).size,
     price: @model.product(product_id).price,
     printed: if @rng.chance(chance_of_reading) { printed } else { none },
     day: @model.today,
