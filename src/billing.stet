@@ -5,53 +5,82 @@ pub type Amount = Int where 1 <= it <= 1_000_000_000  // Of grams, milliliters o
 pub type Quantity = Int where 1 <= it <= 1_000
 pub type Missing = Int where 0 <= it <= 1_000
 
-// Each of its packages takes the place of one that's missing.
-pub data Substitute { quantity: Quantity, price: Cents }
+// Only the orders that were finished before substitutes were charged by amount go `by_package`.
+pub type Pricing = by_amount | by_package
 
-// `price` is what one package cost when the order was placed.
-pub data Line { ordered: Quantity, price: Cents, missing: Missing, substitutes: List<Substitute> }
-  where substitutes.sum(each => each.quantity) <= missing <= ordered
+// What an item's substitutes are charged by. `size` and `price` are one package's, as it was
+// ordered.
+pub data Terms { pricing: Pricing, size: Amount, price: Cents, missing: Missing }
 
-// What one package of a substitute costs the shopper. The store bears any difference.
-pub fn substitute_charge(original: Cents, substitute: Cents) -> Cents {
-  claim result <= original and result <= substitute
-  claim result == original or result == substitute
+pub data Substitute { quantity: Quantity, size: Amount, price: Cents }
 
-  min(original, substitute)
+pub data Line { ordered: Quantity, terms: Terms, substitutes: List<Substitute> }
+  where terms.missing <= ordered
+
+pub spec fn due(terms: Terms, size: Int, price: Int) -> Int {
+  match terms.pricing {
+    :by_amount => min(price, terms.price * min(size, terms.size * terms.missing) / terms.size)
+    :by_package => min(price, terms.price)
+  }
 }
 
-// A missing package that isn't replaced costs nothing.
+// What one package of a substitute costs the shopper. The store bears any difference.
+pub fn Terms.charge(self, size: Amount, price: Cents) -> Cents {
+  claim result == due(self, size, price)
+  claim result <= price
+
+  // No gram of it costs more than a gram of what was ordered, and those that weren't missed are
+  // free.
+  claim if @pricing is :by_amount {
+    result * @size <= @price * size and result <= @price * @missing
+  }
+
+  if @pricing is :by_package { return min(price, @price) }
+  needed = min(size, @size * @missing)
+  min(price, @price * needed / @size)
+}
+
+pub spec fn charged(line: Line) -> Int {
+  line.substitutes.sum(each => each.quantity * due(line.terms, each.size, each.price))
+}
+
+// What's missing and isn't replaced costs nothing.
 pub spec fn owed(line: Line) -> Int {
-  (line.ordered - line.missing) * line.price
-    + line.substitutes.sum(each => each.quantity * min(each.price, line.price))
+  Terms { price, missing, .. } = line.terms
+  (line.ordered - missing) * price + min(charged(line), missing * price)
+}
+
+fn Line.charges(self) -> Int {
+  claim result == charged(self)
+  claim result >= 0
+
+  @substitutes.sum(each => each.quantity * @terms.charge(each.size, each.price))
+}
+
+// By how much the charges exceed what the missing packages would have cost.
+pub fn Line.credit(self) -> Int {
+  claim result == max(charged(self) - @terms.missing * @terms.price, 0)
+
+  max(@charges() - @terms.missing * @terms.price, 0)
 }
 
 pub fn Line.total(self) -> Int {
   claim result == owed(self)
-  claim 0 <= result <= @ordered * @price
+  claim 0 <= result <= @ordered * @terms.price
 
-  var total = (@ordered - @missing) * @price
-  for at, substitute in @substitutes {
-    invariant 0
-      <= total
-      <= (@ordered - @missing + @substitutes[..at].sum(each => each.quantity)) * @price
-
-    total += substitute.quantity * substitute_charge(@price, substitute.price)
-  }
-
-  total
+  (@ordered - @terms.missing) * @terms.price + @charges() - @credit()
 }
 
 pub data Bill { as_ordered: Int, to_pay: Int }
 
 pub fn bill(lines: [Line]) -> Bill {
-  claim result.as_ordered == lines.sum(line => line.ordered * line.price)
+  claim result.as_ordered == lines.sum(line => line.ordered * line.terms.price)
   claim result.to_pay == lines.sum(line => owed(line))
   claim 0 <= result.to_pay <= result.as_ordered
 
   var as_ordered = 0, to_pay = 0
   for line in lines {
-    as_ordered += line.ordered * line.price
+    as_ordered += line.ordered * line.terms.price
     to_pay += line.total()
   }
 

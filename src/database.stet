@@ -233,5 +233,16 @@ pub Migrations is db.Schema {
       "order_item",
       "new.size = old.size and new.unit = old.unit",
     ),
+    // The orders that are already finished never get this mark, and so keep their bills. An older
+    // build doesn't set it either, so the rule stops one that's still serving from finishing more.
+    db.step(
+      "add_finished_by_amount",
+      "alter table grocery_order add column was_finished_by_amount boolean not null default false",
+    ).block_rollback(),
+    db_rules.on_update(
+      "orders_are_finished_by_amount",
+      "grocery_order",
+      "new.status = 'open' or new.was_finished_by_amount",
+    ),
   ]
 }

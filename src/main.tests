@@ -671,6 +671,30 @@ test "an order keeps its sizes and units, whatever happens to the catalog" {
   })
 }
 
+test "a small package is charged for its share of the original's price" {
+  with_server(() => {
+    store = store_without_flour()
+    expect store.substitute(Flour.e.id()).int_at("charge_cents") == 32
+    expect store.credit_and_total() == (0, 32)
+    expect store.finish().int_at("total_cents") == 32
+    expect store.shown_order().int_at("items.0.substitutions.0.charge_cents") == 32
+  })
+}
+
+test "a large package's charge follows the missing count" {
+  with_server(() => {
+    flour = store_without_flour()
+    store = flour.with_order(add_steady_product(flour.staff, "Pack", "oats", 500, 399), 3, 2)
+    large = add_steady_product(store.staff, "Large", "oats", 750, 900)
+    expect store.substitute(large).int_at("charge_cents") == 598
+    expect store.credit_and_total() == (0, 997)
+
+    expect report_missing(store.picker, store.item, 1).status() == 204
+    expect store.shown_order().int_at("items.0.substitutions.0.charge_cents") == 399
+    expect store.credit_and_total() == (0, 1_197)
+  })
+}
+
 // Before sizes were kept, two orders each had 40 g in place of 1,000 g. The first was finished.
 fn with_old_orders(scene: fn()) {
   old_rows: Sql = """
@@ -681,6 +705,9 @@ fn with_old_orders(scene: fn()) {
     values (1, 1, 1, 800, 1), (2, 1, 1, 800, 1);
     insert into substitution (item_id, product_id, quantity, price_cents, picked_on)
     values (1, 2, 1, 790, '2027-02-28'), (2, 2, 1, 790, '2027-02-28');
+    insert into ingredient (name) values ('wheat');
+    insert into production_period (product_id, made_from, shelf_life_days, ingredients)
+    values (2, '2026-01-01', 30, array['wheat']);
     set constraints all immediate;
     update grocery_order set status = 'finished' where id = 1
     """
@@ -704,6 +731,22 @@ test "an older database's orders take their sizes and units from the catalog, on
 
     expect picker.delete("/substitutions/1").text_at("error") == "That order is finished."
     expect report_missing(picker, 1, 1).text_at("error") == "That order is finished."
+  })
+}
+
+test "an older database's finished orders keep their bills, and its open ones go by amount" {
+  with_old_orders(() => {
+    picker = add_user("pat", "picker")
+    for (id, cents) in [(1, 790), (2, 32)] {
+      path = "/orders/{id}"
+      for shown in [picker.get(path), picker.post("{path}/finish", ""), picker.get(path)] {
+        expect shown.int_at("items.0.substitutions.0.charge_cents") == cents
+        expect shown.int_at("items.0.credit_cents") == 0
+        expect shown.int_at("items.0.total_cents") == cents and shown.int_at("total_cents") == cents
+      }
+    }
+
+    expect picker.get("/orders").json_at("items.1") == `{"id":2,"shopper_id":1,"status":"finished"}`
   })
 }
 
@@ -1109,6 +1152,15 @@ test "no statement can reopen a finished order, or change its items" {
   })
 }
 
+test "no statement can finish an order by the old charges, or reprice one that was" {
+  with_old_orders(() => {
+    expect is_refused("update grocery_order set was_finished_by_amount = true where id = 1")
+    expect is_refused("update grocery_order set status = 'finished' where id = 2")
+    expect add_user("pat", "picker").post("/orders/2/finish", "").status() == 200
+    expect is_refused("update grocery_order set was_finished_by_amount = false where id = 2")
+  })
+}
+
 // ## Against a plain model
 
 test "the offers, refusals and bills of a long run agree with a plain model's" {
@@ -1125,6 +1177,7 @@ test "the offers, refusals and bills of a long run agree with a plain model's" {
       "date_not_safe",
       "dearer",
       "no dearer",
+      "credit",
       "dated no_longer_suitable",
       "undated no_longer_suitable",
       "dated not_for_sale",

@@ -182,7 +182,7 @@ pub fn Model.offers(self, order: Order, item: Item) -> Offers {
       size: product.size,
       unit: product.unit,
       price_cents: product.price,
-      charge_cents: min(product.price, item.price),
+      charge_cents: item.charge(product.size, product.price),
       needs_date_check: packages.any(package => not package.is_fine),
       safe_dates: List.filled_by(firsts.size, at => {
         Range { from: date(firsts[at]), through: date(lasts[at]) }
@@ -217,17 +217,26 @@ pub data Line {
   price_cents: Int,
   missing: Int,
   substitutions: List<Charge>,
+  credit_cents: Int,
   total_cents: Int,
 }
 
 pub data Bill { status: Text, items: List<Line>, as_ordered_cents: Int, total_cents: Int }
 pub Bill is Json
 
+// Counts up the cents, for as long as the useful part of this package is worth another.
+pub fn Item.charge(self, size: Int, price: Int) -> Int {
+  useful = min(size, @missing * @size)
+  var cents = 0
+  while cents < price and (cents + 1) * @size <= useful * @price { cents += 1 }
+  cents
+}
+
 // Adds up the packages in the bag, one by one.
 fn Item.line(self) -> Line {
   var bag = List.filled(@quantity - @missing, @price), charges = List<Charge>()
   for pick in @picks {
-    charge_cents = min(pick.price, @price)
+    charge_cents = @charge(pick.size, pick.price)
     bag.grow_by(pick.quantity, charge_cents)
     charges.push(Charge {
       id: pick.id,
@@ -239,6 +248,7 @@ fn Item.line(self) -> Line {
     })
   }
 
+  total_cents = min(bag.sum(), @quantity * @price)
   Line {
     id: @id,
     product_id: @product_id,
@@ -248,7 +258,8 @@ fn Item.line(self) -> Line {
     price_cents: @price,
     missing: @missing,
     substitutions: charges,
-    total_cents: bag.sum(),
+    credit_cents: bag.sum() - total_cents,
+    total_cents,
   }
 }
 

@@ -8,7 +8,7 @@ import server/db { Tx }
 import server/http
 import server/verbs { Verbs }
 import ./access { Picker, Products }
-import ./billing
+import ./billing { Terms }
 import ./calendar { DateRange }
 import ./orders { Item, Order }
 import ./periods
@@ -22,7 +22,7 @@ pub fn add_routes(edit router: http.Router<Text>) {
   router.query("GET /items/:id/offers", list_offers)
 }
 
-pub data MissingItem { item: Item, original: Product, avoided: Set<Text> }
+pub data MissingItem { item: Item, terms: Terms, original: Product, avoided: Set<Text> }
 
 // Fails with 409 unless the item has been reported missing, and its order is open.
 pub fn find_missing(picker: Picker, edit tx: Tx, id: Int) -> MissingItem {
@@ -39,9 +39,13 @@ pub fn find_missing(picker: Picker, edit tx: Tx, id: Int) -> MissingItem {
   // The restrictions are those of the shopper whose order has this item.
   claim if succeeds {
     any orders.find_order(_, _, asked) returned order {
-      asked == result.item.order_id and restrictions.were_loaded(order, result.avoided)
+      asked == result.item.order_id
+        and restrictions.were_loaded(order, result.avoided)
+        and result.terms == result.item.terms(order)
     }
   }
+
+  claim if succeeds { result.terms.pricing is :by_amount }
 
   item = orders.find_item(picker.party(), edit tx, id)
   order = orders.find_order(picker.party(), edit tx, item.order_id)
@@ -54,6 +58,7 @@ pub fn find_missing(picker: Picker, edit tx: Tx, id: Int) -> MissingItem {
   }
 
   MissingItem {
+    terms: item.terms(order),
     original: products.find(edit tx, item.product_id.value),
     avoided: restrictions.ruled_out(picker, edit tx, order),
     item,
@@ -162,7 +167,6 @@ fn ranked_views(take suitable: List<Offer>, missing: MissingItem) -> List<OfferV
 
 fn view(offer: Offer, missing: MissingItem) -> OfferView {
   claim result.needs_date_check == offer.clearance.needs_date_check
-  claim result.charge_cents <= missing.item.price_cents
   claim shows(result, offer, missing)
 
   OfferView {
@@ -171,7 +175,7 @@ fn view(offer: Offer, missing: MissingItem) -> OfferView {
     size: offer.size,
     unit: missing.item.unit,
     price_cents: offer.price,
-    charge_cents: billing.substitute_charge(missing.item.price_cents, offer.price),
+    charge_cents: missing.terms.charge(offer.size, offer.price),
     needs_date_check: offer.clearance.needs_date_check,
     safe_dates: calendar.date_ranges(offer.clearance.safe_dates),
   }
@@ -187,7 +191,7 @@ spec fn is_true_of(shown: OfferView, product: Product, missing: MissingItem, tod
     and shown.name == details.name
     and shown.size == details.size
     and shown.price_cents == details.price_cents
-    and shown.charge_cents == min(details.price_cents, missing.item.price_cents)
+    and shown.charge_cents == billing.due(missing.terms, details.size, details.price_cents)
     and any periods.history(_, asked) returned history {
       asked == product
         and (any printed: Int { is_safe_date(history, missing.avoided, day, printed) })
@@ -240,7 +244,7 @@ spec fn shows(shown: OfferView, offer: Offer, missing: MissingItem) -> Bool {
     and shown.name == offer.name
     and shown.size == offer.size
     and shown.price_cents == offer.price
-    and shown.charge_cents == min(offer.price, missing.item.price_cents)
+    and shown.charge_cents == billing.due(missing.terms, offer.size, offer.price)
     and shown.needs_date_check == offer.clearance.needs_date_check
     and every printed: Int {
       calendar.includes(shown.safe_dates, printed) == covers(offer.clearance.safe_dates, printed)

@@ -10,7 +10,7 @@ import server/row
 import server/row_ids { Id }
 import server/verbs { Verbs }
 import ./access { OrderParty, Picker, Products, Shopper, Substitutions }
-import ./billing { Amount, Cents, Line, Missing, Quantity, Substitute }
+import ./billing { Amount, Cents, Line, Missing, Quantity, Substitute, Terms }
 import ./products { Product, Unit }
 
 pub fn add_routes(edit router: http.Router<Text>) {
@@ -26,8 +26,8 @@ pub type Status = open | finished
 pub Status is Json
 pub Status is Row
 
-pub data Order { id: Int, shopper_id: Int, status: Status }
-pub Order is Json
+pub data Order { id: Int, shopper_id: Int, status: Status, was_finished_by_amount: Bool = false }
+pub Order is Json { skip was_finished_by_amount }
 pub Order is Row
 
 // `price_cents`, `size` and `unit` are for one package, and are fixed when the order is placed.
@@ -43,6 +43,20 @@ pub data Item {
 }
 
 pub Item is Row
+
+pub fn Item.terms(self, order: Order) -> Terms {
+  claim (result.pricing is :by_package)
+    == (order.status is :finished and not order.was_finished_by_amount)
+  claim result.size == @size and result.price == @price_cents and result.missing == @missing
+
+  is_by_amount = order.status is :open or order.was_finished_by_amount
+  Terms {
+    pricing: if is_by_amount { :by_amount } else { :by_package },
+    size: @size,
+    price: @price_cents,
+    missing: @missing,
+  }
+}
 
 // `size` and `price_cents` are the substitute's own when it was picked, and it may be charged less.
 // `name` is read from its product.
@@ -91,9 +105,8 @@ pub data SubstitutionView {
 
 pub SubstitutionView is Json { writes_null = true }
 
-pub fn Substitution.view(self, replaced: Item) -> SubstitutionView {
-  claim result.charge_cents <= replaced.price_cents
-  claim result.charge_cents == min(@price_cents, replaced.price_cents)
+pub fn Substitution.view(self, terms: Terms) -> SubstitutionView {
+  claim is_listed(result, self, terms)
 
   SubstitutionView {
     id: @id,
@@ -102,7 +115,7 @@ pub fn Substitution.view(self, replaced: Item) -> SubstitutionView {
     size: @size,
     quantity: @quantity,
     printed_date: @printed_date,
-    charge_cents: billing.substitute_charge(replaced.price_cents, @price_cents),
+    charge_cents: terms.charge(@size, @price_cents),
   }
 }
 
@@ -127,6 +140,7 @@ pub data ItemView is Json {
   price_cents: Int,
   missing: Int,
   substitutions: List<SubstitutionView>,
+  credit_cents: Int,
   total_cents: Int,
 }
 
@@ -155,9 +169,9 @@ pub fn show_order(party: OrderParty, edit tx: Tx, id: Int) -> OrderView {
     any find_order(_, _, asked) returned order {
       asked == id and any items_in(_, _, items_of) returned named {
         items_of == order and any substitutions_in(_, _, bag_of) returned bag {
-          bag_of == order
-            and result.items.size == named.size
-            and every at in 0..named.size { is_billed(result.items[at], named[at].item, bag) }
+          bag_of == order and result.items.size == named.size and every at in 0..named.size {
+            is_billed(result.items[at], order, named[at].item, bag)
+          }
         }
       }
     }
@@ -169,13 +183,15 @@ pub fn show_order(party: OrderParty, edit tx: Tx, id: Int) -> OrderView {
 
   var lines = List<Line>(), items = List<ItemView>()
   for at, each_named in named {
-    invariant items.size == at
-      and every done in 0..at { is_billed(items[done], named[done].item, substitutions) }
+    invariant items.size == at and every done in 0..at {
+      is_billed(items[done], order, named[done].item, substitutions)
+    }
+
     invariant items.sum(shown => shown.total_cents) == lines.sum(line => billing.owed(line))
     invariant items.sum(shown => shown.quantity * shown.price_cents)
-      == lines.sum(line => line.ordered * line.price)
+      == lines.sum(line => line.ordered * line.terms.price)
 
-    (shown, line) = bill_item(each_named, substitutions)
+    (shown, line) = bill_item(order, each_named, substitutions)
     items.push(shown)
     lines.push(line)
   }
@@ -199,18 +215,19 @@ fn items_in(party: OrderParty, edit tx: Tx, order: Order) -> List<NamedItem> {
 }
 
 // `bag` has the substitutions of the item's whole order.
-fn bill_item(named: NamedItem, bag: [Substitution]) -> (ItemView, Line) {
-  claim is_billed(result.0, named.item, bag)
+fn bill_item(order: Order, named: NamedItem, bag: [Substitution]) -> (ItemView, Line) {
+  claim is_billed(result.0, order, named.item, bag)
   claim result.0.total_cents == billing.owed(result.1)
-  claim result.0.quantity == result.1.ordered and result.0.price_cents == result.1.price
+  claim result.0.quantity == result.1.ordered and result.0.price_cents == result.1.terms.price
 
   NamedItem { item, name } = named
   own = bag.filter(each => each.item_id == item.id)
   line = Line {
     ordered: item.quantity,
-    price: item.price_cents,
-    missing: item.missing,
-    substitutes: own.map(each => Substitute { quantity: each.quantity, price: each.price_cents }),
+    terms: item.terms(order),
+    substitutes: own.map(each => {
+      Substitute { quantity: each.quantity, size: each.size, price: each.price_cents }
+    }),
   }
 
   shown = ItemView {
@@ -222,7 +239,8 @@ fn bill_item(named: NamedItem, bag: [Substitution]) -> (ItemView, Line) {
     quantity: item.quantity,
     price_cents: item.price_cents,
     missing: item.missing,
-    substitutions: own.map(each => each.view(item)),
+    substitutions: own.map(each => each.view(line.terms)),
+    credit_cents: line.credit(),
     total_cents: line.total(),
   }
 
@@ -231,29 +249,31 @@ fn bill_item(named: NamedItem, bag: [Substitution]) -> (ItemView, Line) {
 
 // The shopper pays for what was found and for the item's own substitutes, and never more than for
 // what they ordered.
-spec fn is_billed(shown: ItemView, item: Item, bag: [Substitution]) -> Bool {
+spec fn is_billed(shown: ItemView, order: Order, item: Item, bag: [Substitution]) -> Bool {
   own = bag.filter(each => each.item_id == item.id)
+  terms = item.terms(order)
+  charges = own.sum(each => each.quantity * billing.due(terms, each.size, each.price_cents))
   shown.quantity == item.quantity
     and shown.price_cents == item.price_cents
     and shown.size == item.size
     and shown.unit == item.unit
     and shown.missing == item.missing
     and shown.substitutions.size == own.size
-    and (every at in 0..own.size { is_listed(shown.substitutions[at], own[at], item) })
+    and (every at in 0..own.size { is_listed(shown.substitutions[at], own[at], terms) })
+    and shown.credit_cents == max(charges - item.missing * item.price_cents, 0)
     and shown.total_cents
-      == (item.quantity - item.missing) * item.price_cents
-        + own.sum(each => each.quantity * min(each.price_cents, item.price_cents))
+      == (item.quantity - item.missing) * item.price_cents + charges - shown.credit_cents
     and shown.total_cents <= item.quantity * item.price_cents
 }
 
-spec fn is_listed(shown: SubstitutionView, picked: Substitution, item: Item) -> Bool {
+spec fn is_listed(shown: SubstitutionView, picked: Substitution, terms: Terms) -> Bool {
   shown.id == picked.id
     and shown.product_id == picked.product_id
     and shown.name == picked.name
     and shown.size == picked.size
     and shown.quantity == picked.quantity
     and shown.printed_date == picked.printed_date
-    and shown.charge_cents == min(picked.price_cents, item.price_cents)
+    and shown.charge_cents == billing.due(terms, picked.size, picked.price_cents)
 }
 
 // ## Placing an order

@@ -163,6 +163,12 @@ pub fn Store.substitute(self, product_id: Int, quantity: Int = 1, printed: Str? 
 
 pub fn Store.shown_order(self) -> Reply { @shopper.get("/orders/{@order}") }
 
+// The credit and the total of the order's first item.
+pub fn Store.credit_and_total(self) -> (Int, Int) {
+  shown = @shown_order()
+  (shown.int_at("items.0.credit_cents"), shown.int_at("items.0.total_cents"))
+}
+
 pub fn Store.finish(self) -> Reply { @picker.post("/orders/{@order}/finish", "") }
 
 // Expects that finishing is refused for this substitution, and changes nothing. Returns the code.

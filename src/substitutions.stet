@@ -87,7 +87,7 @@ fn substitute(picker: Picker, edit tx: Tx, id: Int, choice: Choice) -> Created<S
     picked_on: today,
   }
 
-  Created(save(picker, edit tx, picked).view(missing.item))
+  Created(save(picker, edit tx, picked).view(missing.terms))
 }
 
 fn find_candidate(picker: Picker, edit tx: Tx, missing: MissingItem, id: Int) -> Product {
@@ -318,7 +318,8 @@ fn mark_finished(picker: Picker, edit tx: Tx, order: Order) {
   // as having come first. With the lock, a product that has changed since it was read makes this
   // transaction run again. It's taken last, so that a recall doesn't wait for a long check.
   _ = tx.all<Int>(access.lock_substitute_products(picker, order.id))
-  tx.must_change(
-    "update {access.orders_to_pick(picker)} set status = {Status.finished} where id = {order.id}"
-  )
+  tx.must_change("""
+    update {access.orders_to_pick(picker)}
+    set status = {Status.finished}, was_finished_by_amount = true where id = {order.id}
+    """)
 }

@@ -65,6 +65,7 @@ fn Trial.pass_days(edit self, days: Int) {
 fn Trial.compare(edit self, order: Order) {
   expect json.decode<model.Bill>(@shoppers[order.shopper].get("/orders/{order.id}").body)
     == order.bill()
+  if order.bill().items.any(line => line.credit_cents > 0) { @seen.add("credit") }
   for item in order.items.filter(item => item.missing > 0) {
     reply = @picker.get("/items/{item.id}/offers")
     if order.is_finished {
@@ -305,8 +306,9 @@ fn Trial.substitute(edit self, edit order: Order, which: Int) {
   } else if item.picks.sum(other => other.quantity) + pick.quantity > item.missing {
     expect reply.status() == 409
   } else {
-    expect reply.status() == 201 and reply.int_at("charge_cents") == min(pick.price, item.price)
-    @seen.add(if pick.price > item.price { "dearer" } else { "no dearer" })
+    charge = item.charge(pick.size, pick.price)
+    expect reply.status() == 201 and reply.int_at("charge_cents") == charge
+    @seen.add(if pick.price > charge { "dearer" } else { "no dearer" })
     order.items[which].picks.push(Pick { ..pick, id: reply.int_at("id") })
   }
 }
