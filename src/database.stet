@@ -244,5 +244,18 @@ pub Migrations is db.Schema {
       "grocery_order",
       "new.status = 'open' or new.was_finished_by_amount",
     ),
+    // The routes refuse what wouldn't fit before this does, so that the refusal has a code.
+    db_rules.always(
+      "substitutes_fit",
+      "order_item",
+      """
+        missing >= (select coalesce(sum(quantity), 0) from substitution where item_id = order_item.id)
+          or (4 * missing >= (select sum(quantity) from substitution where item_id = order_item.id)
+            and missing * size
+              > (select sum(quantity * size) - min(size) from substitution where item_id = order_item.id))
+        """,
+      message: "That's more than is needed to replace what's missing.",
+    ),
+    db_rules.drop("only_missing_packages_are_replaced"),
   ]
 }

@@ -11,7 +11,7 @@ import server/two_worlds
 import ./scenes {
   Store, add_cataloger, add_changed_product, add_steady_product, store_with_missing_item,
   add_ingredient, add_period, add_product, add_user, admin, avoid, place_order, report_missing,
-  add_fresh_product, correct_first_period, set_for_sale, Flour, store_without_flour,
+  add_fresh_product, correct_first_period, set_for_sale, Flour, store_without_flour, is_too_much,
 }
 import ./trial
 
@@ -573,7 +573,7 @@ test "the shopper pays the lower price, whatever happens to prices later" {
   })
 }
 
-test "no more packages are replaced than are missing" {
+test "no more packages of the same size are taken than are missing" {
   with_server(() => {
     store = store_with_missing_item()
     plain = add_steady_product(store.staff, "Plain", "oats")
@@ -692,6 +692,117 @@ test "a large package's charge follows the missing count" {
     expect report_missing(store.picker, store.item, 1).status() == 204
     expect store.shown_order().int_at("items.0.substitutions.0.charge_cents") == 399
     expect store.credit_and_total() == (0, 1_197)
+    expect is_too_much(report_missing(store.picker, store.item, 0))
+    expect store.credit_and_total() == (0, 1_197)
+  })
+}
+
+test "two half bags replace a bag, and no package may be spare" {
+  with_server(() => {
+    store = store_without_flour()
+    expect store.substitute(Flour.b.id()).status() == 201
+    expect is_too_much(store.substitute(Flour.a.id()))
+    expect store.substitute(Flour.b.id()).status() == 201
+    expect is_too_much(store.substitute(Flour.b.id()))
+    expect store.credit_and_total() == (0, 760)
+  })
+}
+
+test "three packages cost no more than the one that they replace, and five are too many" {
+  with_server(() => {
+    store = store_without_flour()
+    taken = store.substitute(Flour.d.id(), 3)
+    expect taken.status() == 201 and taken.int_at("charge_cents") == 320
+    expect store.credit_and_total() == (160, 800)
+    expect store.shown_order().int_at("total_cents") == 800
+
+    expect store.picker.delete("/substitutions/{taken.int_at("id")}").status() == 204
+    expect is_too_much(store.substitute(Flour.e.id(), 5))
+    expect store.substitute(Flour.e.id(), 4).status() == 201
+    expect store.credit_and_total() == (0, 128)
+  })
+}
+
+test "the missing count can be lowered only as far as the substitutes fit" {
+  with_server(() => {
+    store = store_without_flour(bags: 2)
+    taken = List.filled_by(2, _ => store.substitute(Flour.b.id(), 2).int_at("id"))
+    expect store.credit_and_total() == (0, 1_520)
+    expect is_too_much(report_missing(store.picker, store.item, 1))
+
+    expect store.picker.delete("/substitutions/{taken[each(0, 1)]}").status() == 204
+    expect report_missing(store.picker, store.item, 1).status() == 204
+    expect store.credit_and_total() == (0, 1_560)
+  })
+}
+
+test "each package's date is checked, and the other refusals come before too_much" {
+  with_server(() => {
+    store = store_without_flour()
+    b = Flour.b.id()
+    correct_first_period(store.staff, b, `{"made_through":"2027-01-31"}`)
+    _ = add_period(store.staff, b, "2027-02-01", none, "milk")
+    _ = avoid(store.shopper, ["milk"])
+
+    first = store.substitute(b, printed: "2027-03-01").int_at("id")
+    expect store.substitute(b).text_at("code") == "date_needed"
+    expect store.substitute(b, printed: "2027-03-02").status() == 201
+    expect store.substitute(b).text_at("code") == "date_needed"
+    expect store.substitute(b, printed: "2027-03-03").text_at("code") == "date_not_safe"
+    expect is_too_much(store.substitute(b, printed: "2027-03-02"))
+
+    move_clock(day)
+    expect store.refusal_to_finish(first) == "expired"
+    expect store.picker.delete("/substitutions/{first}").status() == 204
+    expect store.finish().int_at("total_cents") == 380
+    expect report_missing(store.picker, store.item, 0).body == `{"error":"That order is finished."}`
+  })
+}
+
+test "substitutes fit by the sizes that were kept, and not by the catalog's" {
+  with_server(() => {
+    store = store_without_flour()
+    expect store.substitute(Flour.b.id(), 2).status() == 201
+    _ = store.staff.patch("/products/{store.original}", `{"size":2000}`)
+    _ = store.staff.patch("/products/{Flour.b.id()}", `{"size":250}`)
+    expect is_too_much(store.substitute(Flour.b.id()))
+
+    shown = store.shown_order()
+    expect shown.int_at("items.0.size") == 1_000 and shown.text_at("items.0.unit") == "g"
+    expect shown.text_at("items.0.substitutions.0.name") == "B"
+    expect shown.int_at("items.0.substitutions.0.size") == 500
+    expect store.finish().int_at("total_cents") == 760
+  })
+}
+
+test "when pickers add packages at once that don't fit together, one is told that it's too much" {
+  with_server(() => {
+    store = store_without_flour()
+    stores = [copy store, Store { ..copy store, picker: add_user("kim", "picker") }]
+    flours = [Flour.a, Flour.b]
+    replies =
+      simulate(only: [], () => tasks.map_index(2, at => { stores[at].substitute(flours[at].id()) }))
+
+    winner = if replies[0].status() == 201 { 0 } else { 1 }
+    expect replies[winner].status() == 201 and is_too_much(replies[1 - winner])
+    expect store.credit_and_total() == (0, [800, 380][winner])
+  })
+}
+
+test "when the missing count is lowered as more is added, one of the two is too much" {
+  with_server(() => {
+    (store, kim) = (store_without_flour(bags: 2), add_user("kim", "picker"))
+    finder = each(0, 1)
+    replies = simulate(only: [], () => tasks.map_index(2, at => if at == finder {
+      report_missing(kim, store.item, 1)
+    } else {
+      store.substitute(Flour.b.id(), 3)
+    }))
+
+    (lowered, added) = (replies[finder], replies[1 - finder])
+    (_, total) = store.credit_and_total()
+    expect (lowered.status() == 204 and is_too_much(added) and total == 800)
+      or (is_too_much(lowered) and added.status() == 201 and total == 1_140)
   })
 }
 
@@ -1133,6 +1244,24 @@ test "no statement can alter a substitute, or what was ordered" {
   })
 }
 
+fn insert_packages(quantity: Int, size: Int) -> sql.Statement {
+  """
+    insert into substitution (item_id, product_id, quantity, size, price_cents, picked_on)
+    values (1, 2, {quantity}, {size}, 400, '2027-03-01')
+    """
+}
+
+test "no statement can leave an item with substitutes that don't fit" {
+  with_server(() => {
+    store = store_without_flour(bags: 2)
+    expect store.substitute(Flour.b.id()).status() == 201
+    expect is_refused(insert_packages(8, 1)) and is_refused(insert_packages(2, 1_000))
+    expect is_refused(insert_packages(4, 500))
+    expect not is_refused(insert_packages(3, 500))
+    expect is_refused("update order_item set missing = 1")
+  })
+}
+
 test "no statement can reopen a finished order, or change its items" {
   with_server(() => {
     store = store_with_missing_item()
@@ -1178,6 +1307,9 @@ test "the offers, refusals and bills of a long run agree with a plain model's" {
       "dearer",
       "no dearer",
       "credit",
+      "more packages",
+      "too_much",
+      "too few missing",
       "dated no_longer_suitable",
       "undated no_longer_suitable",
       "dated not_for_sale",

@@ -144,6 +144,21 @@ pub fn Model.refusal_to_finish(self, shopper: Int, pick: Pick) -> Text? {
   none
 }
 
+// ## What may go in the bag
+
+// The size of each substitute package, from the smallest.
+pub fn Item.sizes(self) -> List<Int> {
+  @picks.flat_map(pick => List.filled(pick.quantity, pick.size)).sorted()
+}
+
+fn Item.short_with(self, sizes: [Int]) -> Int { max(@size * @missing - sizes.sum(), 0) }
+
+// Whether its substitutes would fit, along with these packages.
+pub fn Item.fits(self, more: [Int] = []) -> Bool {
+  sizes = (@sizes() + more).sorted()
+  sizes.size <= @missing or (sizes.size <= 4 * @missing and @short_with(sizes[1..]) > 0)
+}
+
 // ## Offers, as a reply has them
 
 pub data Range { from: Date, through: Date }

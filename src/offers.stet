@@ -8,6 +8,7 @@ import server/db { Tx }
 import server/http
 import server/verbs { Verbs }
 import ./access { Picker, Products }
+import ./amounts { Gap }
 import ./billing { Terms }
 import ./calendar { DateRange }
 import ./orders { Item, Order }
@@ -22,7 +23,7 @@ pub fn add_routes(edit router: http.Router<Text>) {
   router.query("GET /items/:id/offers", list_offers)
 }
 
-pub data MissingItem { item: Item, terms: Terms, original: Product, avoided: Set<Text> }
+pub data MissingItem { item: Item, terms: Terms, gap: Gap, original: Product, avoided: Set<Text> }
 
 // Fails with 409 unless the item has been reported missing, and its order is open.
 pub fn find_missing(picker: Picker, edit tx: Tx, id: Int) -> MissingItem {
@@ -47,6 +48,10 @@ pub fn find_missing(picker: Picker, edit tx: Tx, id: Int) -> MissingItem {
 
   claim if succeeds { result.terms.pricing is :by_amount }
 
+  claim if succeeds {
+    any orders.find_gap(_, _, asked) returned gap { asked == result.item and gap == result.gap }
+  }
+
   item = orders.find_item(picker.party(), edit tx, id)
   order = orders.find_order(picker.party(), edit tx, item.order_id)
   if order.status is not :open {
@@ -59,6 +64,7 @@ pub fn find_missing(picker: Picker, edit tx: Tx, id: Int) -> MissingItem {
 
   MissingItem {
     terms: item.terms(order),
+    gap: orders.find_gap(picker.party(), edit tx, item),
     original: products.find(edit tx, item.product_id.value),
     avoided: restrictions.ruled_out(picker, edit tx, order),
     item,

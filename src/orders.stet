@@ -10,6 +10,7 @@ import server/row
 import server/row_ids { Id }
 import server/verbs { Verbs }
 import ./access { OrderParty, Picker, Products, Shopper, Substitutions }
+import ./amounts { Batch, Gap }
 import ./billing { Amount, Cents, Line, Missing, Quantity, Substitute, Terms }
 import ./products { Product, Unit }
 
@@ -126,6 +127,16 @@ pub fn substitutions_in(party: OrderParty, edit tx: Tx, order: Order) -> List<Su
       join {access.products()} on product.id = substitution.product_id
     where order_item.order_id = {order.id} order by substitution.id
     """)
+}
+
+pub fn find_gap(party: OrderParty, edit tx: Tx, item: Item) -> Gap {
+  claim if succeeds { result.size == item.size and result.missing == item.missing }
+
+  batches = tx.all<Batch>(
+    "select quantity, size from {access.substitutions(party)} where item_id = {item.id}"
+  )
+
+  Gap { size: item.size, missing: item.missing, batches }
 }
 
 data NamedItem is Row { item: Item, name: Text }
@@ -337,13 +348,33 @@ fn place_order(shopper: Shopper, edit tx: Tx, new: NewOrder) -> Created<OrderVie
 
 data Report is Json { quantity: Missing }
 
+pub fn too_much() -> error.Error {
+  error.conflict("That's more than is needed to replace what's missing.", code: "too_much")
+}
+
 // This sets the count and doesn't add to it, so a picker who finds the item after all reports 0.
 fn report_missing(picker: Picker, edit tx: Tx, id: Int, report: Report) {
-  items = access.items_to_pick(picker)
-  item = error.found(tx.find<Item>(items, id))
+  claim if succeeds {
+    any find_item(_, _, asked) returned item {
+      asked == id and any find_gap(_, _, gap_of) returned gap {
+        gap_of == item and amounts.fit(item.size, report.quantity, gap.batches)
+      }
+    }
+  }
+
+  item = find_item(picker.party(), edit tx, id)
   if report.quantity > item.quantity {
     fail error.with_field(error.bad_request("That's more than were ordered."), "quantity")
   }
 
-  tx.must_change("update {items} set missing = {report.quantity} where id = {id}")
+  if find_order(picker.party(), edit tx, item.order_id).status is not :open {
+    fail error.conflict("That order is finished.")
+  }
+
+  gap = Gap { ..find_gap(picker.party(), edit tx, item), missing: report.quantity }
+  if not gap.fits() { fail too_much() }
+
+  tx.must_change(
+    "update {access.items_to_pick(picker)} set missing = {report.quantity} where id = {id}"
+  )
 }

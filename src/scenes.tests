@@ -163,6 +163,10 @@ pub fn Store.substitute(self, product_id: Int, quantity: Int = 1, printed: Str? 
 
 pub fn Store.shown_order(self) -> Reply { @shopper.get("/orders/{@order}") }
 
+pub fn is_too_much(reply: Reply) -> Bool {
+  reply.status() == 409 and reply.text_at("code") == "too_much"
+}
+
 // The credit and the total of the order's first item.
 pub fn Store.credit_and_total(self) -> (Int, Int) {
   shown = @shown_order()

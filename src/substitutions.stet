@@ -7,6 +7,7 @@ import server/http { Created }
 import server/row
 import server/verbs { Verbs }
 import ./access { OrderParty, Picker }
+import ./amounts { Batch }
 import ./billing { Amount, Cents, Quantity }
 import ./calendar
 import ./offers { MissingItem }
@@ -48,8 +49,8 @@ fn substitute(picker: Picker, edit tx: Tx, id: Int, choice: Choice) -> Created<S
       and calendar.today returned saved.picked_on
   }
 
-  // It's the product that was asked for, at its own size and price, and it passed for this item's
-  // shopper.
+  // It's the product that was asked for, at its own size and price. It passed for this item's
+  // shopper, and it fits with the item's other substitutes.
   claim before save(_, _, saved) {
     any offers.find_missing(_, _, item_id) returned missing {
       item_id == id
@@ -61,6 +62,11 @@ fn substitute(picker: Picker, edit tx: Tx, id: Int, choice: Choice) -> Created<S
             and saved.size == product.details.value.size
             and saved.price_cents == product.details.value.price_cents
             and has_passed(product, missing.avoided, saved.picked_on, saved.printed_date)
+            and amounts.fit(
+              missing.item.size,
+              missing.item.missing,
+              missing.gap.batches + [Batch { quantity: saved.quantity, size: saved.size }],
+            )
         }
     }
   }
@@ -77,11 +83,14 @@ fn substitute(picker: Picker, edit tx: Tx, id: Int, choice: Choice) -> Created<S
     fail error.conflict("That order has too many substitutions.", code: "too_many_substitutions")
   }
 
+  batch = Batch { quantity: choice.quantity, size: product.details.value.size }
+  if not missing.gap.has_room_for(batch) { fail orders.too_much() }
+
   picked = Picked {
     item_id: missing.item.id,
     product_id: product.id.value,
-    quantity: choice.quantity,
-    size: product.details.value.size,
+    quantity: batch.quantity,
+    size: batch.size,
     price_cents: product.details.value.price_cents,
     printed_date: choice.printed_date,
     picked_on: today,

@@ -251,10 +251,17 @@ fn Trial.pick_order(edit self) -> Int {
 
 fn Trial.report(edit self, edit order: Order, which: Int) {
   edit item = order.items[which]
-  missing = item.quantity - @rng.below(3)
-  is_allowed = not order.is_finished and item.picks.sum(pick => pick.quantity) <= missing
-  expect report_missing(@picker, item.id, missing).status() == if is_allowed { 204 } else { 409 }
-  if is_allowed { item.missing = missing }
+  missing = item.quantity - @rng.below(if item.picks.is_empty() { 3 } else { item.quantity + 1 })
+  reply = report_missing(@picker, item.id, missing)
+  if order.is_finished {
+    expect reply.status() == 409 and reply.text_at("error") == "That order is finished."
+  } else if not Item { ..copy item, missing }.fits() {
+    expect reply.status() == 409 and reply.text_at("code") == "too_much"
+    @seen.add("too few missing")
+  } else {
+    expect reply.status() == 204
+    item.missing = missing
+  }
 }
 
 // The picker usually takes an offer, with a date at or just past an end of one of its ranges.
@@ -273,7 +280,7 @@ fn Trial.draw_pick(edit self, order: Order, item: Item) -> Pick {
   Pick {
     id: 0,
     product_id,
-    quantity: @one_of([1, 1, 1, 2]),
+    quantity: @one_of([1, 1, 1, 1, 2, 2, 5, 13]),
     size: @model.product(product_id).size,
     price: @model.product(product_id).price,
     printed: if @rng.chance(chance_of_reading) { printed } else { none },
@@ -303,12 +310,14 @@ fn Trial.substitute(edit self, edit order: Order, which: Int) {
   if refusal is some(code) {
     expect reply.status() == 409 and reply.text_at("code") == code
     @seen.add(code)
-  } else if item.picks.sum(other => other.quantity) + pick.quantity > item.missing {
-    expect reply.status() == 409
+  } else if not item.fits(List.filled(pick.quantity, pick.size)) {
+    expect reply.status() == 409 and reply.text_at("code") == "too_much"
+    @seen.add("too_much")
   } else {
     charge = item.charge(pick.size, pick.price)
     expect reply.status() == 201 and reply.int_at("charge_cents") == charge
     @seen.add(if pick.price > charge { "dearer" } else { "no dearer" })
+    if item.sizes().size + pick.quantity > item.missing { @seen.add("more packages") }
     order.items[which].picks.push(Pick { ..pick, id: reply.int_at("id") })
   }
 }
@@ -345,7 +354,9 @@ fn Trial.finish(edit self, edit order: Order) {
   if not order.is_finished {
     if @rng.chance(0.5) { @restrict(order.shopper) }
     picks = order.items.flat_map(item => item.picks).sorted_by(pick => pick.id)
-    target = picks.first_where(pick => pick.printed is none) else @rng.choice(picks)
+    wants_undated = @rng.chance(0.6)
+    target =
+      picks.first_where(pick => (pick.printed is none) == wants_undated) else @rng.choice(picks)
     if target is some(pick) and @rng.chance(0.8) { @upset(order, pick) }
 
     var has_kept_one = false
