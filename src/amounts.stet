@@ -1,6 +1,6 @@
 // How much of an item is still to be replaced, and how much may go in the bag.
 import sql { Row }
-import ./billing { Amount, Missing, Quantity }
+import ./billing { Amount, Missing, Quantity, max_quantity }
 
 // The packages of one substitution.
 pub data Batch { quantity: Quantity, size: Amount }
@@ -43,4 +43,61 @@ pub fn Gap.has_room_for(self, more: Batch) -> Bool {
   claim result == fit(@size, @missing, @batches + [more])
 
   Gap { ..self, batches: @batches + [more] }.fits()
+}
+
+pub spec fn short_by(gap: Gap) -> Int {
+  max(gap.size * gap.missing - gap.batches.sum(each => each.quantity * each.size), 0)
+}
+
+pub fn Gap.short(self) -> Int {
+  claim result == short_by(self)
+
+  max(@size * @missing - @replaced(), 0)
+}
+
+spec fn could_record(gap: Gap, quantity: Int, size: Amount) -> Bool {
+  Quantity.of(quantity) is some(valid)
+    and fit(gap.size, gap.missing, gap.batches + [Batch { quantity: valid, size }])
+}
+
+// Of the quantities that could be recorded, it's the one whose amount is nearest to what's short,
+// and the greater on a tie. It's 0 just when nothing is short, or none would fit.
+pub spec fn is_best_quantity(gap: Gap, size: Amount, quantity: Int) -> Bool {
+  short = short_by(gap)
+  if quantity == 0 {
+    return short == 0 or every other: Int { not could_record(gap, other, size) }
+  }
+
+  short > 0 and could_record(gap, quantity, size) and every other: Int {
+    (off, other_off) = ((quantity * size - short).abs(), (other * size - short).abs())
+    if could_record(gap, other, size) {
+      off < other_off or (off == other_off and quantity >= other)
+    }
+  }
+}
+
+// How many packages of this size the picker should take.
+pub fn Gap.best_quantity(self, size: Amount) -> Int {
+  claim is_best_quantity(self, size, result)
+
+  short = @short()
+  if short == 0 { return 0 }
+
+  nearest = max((2 * short + size) / (2 * size), 1)
+  min(nearest, @room_for(size))
+}
+
+// The most packages of this size that one more substitution could have. Any fewer would fit too.
+fn Gap.room_for(self, size: Amount) -> Int {
+  proved require short_by(self) > 0
+  claim result >= 0
+  claim every quantity: Int {
+    could_record(self, quantity, size) == (1 <= quantity <= result)
+  }
+
+  smallest = min(size, @batches.map(each => each.size).min() else size)
+  with_none_spare = (@short() + smallest - 1) / size
+  by_count = max_packages_per_missing_one * @missing - @packages()
+  most = max(@missing - @packages(), min(by_count, with_none_spare))
+  most.clamp(0, max_quantity)
 }

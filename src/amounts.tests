@@ -19,3 +19,22 @@ test "the smallest package is the one that mustn't be spare, wherever it comes" 
   expect not gap(1, [(1, 1_000), (1, 1)]).fits() and not gap(1, [(1, 1), (1, 1_000)]).fits()
   expect gap(1, [(3, 499)]).fits() and not gap(1, [(3, 500)]).fits()
 }
+
+test "the quantity to take is the nearest that fits, and the greater on a tie" {
+  sizes: List<Amount> = [1, 399, 400, 401, 666, 667, 1_000_000_000]
+  expect sizes.map(size => gap(1, []).best_quantity(size)) == [4, 3, 3, 2, 2, 1, 1]
+}
+
+test "nothing is to be taken if the item isn't short, even where another package would fit" {
+  expect gap(2, [(1, 2_000)]).has_room_for(Batch { quantity: 1, size: 5 })
+  expect gap(2, [(1, 2_000)]).best_quantity(5) == 0
+}
+
+test "nothing is to be taken if it would be a fifth package, or make another spare" {
+  expect gap(1, [(4, 10)]).best_quantity(960) == 0
+  expect gap(1, [(1, 10)]).best_quantity(1_000) == 0 and gap(1, [(1, 10)]).best_quantity(999) == 1
+}
+
+test "the quantity to take is no more than one substitution can record" {
+  expect gap(1_000, []).best_quantity(250) == 1_000
+}

@@ -1,8 +1,10 @@
 // What a shopper pays.
 
+pub const max_quantity = 1_000
+
 pub type Cents = Int where 0 <= it <= 100_000_000
 pub type Amount = Int where 1 <= it <= 1_000_000_000  // Of grams, milliliters or pieces.
-pub type Quantity = Int where 1 <= it <= 1_000
+pub type Quantity = Int where 1 <= it <= max_quantity
 pub type Missing = Int where 0 <= it <= 1_000
 
 // Only the orders that were finished before substitutes were charged by amount go `by_package`.

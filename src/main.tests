@@ -775,6 +775,25 @@ test "substitutes fit by the sizes that were kept, and not by the catalog's" {
   })
 }
 
+test "an offer's quantity can be recorded, and makes the item that much less short" {
+  with_server(() => {
+    store = store_without_flour()
+    if each(true, false) { expect store.substitute(Flour.b.id()).status() == 201 }
+    short = store.offers().int_at("short")
+    (ids, sizes) = (store.offered("product_id"), store.offered("size"))
+    for at, quantity in store.offered("quantity") {
+      if quantity == 0 {
+        expect is_too_much(store.substitute(ids[at]))
+        continue
+      }
+
+      taken = store.substitute(ids[at], quantity).int_at("id")
+      expect store.offers().int_at("short") == max(short - quantity * sizes[at], 0)
+      expect store.picker.delete("/substitutions/{taken}").status() == 204
+    }
+  })
+}
+
 test "when pickers add packages at once that don't fit together, one is told that it's too much" {
   with_server(() => {
     store = store_without_flour()
@@ -1310,6 +1329,8 @@ test "the offers, refusals and bills of a long run agree with a plain model's" {
       "more packages",
       "too_much",
       "too few missing",
+      "none fits",
+      "not short",
       "dated no_longer_suitable",
       "undated no_longer_suitable",
       "dated not_for_sale",

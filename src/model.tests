@@ -159,6 +159,17 @@ pub fn Item.fits(self, more: [Int] = []) -> Bool {
   sizes.size <= @missing or (sizes.size <= 4 * @missing and @short_with(sizes[1..]) > 0)
 }
 
+// Tries every quantity that could fit.
+fn Item.quantity_to_take(self, size: Int) -> Int {
+  short = @short_with(@sizes())
+  var fitting = List<Int>()
+  for quantity in 1..=4 * @missing {
+    if short > 0 and @fits(List.filled(quantity, size)) { fitting.push(quantity) }
+  }
+
+  fitting.min_by(quantity => ((quantity * size - short).abs(), -quantity)) else 0
+}
+
 // ## Offers, as a reply has them
 
 pub data Range { from: Date, through: Date }
@@ -169,11 +180,12 @@ pub data Offer {
   unit: Text,
   price_cents: Int,
   charge_cents: Int,
+  quantity: Int,
   needs_date_check: Bool,
   safe_dates: List<Range>,
 }
 
-pub data Offers { today: Date, offers: List<Offer> }
+pub data Offers { today: Date, short: Int, offers: List<Offer> }
 pub Offers is Json
 
 pub fn Model.can_replace(self, order: Order, item: Item, product: Product) -> Bool {
@@ -198,6 +210,7 @@ pub fn Model.offers(self, order: Order, item: Item) -> Offers {
       unit: product.unit,
       price_cents: product.price,
       charge_cents: item.charge(product.size, product.price),
+      quantity: item.quantity_to_take(product.size),
       needs_date_check: packages.any(package => not package.is_fine),
       safe_dates: List.filled_by(firsts.size, at => {
         Range { from: date(firsts[at]), through: date(lasts[at]) }
@@ -209,7 +222,7 @@ pub fn Model.offers(self, order: Order, item: Item) -> Offers {
     ((offer.size - item.size).abs(), offer.price_cents, -offer.size, offer.product_id)
   })
 
-  Offers { today: date(@today), offers }
+  Offers { today: date(@today), short: item.short_with(item.sizes()), offers }
 }
 
 // ## The bill, as a reply has it

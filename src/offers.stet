@@ -89,11 +89,12 @@ data OfferView is Json {
   unit: Unit,
   price_cents: Int,
   charge_cents: Int,
+  quantity: Int,
   needs_date_check: Bool,
   safe_dates: List<DateRange>,
 }
 
-data Offers is Json { today: Date, offers: List<OfferView> }
+data Offers is Json { today: Date, short: Int, offers: List<OfferView> }
 
 fn list_offers(picker: Picker, edit tx: Tx, id: Int) -> Offers {
   claim if succeeds { calendar.today returned result.today }
@@ -103,6 +104,7 @@ fn list_offers(picker: Picker, edit tx: Tx, id: Int) -> Offers {
     any find_missing(_, _, item_id) returned missing {
       item_id == id and any all_candidates(_, _, replaced) returned alike {
         identical(replaced, missing)
+          and result.short == amounts.short_by(missing.gap)
           and (every shown in result.offers {
             any product in alike { is_true_of(shown, product, missing, result.today) }
           })
@@ -134,7 +136,7 @@ fn list_offers(picker: Picker, edit tx: Tx, id: Int) -> Offers {
     if offer_of(edit tx, product, missing, today) is some(offer) { suitable.push(offer) }
   }
 
-  Offers { today, offers: ranked_views(suitable, missing) }
+  Offers { today, short: missing.gap.short(), offers: ranked_views(suitable, missing) }
 }
 
 fn all_candidates(picker: Picker, edit tx: Tx, missing: MissingItem) -> List<Product> {
@@ -153,6 +155,7 @@ fn offer_of(edit tx: Tx, product: Product, missing: MissingItem, today: Date) ->
     name: details.name,
     size: details.size,
     price: details.price_cents,
+    quantity: missing.gap.best_quantity(details.size),
     clearance,
   }
 }
@@ -182,6 +185,7 @@ fn view(offer: Offer, missing: MissingItem) -> OfferView {
     unit: missing.item.unit,
     price_cents: offer.price,
     charge_cents: missing.terms.charge(offer.size, offer.price),
+    quantity: offer.quantity,
     needs_date_check: offer.clearance.needs_date_check,
     safe_dates: calendar.date_ranges(offer.clearance.safe_dates),
   }
@@ -198,6 +202,7 @@ spec fn is_true_of(shown: OfferView, product: Product, missing: MissingItem, tod
     and shown.size == details.size
     and shown.price_cents == details.price_cents
     and shown.charge_cents == billing.due(missing.terms, details.size, details.price_cents)
+    and amounts.is_best_quantity(missing.gap, details.size, shown.quantity)
     and any periods.history(_, asked) returned history {
       asked == product
         and (any printed: Int { is_safe_date(history, missing.avoided, day, printed) })
@@ -233,6 +238,7 @@ spec fn was_screened(offer: Offer, product: Product, missing: MissingItem, today
     and offer.name == details.name
     and offer.size == details.size
     and offer.price == details.price_cents
+    and amounts.is_best_quantity(missing.gap, details.size, offer.quantity)
     and any periods.history(_, asked) returned history {
       asked == product
         and (any printed: Int { is_safe_date(history, missing.avoided, day, printed) })
@@ -250,6 +256,7 @@ spec fn shows(shown: OfferView, offer: Offer, missing: MissingItem) -> Bool {
     and shown.name == offer.name
     and shown.size == offer.size
     and shown.price_cents == offer.price
+    and shown.quantity == offer.quantity
     and shown.charge_cents == billing.due(missing.terms, offer.size, offer.price)
     and shown.needs_date_check == offer.clearance.needs_date_check
     and every printed: Int {

@@ -2,7 +2,15 @@
 import ./billing { Amount, Cents }
 import ./screening { Clearance }
 
-pub data Offer { product_id: Int, name: Text, size: Amount, price: Cents, clearance: Clearance }
+// `quantity` is how many packages to take, and may be 0.
+pub data Offer {
+  product_id: Int,
+  name: Text,
+  size: Amount,
+  price: Cents,
+  quantity: Int,
+  clearance: Clearance,
+}
 
 // The nearest in size comes first, then the cheapest, then the larger. Other ties keep their order.
 pub fn rank(take offers: List<Offer>, wanted_size: Amount) -> List<Offer> {

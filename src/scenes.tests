@@ -154,6 +154,12 @@ pub fn Store.offered_names(self) -> List<Text> {
   List.filled_by(reply.int_at("offers.size"), at => reply.text_at("offers.{at}.name"))
 }
 
+// One field of each offer.
+pub fn Store.offered(self, field: Str) -> List<Int> {
+  reply = @offers()
+  List.filled_by(reply.int_at("offers.size"), at => reply.int_at("offers.{at}.{field}"))
+}
+
 data Choice is Json { product_id: Int, quantity: Int, printed_date: Text? }
 
 pub fn Store.substitute(self, product_id: Int, quantity: Int = 1, printed: Str? = none) -> Reply {

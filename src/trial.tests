@@ -77,6 +77,10 @@ fn Trial.compare(edit self, order: Order) {
     expect json.decode<model.Offers>(reply.body) == expected
     for offer in expected.offers {
       @seen.add(if offer.needs_date_check { "date check" } else { "no date check" })
+      if offer.quantity == 0 {
+        @seen.add(if expected.short > 0 { "none fits" } else { "not short" })
+      }
+
       if offer.safe_dates.size > 1 { @seen.add("several ranges") }
     }
   }
@@ -268,19 +272,20 @@ fn Trial.report(edit self, edit order: Order, which: Int) {
 fn Trial.draw_pick(edit self, order: Order, item: Item) -> Pick {
   var product_id = @model.products[@rng.below(@model.products.size)].id
   var printed = @model.today + @rng.between(-1, 14)
-  var chance_of_reading = 0.7
+  var chance_of_reading = 0.7, quantity = @one_of([1, 1, 1, 1, 2, 2, 5, 13])
   if @rng.chance(0.8) and @rng.choice(@model.offers(order, item).offers) is some(offer) {
     range = offer.safe_dates[@rng.below(offer.safe_dates.size)]
     end = if @rng.chance(0.5) { range.from } else { range.through }
     product_id = offer.product_id
     printed = end.day_number() - date(0).day_number() + @one_of([-1, 0, 0, 0, 1])
     if not offer.needs_date_check { chance_of_reading = 0.4 }
+    if offer.quantity > 0 and @rng.chance(0.2) { quantity = offer.quantity }
   }
 
   Pick {
     id: 0,
     product_id,
-    quantity: @one_of([1, 1, 1, 1, 2, 2, 5, 13]),
+    quantity,
     size: @model.product(product_id).size,
     price: @model.product(product_id).price,
     printed: if @rng.chance(chance_of_reading) { printed } else { none },
