@@ -458,22 +458,30 @@ test "a product that's made again isn't taken to have its old recipe" {
   })
 }
 
-test "offers go by size, then price, and none is charged above the original" {
+test "offers go by amount, then cost, then size, and none is charged above the original's rate" {
   with_server(() => {
     store = store_with_missing_item()
     for (name, grams, cents) in [
-      ("far", 900, 100),
+      ("far", 700, 100),
+      ("one", 900, 599),
       ("smaller", 450, 300),
       ("larger", 550, 300),
+      ("its twin", 550, 300),
       ("near and cheap", 450, 299),
       ("same size", 500, 401),
     ] {
       _ = add_steady_product(store.staff, name, "oats", grams, cents)
     }
 
-    expect store.offered_names() == ["same size", "near and cheap", "larger", "smaller", "far"]
-    expect store.offers().int_at("offers.0.charge_cents") == 400
-    expect store.offers().int_at("offers.1.charge_cents") == 299
+    expect store.offered_names()
+      == ["same size", "near and cheap", "one", "larger", "its twin", "smaller", "far"]
+    expect store.offered("quantity") == [2, 2, 1, 2, 2, 2, 1]
+    expect store.offered("charge_cents") == [400, 299, 599, 300, 300, 300, 100]
+
+    // With nothing left to take, they go by one package's size and price.
+    expect store.substitute(store.offered("product_id")[0], 2).status() == 201
+    expect store.offered_names()
+      == ["same size", "near and cheap", "larger", "its twin", "smaller", "far", "one"]
   })
 }
 
@@ -651,7 +659,7 @@ test "an order keeps its sizes and units, whatever happens to the catalog" {
     _ = store.staff.patch("/products/{store.original}", `{"size":2000,"unit":"ml"}`)
     _ = store.staff.patch("/products/{Flour.b.id()}", `{"size":250}`)
     _ = store.staff.patch("/products/{Flour.c.id()}", `{"unit":"ml"}`)
-    expect store.offered_names() == ["A", "D", "B", "E", "F"]
+    expect store.offered_names() == ["B", "D", "E", "A", "F"]
     expect store.offers().text_at("offers.0.unit") == "g"
     expect store.substitute(Flour.c.id()).text_at("code") == "not_a_replacement"
 
@@ -772,6 +780,26 @@ test "substitutes fit by the sizes that were kept, and not by the catalog's" {
     expect shown.text_at("items.0.substitutions.0.name") == "B"
     expect shown.int_at("items.0.substitutions.0.size") == 500
     expect store.finish().int_at("total_cents") == 760
+  })
+}
+
+test "the offers follow what's still short" {
+  with_server(() => {
+    store = store_without_flour()
+    expect store.offers().int_at("short") == 1_000
+    expect store.offered_names() == ["B", "A", "C", "D", "E", "F"]
+    expect store.offered("quantity") == [2, 1, 1, 3, 4, 1]
+    expect store.offered("charge_cents") == [380, 800, 792, 320, 32, 800]
+
+    expect store.substitute(Flour.b.id()).status() == 201
+    expect store.offers().int_at("short") == 500
+    expect store.offered_names() == ["B", "D", "E", "C", "A", "F"]
+    expect store.offered("quantity") == [1, 1, 3, 1, 0, 0]
+
+    expect store.substitute(Flour.b.id()).status() == 201
+    expect store.offers().int_at("short") == 0
+    expect store.offered_names() == ["A", "C", "B", "D", "E", "F"]
+    expect store.offered("quantity") == [0, 0, 0, 0, 0, 0]
   })
 }
 

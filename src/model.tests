@@ -218,11 +218,17 @@ pub fn Model.offers(self, order: Order, item: Item) -> Offers {
     })
   }
 
-  offers.sort_by(offer => {
+  short = item.short_with(item.sizes())
+  to_take = offers.filter(offer => offer.quantity > 0).sorted_by(offer => {
+    off = (offer.quantity * offer.size - short).abs()
+    (off, offer.quantity * offer.price_cents, -offer.size, offer.product_id)
+  })
+
+  others = offers.filter(offer => offer.quantity == 0).sorted_by(offer => {
     ((offer.size - item.size).abs(), offer.price_cents, -offer.size, offer.product_id)
   })
 
-  Offers { today: date(@today), short: item.short_with(item.sizes()), offers }
+  Offers { today: date(@today), short, offers: to_take + others }
 }
 
 // ## The bill, as a reply has it

@@ -112,7 +112,7 @@ fn list_offers(picker: Picker, edit tx: Tx, id: Int) -> Offers {
             has_no_safe_date(product, missing, result.today)
               or any shown in result.offers { shown.product_id == product.id.value }
           })
-          and is_best_first(result.offers, missing.item.size)
+          and is_best_first(result.offers, result.short, missing.item.size)
       }
     }
   }
@@ -169,9 +169,9 @@ fn ranked_views(take suitable: List<Offer>, missing: MissingItem) -> List<OfferV
     any shown in result { shown.product_id == offer.product_id }
   }
 
-  claim is_best_first(result, missing.item.size)
+  claim is_best_first(result, amounts.short_by(missing.gap), missing.item.size)
 
-  ranking.rank(suitable, missing.item.size).map(offer => view(offer, missing))
+  ranking.rank(suitable, missing.gap.short(), missing.item.size).map(offer => view(offer, missing))
 }
 
 fn view(offer: Offer, missing: MissingItem) -> OfferView {
@@ -223,11 +223,17 @@ spec fn has_no_safe_date(product: Product, missing: MissingItem, today: Date) ->
   }
 }
 
-spec fn is_best_first(offers: [OfferView], wanted_size: Int) -> Bool {
+spec fn is_best_first(offers: [OfferView], short: Int, ordered_size: Int) -> Bool {
   every at in 1..offers.size {
     (a, b) = (offers[at - 1], offers[at])
-    (a_off, b_off) = ((a.size - wanted_size).abs(), (b.size - wanted_size).abs())
-    a_off < b_off or (a_off == b_off and a.price_cents <= b.price_cents)
+    if b.quantity != 0 {
+      (a_off, b_off) = ((a.quantity * a.size - short).abs(), (b.quantity * b.size - short).abs())
+      (a_cost, b_cost) = (a.quantity * a.price_cents, b.quantity * b.price_cents)
+      a.quantity != 0 and (a_off < b_off or (a_off == b_off and a_cost <= b_cost))
+    } else {
+      (a_off, b_off) = ((a.size - ordered_size).abs(), (b.size - ordered_size).abs())
+      a.quantity != 0 or a_off < b_off or (a_off == b_off and a.price_cents <= b.price_cents)
+    }
   }
 }
 

@@ -139,7 +139,7 @@ fn Trial.draw_period(edit self, from: Int, through: Int?, longest: Int) -> Perio
 
 // Its periods mostly follow on, with some overlaps and gaps.
 fn Trial.add_product(edit self) {
-  var from = -@rng.between(4, 16)
+  var from = @model.today - @rng.between(4, 16)
   var product = Product {
     id: 0,
     category: if @rng.chance(0.1) { "soap" } else { "granola" },
@@ -164,6 +164,15 @@ fn Trial.add_product(edit self) {
   }
 
   @model.products.push(product)
+}
+
+// Without new products, a long run would soon have nothing left to offer.
+fn Trial.restock(edit self) {
+  still_made = @model.products.count(product => {
+    product.is_for_sale and product.periods.any(period => period.through is none)
+  })
+
+  if still_made < 6 { @add_product() }
 }
 
 // The change is kept only if the product still agrees with its periods.
@@ -237,6 +246,7 @@ fn Trial.pick_order(edit self) -> Int {
   var order = @model.orders[at]
   which = @rng.below(order.items.size)
   is_well_along = order.items.sum(item => item.picks.size) >= 4
+    or order.items.all(item => item.sizes().size >= max(item.missing, 1))
   match @rng.below(12) {
     0 if @rng.chance(0.3) => @finish(edit order)
     3 | 4 | 5 if is_well_along => @finish(edit order)
@@ -272,14 +282,15 @@ fn Trial.report(edit self, edit order: Order, which: Int) {
 fn Trial.draw_pick(edit self, order: Order, item: Item) -> Pick {
   var product_id = @model.products[@rng.below(@model.products.size)].id
   var printed = @model.today + @rng.between(-1, 14)
-  var chance_of_reading = 0.7, quantity = @one_of([1, 1, 1, 1, 2, 2, 5, 13])
+  var chance_of_reading = 0.7
+  var quantity = @one_of(if @rng.chance(0.1) { [3, 5, 8, 13] } else { [1, 1, 1, 2] })
   if @rng.chance(0.8) and @rng.choice(@model.offers(order, item).offers) is some(offer) {
     range = offer.safe_dates[@rng.below(offer.safe_dates.size)]
     end = if @rng.chance(0.5) { range.from } else { range.through }
     product_id = offer.product_id
     printed = end.day_number() - date(0).day_number() + @one_of([-1, 0, 0, 0, 1])
     if not offer.needs_date_check { chance_of_reading = 0.4 }
-    if offer.quantity > 0 and @rng.chance(0.2) { quantity = offer.quantity }
+    if offer.quantity > 0 and @rng.chance(0.1) { quantity = offer.quantity }
   }
 
   Pick {
@@ -383,6 +394,7 @@ fn Trial.finish(edit self, edit order: Order) {
     }
 
     order.is_finished = true
+    @restock()
     @place_order(order.shopper)
   }
 
