@@ -55,13 +55,30 @@ pub spec fn owed(line: Line) -> Int {
 fn Line.charges(self) -> Int {
   claim result == charged(self)
   claim result >= 0
+  claim if @terms.pricing is :by_package {
+    result <= @substitutes.sum(each => each.quantity) * @terms.price
+  }
 
-  @substitutes.sum(each => each.quantity * @terms.charge(each.size, each.price))
+  var total = 0
+  for at, substitute in @substitutes {
+    invariant if @terms.pricing is :by_package {
+      total <= @substitutes[..at].sum(each => each.quantity) * @terms.price
+    }
+
+    total += substitute.quantity * @terms.charge(substitute.size, substitute.price)
+  }
+
+  total
 }
 
 // By how much the charges exceed what the missing packages would have cost.
 pub fn Line.credit(self) -> Int {
   claim result == max(charged(self) - @terms.missing * @terms.price, 0)
+
+  // An order that was finished by package never had more of those than were missing.
+  claim if @terms.pricing is :by_package {
+    result == 0 or @substitutes.sum(each => each.quantity) > @terms.missing
+  }
 
   max(@charges() - @terms.missing * @terms.price, 0)
 }

@@ -52,6 +52,10 @@ pub fn find_missing(picker: Picker, edit tx: Tx, id: Int) -> MissingItem {
     any orders.find_gap(_, _, asked) returned gap { asked == result.item and gap == result.gap }
   }
 
+  claim if succeeds {
+    result.gap.size == result.item.size and result.gap.missing == result.item.missing
+  }
+
   item = orders.find_item(picker.party(), edit tx, id)
   order = orders.find_order(picker.party(), edit tx, item.order_id)
   if order.status is not :open {

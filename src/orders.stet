@@ -362,6 +362,14 @@ fn report_missing(picker: Picker, edit tx: Tx, id: Int, report: Report) {
     }
   }
 
+  claim before too_much() {
+    any find_item(_, _, asked) returned item {
+      asked == id and any find_gap(_, _, gap_of) returned gap {
+        gap_of == item and not amounts.fit(item.size, report.quantity, gap.batches)
+      }
+    }
+  }
+
   item = find_item(picker.party(), edit tx, id)
   if report.quantity > item.quantity {
     fail error.with_field(error.bad_request("That's more than were ordered."), "quantity")

@@ -71,6 +71,21 @@ fn substitute(picker: Picker, edit tx: Tx, id: Int, choice: Choice) -> Created<S
     }
   }
 
+  // Only what wouldn't fit is refused as too much, so an offer's quantity never is.
+  claim before orders.too_much() {
+    any offers.find_missing(_, _, item_id) returned missing {
+      item_id == id and any find_candidate(_, _, _, product_id) returned product {
+        batch = Batch { quantity: choice.quantity, size: product.details.value.size }
+        product_id == choice.product_id
+          and not amounts.fit(
+            missing.item.size,
+            missing.item.missing,
+            missing.gap.batches + [batch],
+          )
+      }
+    }
+  }
+
   claim if succeeds { save.calls.size == 1 }
 
   missing = offers.find_missing(picker, edit tx, id)
