@@ -3,6 +3,7 @@
 
 The largest orders take minutes to build, so they're only sent with --order, by slow/largest_order.sh.
 """
+import concurrent.futures
 import datetime
 import http.client
 import json
@@ -14,6 +15,7 @@ import time
 ADMIN = "the-admin-token-for-this-script"
 TODAY = datetime.datetime.now(datetime.timezone.utc).date()
 MOST_CENTS = 100_000_000
+MOST_SIZE = 1_000_000_000
 
 
 def call(token, method, path, body=None, status=None):
@@ -27,7 +29,8 @@ def call(token, method, path, body=None, status=None):
     seconds = time.monotonic() - began
     if seconds > 0.1:
         print(f"{method} {path}: {seconds:.2f} s")
-    assert (reply.status == status if status else reply.status < 300), (path, reply.status, text)
+    allowed = status if isinstance(status, tuple) else [status] if status else range(300)
+    assert reply.status in allowed, (path, reply.status, text)
     return json.loads(text) if text else None
 
 
@@ -110,7 +113,12 @@ def largest_order(staff, shopper, picker, harmless):
     order = order_and_miss(shopper, picker, products[:500])
 
     offers = call(picker, "GET", f"/items/{order['items'][0]['id']}/offers")["offers"]
-    assert [offer["product_id"] for offer in offers] == products[500:]
+    # The item is short by 1,000 g, so two packages come nearer than one up to 666 g.
+    takes = [(2 if size <= 666 else 1, size) for size in range(501, 1_001)]
+    takes.sort(key=lambda take: (abs(take[0] * take[1] - 1_000), take[0]))
+    assert [(offer["quantity"], offer["product_id"]) for offer in offers] == [
+        (quantity, products[size - 1]) for quantity, size in takes
+    ]
     for item, product in zip(order["items"], products[500:]):
         path = f"/items/{item['id']}/substitutions"
         choice = {"product_id": product, "quantity": 250}
@@ -125,6 +133,49 @@ def largest_order(staff, shopper, picker, harmless):
     assert finished["total_cents"] == 500 * 1_000 * MOST_CENTS
 
 
+def most_substitutes_for_one_item(staff, shopper, picker, substitutions):
+    """The largest item is made up of quarter packages, which are offered from a wide category."""
+    original = add_product(staff, "quarters", MOST_SIZE)
+    products = [add_product(staff, "quarters", MOST_SIZE // 4) for _ in range(substitutions // 2)]
+    for product in products:
+        add_period(staff, product, days_ago(200), None, ["oats"])
+    order = order_and_miss(shopper, picker, [original])
+    path = f"/items/{order['items'][0]['id']}"
+
+    reply = call(picker, "GET", f"{path}/offers")
+    assert reply["short"] == 1_000 * MOST_SIZE
+    assert {offer["quantity"] for offer in reply["offers"]} == {1_000}
+    each = 4_000 // substitutions
+    for product in (products * 2)[1:]:
+        call(picker, "POST", f"{path}/substitutions", {"product_id": product, "quantity": each})
+    assert {offer["quantity"] for offer in call(picker, "GET", f"{path}/offers")["offers"]} == {each}
+
+    choice = {"product_id": products[0], "quantity": each + 1}
+    assert call(picker, "POST", f"{path}/substitutions", choice, status=409)["code"] == "too_much"
+    call(picker, "POST", f"{path}/substitutions", dict(choice, quantity=each))
+    assert call(picker, "PUT", f"{path}/missing", {"quantity": 999}, status=409)["code"] == "too_much"
+    finished = call(picker, "POST", f"/orders/{order['id']}/finish")
+    assert finished["total_cents"] == 1_000 * MOST_CENTS
+
+
+def pickers_at_once(staff, shopper, picker):
+    """Sixteen requests each add a quarter package, and one package is missing."""
+    original, quarter = add_product(staff, "race", 1_000), add_product(staff, "race", 250)
+    add_period(staff, quarter, days_ago(200), None, ["oats"])
+    order = call(shopper, "POST", "/orders", {"items": [{"product_id": original, "quantity": 1}]})
+    path = f"/items/{order['items'][0]['id']}"
+    call(picker, "PUT", f"{path}/missing", {"quantity": 1})
+
+    def add_one(_):
+        choice = {"product_id": quarter, "quantity": 1}
+        return call(picker, "POST", f"{path}/substitutions", choice, status=(201, 409)).get("code")
+
+    with concurrent.futures.ThreadPoolExecutor(16) as pool:
+        codes = list(pool.map(add_one, range(16)))
+    assert (codes.count(None), codes.count("too_much")) == (4, 12), codes
+    assert len(call(shopper, "GET", f"/orders/{order['id']}")["items"][0]["substitutions"]) == 4
+
+
 def most_orders(staff):
     shopper = add_user("shopper")
     order = {"items": [{"product_id": add_product(staff, "other", 1), "quantity": 1}]}
@@ -137,7 +188,7 @@ def run():
     wait_until_up()
     staff, shopper, picker = add_user("catalog"), add_user("shopper"), add_user("picker")
     names = [f"{at:04}".ljust(100, "x") for at in range(1_000)]
-    for name in names:
+    for name in names + ["oats"]:
         call(staff, "POST", "/ingredients", {"name": name, "contains": []})
     harmless, avoided = names[:500], names[500:]
     call(staff, "POST", "/ingredients", {"name": "everything", "contains": avoided})
@@ -147,6 +198,8 @@ def run():
     if "--order" in sys.argv:
         most_substitutes_with_long_histories(staff, shopper, picker, offers)
         largest_order(staff, shopper, picker, harmless)
+    most_substitutes_for_one_item(staff, shopper, picker, 2_000 if "--order" in sys.argv else 20)
+    pickers_at_once(staff, shopper, picker)
     most_orders(staff)
 
 
