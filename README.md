@@ -13,7 +13,8 @@ http://127.0.0.1:8080 on a development database:
     kit/bin/with-database tmp/main &
 
 For a database of your own, set DATABASE_URL. HOST and PORT say where to listen, and HOSTS which
-names to answer to. Any number of copies can share a database.
+names to answer to. Any number of copies can share a database. Stop any that are from before
+replacing by amount when you upgrade: they can't place, substitute in or finish an order afterward.
 
 ## An example
 In the same shell, with an empty database. Granola B dropped whey ten days ago, and Ann avoids milk.
@@ -49,7 +50,7 @@ In the same shell, with an empty database. Granola B dropped whey ten days ago, 
 On January 6, 2027, the offer is this, and Ann pays 400 cents:
 
     {"product_id":2,"name":"Granola B","size":500,"unit":"g","price_cents":450,"charge_cents":400,
-     "needs_date_check":true,"safe_dates":[{"from":"2027-01-26","through":"2027-02-05"}]}
+     "quantity":1,"needs_date_check":true,"safe_dates":[{"from":"2027-01-26","through":"2027-02-05"}]}
 
 ## Routes
 Callers send a bearer token. Every date range includes both ends, and a price is for one package.
@@ -71,12 +72,33 @@ a reply's `next` as `after`. A write that's repeated with the same `Idempotency-
 | shopper | `POST /orders` | `items`, each with a `product_id` and a `quantity` |
 | shopper, picker | `GET /orders?status=`, `GET /orders/:id` | Orders, which are open or finished, and each one's bill |
 | picker | `PUT /items/:id/missing` | The `quantity` that's missing |
-| picker | `GET /items/:id/offers` | Suitable replacements, best first |
+| picker | `GET /items/:id/offers` | How `short` the item is, and suitable replacements, best first |
 | picker | `POST /items/:id/substitutions` | `product_id`, `quantity`, `printed_date?` |
 | shopper, picker | `DELETE /substitutions/:id` | Declines or undoes one |
 | picker | `POST /orders/:id/finish` | Checks the substitutes once more, and fixes the bill |
 
 NOTES.md has the finer rules and the limits.
+
+## Replacing by amount
+An item's *missing amount* is its size times its missing packages. It's *short* by that less the sizes
+of its substitute packages, or by 0. Those may mix products and dates, and they *fit* if either:
+- there are no more packages than are missing, or
+- there are at most four for each missing one, and the item would be short without the smallest.
+
+A substitution or a lower missing count gets 409 `too_much` if they wouldn't then fit. Any other
+refusal comes first.
+
+**The bill.** `charge_cents` is for one package. It's the item's price times the substitute's size,
+divided by the item's size and rounded down, or the substitute's own price if that's lower. A size
+above the missing amount counts as the missing amount, so charges follow the missing count. If an
+item's charges add up to more than its missing packages would have cost, the excess is its
+`credit_cents`. Its total is the packages found, plus the charges, less the credit. An order that was
+finished before this rule keeps its bill, where each package cost the lower of the two prices.
+
+**Offers.** An offer's `quantity` is the number of packages to take. Of those that fit, it's the one
+whose amount is nearest to `short`, and the greater on a tie. It's 0 if the item isn't short, or none
+would fit. Offers go by how near that amount is, then the lowest `quantity` times `price_cents`, then
+the larger package, then the first in the catalog. Those with a quantity of 0 come last.
 
 ## Finishing an order
 Finishing gets 409 while a substitute has to come out. The refusal names the failing substitution
@@ -109,10 +131,15 @@ read, and stop at the row that's handed over to be saved, or at the reply before
 **Proved of the routes,** which screen a product by its own periods, and by the restrictions of the
 shopper whose order it is:
 - The picker is offered every candidate that has a safe date, and nothing else. Each offer shows its
-  own name and exactly its safe dates, and asks for a date check just when some version fails. The
-  nearest in size comes first, then the cheapest.
+  own name and exactly its safe dates, and asks for a date check just when some version fails.
+- `short`, and each offer's quantity and charge, follow the rules above. The offer that comes nearest
+  to `short` is first, then the cheapest for its quantity. Those with a quantity of 0 are last, by one
+  package's size and then its price.
 - A substitute is saved only if it passed on the store's day, with the printed date that was sent.
-  That date, that day and the product's own price are the ones handed over to be saved.
+  That date, that day and the product's own size and price are the ones handed over to be saved.
+- A substitution is saved, or a new missing count accepted, only if the item's substitutes then fit.
+  Neither gets `too_much` if they would, so an offer's quantity doesn't while the rows are the same.
+  Taking a substitution out always leaves the rest fitting.
 - An order is finished only if each of its substitutes has passed again, with its saved date and for
   the day that it was picked, was for sale when its product was read, and hasn't expired by the rule
   above.
@@ -120,29 +147,36 @@ shopper whose order it is:
 - The last check objects only to a substitute that fails one of those three. It picks the first such
   row that was read, and the first reason that applies. If it has no objection, the order is handed
   over to be finished.
-- Each item is billed for the packages that were found, and for its own substitutes at the lower of
-  the two prices. That's never more than its quantity times its price, and the order's total is the
-  sum of its items'. This relies on the first check below. The item lists just those substitutes, with
-  their printed dates and those charges.
+- Each item is billed for the packages that were found, and for its own substitutes, with the charges
+  and the credit above. That's never more than its quantity times its price, and the order's total is
+  the sum of its items'. The item lists just those substitutes, with their names, sizes, printed dates
+  and charges.
+- No gram, milliliter or piece of a substitute is charged above the ordered one's rate, except on a
+  finished order that lacks the mark of having been finished by amount. There each package is charged
+  the lower of the two prices, and there's no credit if no more were taken than were missing.
 - A shopper's restrictions are only read for screening when the order is open.
 
 **Checked as it runs,** by the database:
-- No more packages are replaced than are missing.
-- A substitution is never altered, and nor is an item's product, quantity or price.
-- A finished order isn't reopened, and its items and substitutions don't change.
+- An item's substitutes fit.
+- A substitution is never altered, and nor is an item's product, quantity, size, unit or price.
+- A finished order isn't reopened, and its items and substitutions don't change. An order gets that
+  mark as it's finished, and can't gain or lose it later.
 - Periods agree with their product's dates and longest shelf life, and none is left open on a product
   that has a last day.
 
 **Only tested:**
 - That each statement reads and writes the right rows. That includes choosing the candidates,
-  following what each ingredient contains, and fixing an item's price when it's ordered.
+  following what each ingredient contains, and fixing an item's price, size and unit when it's
+  ordered.
+- That the upgrade takes sizes and units from the catalog, and leaves finished orders' bills alone.
+- That offers which tie on amount and cost reach the picker by size, and then in the catalog's order.
 - The store's date, the order of the date ranges, that a good substitute is accepted, and that the
   last check's objection becomes a 409 with its code and the lowest id. For these and the statements,
-  src/trial.tests takes drawn periods, links, restrictions, prices, recalls and waits through the
-  routes and the database. It compares the offers, refusals and bills with a model that makes every
-  package.
+  src/trial.tests takes drawn periods, links, restrictions, sizes, prices, recalls and waits through
+  the routes and the database. It compares the offers, refusals and bills with a model that makes
+  every package.
 - Who may see and do what, races and retries. That includes a recall or a change of periods that's
-  made while an order is being finished.
+  made while an order is being finished, and pickers who add too much between them.
 - That odd spacing or an invisible character can't make a twin of an ingredient or a category.
 - Privacy. Other shoppers get the same replies whatever a shopper avoids or has ordered. So does a
   picker, for two lists that rule out the same packages.
