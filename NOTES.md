@@ -1,9 +1,11 @@
 # Notes
 
 ## Open questions about the spec
-- **Should a finished order keep its products' names too?** Its sizes, units, charges and totals are
-  fixed. But an item has always shown its product's current name, and a substitution does the same, so
-  renaming a product renames it on finished orders.
+- **Is a date check still wanted when every unsuitable package has too few days left?** The ticket for
+  `min_days_left` says that such packages don't count, which would drop the check. But they're still on
+  the shelf, and a picker who reads no date could take one. So rules 1 and 3 win, and the check stays.
+  For example, if packages with whey are dated through T+19, an order that avoids milk and asks for
+  20 days is offered T+20 onward with a date check, and a package with no date gets `date_needed`.
 
 ## Rules that must always hold
 1. I'm offered a substitute with no date check only if every version that could be on sale is free
@@ -12,8 +14,9 @@
    avoid, even where two versions share that date.
 3. A package whose ingredients are unknown never passes, and nor does one that's out of date.
 4. I never pay a cent more than I would have for what I ordered, however an item is made up.
-5. A suitable replacement isn't kept from me. The one whose packages come nearest to the amount that
-   I'm short comes first, then the cheapest for those packages.
+5. A suitable replacement that could have the days left that I asked for isn't kept from me. The one
+   whose packages come nearest to the amount that I'm short comes first, then the cheapest for those
+   packages.
 6. No other shopper sees or changes my order or what I avoid, and only catalog staff change recipes.
 7. My order is never finished with a substitute that the service can tell is past its date that day.
 8. My order is never finished with a substitute that the store has taken off sale.
@@ -24,7 +27,9 @@
     at most four for each missing one, and the item would be short without the smallest.
 12. An offer's quantity above 0, sent with a safe date while nothing has changed, is never refused as
     too much.
-13. A finished order's bill never changes, whether by an upgrade or by later edits to the catalog.
+13. A finished order's numbers never change, whether by an upgrade or by later edits to the catalog.
+14. No date that's offered or recorded for my order has fewer days left than I asked for.
+15. An order that asks for 0 days gets the same offers, refusals and bill as before it could ask.
 
 ## Other rules
 - A package's printed date is the day it was made plus its shelf life. It's on sale through that
@@ -57,16 +62,19 @@
   account of the limit on an order's substitutions.
 - Offers with a quantity of 0 go by how near they are to the size that the item was ordered in.
 - A date that the picker sends has to be a safe one, even if no date check was asked for.
+- `min_days_left` can't be null, and the list of orders doesn't show it. `too_soon` comes before
+  `too_many_substitutions`.
 - A retry of a substitution that has since been taken out gets 409, and doesn't put it back.
 - Any other retry of a substitution gets its first reply, even if its charge has changed since.
 - An item's price, size and unit are fixed when it's ordered, and a substitute's price and size when
   it's recorded. What's missing and isn't replaced is free. A saving on one substitute doesn't raise
   another's charge.
+- An order shows its products' current names, even once it's finished.
 - A substitute's charge is capped by the ordered price, even if the original's price is cut later.
 - A shopper's restrictions as they are now apply to all of their open orders. Pickers aren't shown
   them. Any picker may work on any order.
-- What the shopper ordered themselves is never checked, for ingredients, dates or being for sale,
-  once the order is placed.
+- What the shopper ordered themselves is never checked, for ingredients, dates, days left or being for
+  sale, once the order is placed.
 - A change to a substitute's product or periods stops a finish that's already running. A change of
   restrictions, ingredient links or day doesn't, since those are read as the last check begins.
 - Nothing is screened once an order is finished, so asking for its offers gets 409.
