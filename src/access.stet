@@ -191,7 +191,7 @@ pub type Orders {}
 
 Orders is tables.Shared {
   name = "grocery_order"
-  fixed = ["shopper_id"]
+  fixed = ["shopper_id", "min_days_left"]
 }
 
 pub fn orders(party: OrderParty) -> sql.Rows<Orders> {

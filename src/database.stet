@@ -257,5 +257,18 @@ pub Migrations is db.Schema {
       message: "That's more than is needed to replace what's missing.",
     ),
     db_rules.drop("only_missing_packages_are_replaced"),
+    // An older build would take no notice of it, and offer short dates.
+    db.step(
+      "add_min_days_left",
+      """
+        alter table grocery_order
+          add column min_days_left integer not null default 0 check (min_days_left between 0 and 365)
+        """,
+    ).block_rollback(),
+    db_rules.on_update(
+      "order_keeps_its_min_days_left",
+      "grocery_order",
+      "new.min_days_left = old.min_days_left",
+    ),
   ]
 }

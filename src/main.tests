@@ -908,6 +908,46 @@ test "an older database's finished orders keep their bills, and its open ones go
   })
 }
 
+// ## Days left
+
+test "an order's bill shows the days left that it asked for, or 0" {
+  with_server(() => {
+    store = store_with_missing_item()
+    expect store.shown_order().int_at("min_days_left") == 0
+    for days in [0, 3, 365] {
+      placed = place_order(store.shopper, [(store.original, 1)], days)
+      expect placed.status() == 201
+      path = "/orders/{placed.int_at("id")}"
+      for bill in [placed, store.shopper.get(path), store.picker.post("{path}/finish", "")] {
+        expect bill.int_at("min_days_left") == days
+      }
+    }
+  })
+}
+
+test "the days left have to be a whole number from 0 to 365" {
+  with_server(() => {
+    (staff, ann) = (add_cataloger(), add_user("ann", "shopper"))
+    expect add_product(staff, "Crunch") == 1
+    for days in ["-1", "366", "1.5", `"3"`, "null", "true", "[3]", "99999999999999999999"] {
+      body = `{"items":[{"product_id":1,"quantity":1}],"min_days_left":` + days + "}"
+      reply = ann.post("/orders", body)
+      expect reply.status() == 400 and reply.text_at("field") == "min_days_left"
+    }
+
+    expect ann.get("/orders").int_at("items.size") == 0
+  })
+}
+
+test "an older database's orders ask for no days left, whether they're open or finished" {
+  with_old_orders(() => {
+    picker = add_user("pat", "picker")
+    for id in 1..=2 {
+      expect picker.get("/orders/{id}").int_at("min_days_left") == 0
+    }
+  })
+}
+
 // ## Finishing an order
 
 test "a finished order doesn't change" {
@@ -1286,6 +1326,7 @@ test "no statement can alter a substitute, or what was ordered" {
     expect is_refused("update order_item set quantity = 4")
     expect is_refused("update order_item set product_id = 2")
     expect is_refused("update grocery_order set shopper_id = 1")
+    expect is_refused("update grocery_order set min_days_left = 1")
     expect not is_refused("update order_item set missing = 2")
     expect store.shown_order().body == before
   })

@@ -27,8 +27,22 @@ pub type Status = open | finished
 pub Status is Json
 pub Status is Row
 
-pub data Order { id: Int, shopper_id: Int, status: Status, was_finished_by_amount: Bool = false }
-pub Order is Json { skip was_finished_by_amount }
+// A package's days left are its printed date less the store's day when it's picked.
+pub type MinDaysLeft = Int where 0 <= it <= 365
+
+pub data Order {
+  id: Int,
+  shopper_id: Int,
+  status: Status,
+  min_days_left: MinDaysLeft = 0,
+  was_finished_by_amount: Bool = false,
+}
+
+pub Order is Json {
+  skip min_days_left
+  skip was_finished_by_amount
+}
+
 pub Order is Row
 
 // `price_cents`, `size` and `unit` are for one package, and are fixed when the order is placed.
@@ -158,6 +172,7 @@ pub data ItemView is Json {
 pub data OrderView {
   id: Int,
   status: Status,
+  min_days_left: Int,
   items: List<ItemView>,
   as_ordered_cents: Int,
   total_cents: Int,
@@ -211,6 +226,7 @@ pub fn show_order(party: OrderParty, edit tx: Tx, id: Int) -> OrderView {
   OrderView {
     id,
     status: order.status,
+    min_days_left: order.min_days_left,
     items,
     as_ordered_cents: bill.as_ordered,
     total_cents: bill.to_pay,
@@ -291,7 +307,7 @@ spec fn is_listed(shown: SubstitutionView, picked: Substitution, terms: Terms) -
 
 data NewItem is Json { product_id: Int, quantity: Quantity }
 type NewItems = List<NewItem> where 1 <= it.size <= 500
-data NewOrder is Json { items: NewItems }
+data NewOrder is Json { items: NewItems, min_days_left: MinDaysLeft = 0 }
 
 data PricedItem is Row {
   order_id: Int,
@@ -317,11 +333,10 @@ fn place_order(shopper: Shopper, edit tx: Tx, new: NewOrder) -> Created<OrderVie
   for_sale =
     tx.all<Product>("select * from {access.products()} where id = any({ids}) and is_for_sale")
   catalog = Map.of(for_sale, product => (product.id.value, product.details.value))
-  order_id = row.required(
-    tx.execute_one<Int>(
-      "insert into {orders} (shopper_id, status) values ({shopper.id}, {Status.open}) returning id"
-    )
-  )
+  order_id = row.required(tx.execute_one<Int>("""
+    insert into {orders} (shopper_id, status, min_days_left)
+    values ({shopper.id}, {Status.open}, {new.min_days_left}) returning id
+    """))
 
   var priced = List<PricedItem>()
   for at, item in new.items {

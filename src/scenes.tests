@@ -77,11 +77,12 @@ pub fn avoid(shopper: TestClient, names: [Str]) -> Reply {
 }
 
 data NewItem is Json { product_id: Int, quantity: Int }
+data NewOrder is Json { items: List<NewItem>, min_days_left: Int? }
 
-// Each item is a product's id and a quantity.
-pub fn place_order(shopper: TestClient, items: [(Int, Int)]) -> Reply {
+// Each item is a product's id and a quantity. A `min_days_left` of none is left out.
+pub fn place_order(shopper: TestClient, items: [(Int, Int)], min_days_left: Int? = none) -> Reply {
   listed = items.map(((product_id, quantity)) => NewItem { product_id, quantity })
-  shopper.post("/orders", json.object().put("items", listed).finish())
+  shopper.post("/orders", json.encode(NewOrder { items: listed, min_days_left }))
 }
 
 pub fn report_missing(picker: TestClient, item: Int, quantity: Int) -> Reply {
@@ -194,8 +195,14 @@ pub fn Store.refusal_to_finish(self, substitution: Int) -> Text {
 // ## Flour
 
 // Returns this store with a new order, for just this product.
-pub fn Store.with_order(self, original: Int, ordered: Int, missing: Int) -> Store {
-  order = place_order(@shopper, [(original, ordered)])
+pub fn Store.with_order(
+  self,
+  original: Int,
+  ordered: Int,
+  missing: Int,
+  min_days_left: Int? = none,
+) -> Store {
+  order = place_order(@shopper, [(original, ordered)], min_days_left)
   item = order.int_at("items.0.id")
   expect report_missing(@picker, item, missing).status() == 204
   Store { ..copy self, original, order: order.int_at("id"), item }
