@@ -12,6 +12,7 @@ import ./scenes {
   Store, add_cataloger, add_changed_product, add_steady_product, store_with_missing_item,
   add_ingredient, add_period, add_product, add_user, admin, avoid, place_order, report_missing,
   add_fresh_product, correct_first_period, set_for_sale, Flour, store_without_flour, is_too_much,
+  Granola, store_without_granola,
 }
 import ./trial
 
@@ -945,6 +946,84 @@ test "an older database's orders ask for no days left, whether they're open or f
     for id in 1..=2 {
       expect picker.get("/orders/{id}").int_at("min_days_left") == 0
     }
+  })
+}
+
+test "an order that asks for no days left is offered every safe date" {
+  with_server(() => {
+    store = store_without_granola(each(none, some(0)))
+    expect store.offers().int_at("min_days_left") == 0
+    expect store.offered_days() == ["A 0-30", "B 0-3", "C 20-30 check", "D 0-9 check"]
+  })
+}
+
+test "an open order from before days left has the offers that it had" {
+  old_rows: Sql = """
+    insert into account (name, role) values ('ann', 'shopper');
+    insert into product
+      (id, name, category, size, unit, price_cents, is_for_sale, longest_shelf_life_days)
+    values (99, 'Granola', 'granola', 500, 'g', 400, true, 30);
+    insert into grocery_order (shopper_id, status) values (2, 'open');
+    insert into order_item (order_id, product_id, quantity, price_cents, size, unit, missing)
+    values (1, 99, 1, 400, 500, 'g', 1)
+    """
+
+  steps = database.Migrations.steps[..29]
+  test_db.run(main, steps, settings: [store_zone], inserts: [old_rows], () => {
+    (staff, picker) = (add_cataloger(), add_user("pat", "picker"))
+    shopper = scenes.with_token("ann", admin().post("/accounts/2/token", "").text_at("token"))
+    scenes.add_granolas(staff)
+    expect avoid(shopper, ["milk"]).status() == 204
+
+    store = Store { staff, shopper, picker, original: 99, order: 1, item: 1 }
+    expect store.shown_order().int_at("min_days_left") == 0
+    expect store.offers().int_at("min_days_left") == 0
+    expect store.offered_days() == ["A 0-30", "B 0-3", "C 20-30 check", "D 0-9 check"]
+  })
+}
+
+test "safe dates begin at the days left, and short dates alone need no date check" {
+  with_server(() => {
+    store = store_without_granola(3)
+    expect store.offers().int_at("min_days_left") == 3
+    expect store.offered_days() == ["A 3-30", "B 3-3", "C 20-30 check", "D 3-9 check"]
+    expect store.substitute(Granola.b.id()).status() == 201
+  })
+}
+
+test "a product with no date left isn't offered, to the order that asked" {
+  with_server(() => {
+    store = store_without_granola(10)
+    longest = store.with_order(store.original, 1, 1, 365)
+    any_date = store.with_order(store.original, 1, 1)
+    expect store.offered_days() == ["A 10-30", "C 20-30 check"]
+    expect longest.offers().json_at("offers") == "[]"
+    expect any_date.offered_names() == ["A", "B", "C", "D"]
+  })
+}
+
+test "days left cut into one range of safe dates, and drop those before it" {
+  with_server(() => {
+    (days, shown) = each((6, "6-6 17-30"), (7, "17-30"), (18, "18-30"), (30, "30-30"))
+    other = store_with_missing_item()
+    store = other.with_order(other.original, 1, 1, days)
+    twice = add_product(store.staff, "Twice")
+    _ = add_period(store.staff, twice, "2026-01-01", "2027-02-05", "oats")
+    _ = add_period(store.staff, twice, "2027-02-06", "2027-02-15", "oats,whey")
+    _ = add_period(store.staff, twice, "2027-02-16", none, "oats")
+    expect store.offered_days() == ["Twice {shown} check"]
+  })
+}
+
+// A picker who read no date could take one of those packages.
+test "an unsuitable package calls for a date check, even if it has too few days left" {
+  with_server(() => {
+    store = store_without_granola(20)
+    c = Granola.c.id()
+    if each(true, false) { correct_first_period(store.staff, c, `{"ingredients":null}`) }
+    expect store.offered_days() == ["A 20-30", "C 20-30 check"]
+    expect store.substitute(c).text_at("code") == "date_needed"
+    expect store.substitute(c, printed: "2027-03-21").status() == 201
   })
 }
 

@@ -11,19 +11,27 @@ import ./access { Picker, Products }
 import ./amounts { Gap }
 import ./billing { Terms }
 import ./calendar { DateRange }
-import ./orders { Item, Order }
+import ./orders { Item, MinDaysLeft, Order }
 import ./periods
 import ./products { Product, Unit }
 import ./ranking { Offer }
 import ./restrictions
 import ./screening { is_safe_date, might_harm }
+import ./shelf { History }
 import ./spans { covers }
 
 pub fn add_routes(edit router: http.Router<Text>) {
   router.query("GET /items/:id/offers", list_offers)
 }
 
-pub data MissingItem { item: Item, terms: Terms, gap: Gap, original: Product, avoided: Set<Text> }
+pub data MissingItem {
+  item: Item,
+  terms: Terms,
+  gap: Gap,
+  original: Product,
+  avoided: Set<Text>,
+  min_days_left: MinDaysLeft,
+}
 
 // Fails with 409 unless the item has been reported missing, and its order is open.
 pub fn find_missing(picker: Picker, edit tx: Tx, id: Int) -> MissingItem {
@@ -37,11 +45,12 @@ pub fn find_missing(picker: Picker, edit tx: Tx, id: Int) -> MissingItem {
     }
   }
 
-  // The restrictions are those of the shopper whose order has this item.
+  // The restrictions and the days left are those of the order that has this item.
   claim if succeeds {
     any orders.find_order(_, _, asked) returned order {
       asked == result.item.order_id
         and restrictions.were_loaded(order, result.avoided)
+        and result.min_days_left == order.min_days_left
         and result.terms == result.item.terms(order)
     }
   }
@@ -71,6 +80,7 @@ pub fn find_missing(picker: Picker, edit tx: Tx, id: Int) -> MissingItem {
     gap: orders.find_gap(picker.party(), edit tx, item),
     original: products.find(edit tx, item.product_id.value),
     avoided: restrictions.ruled_out(picker, edit tx, order),
+    min_days_left: order.min_days_left,
     item,
   }
 }
@@ -98,7 +108,7 @@ data OfferView is Json {
   safe_dates: List<DateRange>,
 }
 
-data Offers is Json { today: Date, short: Int, offers: List<OfferView> }
+data Offers is Json { today: Date, min_days_left: Int, short: Int, offers: List<OfferView> }
 
 fn list_offers(picker: Picker, edit tx: Tx, id: Int) -> Offers {
   claim if succeeds { calendar.today returned result.today }
@@ -108,12 +118,13 @@ fn list_offers(picker: Picker, edit tx: Tx, id: Int) -> Offers {
     any find_missing(_, _, item_id) returned missing {
       item_id == id and any all_candidates(_, _, replaced) returned alike {
         identical(replaced, missing)
+          and result.min_days_left == missing.min_days_left
           and result.short == amounts.short_by(missing.gap)
           and (every shown in result.offers {
             any product in alike { is_true_of(shown, product, missing, result.today) }
           })
           and (every product in alike {
-            has_no_safe_date(product, missing, result.today)
+            has_no_date_left(product, missing, result.today)
               or any shown in result.offers { shown.product_id == product.id.value }
           })
           and is_best_first(result.offers, result.short, missing.item.size)
@@ -133,14 +144,19 @@ fn list_offers(picker: Picker, edit tx: Tx, id: Int) -> Offers {
     }
 
     invariant every earlier in alike[..at] {
-      has_no_safe_date(earlier, missing, today)
+      has_no_date_left(earlier, missing, today)
         or any offer in suitable { offer.product_id == earlier.id.value }
     }
 
     if offer_of(edit tx, product, missing, today) is some(offer) { suitable.push(offer) }
   }
 
-  Offers { today, short: missing.gap.short(), offers: ranked_views(suitable, missing) }
+  Offers {
+    today,
+    min_days_left: missing.min_days_left,
+    short: missing.gap.short(),
+    offers: ranked_views(suitable, missing),
+  }
 }
 
 fn all_candidates(picker: Picker, edit tx: Tx, missing: MissingItem) -> List<Product> {
@@ -149,10 +165,11 @@ fn all_candidates(picker: Picker, edit tx: Tx, missing: MissingItem) -> List<Pro
 
 fn offer_of(edit tx: Tx, product: Product, missing: MissingItem, today: Date) -> Offer? {
   claim if succeeds and result is some(offer) { was_screened(offer, product, missing, today) }
-  claim if succeeds and result is none { has_no_safe_date(product, missing, today) }
+  claim if succeeds and result is none { has_no_date_left(product, missing, today) }
 
   history = periods.history(edit tx, product)
-  clearance = try screening.screen(history, missing.avoided, today.day_number())
+  screened = try screening.screen(history, missing.avoided, today.day_number())
+  clearance = try screened.lasting_through(today.day_number() + missing.min_days_left)
   details = product.details.value
   Offer {
     product_id: product.id.value,
@@ -197,6 +214,12 @@ fn view(offer: Offer, missing: MissingItem) -> OfferView {
 
 // ## What the claims mean
 
+// Whether a printed date is safe for this order's shopper, and has the days left that it asks for.
+spec fn will_do(history: History, missing: MissingItem, today: Int, printed: Int) -> Bool {
+  is_safe_date(history, missing.avoided, today, printed)
+    and printed - today >= missing.min_days_left
+}
+
 // Whether all that the picker is told is true of this product, by the history that was read for it.
 spec fn is_true_of(shown: OfferView, product: Product, missing: MissingItem, today: Date) -> Bool {
   details = product.details.value
@@ -209,21 +232,19 @@ spec fn is_true_of(shown: OfferView, product: Product, missing: MissingItem, tod
     and amounts.is_best_quantity(missing.gap, details.size, shown.quantity)
     and any periods.history(_, asked) returned history {
       asked == product
-        and (any printed: Int { is_safe_date(history, missing.avoided, day, printed) })
+        and (any printed: Int { will_do(history, missing, day, printed) })
         and (every printed: Int {
-          calendar.includes(shown.safe_dates, printed)
-            == is_safe_date(history, missing.avoided, day, printed)
+          calendar.includes(shown.safe_dates, printed) == will_do(history, missing, day, printed)
         })
         and shown.needs_date_check
           == any printed: Int { might_harm(history, missing.avoided, day, printed) }
     }
 }
 
-spec fn has_no_safe_date(product: Product, missing: MissingItem, today: Date) -> Bool {
+spec fn has_no_date_left(product: Product, missing: MissingItem, today: Date) -> Bool {
   any periods.history(_, asked) returned history {
-    asked == product and every printed: Int {
-      not is_safe_date(history, missing.avoided, today.day_number(), printed)
-    }
+    asked == product
+      and every printed: Int { not will_do(history, missing, today.day_number(), printed) }
   }
 }
 
@@ -251,10 +272,9 @@ spec fn was_screened(offer: Offer, product: Product, missing: MissingItem, today
     and amounts.is_best_quantity(missing.gap, details.size, offer.quantity)
     and any periods.history(_, asked) returned history {
       asked == product
-        and (any printed: Int { is_safe_date(history, missing.avoided, day, printed) })
+        and (any printed: Int { will_do(history, missing, day, printed) })
         and (every printed: Int {
-          covers(offer.clearance.safe_dates, printed)
-            == is_safe_date(history, missing.avoided, day, printed)
+          covers(offer.clearance.safe_dates, printed) == will_do(history, missing, day, printed)
         })
         and offer.clearance.needs_date_check
           == any printed: Int { might_harm(history, missing.avoided, day, printed) }

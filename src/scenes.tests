@@ -3,6 +3,7 @@
 import json { Json }
 import keys { FakeKeys }
 import server/scenarios { Reply, TestClient, as_user }
+import ./model { date }
 
 const admin_token: Str = "the admin's token for tests"
 
@@ -231,4 +232,55 @@ pub fn store_without_flour(bags: Int = 1) -> Store {
 
   original = add_steady_product(staff, "Flour", "oats", 1_000, 800)
   Store { staff, shopper, picker, original, order: 0, item: 0 }.with_order(original, bags, bags)
+}
+
+// ## Granola
+
+// All are 500 g at $4. B keeps for 3 days, and the rest for 30. C dropped whey ten days ago, and D
+// gained it twenty days ago.
+pub type Granola = a | b | c | d
+
+// They're the first products that `add_granolas` adds.
+pub fn Granola.id(self) -> Int { Int(self) + 1 }
+
+pub fn add_granolas(staff: TestClient) {
+  expect add_steady_product(staff, "A", "oats") == Granola.a.id()
+  expect add_fresh_product(staff, "B", shelf_life_days: 3) == Granola.b.id()
+  for (name, before, changed_on, after) in [
+    ("C", "oats,whey", -10, "oats"),
+    ("D", "oats", -20, "oats,whey"),
+  ] {
+    id = add_product(staff, name)
+    expect add_period(staff, id, "2020-01-01", "{date(changed_on - 1)}", before).status() == 201
+    expect add_period(staff, id, "{date(changed_on)}", none, after).status() == 201
+  }
+}
+
+// A shopper who avoids milk has ordered one pack of another granola, and it's missing.
+pub fn store_without_granola(min_days_left: Int?) -> Store {
+  (staff, shopper, picker) =
+    (add_cataloger(), add_user("ann", "shopper"), add_user("pat", "picker"))
+  add_granolas(staff)
+  original = add_steady_product(staff, "Granola", "oats")
+  expect avoid(shopper, ["milk"]).status() == 204
+  Store { staff, shopper, picker, original, order: 0, item: 0 }.with_order(
+    original,
+    1,
+    1,
+    min_days_left,
+  )
+}
+
+// Each offer as in "C 20-30 check", with its safe dates counted from the scene's first day.
+pub fn Store.offered_days(self) -> List<Text> {
+  names = @offered_names()
+  offers = json.decode<model.Offers>(@offers().body).offers
+  first_day = date(0).day_number()
+  List.filled_by(offers.size, at => {
+    ranges = offers[at].safe_dates.map(range => {
+      "{range.from.day_number() - first_day}-{range.through.day_number() - first_day}"
+    })
+
+    "{names[at]} {ranges.join(" ")}{if offers[at].needs_date_check { " check" } else { "" }}"
+  })
 }

@@ -5,8 +5,8 @@ import ./shelf {
 }
 import ./spans { Span, covers }
 
-// Only `screen` makes one. `safe_dates` are in order. With no date check, they're simply the dates
-// of all the packages that could be on sale.
+// Only `screen` makes one, which `lasting_through` can narrow. `safe_dates` are in order. With no
+// date check, `screen`'s are simply the dates of all the packages that could be on sale.
 pub type Clearance { pub readonly needs_date_check: Bool, pub readonly safe_dates: List<Span> }
   claim every span in @safe_dates { span.first <= span.last }
 
@@ -138,6 +138,25 @@ pub fn Clearance.accepts(self, printed: DayNumber?) -> Bool {
 
   day = printed else return not @needs_date_check
   @safe_dates.any(span => span.has(day))
+}
+
+// Leaves out the safe dates before `day`, and returns none if that's all of them. An unsuitable
+// package with an earlier date is still on the shelf, so it still calls for a date check.
+pub fn Clearance.lasting_through(self, day: Int) -> Clearance? {
+  claim every printed: Int {
+    (result is some(left) and covers(left.safe_dates, printed))
+      == (covers(@safe_dates, printed) and printed >= day)
+  }
+
+  claim if result is some(left) {
+    left.needs_date_check == @needs_date_check
+      and any printed: Int { covers(left.safe_dates, printed) }
+  }
+
+  safe_dates = spans.without(@safe_dates, [Span { first: Int.min_value(), last: day - 1 }])
+  prove if safe_dates.first() is some(span) { covers(safe_dates, span.first) }
+  if safe_dates.is_empty() { return none }
+  Clearance { needs_date_check: @needs_date_check, safe_dates }
 }
 
 // Whether a package that this accepted is known to be past its date by `today`.
