@@ -270,5 +270,17 @@ pub Migrations is db.Schema {
       "grocery_order",
       "new.min_days_left = old.min_days_left",
     ),
+    // The route refuses this first, so that the refusal has a code.
+    db_rules.on_insert(
+      "substitute_has_days_left",
+      "substitution",
+      """
+        new.printed_date is null or new.printed_date - new.picked_on >= (
+          select grocery_order.min_days_left
+          from order_item join grocery_order on grocery_order.id = order_item.order_id
+          where order_item.id = new.item_id)
+        """,
+      message: "That has too few days left for this order.",
+    ),
   ]
 }

@@ -1027,6 +1027,68 @@ test "an unsuitable package calls for a date check, even if it has too few days 
   })
 }
 
+test "too_soon comes after the refusals about ingredients, and changes nothing" {
+  with_server(() => {
+    store = store_without_granola(10)
+    before = store.shown_order()
+    expect store.pick(:b) == "409 too_soon"
+    expect store.pick(:d, 9) == "409 too_soon"
+    expect store.pick(:c, 9) == "409 date_not_safe"
+    expect store.pick(:a, -1) == "409 date_not_safe"
+    expect store.pick(:c) == "409 date_needed"
+    expect store.pick(:d) == "409 date_needed"
+
+    correct_first_period(store.staff, Granola.b.id(), `{"ingredients":["milk"]}`)
+    expect store.pick(:b) == "409 not_suitable"
+    expect before.int_at("items.0.substitutions.size") == 0
+    expect store.shown_order().body == before.body
+  })
+}
+
+test "a date with just the days left is recorded, and too_soon comes before too_much" {
+  with_server(() => {
+    store = store_without_granola(10)
+    expect store.pick(:a, 9) == "409 too_soon"
+    expect store.pick(:a, 10) == "201"
+    expect store.pick(:a, 9) == "409 too_soon"
+    expect store.pick(:a, 10) == "409 too_much"
+  })
+}
+
+test "days left are counted from the store's day of picking, and not from the order's" {
+  with_server(() => {
+    store = store_without_granola(10)
+    move_clock(20h)  // It's 23:00 in the store, and the next day in UTC.
+    expect store.offered_days() == ["A 10-30", "C 20-30 check"]
+    expect store.pick(:a, 10) == "201"
+
+    move_clock(1h)
+    expect store.offered_days() == ["A 11-31", "C 20-31 check"]
+    expect store.pick(:a, 10) == "409 too_soon"
+  })
+}
+
+test "finishing doesn't count the days left again" {
+  with_server(() => {
+    (days, granola, dated) = each<(Int, Granola, Int?)>((10, :a, 10), (3, :b, none))
+    store = store_without_granola(days)
+    expect store.pick(granola, dated) == "201"
+
+    move_clock(day * each(1, days))
+    finished = store.finish()
+    expect finished.status() == 200 and finished.int_at("total_cents") == 400
+  })
+}
+
+test "a package whose date wasn't read is finished, even if it can't have had the days left" {
+  with_server(() => {
+    store = store_without_granola(10)
+    expect store.pick(:a) == "201"
+    correct_first_period(store.staff, Granola.a.id(), `{"shelf_life_days":3}`)
+    expect store.finish().status() == 200
+  })
+}
+
 // ## Finishing an order
 
 test "a finished order doesn't change" {
@@ -1426,6 +1488,22 @@ test "no statement can leave an item with substitutes that don't fit" {
     expect is_refused(insert_packages(4, 500))
     expect not is_refused(insert_packages(3, 500))
     expect is_refused("update order_item set missing = 1")
+  })
+}
+
+fn insert_dated(days_left: Int) -> sql.Statement {
+  """
+    insert into substitution (item_id, product_id, quantity, size, price_cents, printed_date, picked_on)
+    values (1, 1, 1, 500, 400, date '2027-03-01' + {days_left}::int, '2027-03-01')
+    """
+}
+
+test "no statement can record a date with too few days left" {
+  with_server(() => {
+    store = store_without_granola(10)
+    _ = store.with_order(store.original, 1, 1, 20)
+    expect is_refused(insert_dated(9))
+    expect not is_refused(insert_dated(10))
   })
 }
 

@@ -284,3 +284,11 @@ pub fn Store.offered_days(self) -> List<Text> {
     "{names[at]} {ranges.join(" ")}{if offers[at].needs_date_check { " check" } else { "" }}"
   })
 }
+
+// Records one package, whose date is counted from the scene's first day. Returns the status, and a
+// refusal's code.
+pub fn Store.pick(self, granola: Granola, dated: Int? = none) -> Text {
+  printed = dated.map(days => "{date(days)}")
+  reply = @substitute(granola.id(), printed: printed)
+  if reply.status() == 201 { "201" } else { "{reply.status()} {reply.text_at("code")}" }
+}

@@ -159,16 +159,16 @@ pub fn Clearance.lasting_through(self, day: Int) -> Clearance? {
   Clearance { needs_date_check: @needs_date_check, safe_dates }
 }
 
-// Whether a package that this accepted is known to be past its date by `today`.
-pub fn Clearance.has_expired(self, printed: DayNumber?, today: DayNumber) -> Bool {
+// Whether a package that this accepted is known to be past its date by `by_day`.
+pub fn Clearance.has_expired(self, printed: DayNumber?, by_day: Int) -> Bool {
   claim if printed is none {
     result == every day: Int {
-      if covers(@safe_dates, day) { day < today }
+      if covers(@safe_dates, day) { day < by_day }
     }
   }
 
   prove every span in @safe_dates { covers(@safe_dates, span.last) }
-  if printed is some(day) { day < today } else { @safe_dates.all(span => span.last < today) }
+  if printed is some(day) { day < by_day } else { @safe_dates.all(span => span.last < by_day) }
 }
 
 // ## The harm, from the side of a package that's really on the shelf

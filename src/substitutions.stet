@@ -61,13 +61,36 @@ fn substitute(picker: Picker, edit tx: Tx, id: Int, choice: Choice) -> Created<S
             and saved.product_id == product.id.value
             and saved.size == product.details.value.size
             and saved.price_cents == product.details.value.price_cents
-            and has_passed(product, missing.avoided, saved.picked_on, saved.printed_date)
+            and has_passed(product, missing, saved.picked_on, saved.printed_date)
             and amounts.fit(
               missing.item.size,
               missing.item.missing,
               missing.gap.batches + [Batch { quantity: saved.quantity, size: saved.size }],
             )
         }
+    }
+  }
+
+  // No date is recorded with fewer days left than the order asks for.
+  claim before save(_, _, saved) {
+    any offers.find_missing(_, _, item_id) returned missing {
+      item_id == id
+        and if saved.printed_date is some(printed) {
+          printed.day_number() - saved.picked_on.day_number() >= missing.min_days_left
+        }
+    }
+  }
+
+  // Only a package that's suitable, and can't have those days left, is refused as too soon.
+  claim before Refusal.error(reason) {
+    if reason is :too_soon {
+      any offers.find_missing(_, _, item_id) returned missing {
+        item_id == id and any find_candidate(_, _, _, product_id) returned product {
+          product_id == choice.product_id and any calendar.today returned today {
+            is_too_soon(product, missing, today, choice.printed_date)
+          }
+        }
+      }
     }
   }
 
@@ -92,7 +115,8 @@ fn substitute(picker: Picker, edit tx: Tx, id: Int, choice: Choice) -> Created<S
   product = find_candidate(picker, edit tx, missing, choice.product_id)
   today = calendar.today()
   screened = screen_product(edit tx, product, missing.avoided, today)
-  if refusal(screened, choice.printed_date) is some(reason) { fail reason.error() }
+  needed_through = today.day_number() + missing.min_days_left
+  if refusal(screened, choice.printed_date, needed_through) is some(reason) { fail reason.error() }
 
   if count_in_order(picker, edit tx, missing.item.order_id) >= max_substitutions_per_order {
     fail error.conflict("That order has too many substitutions.", code: "too_many_substitutions")
@@ -139,7 +163,7 @@ fn save(picker: Picker, edit tx: Tx, new: Picked) -> Substitution {
     """))
 }
 
-type Refusal = not_suitable | date_needed | date_not_safe
+type Refusal = not_suitable | date_needed | date_not_safe | too_soon
 
 fn Refusal.error(self) -> error.Error {
   match self {
@@ -148,23 +172,34 @@ fn Refusal.error(self) -> error.Error {
     :date_needed =>
       error.conflict("Send the date that's printed on the package.", code: "date_needed")
     :date_not_safe => error.conflict("That isn't one of the safe dates.", code: "date_not_safe")
+    :too_soon => error.conflict("That has too few days left for this order.", code: "too_soon")
   }
 }
 
-// Returns why a package may not go in the bag, or none if it may.
-fn refusal(screened: Clearance?, printed: Date?) -> Refusal? {
+// Returns why a package may not go in the bag, or none if it may. It has to keep through the day
+// `needed_through`, and is taken to if its date wasn't read and any safe date would.
+fn refusal(screened: Clearance?, printed: Date?, needed_through: Int) -> Refusal? {
   clearance = screened else return :not_suitable
-  if clearance.accepts(printed.map(date => date.day_number())) { return none }
-  if printed is none { :date_needed } else { :date_not_safe }
+  day = printed.map(date => date.day_number())
+  if not clearance.accepts(day) {
+    return if day is none { :date_needed } else { :date_not_safe }
+  }
+
+  if clearance.has_expired(day, needed_through) { return :too_soon }
+  none
 }
 
 // Screens the packages that could be picked on this day.
 fn screen_product(edit tx: Tx, product: Product, avoided: Set<Text>, day: Date) -> Clearance? {
   claim if succeeds {
     any periods.history(_, asked) returned history {
-      asked == product and every printed: Date? {
-        (refusal(result, printed) is none)
-          == may_use(history, avoided, day.day_number(), printed.map(date => date.day_number()))
+      asked == product and every printed: Date?, needed_through: Int {
+        dated = printed.map(date => date.day_number())
+        suits = may_use(history, avoided, day.day_number(), dated)
+        keeps = might_be_in_date(history, avoided, day.day_number(), dated, needed_through)
+        reason = refusal(result, printed, needed_through)
+        (reason is none) == (suits and keeps)
+          and (reason is some(:too_soon)) == (suits and not keeps)
       }
     }
   }
@@ -173,12 +208,28 @@ fn screen_product(edit tx: Tx, product: Product, avoided: Set<Text>, day: Date) 
 }
 
 // Whether exactly this product has been screened, and nothing was found against this package.
-spec fn has_passed(product: Product, avoided: Set<Text>, day: Date, printed: Date?) -> Bool {
+spec fn has_passed(product: Product, missing: MissingItem, day: Date, printed: Date?) -> Bool {
   any screen_product(_, asked, names, picked_on) returned screened {
     asked == product
-      and identical(names, avoided)
+      and identical(names, missing.avoided)
       and picked_on == day
-      and refusal(screened, printed) is none
+      and refusal(screened, printed, day.day_number() + missing.min_days_left) is none
+  }
+}
+
+spec fn is_too_soon(product: Product, missing: MissingItem, day: Date, printed: Date?) -> Bool {
+  picked_on = day.day_number()
+  dated = printed.map(date => date.day_number())
+  any periods.history(_, asked) returned history {
+    asked == product
+      and may_use(history, missing.avoided, picked_on, dated)
+      and not might_be_in_date(
+        history,
+        missing.avoided,
+        picked_on,
+        dated,
+        picked_on + missing.min_days_left,
+      )
   }
 }
 
