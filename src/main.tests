@@ -1549,6 +1549,8 @@ test "the offers, refusals and bills of a long run agree with a plain model's" {
       "not_suitable",
       "date_needed",
       "date_not_safe",
+      "dated too_soon",
+      "undated too_soon",
       "dearer",
       "no dearer",
       "credit",
@@ -1565,6 +1567,7 @@ test "the offers, refusals and bills of a long run agree with a plain model's" {
       "undated expired",
       "dated kept overnight",
       "undated kept overnight",
+      "kept with fewer days left",
       "later one taken out",
     ] {
       expect seen.has(answer)

@@ -44,7 +44,13 @@ pub data Item {
   picks: List<Pick> = [],
 }
 
-pub data Order { id: Int, shopper: Int, items: List<Item>, is_finished: Bool = false }
+pub data Order {
+  id: Int,
+  shopper: Int,
+  min_days_left: Int,
+  items: List<Item>,
+  is_finished: Bool = false,
+}
 
 pub data Model {
   today: Int = 0,
@@ -119,8 +125,8 @@ fn safe_days(packages: [Package]) -> List<Int> {
     .sorted()
 }
 
-// Returns the code that the server should refuse this package with, or none.
-pub fn Model.refusal(self, shopper: Int, pick: Pick) -> Text? {
+// Returns the code that the server should refuse this package with for its ingredients, or none.
+fn Model.refusal(self, shopper: Int, pick: Pick) -> Text? {
   packages = @packages(@product(pick.product_id), shopper, pick.day)
   safe = safe_days(packages)
   if safe.is_empty() { return "not_suitable" }
@@ -131,6 +137,24 @@ pub fn Model.refusal(self, shopper: Int, pick: Pick) -> Text? {
   }
 
   none
+}
+
+// The packages that count for this order.
+fn Model.packages_for(self, order: Order, product: Product, day: Int) -> List<Package> {
+  @packages(product, order.shopper, day)
+    .filter(package => package.printed - day >= order.min_days_left)
+}
+
+// Returns the code that the server should refuse to record this package with, or none.
+pub fn Model.refusal_to_record(self, order: Order, pick: Pick) -> Text? {
+  if @refusal(order.shopper, pick) is some(code) { return code }
+  is_too_soon = if pick.printed is some(day) {
+    day - pick.day < order.min_days_left
+  } else {
+    safe_days(@packages_for(order, @product(pick.product_id), pick.day)).is_empty()
+  }
+
+  if is_too_soon { "too_soon" } else { none }
 }
 
 // Returns the code that the server should refuse to finish this package's order with, or none.
@@ -185,7 +209,7 @@ pub data Offer {
   safe_dates: List<Range>,
 }
 
-pub data Offers { today: Date, short: Int, offers: List<Offer> }
+pub data Offers { today: Date, min_days_left: Int, short: Int, offers: List<Offer> }
 pub Offers is Json
 
 pub fn Model.can_replace(self, order: Order, item: Item, product: Product) -> Bool {
@@ -198,8 +222,8 @@ pub fn Model.can_replace(self, order: Order, item: Item, product: Product) -> Bo
 pub fn Model.offers(self, order: Order, item: Item) -> Offers {
   var offers = List<Offer>()
   for product in @products {
-    packages = @packages(product, order.shopper, @today)
-    safe = safe_days(packages)
+    on_shelf = @packages(product, order.shopper, @today)  // Rule 1 is about all of these.
+    safe = safe_days(@packages_for(order, product, @today))
     if safe.is_empty() or not @can_replace(order, item, product) { continue }
 
     (firsts, lasts) =
@@ -211,7 +235,7 @@ pub fn Model.offers(self, order: Order, item: Item) -> Offers {
       price_cents: product.price,
       charge_cents: item.charge(product.size, product.price),
       quantity: item.quantity_to_take(product.size),
-      needs_date_check: packages.any(package => not package.is_fine),
+      needs_date_check: on_shelf.any(package => not package.is_fine),
       safe_dates: List.filled_by(firsts.size, at => {
         Range { from: date(firsts[at]), through: date(lasts[at]) }
       }),
@@ -228,7 +252,12 @@ pub fn Model.offers(self, order: Order, item: Item) -> Offers {
     ((offer.size - item.size).abs(), offer.price_cents, -offer.size, offer.product_id)
   })
 
-  Offers { today: date(@today), short, offers: to_take + others }
+  Offers {
+    today: date(@today),
+    min_days_left: order.min_days_left,
+    short,
+    offers: to_take + others,
+  }
 }
 
 // ## The bill, as a reply has it
@@ -255,7 +284,14 @@ pub data Line {
   total_cents: Int,
 }
 
-pub data Bill { status: Text, items: List<Line>, as_ordered_cents: Int, total_cents: Int }
+pub data Bill {
+  status: Text,
+  min_days_left: Int,
+  items: List<Line>,
+  as_ordered_cents: Int,
+  total_cents: Int,
+}
+
 pub Bill is Json
 
 // Counts up the cents, for as long as the useful part of this package is worth another.
@@ -301,6 +337,7 @@ pub fn Order.bill(self) -> Bill {
   lines = @items.map(item => item.line())
   Bill {
     status: if @is_finished { "finished" } else { "open" },
+    min_days_left: @min_days_left,
     as_ordered_cents: @items.sum(item => item.quantity * item.price),
     total_cents: lines.sum(line => line.total_cents),
     items: lines,

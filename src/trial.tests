@@ -226,7 +226,8 @@ fn Trial.place_order(edit self, shopper: Int) {
   products = @rng.sample(@model.products.filter(product => product.is_for_sale), 2)
   if products.is_empty() { return }
   wanted = products.map(product => (product.id, @rng.between(2, 8)))
-  reply = place_order(@shoppers[shopper], wanted)
+  asked = if @rng.chance(0.5) { none } else { some(@rng.between(0, 9)) }
+  reply = place_order(@shoppers[shopper], wanted, asked)
   items = List.filled_by(products.size, at => Item {
     id: reply.int_at("items.{at}.id"),
     product_id: products[at].id,
@@ -236,7 +237,7 @@ fn Trial.place_order(edit self, shopper: Int) {
     price: products[at].price,
   })
 
-  @model.orders.push(Order { id: reply.int_at("id"), shopper, items })
+  @model.orders.push(Order { id: reply.int_at("id"), shopper, min_days_left: asked else 0, items })
 }
 
 // Takes a step in one of the orders, usually an open one, and returns that order's place.
@@ -304,6 +305,10 @@ fn Trial.draw_pick(edit self, order: Order, item: Item) -> Pick {
   }
 }
 
+fn kind_of(pick: Pick) -> Text {
+  if pick.printed is none { "undated" } else { "dated" }
+}
+
 fn Trial.substitute(edit self, edit order: Order, which: Int) {
   item = order.items[which]
   pick = @draw_pick(order, item)
@@ -320,12 +325,13 @@ fn Trial.substitute(edit self, edit order: Order, which: Int) {
   } else if not @model.can_replace(order, item, @model.product(pick.product_id)) {
     "not_a_replacement"
   } else {
-    @model.refusal(order.shopper, pick)
+    @model.refusal_to_record(order, pick)
   }
 
   if refusal is some(code) {
     expect reply.status() == 409 and reply.text_at("code") == code
     @seen.add(code)
+    if code == "too_soon" { @seen.add("{kind_of(pick)} too_soon") }
   } else if not item.fits(List.filled(pick.quantity, pick.size)) {
     expect reply.status() == 409 and reply.text_at("code") == "too_much"
     @seen.add("too_much")
@@ -377,9 +383,13 @@ fn Trial.finish(edit self, edit order: Order) {
 
     var has_kept_one = false
     for pick in picks {
-      kind = if pick.printed is none { "undated" } else { "dated" }
+      kind = kind_of(pick)
       code = @model.refusal_to_finish(order.shopper, pick) else {
         if pick.day < @model.today { @seen.add("{kind} kept overnight") }
+        if pick.printed is some(printed) and printed - @model.today < order.min_days_left {
+          @seen.add("kept with fewer days left")
+        }
+
         has_kept_one = true
         continue
       }
