@@ -132,6 +132,17 @@ fn list_offers(picker: Picker, edit tx: Tx, id: Int) -> Offers {
     }
   }
 
+  // No date is offered with fewer days left than the reply says were asked for.
+  claim if succeeds {
+    every shown in result.offers {
+      every printed: Int {
+        if calendar.includes(shown.safe_dates, printed) {
+          printed - result.today.day_number() >= result.min_days_left
+        }
+      }
+    }
+  }
+
   missing = find_missing(picker, edit tx, id)
   today = calendar.today()
   alike = all_candidates(picker, edit tx, missing)

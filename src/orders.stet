@@ -190,6 +190,12 @@ pub fn show_order(party: OrderParty, edit tx: Tx, id: Int) -> OrderView {
     result.as_ordered_cents == result.items.sum(shown => shown.quantity * shown.price_cents)
   }
 
+  claim if succeeds {
+    any find_order(_, _, asked) returned order {
+      asked == id and result.min_days_left == order.min_days_left
+    }
+  }
+
   // Each item is billed by the rows that were read for this order.
   claim if succeeds {
     any find_order(_, _, asked) returned order {

@@ -237,3 +237,23 @@ pub proof fn a_package_in_date_is_never_called_expired(
 
   prove period_sells(period, picked_on, printed)
 }
+
+// An order that asks for no days left loses no date, and is refused nothing as too soon.
+pub proof fn asking_for_no_days_changes_nothing(
+  history: History,
+  avoided: Set<Text>,
+  today: DayNumber,
+  printed: DayNumber?,
+) {
+  claim if screen(history, avoided, today) is some(clearance) {
+    clearance.lasting_through(today) is some(left)
+      and left.needs_date_check == clearance.needs_date_check
+      and every day: Int {
+        covers(left.safe_dates, day) == covers(clearance.safe_dates, day)
+      }
+  }
+
+  claim if screen(history, avoided, today) is some(clearance) and clearance.accepts(printed) {
+    not clearance.has_expired(printed, today)
+  }
+}
