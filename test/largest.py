@@ -16,6 +16,7 @@ ADMIN = "the-admin-token-for-this-script"
 TODAY = datetime.datetime.now(datetime.timezone.utc).date()
 MOST_CENTS = 100_000_000
 MOST_SIZE = 1_000_000_000
+MOST_DAYS_LEFT = 365
 
 
 def call(token, method, path, body=None, status=None):
@@ -69,7 +70,7 @@ def add_period(staff, product, first, last, ingredients, status=None):
 
 def order_and_miss(shopper, picker, products):
     items = [{"product_id": product, "quantity": 1_000} for product in products]
-    order = call(shopper, "POST", "/orders", {"items": items})
+    order = call(shopper, "POST", "/orders", {"items": items, "min_days_left": MOST_DAYS_LEFT})
     for item in order["items"]:
         call(picker, "PUT", f"/items/{item['id']}/missing", {"quantity": 1_000})
     return order
@@ -125,6 +126,13 @@ def largest_order(staff, shopper, picker, harmless):
         for _ in range(4):
             call(picker, "POST", path, choice)
     assert call(picker, "POST", path, choice, status=409)["code"] == "too_many_substitutions"
+
+    # This date is safe, and is a day short.
+    call(staff, "POST", f"/products/{products[-1]}/periods", {
+        "made_from": days_ago(200), "shelf_life_days": MOST_DAYS_LEFT, "ingredients": ["oats"],
+    })
+    short_dated = dict(choice, printed_date=days_ago(1 - MOST_DAYS_LEFT))
+    assert call(picker, "POST", path, short_dated, status=409)["code"] == "too_soon"
 
     call(staff, "PATCH", f"/products/{products[-1]}", {"is_for_sale": False})
     assert call(picker, "POST", f"/orders/{order['id']}/finish", status=409)["code"] == "not_for_sale"
