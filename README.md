@@ -14,7 +14,7 @@ http://127.0.0.1:8080 on a development database:
 
 For a database of your own, set DATABASE_URL. HOST and PORT say where to listen, and HOSTS which
 names to answer to. Any number of copies can share a database. Stop any that are from before
-replacing by amount when you upgrade: they can't place, substitute in or finish an order afterward.
+`min_days_left` when you upgrade: they'd take no notice of it, and can't be started again afterward.
 
 ## An example
 In the same shell, with an empty database. Granola B dropped whey ten days ago, and Ann avoids milk.
@@ -69,7 +69,7 @@ a reply's `next` as `after`. A write that's repeated with the same `Idempotency-
 | any role | `GET /ingredients?search=`, `/products?category=`, `/products/:id`, `/products/:id/periods` | Reads the catalog |
 | any role | `GET /products/:id/versions` | The versions that could be on sale today, with their printed dates |
 | shopper | `GET /restrictions`, `PUT /restrictions` | `avoids`, a list of ingredients |
-| shopper | `POST /orders` | `items`, each with a `product_id` and a `quantity` |
+| shopper | `POST /orders` | `items`, each with a `product_id` and a `quantity`, and `min_days_left?` |
 | shopper, picker | `GET /orders?status=`, `GET /orders/:id` | Orders, which are open or finished, and each one's bill |
 | picker | `PUT /items/:id/missing` | The `quantity` that's missing |
 | picker | `GET /items/:id/offers` | How `short` the item is, and suitable replacements, best first |
@@ -100,6 +100,22 @@ whose amount is nearest to `short`, and the greater on a tie. It's 0 if the item
 would fit. Offers go by how near that amount is, then the lowest `quantity` times `price_cents`, then
 the larger package, then the first in the catalog. Those with a quantity of 0 come last.
 
+## Days left
+A package's *days left* are its printed date less the store's day when it's picked. An order may ask
+for `min_days_left`, a whole number from 0 to 365. That's 0 if it's left out, and for older orders, and
+it never changes. The bill and the offers reply both show it.
+
+**Offers.** `safe_dates` begin no earlier than today plus `min_days_left`, and a product with no date
+left isn't offered. Short dates alone are no reason for a date check. But a package that's unsuitable
+still is, however short its date, since it may be on the shelf.
+
+**Recording.** A substitution gets 409 `too_soon` if its date has too few days left, or if it has no
+date and its product has no date left. That comes after `not_suitable`, `date_needed` and
+`date_not_safe`, and before `too_much`. Finishing takes no notice of `min_days_left`.
+
+**Days left aren't guaranteed for a package whose date wasn't read.** It's accepted if any package of
+its product could have them, so pickers should take from the back, or send the date.
+
 ## Finishing an order
 Finishing gets 409 while a substitute has to come out. The refusal names the failing substitution
 with the lowest id, and changes nothing. Its code is the first of these that applies:
@@ -127,23 +143,29 @@ read, and stop at the row that's handed over to be saved, or at the reply before
 - It never accepts a package with unknown ingredients, one made on an unrecorded day, or a printed
   date that's past.
 - It never calls a package that it accepted expired while that package is in date.
+- Asking for 0 days left takes away no safe date, changes no date check, and makes nothing too soon.
 
 **Proved of the routes,** which screen a product by its own periods, and by the restrictions of the
 shopper whose order it is:
-- The picker is offered every candidate that has a safe date, and nothing else. Each offer shows its
-  own name and exactly its safe dates, and asks for a date check just when some version fails.
+- The picker is offered every candidate that has a safe date with the order's days left, and nothing
+  else. Each offer shows its own name and exactly those dates, and asks for a date check just when
+  some version fails, however few days that version has left.
 - `short`, and each offer's quantity and charge, follow the rules above. The offer that comes nearest
   to `short` is first, then the cheapest for its quantity. Those with a quantity of 0 are last, by one
   package's size and then its price.
 - A substitute is saved only if it passed on the store's day, with the printed date that was sent.
   That date, that day and the product's own size and price are the ones handed over to be saved.
+- That date has the order's days left, or if none was sent, one of the product's safe dates has. Only
+  a package that's suitable and fails that gets `too_soon`. The bill and the offers reply show the
+  order's own `min_days_left`.
 - A substitution is saved, or a new missing count accepted, only if the item's substitutes then fit.
   Neither gets `too_much` if they would, so an offer's quantity doesn't while the rows are the same.
   Taking a substitution out always leaves the rest fitting.
 - An order is finished only if each of its substitutes has passed again, with its saved date and for
   the day that it was picked, was for sale when its product was read, and hasn't expired by the rule
   above.
-- No later route can get around those two by using what src/access.stet now offers.
+- No later route can get around the checks on saving and finishing by using what src/access.stet now
+  offers.
 - The last check objects only to a substitute that fails one of those three. It picks the first such
   row that was read, and the first reason that applies. If it has no objection, the order is handed
   over to be finished.
@@ -158,6 +180,7 @@ shopper whose order it is:
 
 **Checked as it runs,** by the database:
 - An item's substitutes fit.
+- An order's `min_days_left` is from 0 to 365 and never changes, and no date is recorded with fewer.
 - A substitution is never altered, and nor is an item's product, quantity, size, unit or price.
 - A finished order isn't reopened, and its items and substitutions don't change. An order gets that
   mark as it's finished, and can't gain or lose it later.
@@ -166,15 +189,16 @@ shopper whose order it is:
 
 **Only tested:**
 - That each statement reads and writes the right rows. That includes choosing the candidates,
-  following what each ingredient contains, and fixing an item's price, size and unit when it's
-  ordered.
-- That the upgrade takes sizes and units from the catalog, and leaves finished orders' bills alone.
+  following what each ingredient contains, and fixing an item's price, size and unit, and the order's
+  `min_days_left`, when it's ordered.
+- That the upgrade takes sizes and units from the catalog, gives older orders 0 days left, and leaves
+  finished orders' numbers alone.
 - That offers which tie on amount and cost reach the picker by size, and then in the catalog's order.
-- The store's date, the order of the date ranges, that a good substitute is accepted, and that the
-  last check's objection becomes a 409 with its code and the lowest id. For these and the statements,
-  src/trial.tests takes drawn periods, links, restrictions, sizes, prices, recalls and waits through
-  the routes and the database. It compares the offers, refusals and bills with a model that makes
-  every package.
+- The store's date, the order of the date ranges, that a good substitute is accepted, that `too_soon`
+  comes before `too_much`, and that the last check's objection becomes a 409 with its code and the
+  lowest id. For these and the statements, src/trial.tests takes drawn periods, links, restrictions,
+  sizes, prices, days left, recalls and waits through the routes and the database. It compares the
+  offers, refusals and bills with a model that makes every package.
 - Who may see and do what, races and retries. That includes a recall or a change of periods that's
   made while an order is being finished, and pickers who add too much between them.
 - That odd spacing or an invisible character can't make a twin of an ingredient or a category.
