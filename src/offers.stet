@@ -134,13 +134,7 @@ fn list_offers(picker: Picker, edit tx: Tx, id: Int) -> Offers {
 
   // No date is offered with fewer days left than the reply says were asked for.
   claim if succeeds {
-    every shown in result.offers {
-      every printed: Int {
-        if calendar.includes(shown.safe_dates, printed) {
-          printed - result.today.day_number() >= result.min_days_left
-        }
-      }
-    }
+    every shown in result.offers { has_days_left(shown, result.today, result.min_days_left) }
   }
 
   missing = find_missing(picker, edit tx, id)
@@ -162,12 +156,18 @@ fn list_offers(picker: Picker, edit tx: Tx, id: Int) -> Offers {
     if offer_of(edit tx, product, missing, today) is some(offer) { suitable.push(offer) }
   }
 
-  Offers {
-    today,
-    min_days_left: missing.min_days_left,
-    short: missing.gap.short(),
-    offers: ranked_views(suitable, missing),
+  // Without these two steps, the last claim takes most of a minute to prove.
+  prove every offer in suitable {
+    every printed: Int {
+      if covers(offer.clearance.safe_dates, printed) {
+        printed - today.day_number() >= missing.min_days_left
+      }
+    }
   }
+
+  offers = ranked_views(suitable, missing)
+  prove every shown in offers { has_days_left(shown, today, missing.min_days_left) }
+  Offers { today, min_days_left: missing.min_days_left, short: missing.gap.short(), offers }
 }
 
 fn all_candidates(picker: Picker, edit tx: Tx, missing: MissingItem) -> List<Product> {
@@ -256,6 +256,12 @@ spec fn has_no_date_left(product: Product, missing: MissingItem, today: Date) ->
   any periods.history(_, asked) returned history {
     asked == product
       and every printed: Int { not will_do(history, missing, today.day_number(), printed) }
+  }
+}
+
+spec fn has_days_left(shown: OfferView, today: Date, days: Int) -> Bool {
+  every printed: Int {
+    if calendar.includes(shown.safe_dates, printed) { printed - today.day_number() >= days }
   }
 }
 
