@@ -132,77 +132,96 @@ the freshest package that could have been picked has expired, so send the date i
 Finishing an order that's already finished gets 200, and checks nothing.
 
 ## What's proved, and what isn't
-A proof can't see what a SQL statement does. So the proofs about routes start at the rows that were
-read, and stop at the row that's handed over to be saved, or at the reply before it becomes JSON.
+Three gaps apply throughout:
+- **The catalog is taken to be right,** and the shelf to hold nothing that's past its date. An expired
+  package whose date isn't read can get through, whatever is in it.
+- **No SQL is proved.** A proof starts at the rows that were read, and stops at the row that's to be
+  saved, or at the reply before it becomes JSON.
+- **A refusal's status and code are only tested.**
 
-**Proved of screening,** for any production periods, any set of ingredients to avoid and any day:
-- It passes a product with no date check only if every version that could be on sale has known
-  ingredients, and none from that set. It asks for a date check only if some version fails.
+**Proved of screening,** for any production periods, any ingredients to avoid and any day. A version is
+*suitable* if its ingredients are known, and none is one to avoid. Working out that whey is one to
+avoid, because it contains milk, is only tested.
+- A product passes with no date check only if every version that could be on sale is suitable. A date
+  check is asked for only if one isn't.
 - The safe dates are exactly those that could be on a suitable package and on no unsuitable one. A
-  product passes if and only if it has such a date.
-- It never accepts a package with unknown ingredients, one made on an unrecorded day, or a printed
-  date that's past.
-- It never calls a package that it accepted expired while that package is in date.
+  product passes if it has such a date, and not otherwise.
+- A package that's in date is never accepted if its ingredients are unknown, or if no period covers
+  the day that it was made. A printed date that's past is never accepted.
+- An accepted package is never called expired while it's in date.
 - Asking for 0 days left takes away no safe date, changes no date check, and makes nothing too soon.
 
-**Proved of the routes,** which screen a product by its own periods, and by the restrictions of the
-shopper whose order it is:
+**Proved of offers.** The *candidates* are the products with the item's category and unit that are for
+sale, and aren't missing in the same order. Finding them is only tested.
+- Here and below, a product is screened by its own periods, and by what the order's shopper avoids.
+  A picker's request reads that list only for an order that's open.
 - The picker is offered every candidate that has a safe date with the order's days left, and nothing
-  else. Each offer shows its own name and exactly those dates, and asks for a date check just when
-  some version fails, however few days that version has left.
-- `short`, and each offer's quantity and charge, follow the rules above. The offer that comes nearest
-  to `short` is first, then the cheapest for its quantity. Those with a quantity of 0 are last, by one
-  package's size and then its price.
-- A substitute is saved only if it passed on the store's day, with the printed date that was sent.
-  That date, that day and the product's own size and price are the ones handed over to be saved.
-- That date has the order's days left, or if none was sent, one of the product's safe dates has. Only
-  a package that's suitable and fails that gets `too_soon`. The bill and the offers reply show the
-  order's own `min_days_left`.
-- A substitution is saved, or a new missing count accepted, only if the item's substitutes then fit.
-  Neither gets `too_much` if they would, so an offer's quantity doesn't while the rows are the same.
-  Taking a substitution out always leaves the rest fitting.
-- An order is finished only if each of its substitutes has passed again, with its saved date and for
-  the day that it was picked, was for sale when its product was read, and hasn't expired by the rule
-  above.
-- No later route can get around the checks on saving and finishing by using what src/access.stet now
-  offers.
-- The last check objects only to a substitute that fails one of those three. It picks the first such
-  row that was read, and the first reason that applies. If it has no objection, the order is handed
-  over to be finished.
-- Each item is billed for the packages that were found, and for its own substitutes, with the charges
-  and the credit above. That's never more than its quantity times its price, and the order's total is
-  the sum of its items'. The item lists just those substitutes, with their names, sizes, printed dates
-  and charges.
-- No gram, milliliter or piece of a substitute is charged above the ordered one's rate, except on a
-  finished order that lacks the mark of having been finished by amount. There each package is charged
-  the lower of the two prices, and there's no credit if no more were taken than were missing.
-- A shopper's restrictions are only read for screening when the order is open.
+  else. Each offer shows its own name, and exactly those dates.
+- An offer asks for a date check just when an unsuitable version could be on sale, however few days
+  that version has left.
+- `short`, and each offer's quantity and charge, follow "Replacing by amount".
+- Offers go by how near they come to `short`, and then by what their quantity costs. Those with a
+  quantity of 0 are last, by how near one package is to the ordered size, and then by its price.
+
+**Proved of recording a substitute:**
+- It's saved only if it passes screening on the store's day. It's saved with that day, the date that
+  was sent, and its product's own size and price.
+- That date has the order's days left. If none was sent, it's only proved that some package of the
+  product could have them.
+- Only a suitable package that lacks those days is refused as too soon.
+- A substitution or a new missing count is accepted only if the item's substitutes then fit, and is
+  refused as too much only if they wouldn't. So an offer's quantity above 0 isn't too much, if nothing
+  has changed.
+- Taking a substitution out always leaves the rest fitting.
+
+**Proved of finishing:**
+- An order is finished only if each substitute is still suitable, for sale and not expired, as
+  "Finishing an order" defines those. That goes by what was read during the check, so a restriction
+  that's added while it runs can be missed.
+- The check objects only to a substitute that fails one of those three. It names the first that it
+  read, with the first reason that applies. If none fails, the order goes on to be finished.
+- A new route can't skip the checks on recording or finishing, unless src/access.stet gives it a new
+  way to write.
+
+**Proved of the bill,** as `GET /orders/:id` shows it:
+- Each item is billed for the packages that were found and for its own substitutes, with the charges
+  and the credit in "Replacing by amount". That's never more than its quantity times its price.
+- The order's total is the sum of its items' totals.
+- An item lists just its own substitutes, with their names, sizes, printed dates and charges.
+- No gram, milliliter or piece of a substitute costs more than one of what was ordered.
+- The exception is an order that was finished before substitutes were charged by amount. There each
+  package costs the lower of the two prices, with no credit unless more were taken than were missing.
+- The bill and the offers reply show the order's own `min_days_left`.
 
 **Checked as it runs,** by the database:
 - An item's substitutes fit.
 - An order's `min_days_left` is from 0 to 365 and never changes, and no date is recorded with fewer.
 - A substitution is never altered, and nor is an item's product, quantity, size, unit or price.
-- A finished order isn't reopened, and its items and substitutions don't change. An order gets that
-  mark as it's finished, and can't gain or lose it later.
+- A finished order isn't reopened, and its items and substitutions don't change.
+- Every order that's finished now is charged by amount, and a finished order never changes to the other
+  way of charging.
 - Periods agree with their product's dates and longest shelf life, and none is left open on a product
   that has a last day.
 
-**Only tested:**
-- That each statement reads and writes the right rows. That includes choosing the candidates,
-  following what each ingredient contains, and fixing an item's price, size and unit, and the order's
-  `min_days_left`, when it's ordered.
+**Only tested,** besides what's named above:
+- That each SQL statement reads and writes the right rows, and that an order keeps the prices, sizes,
+  units and `min_days_left` that it was placed with.
 - That the upgrade takes sizes and units from the catalog, gives older orders 0 days left, and leaves
   finished orders' numbers alone.
+- That the replies to placing an order, recording a substitute and finishing agree with the bill.
 - That offers which tie on amount and cost reach the picker by size, and then in the catalog's order.
-- The store's date, the order of the date ranges, that a good substitute is accepted, that `too_soon`
-  comes before `too_much`, and that the last check's objection becomes a 409 with its code and the
-  lowest id. For these and the statements, src/trial.tests takes drawn periods, links, restrictions,
-  sizes, prices, days left, recalls and waits through the routes and the database. It compares the
-  offers, refusals and bills with a model that makes every package.
+- That the store's date is right, and that ranges of dates come in order.
+- That a good substitute is accepted, that `too_soon` comes before `too_much`, and that a refused
+  finish names the lowest id.
 - Who may see and do what, races and retries. That includes a recall or a change of periods that's
   made while an order is being finished, and pickers who add too much between them.
-- That odd spacing or an invisible character can't make a twin of an ingredient or a category.
+- That odd spacing, a control character or one that Unicode calls ignorable can't make a twin of an
+  ingredient or a category. Other blank characters still can (see REVIEWS.md), as can letters that
+  look alike.
 - Privacy. Other shoppers get the same replies whatever a shopper avoids or has ordered. So does a
-  picker, for two lists that rule out the same packages.
+  picker, for two lists that rule out the same packages. But a picker can guess from what's offered.
 - The largest requests, which test/largest.py sends to the built server. The largest orders take
   longer, so run slow/largest_order.sh for those by hand.
+
+src/trial.tests also sends random catalogs and orders through the routes and the database. It compares
+the offers, refusals and bills with a model that makes every package.
