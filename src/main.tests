@@ -12,7 +12,7 @@ import ./scenes {
   Store, add_cataloger, add_changed_product, add_steady_product, store_with_missing_item,
   add_ingredient, add_period, add_product, add_user, admin, avoid, place_order, report_missing,
   add_fresh_product, correct_first_period, set_for_sale, Flour, store_without_flour, is_too_much,
-  Granola, store_without_granola,
+  Granola, store_without_granola, store_with_missing_pack, set_contents, rewrites_history,
 }
 import ./trial
 
@@ -279,6 +279,70 @@ test "an older database's open periods end on their own product's last day" {
       expect rows.map(row => row[0] else "open") == ["2026-12-31", "2027-02-20", "open"]
     },
   )
+}
+
+// ## Corrections
+
+test "a name is dropped from what an ingredient contains only as a correction" {
+  with_server(() => {
+    store = store_with_missing_pack()
+    for name in ["cocoa", "soy"] { _ = add_ingredient(store.staff, name) }
+    chips = add_ingredient(store.staff, "chocolate chips", ["cocoa", "milk"]).int_at("id")
+    _ = add_steady_product(store.staff, "A", "oats,chocolate chips")
+    listed = store.staff.get("/ingredients").body
+    for query in ["", "?correction=false"] {
+      refused = set_contents(store.staff, chips, ["cocoa"], query)
+      expect rewrites_history(refused)
+      expect refused.contains("new period") and refused.contains("new ingredient")
+      expect store.offered_names().is_empty() and store.staff.get("/ingredients").body == listed
+    }
+
+    expect set_contents(store.staff, chips, ["soy", " MILK", "cocoa"]).status() == 200
+    expect set_contents(store.staff, chips, ["cocoa"], "?correction=true").status() == 200
+    expect store.offered_days() == ["A 0-30"]
+  })
+}
+
+test "a name is dropped from a period only as a correction, and a new recipe is a new period" {
+  with_server(() => {
+    store = store_with_missing_pack()
+    _ = add_ingredient(store.staff, "soy")
+    b = add_product(store.staff, "B")
+    path = "/periods/{add_period(store.staff, b, "2020-01-01", none, "oats,whey").int_at("id")}"
+    listed = store.staff.get("/products/{b}/periods").body
+    oats = `{"ingredients":["oats"]}`
+    for change in [oats, `{"ingredients":["oats","soy"],"shelf_life_days":9}`] {
+      expect rewrites_history(store.staff.patch(path, change))
+      expect store.offered_names().is_empty()
+      expect store.staff.get("/products/{b}/periods").body == listed
+    }
+
+    expect store.staff.patch(path, `{"ingredients":["WHEY ","soy","oats"]}`).status() == 200
+    expect store.staff.patch(path, `{"made_through":"2027-02-18"}`).status() == 200
+    expect add_period(store.staff, b, "2027-02-19", none, "oats").status() == 201
+    expect store.offered_days() == ["B 20-30 check"]
+
+    expect store.staff.patch("{path}?correction=true", oats).status() == 200
+    expect store.offered_days() == ["B 0-30"]
+    for change in [`{"ingredients":null}`, oats] {
+      expect store.staff.patch(path, change).status() == 200
+    }
+  })
+}
+
+test "when staff each add a name at once, neither drops the other's" {
+  with_server(() => {
+    staff = add_cataloger()
+    chips = add_ingredient(staff, "chips").int_at("id")
+    names = ["milk", "peanuts"]
+    replies =
+      simulate(only: [], () => tasks.map_index(2, at => set_contents(staff, chips, [names[at]])))
+
+    winner = if replies[0].status() == 200 { 0 } else { 1 }
+    expect replies[winner].status() == 200 and rewrites_history(replies[1 - winner])
+    expect staff.get("/ingredients?search=chips").json_at("items.0.contains")
+      == json.encode([names[winner]])
+  })
 }
 
 // ## Restrictions

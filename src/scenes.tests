@@ -29,6 +29,11 @@ pub fn add_ingredient(staff: TestClient, name: Str, contains: [Str] = []) -> Rep
   staff.post("/ingredients", json.object().put("name", name).put("contains", contains).finish())
 }
 
+// `query` is added to the path.
+pub fn set_contents(staff: TestClient, id: Int, contains: [Str], query: Str = "") -> Reply {
+  staff.put("/ingredients/{id}{query}", json.object().put("contains", contains).finish())
+}
+
 // Adds a kind of granola, which keeps for 30 days at most, and returns its id.
 pub fn add_product(staff: TestClient, name: Str, grams: Int = 500, cents: Int = 400) -> Int {
   body = json.object()
@@ -149,6 +154,12 @@ pub fn store_with_missing_item() -> Store {
   Store { staff, shopper, picker, original, order: order.int_at("id"), item }
 }
 
+// The same, with an order for one package.
+pub fn store_with_missing_pack() -> Store {
+  store = store_with_missing_item()
+  store.with_order(store.original, 1, 1)
+}
+
 pub fn Store.offers(self) -> Reply { @picker.get("/items/{@item}/offers") }
 
 pub fn Store.offered_names(self) -> List<Text> {
@@ -173,6 +184,10 @@ pub fn Store.shown_order(self) -> Reply { @shopper.get("/orders/{@order}") }
 
 pub fn is_too_much(reply: Reply) -> Bool {
   reply.status() == 409 and reply.text_at("code") == "too_much"
+}
+
+pub fn rewrites_history(reply: Reply) -> Bool {
+  reply.status() == 409 and reply.text_at("code") == "rewrites_history"
 }
 
 // The credit and the total of the order's first item.
