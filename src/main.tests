@@ -1633,6 +1633,12 @@ test "the offers, refusals and bills of a long run agree with a plain model's" {
       "undated kept overnight",
       "kept with fewer days left",
       "later one taken out",
+      "contents allowed",
+      "contents refused",
+      "contents corrected",
+      "recipe allowed",
+      "recipe refused",
+      "recipe corrected",
     ] {
       expect seen.has(answer)
     }

@@ -82,6 +82,11 @@ fn Product.may_be_made_on(self, day: Int) -> Bool {
   (@first_made else day) <= day <= (@last_made else day)
 }
 
+// Whether an edit leaves out a name that was listed. Unknown ingredients are none.
+pub fn drops_a_name(before: List<Text>?, after: List<Text>?) -> Bool {
+  before is some(listed) and after is some(kept) and not Set.of(kept).has_all(Set.of(listed))
+}
+
 // ## The shelf
 
 data Package { printed: Int, is_fine: Bool }

@@ -94,10 +94,27 @@ fn Trial.some_names(edit self, least: Int, most: Int) -> List<Text> {
   @rng.sample(names, @rng.between(least, most))
 }
 
+const as_correction: Str = "?correction=true"
+
+fn Trial.draw_query(edit self) -> Text {
+  if @rng.chance(0.5) { return as_correction }
+  if @rng.chance(0.5) { "?correction=false" } else { "" }
+}
+
+// Expects a refusal if an edit erases something and isn't a correction, and returns whether so.
+fn Trial.is_refused(edit self, kind: Str, erases: Bool, query: Str, reply: Reply) -> Bool {
+  is_due = erases and query != as_correction
+  expect scenes.rewrites_history(reply) == is_due
+  @seen.add("{kind} {if is_due { "refused" } else if erases { "corrected" } else { "allowed" }}")
+  is_due
+}
+
 fn Trial.link(edit self) {
-  (at, parts) = (@rng.below(names.size), @some_names(0, 2))
-  body = json.object().put("contains", parts).finish()
-  expect @staff.put("/ingredients/{@ingredient_ids[at]}", body).status() == 200
+  (at, parts, query) = (@rng.below(names.size), @some_names(0, 2), @draw_query())
+  reply = scenes.set_contents(@staff, @ingredient_ids[at], parts.map(part => part[..]), query)
+  erases = model.drops_a_name(@model.contains.get(names[at]), parts)
+  if @is_refused("contents", erases, query, reply) { return }
+  expect reply.status() == 200
   @model.contains[names[at]] = parts
 }
 
@@ -216,8 +233,14 @@ fn Trial.correct_period(edit self) {
     id: before.id,
   }
 
+  query = @draw_query()
+  reply = @staff.patch("/periods/{period.id}{query}", period_body(period))
+  if @is_refused("recipe", model.drops_a_name(before.recipe, period.recipe), query, reply) {
+    return
+  }
+
   product.periods[which] = period
-  @settle(at, product, @staff.patch("/periods/{period.id}", period_body(period)))
+  @settle(at, product, reply)
 }
 
 // ## Orders
