@@ -1,11 +1,10 @@
 # Notes
 
 ## Open questions about the spec
-- **Is a date check still wanted when every unsuitable package has too few days left?** The ticket for
-  `min_days_left` says that such packages don't count, which would drop the check. But they're still on
-  the shelf, and a picker who reads no date could take one. So rules 1 and 3 win, and the check stays.
-  For example, if packages with whey are dated through T+19, an order that avoids milk and asks for
-  20 days is offered T+20 onward with a date check, and a package with no date gets `date_needed`.
+- **Should a recipe that's made unknown remember its names?** Changing a period's `ingredients` to or
+  from null needs no flag, as the ticket says. So two edits, from oats and whey to null and then to
+  oats, erase whey with no correction, and old packages pass. Rule 16 is taken to be about one edit at
+  a time. To close that, the last known list would have to be kept while it's null.
 
 ## Rules that must always hold
 1. I'm offered a substitute with no date check only if every version that could be on sale is free
@@ -30,6 +29,8 @@
 13. A finished order's numbers never change, whether by an upgrade or by later edits to the catalog.
 14. No date that's offered or recorded for my order has fewer days left than I asked for.
 15. An order that asks for 0 days gets the same offers, refusals and bill as before it could ask.
+16. An edit of a period's `ingredients`, or of what an ingredient contains, never drops a name that's
+    listed, unless staff call it a correction.
 
 ## Other rules
 - A package's printed date is the day it was made plus its shelf life. It's on sale through that
@@ -46,6 +47,8 @@
 - Setting `last_made_on` ends the product's open periods on that day, and none can be opened while
   it's set. They stay ended if it's cleared or moved later, so staff have to record what's made then.
 - An empty list of ingredients is refused. Unknown ones are null.
+- Only the word `true` makes an edit a correction. A 400 or a 404 comes before `rewrites_history`, which
+  is given even if no package on sale has the name, or if another ingredient still contains it.
 - Catalog staff keep one list of ingredients, and say what each contains. A name that isn't on it is
   refused, even from a shopper.
 - Ingredients and categories are compared without regard to case or surrounding spaces, and are shown

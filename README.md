@@ -62,7 +62,7 @@ a reply's `next` as `after`. A write that's repeated with the same `Idempotency-
 | admin | `POST /accounts` | `name`, and a `role`: shopper, picker, catalog or admin |
 | admin | `POST /accounts/:id/token` | Makes a token, and ends the last one. It ignores `Idempotency-Key` |
 | catalog | `POST /ingredients` | `name`, and the ingredients that it `contains` |
-| catalog | `PUT /ingredients/:id` | `contains` |
+| catalog | `PUT /ingredients/:id` | `contains`. To drop a name, see "Changing a recipe" |
 | catalog | `POST /products`, `PATCH /products/:id` | `name`, `category`, `size`, `unit` (g, ml or count), `price_cents`, `longest_shelf_life_days`, `is_for_sale?`, `first_made_on?`, `last_made_on?` |
 | catalog | `POST /products/:id/periods`, `PATCH /periods/:id` | `made_from`, `made_through?` (null while it's still made), `shelf_life_days`, `ingredients?` (null if unknown) |
 | catalog | `DELETE /periods/:id` | Removes a period |
@@ -78,6 +78,30 @@ a reply's `next` as `after`. A write that's repeated with the same `Idempotency-
 | picker | `POST /orders/:id/finish` | Checks the substitutes once more, and fixes the bill |
 
 NOTES.md has the finer rules and the limits.
+
+## Changing a recipe
+The service can't tell a correction from a new recipe. So an edit that drops a name from a period's
+`ingredients`, or from what an ingredient `contains`, gets 409 `rewrites_history` and changes nothing.
+Adding names needs no flag, and nor does changing `ingredients` to or from null.
+
+**If the recipe has changed,** end its period and begin another, so that the old packages still count.
+If it's an ingredient that has changed, add a new one for the new period. Say that chocolate chips,
+ingredient 7, lose their milk, and that period 5 of product 3 has them:
+
+    api $cat POST /ingredients '{"name":"dark chips","contains":["cocoa"]}'
+    api $cat PATCH /periods/5 '{"made_through":"2027-01-06"}'
+    api $cat POST /products/3/periods '{"made_from":"2027-01-07","shelf_life_days":30,
+      "ingredients":["oats","dark chips"]}'
+
+**If the record was wrong,** and no package ever had that name, send `?correction=true`. That clears the
+old packages at once:
+
+    api $cat PUT '/ingredients/7?correction=true' '{"contains":["cocoa"]}'
+    api $cat PATCH '/periods/5?correction=true' '{"ingredients":["oats"]}'
+
+**Flagged edits are taken on trust, and so are all other edits.** Those can clear old packages too, as by
+moving a period's dates, shortening a shelf life, or setting `ingredients` to null and then to a
+shorter list.
 
 ## Replacing by amount
 An item's *missing amount* is its size times its missing packages. It's *short* by that less the sizes
@@ -150,6 +174,10 @@ avoid, because it contains milk, is only tested.
   the day that it was made. A printed date that's past is never accepted.
 - An accepted package is never called expired while it's in date.
 - Asking for 0 days left takes away no safe date, changes no date check, and makes nothing too soon.
+
+**Proved of edits,** one at a time. That a harmless one is accepted is only tested.
+- Unless it's a correction, an edit keeps every name that an ingredient contained, and every name of a
+  period whose ingredients are known both before and after it.
 
 **Proved of offers.** The *candidates* are the products with the item's category and unit that are for
 sale, and aren't missing in the same order. Finding them is only tested.

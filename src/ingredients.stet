@@ -10,12 +10,13 @@ import server/owned
 import server/row_ids { Id }
 import server/verbs { Verbs }
 import ./access { Cataloger, Ingredients }
+import ./corrections { Intent }
 import ./spelling
 
 pub fn add_routes(edit router: http.Router<Text>) {
   router.read("GET /ingredients", list_ingredients)
   router.change("POST /ingredients", add_ingredient)
-  router.change("PUT /ingredients/:id", correct_ingredient)
+  router.change("PUT /ingredients/:id", change_contents)
 }
 
 pub type Name = Text where 1 <= it.char_count() <= 100
@@ -35,6 +36,10 @@ pub fn look_up(edit tx: Tx, field: Str, typed: Names) -> Names {
   known.sorted()
 }
 
+pub fn drops_a_name(before: [Text], after: [Text]) -> Bool {
+  before.any(name => not after.has(name))
+}
+
 data Ingredient is Json, Row { id: Id<Ingredients>, name: Text, contains: List<Text> }
 
 fn with_parts() -> sql.Rows<Ingredient> {
@@ -44,6 +49,8 @@ fn with_parts() -> sql.Rows<Ingredient> {
     from {access.ingredients()}
     """
 }
+
+fn find(edit tx: Tx, id: Int) -> Ingredient { error.found(tx.find<Ingredient>(with_parts(), id)) }
 
 data Search is http.Query { search: Text? = none }
 
@@ -72,15 +79,30 @@ fn add_ingredient(staff: Cataloger, edit tx: Tx, new: NewIngredient) -> Created<
     """)
     else fail error.conflict("That ingredient is already on the list.", code: "name_taken")
 
-  Created(correct_ingredient(staff, edit tx, id, Contents { contains: new.contains }))
+  Created(change_contents(staff, edit tx, id, Intent {}, Contents { contains: new.contains }))
 }
 
 data Contents is Json { contains: Names }
 data Part is Row { whole: Text, part: Text }
 
-fn correct_ingredient(staff: Cataloger, edit tx: Tx, id: Int, new: Contents) -> Ingredient {
-  ingredient = error.found(tx.find<Ingredient>(with_parts(), id))
+fn change_contents(
+  staff: Cataloger,
+  edit tx: Tx,
+  id: Int,
+  intent: Intent,
+  new: Contents,
+) -> Ingredient {
+  // Only a correction erases a name.
+  claim if succeeds and not intent.is_correction() {
+    any find(_, asked) returned before {
+      asked == id and every name in before.contains { result.contains.has(name) }
+    }
+  }
+
+  ingredient = find(edit tx, id)
   contains = look_up(edit tx, "contains", new.contains)
+  if drops_a_name(ingredient.contains, contains) { intent.require_correction() }
+
   parts = access.editable_parts(staff)
   tx.execute("delete from {parts} where whole = {ingredient.name}")
   _ = tx.insert_all(parts, contains.map(part => Part { whole: ingredient.name, part }))

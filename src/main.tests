@@ -290,7 +290,7 @@ test "a name is dropped from what an ingredient contains only as a correction" {
     chips = add_ingredient(store.staff, "chocolate chips", ["cocoa", "milk"]).int_at("id")
     _ = add_steady_product(store.staff, "A", "oats,chocolate chips")
     listed = store.staff.get("/ingredients").body
-    for query in ["", "?correction=false"] {
+    for query in ["", "?correction=false", "?correction=", "?correction=on"] {
       refused = set_contents(store.staff, chips, ["cocoa"], query)
       expect rewrites_history(refused)
       expect refused.contains("new period") and refused.contains("new ingredient")

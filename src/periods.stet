@@ -11,6 +11,7 @@ import server/row_ids { Id }
 import server/verbs { Verbs }
 import ./access { Cataloger, Periods }
 import ./calendar { DateRange }
+import ./corrections { Intent }
 import ./ingredients
 import ./products { Product }
 import ./shelf { History, ShelfLife }
@@ -19,7 +20,7 @@ pub fn add_routes(edit router: http.Router<Text>) {
   router.query("GET /products/:id/periods", list_periods)
   router.query("GET /products/:id/versions", list_versions)
   router.change("POST /products/:id/periods", add_period)
-  router.change("PATCH /periods/:id", correct_period)
+  router.change("PATCH /periods/:id", change_period)
   router.change("DELETE /periods/:id", remove_period)
 }
 
@@ -38,6 +39,8 @@ Details is Row
 
 data Period is Json, Row { id: Id<Periods>, product_id: Int, details: Flat<Details> }
 data Listing is Json { items: List<Period> }
+
+fn find(edit tx: Tx, id: Int) -> Period { error.found(tx.find<Period>(access.periods(), id)) }
 
 fn periods_of(edit tx: Tx, product: Product) -> List<Period> {
   tx.all<Period>(
@@ -88,13 +91,35 @@ fn add_period(staff: Cataloger, edit tx: Tx, id: Int, given: Details) -> Created
     """)))
 }
 
-fn correct_period(staff: Cataloger, edit tx: Tx, id: Int, patch: http.Patch<Details>) -> Period {
-  periods = access.editable_periods(staff)
-  before = error.found(tx.find<Period>(periods, id))
+fn change_period(
+  staff: Cataloger,
+  edit tx: Tx,
+  id: Int,
+  intent: Intent,
+  patch: http.Patch<Details>,
+) -> Period {
+  // Only a correction takes a name off a list of known ingredients.
+  claim if succeeds and not intent.is_correction() {
+    any find(_, asked) returned stored {
+      asked == id
+        and if stored.details.value.ingredients is some(listed)
+            and result.details.value.ingredients is some(kept) {
+              every name in listed { kept.has(name) }
+            }
+    }
+  }
+
+  before = find(edit tx, id)
   details = checked(edit tx, patch.applied_to(before.details.value))
+  if before.details.value.ingredients is some(listed)
+      and details.ingredients is some(kept)
+      and ingredients.drops_a_name(listed, kept) {
+    intent.require_correction()
+  }
+
   after = Period { ..copy before, details: Flat(details) }
   products.mark_changed(staff, edit tx, before.product_id)
-  tx.save(periods, before, after)
+  tx.save(access.editable_periods(staff), before, after)
   after
 }
 

@@ -117,7 +117,7 @@ pub fn add_fresh_product(staff: TestClient, name: Str, shelf_life_days: Int = 5)
 
 pub fn correct_first_period(staff: TestClient, product: Int, change: Str) {
   id = staff.get("/products/{product}/periods").int_at("items.0.id")
-  expect staff.patch("/periods/{id}", change).status() == 200
+  expect staff.patch("/periods/{id}?correction=true", change).status() == 200
 }
 
 pub fn set_for_sale(staff: TestClient, product: Int, is_for_sale: Bool) {
@@ -187,7 +187,7 @@ pub fn is_too_much(reply: Reply) -> Bool {
 }
 
 pub fn rewrites_history(reply: Reply) -> Bool {
-  reply.status() == 409 and reply.text_at("code") == "rewrites_history"
+  reply.status() == 409 and reply.body.contains(`"code":"rewrites_history"`)
 }
 
 // The credit and the total of the order's first item.

@@ -302,13 +302,19 @@ fn Trial.report(edit self, edit order: Order, which: Int) {
   }
 }
 
-// The picker usually takes an offer, with a date at or just past an end of one of its ranges.
+// The picker usually takes an offer, with a date at or just past an end of one of its ranges. Now
+// and then they overlook the days left.
 fn Trial.draw_pick(edit self, order: Order, item: Item) -> Pick {
   var product_id = @model.products[@rng.below(@model.products.size)].id
   var printed = @model.today + @rng.between(-1, 14)
   var chance_of_reading = 0.7
   var quantity = @one_of(if @rng.chance(0.1) { [3, 5, 8, 13] } else { [1, 1, 1, 2] })
-  if @rng.chance(0.8) and @rng.choice(@model.offers(order, item).offers) is some(offer) {
+  heeded = Order {
+    ..copy order,
+    min_days_left: @one_of([0, order.min_days_left, order.min_days_left]),
+  }
+
+  if @rng.chance(0.8) and @rng.choice(@model.offers(heeded, item).offers) is some(offer) {
     range = offer.safe_dates[@rng.below(offer.safe_dates.size)]
     end = if @rng.chance(0.5) { range.from } else { range.through }
     product_id = offer.product_id
