@@ -8,6 +8,7 @@ import server/db { Schema }
 import server/scenarios { anonymous, checkpoint, day, move_clock }
 import server/test_db
 import server/two_worlds
+import ./model { date }
 import ./scenes {
   Store, add_cataloger, add_changed_product, add_steady_product, store_with_missing_item,
   add_ingredient, add_period, add_product, add_user, admin, avoid, place_order, report_missing,
@@ -342,6 +343,62 @@ test "when staff each add a name at once, neither drops the other's" {
     expect replies[winner].status() == 200 and rewrites_history(replies[1 - winner])
     expect staff.get("/ingredients?search=chips").json_at("items.0.contains")
       == json.encode([names[winner]])
+  })
+}
+
+test "a period that's still being made is removed only as a correction" {
+  with_server(() => {
+    store = store_with_missing_pack()
+    f = add_steady_product(store.staff, "F", "oats")
+    id = add_period(store.staff, f, "{date(-5)}", none, each("whey", "?")).int_at("id")
+    expect store.offered_days() == ["F 0-24 check"]
+    for query in ["", "?correction=false"] {
+      expect rewrites_history(store.staff.delete("/periods/{id}{query}"))
+      expect store.offered_days() == ["F 0-24 check"]
+    }
+
+    expect store.staff.delete("/periods/{id}?correction=true").status() == 204
+    expect store.offered_days() == ["F 0-30"]
+  })
+}
+
+test "a period is removed freely once it ended more than the longest shelf life ago" {
+  with_server(() => {
+    store = store_with_missing_pack()
+    move_clock(20h)  // It's 23:00 in the store, and the next day in UTC.
+    for (name, longest, ended, may_go) in [
+      ("G", 365, -101, false),
+      ("H", 30, -30, false),
+      ("I", 30, -31, true),
+    ] {
+      id = add_product(store.staff, name)
+      change = json.object().put("longest_shelf_life_days", longest).finish()
+      expect store.staff.patch("/products/{id}", change).status() == 200
+      first = add_period(store.staff, id, "2020-01-01", "{date(ended)}", "oats").int_at("id")
+      expect add_period(store.staff, id, "{date(ended + 1)}", none, "oats").status() == 201
+      reply = store.staff.delete("/periods/{first}")
+      expect if may_go { reply.status() == 204 } else { rewrites_history(reply) }
+    }
+
+    expect store.offered_days() == ["G 0-30", "H 0-30", "I 0-30"]
+  })
+}
+
+test "too_many_periods says which periods can be removed" {
+  with_server(() => {
+    staff = add_cataloger()
+    crunch = add_product(staff, "Crunch")
+    for ago in 1..=100 {
+      expect add_period(staff, crunch, "{date(-ago)}", "{date(-ago)}", "oats", 5).int_at("id")
+        == ago
+    }
+
+    refused = add_period(staff, crunch, "{date(0)}", none, "oats")
+    expect refused.text_at("code") == "too_many_periods"
+    expect refused.contains("ended before {date(-30)}")
+    expect rewrites_history(staff.delete("/periods/30"))
+    expect staff.delete("/periods/31").status() == 204
+    expect add_period(staff, crunch, "{date(0)}", none, "oats").status() == 201
   })
 }
 
