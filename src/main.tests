@@ -1696,6 +1696,9 @@ test "the offers, refusals and bills of a long run agree with a plain model's" {
       "recipe allowed",
       "recipe refused",
       "recipe corrected",
+      "removal allowed",
+      "removal refused",
+      "removal corrected",
     ] {
       expect seen.has(answer)
     }

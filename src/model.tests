@@ -78,6 +78,11 @@ pub fn Product.set_last_made(edit self, day: Int?) {
   for edit period in @periods { period.through = period.through else day }
 }
 
+// Whether a package from this period would still be in date, if it kept as long as any can.
+pub fn Product.still_needs(self, period: Period, today: Int) -> Bool {
+  period.through is not some(last) or last + @longest_shelf_life >= today
+}
+
 fn Product.may_be_made_on(self, day: Int) -> Bool {
   (@first_made else day) <= day <= (@last_made else day)
 }
@@ -263,6 +268,12 @@ pub fn Model.offers(self, order: Order, item: Item) -> Offers {
     short,
     offers: to_take + others,
   }
+}
+
+pub fn Model.all_offers(self) -> List<Offers> {
+  @orders
+    .filter(order => not order.is_finished)
+    .flat_map(order => order.items.map(item => @offers(order, item)))
 }
 
 // ## The bill, as a reply has it

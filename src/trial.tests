@@ -220,11 +220,7 @@ fn Trial.correct_period(edit self) {
   var product = @model.products[at]
   which = @rng.below(product.periods.size)
   before = product.periods[which]
-  if which > 0 and @rng.chance(0.2) {
-    expect @staff.delete("/periods/{before.id}").status() == 204
-    @model.products[at].periods.remove(which)
-    return
-  }
+  if product.periods.size > 1 and @rng.chance(0.3) { return @remove_period(at, which) }
 
   moved = before.through.map(last => max(before.from, last + @rng.between(-2, 3)))
   through = if @rng.chance(0.2) { none } else { moved }
@@ -241,6 +237,19 @@ fn Trial.correct_period(edit self) {
 
   product.periods[which] = period
   @settle(at, product, reply)
+}
+
+fn Trial.remove_period(edit self, at: Int, which: Int) {
+  product = @model.products[at]
+  (period, query) = (product.periods[which], @draw_query())
+  reply = @staff.delete("/periods/{period.id}{query}")
+  if @is_refused("removal", product.still_needs(period, @model.today), query, reply) { return }
+  expect reply.status() == 204
+
+  // Only a correction changes what anyone is offered.
+  offers = @model.all_offers()
+  @model.products[at].periods.remove(which)
+  expect query == as_correction or @model.all_offers() == offers
 }
 
 // ## Orders
@@ -383,7 +392,7 @@ fn Trial.take_out(edit self, edit order: Order, which: Int) {
 // Aims a change at one substitute, since the other steps seldom hit one whose date wasn't read.
 fn Trial.upset(edit self, order: Order, pick: Pick) {
   product = @model.product(pick.product_id)
-  latest = product.periods.last() else panic("a product keeps its first period")
+  latest = product.periods.last() else panic("a product keeps one period")
   match @rng.below(4) {
     0 => @set_avoided(order.shopper, latest.recipe else [])
     1 => {
