@@ -29,8 +29,8 @@
 13. A finished order's numbers never change, whether by an upgrade or by later edits to the catalog.
 14. No date that's offered or recorded for my order has fewer days left than I asked for.
 15. An order that asks for 0 days gets the same offers, refusals and bill as before it could ask.
-16. An edit of a period's `ingredients`, or of what an ingredient contains, never drops a name that's
-    listed, unless staff call it a correction.
+16. Dropping a name from a list of ingredients, or removing a period, never erases an ingredient of a
+    package that could be on sale, unless staff call it a correction.
 
 ## Other rules
 - A package's printed date is the day it was made plus its shelf life. It's on sale through that
@@ -49,6 +49,7 @@
 - An empty list of ingredients is refused. Unknown ones are null.
 - Only the word `true` makes an edit a correction. A 400 or a 404 comes before `rewrites_history`, which
   is given even if no package on sale has the name, or if another ingredient still contains it.
+- Removing a period needs the flag even if it hasn't begun, or its ingredients are unknown.
 - Catalog staff keep one list of ingredients, and say what each contains. A name that isn't on it is
   refused, even from a shopper.
 - Ingredients and categories are compared without regard to case or surrounding spaces, and are shown

@@ -65,7 +65,7 @@ a reply's `next` as `after`. A write that's repeated with the same `Idempotency-
 | catalog | `PUT /ingredients/:id` | `contains`. To drop a name, see "Changing a recipe" |
 | catalog | `POST /products`, `PATCH /products/:id` | `name`, `category`, `size`, `unit` (g, ml or count), `price_cents`, `longest_shelf_life_days`, `is_for_sale?`, `first_made_on?`, `last_made_on?` |
 | catalog | `POST /products/:id/periods`, `PATCH /periods/:id` | `made_from`, `made_through?` (null while it's still made), `shelf_life_days`, `ingredients?` (null if unknown) |
-| catalog | `DELETE /periods/:id` | Removes a period |
+| catalog | `DELETE /periods/:id` | Removes a period. See "Changing a recipe" |
 | any role | `GET /ingredients?search=`, `/products?category=`, `/products/:id`, `/products/:id/periods` | Reads the catalog |
 | any role | `GET /products/:id/versions` | The versions that could be on sale today, with their printed dates |
 | shopper | `GET /restrictions`, `PUT /restrictions` | `avoids`, a list of ingredients |
@@ -83,6 +83,8 @@ NOTES.md has the finer rules and the limits.
 The service can't tell a correction from a new recipe. So an edit that drops a name from a period's
 `ingredients`, or from what an ingredient `contains`, gets 409 `rewrites_history` and changes nothing.
 Adding names needs no flag, and nor does changing `ingredients` to or from null.
+Removing a period gets the same refusal, unless it ended more than its product's longest shelf life
+before the store's day. Its days become unrecorded, unless another period covers them.
 
 **If the recipe has changed,** end its period and begin another, so that the old packages still count.
 If it's an ingredient that has changed, add a new one for the new period. Say that chocolate chips,
@@ -98,6 +100,7 @@ old packages at once:
 
     api $cat PUT '/ingredients/7?correction=true' '{"contains":["cocoa"]}'
     api $cat PATCH '/periods/5?correction=true' '{"ingredients":["oats"]}'
+    api $cat DELETE '/periods/5?correction=true'
 
 **Flagged edits are taken on trust, and so are all other edits.** Those can clear old packages too, as by
 moving a period's dates, shortening a shelf life, or setting `ingredients` to null and then to a
@@ -178,6 +181,8 @@ avoid, because it contains milk, is only tested.
 **Proved of edits,** one at a time. That a harmless one is accepted is only tested.
 - Unless it's a correction, an edit keeps every name that an ingredient contained, and every name of a
   period whose ingredients are known both before and after it.
+- Unless it's a correction, a period is removed only if all that it made would be past its date, even
+  with its product's longest shelf life.
 
 **Proved of offers.** The *candidates* are the products with the item's category and unit that are for
 sale, and aren't missing in the same order. Finding them is only tested.

@@ -169,7 +169,7 @@ test "catalog staff record, end and remove production periods" {
     expect listed.json_at("items.1.ingredients") == "null"
 
     expect staff.patch("/periods/{first}", `{"ingredients":null}`).json_at("ingredients") == "null"
-    expect staff.delete("/periods/{second}").status() == 204
+    expect staff.delete("/periods/{second}?correction=true").status() == 204
     expect staff.delete("/periods/{second}").status() == 404
     expect staff.get("/products/{crunch}/periods").int_at("items.size") == 1
   })
@@ -395,7 +395,7 @@ test "too_many_periods says which periods can be removed" {
 
     refused = add_period(staff, crunch, "{date(0)}", none, "oats")
     expect refused.text_at("code") == "too_many_periods"
-    expect refused.contains("ended before {date(-30)}")
+    expect refused.contains("ended more than 30 days ago")
     expect rewrites_history(staff.delete("/periods/30"))
     expect staff.delete("/periods/31").status() == 204
     expect add_period(staff, crunch, "{date(0)}", none, "oats").status() == 201
@@ -525,7 +525,7 @@ test "each version has its own shelf life, and unrecorded days have the longest"
     expect store.offers().json_at("offers.0.safe_dates")
       == `[{"from":"2027-03-03","through":"2027-03-11"}]`
 
-    _ = store.staff.delete("/periods/{old_recipe}")
+    _ = store.staff.delete("/periods/{old_recipe}?correction=true")
     expect store.offers().json_at("offers.0.safe_dates")
       == `[{"from":"2027-03-07","through":"2027-03-11"}]`
   })
@@ -1515,7 +1515,7 @@ test "an order that's still open after a period changes isn't finished by a requ
         "PATCH" => expect store.staff.patch(path, `{"shelf_life_days":0}`).status() == 200
         "POST" =>
           expect add_period(store.staff, product, "2027-03-01", none, "milk").status() == 201
-        else => expect store.staff.delete(path).status() == 204
+        else => expect store.staff.delete("{path}?correction=true").status() == 204
       }
     })
   })
@@ -1661,7 +1661,7 @@ test "no statement can finish an order by the old charges, or reprice one that w
 test "the offers, refusals and bills of a long run agree with a plain model's" {
   set_time_limit(5m)
   with_server(() => {
-    seen = trial.run(1, 1_200)
+    seen = trial.run(3, 1_200)
     for answer in [
       "no date check",
       "date check",
@@ -1808,6 +1808,7 @@ test "no other shopper, and none of the catalog staff, can tell what a shopper a
 
     _ = avoid(bo, ["milk"])
     _ = place_order(bo, [(store.original, 1)])
+    expect store.staff.delete("/periods/2?correction=true").status() == 204  // That's Nutty's.
   })
 }
 

@@ -77,7 +77,11 @@ fn add_period(staff: Cataloger, edit tx: Tx, id: Int, given: Details) -> Created
   count =
     row.required(tx.one<Int>("select count(*) from {periods} where product_id = {product.id}"))
   if count >= max_periods_per_product {
-    fail error.conflict("Remove a period that's long out of date first.", code: "too_many_periods")
+    days = product.details.value.longest_shelf_life_days
+    fail error.conflict(
+      "First remove a period that ended more than {days} days ago, which is the product's longest shelf life.",
+      code: "too_many_periods",
+    )
   }
 
   products.mark_changed(staff, edit tx, id)
@@ -124,11 +128,31 @@ fn change_period(
 }
 
 // Its days become unrecorded, unless another period covers them.
-fn remove_period(staff: Cataloger, edit tx: Tx, id: Int) {
-  periods = access.editable_periods(staff)
-  period = error.found(tx.find<Period>(periods, id))
+fn remove_period(staff: Cataloger, edit tx: Tx, id: Int, intent: Intent) {
+  // Only a correction removes the record of a day whose packages could still be in date.
+  claim if succeeds and not intent.is_correction() {
+    any find(_, asked) returned period {
+      asked == id and any products.find(_, product_id) returned product {
+        product_id == period.product_id and any calendar.today returned today {
+          every made: Int {
+            if shelf.is_during(period.details.value.in_days(), made) {
+              made + product.details.value.longest_shelf_life_days < today.day_number()
+            }
+          }
+        }
+      }
+    }
+  }
+
+  period = find(edit tx, id)
+  longest = products.find(edit tx, period.product_id).details.value.longest_shelf_life_days
+  oldest_in_date = calendar.today().day_number() - longest
+  is_out_of_date =
+    period.details.value.made_through is some(last) and last.day_number() < oldest_in_date
+  if not is_out_of_date { intent.require_correction() }
+
   products.mark_changed(staff, edit tx, period.product_id)
-  tx.must_change("delete from {periods} where id = {id}")
+  tx.must_change("delete from {access.editable_periods(staff)} where id = {id}")
 }
 
 // ## What's on the shelf
