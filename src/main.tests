@@ -1564,6 +1564,149 @@ test "a substitution that races the finish is either on its bill or refused" {
   })
 }
 
+// ## Declining
+
+test "a declined substitute leaves the bill at once, and holds the order until it's taken out" {
+  with_server(() => {
+    store = store_with_missing_pack()
+    _ = avoid(store.shopper, [])
+    c = add_steady_product(store.staff, "C", "oats,whey")
+    (printed, as_shown) = each<(Str?, Str)>((none, "null"), ("2027-03-20", `"2027-03-20"`))
+    taken = store.substitute(c, printed: printed).int_at("id")
+    _ = avoid(store.shopper, ["milk"])
+    expect store.refusal_to_finish(taken) == "no_longer_suitable"
+
+    expect store.decline(taken) == 204
+    shown = store.shown_order()
+    expect shown.json_at("items.0.substitutions") == "[]" and store.credit_and_total() == (0, 0)
+    expect shown.json_at("items.0.to_take_out")
+      == `[{"id":1,"product_id":2,"name":"C","quantity":1,"printed_date":` + as_shown + "}]"
+    expect store.decline(taken) == 404
+    expect add_user("bo", "shopper").delete("/substitutions/{taken}").status() == 404
+    expect store.refusal_to_finish(taken) == "declined"
+
+    expect store.take_out(taken) == 204 and store.to_take_out().is_empty()
+    expect store.take_out(taken) == 404 and store.decline(taken) == 404
+    expect store.finish().int_at("total_cents") == 0
+  })
+}
+
+test "a declined product is barred for that item, and a picker's own undo bars nothing" {
+  with_server(() => {
+    store = store_with_missing_pack()
+    (d, e) =
+      (add_steady_product(store.staff, "D", "oats"), add_steady_product(store.staff, "E", "oats"))
+    expect store.take_out(store.substitute(d).int_at("id")) == 204
+    expect store.to_take_out().is_empty() and store.offered_names() == ["D", "E"]
+
+    declined = store.substitute(d).int_at("id")
+    expect store.decline(declined) == 204
+    expect store.offered_names() == ["E"] and store.offers().int_at("short") == 500
+    expect store.substitute(d).text_at("code") == "declined"
+    expect store.substitute(e).status() == 201
+
+    expect store.take_out(declined) == 204
+    refused = store.substitute(d)
+    expect refused.status() == 409 and refused.text_at("code") == "declined"
+    expect store.finish().int_at("total_cents") == 400
+    expect store.with_order(store.original, 1, 1).offered_names() == ["D", "E"]
+  })
+}
+
+test "declined comes next after not_a_replacement" {
+  with_server(() => {
+    store = store_with_missing_pack()
+    nutty = add_steady_product(store.staff, "Nutty", "peanuts")
+    expect store.decline(store.substitute(nutty).int_at("id")) == 204
+    _ = avoid(store.shopper, ["peanuts"])
+    expect store.substitute(nutty).text_at("code") == "declined"
+    set_for_sale(store.staff, nutty, false)
+    expect store.substitute(nutty).text_at("code") == "not_a_replacement"
+  })
+}
+
+test "a decline leaves the product's other substitutions, and the order's other items" {
+  with_server(() => {
+    other = store_with_missing_item()
+    plain = add_steady_product(other.staff, "Plain", "oats")
+    order =
+      place_order(other.shopper, [(other.original, 2), (add_product(other.staff, "Other"), 1)])
+    store = Store { ..other, order: order.int_at("id"), item: order.int_at("items.0.id") }
+    second = Store { ..copy store, item: order.int_at("items.1.id") }
+    _ = report_missing(store.picker, store.item, 2)
+    _ = report_missing(store.picker, second.item, 1)
+
+    taken = List.filled_by(2, _ => store.substitute(plain).int_at("id"))
+    expect store.decline(taken[0]) == 204
+    expect store.shown_order().json_at("items.1.to_take_out") == "[]"
+    expect second.offered_names() == ["Plain"] and second.substitute(plain).status() == 201
+    expect store.take_out(taken[0]) == 204
+    expect store.finish().int_at("total_cents") == 800
+  })
+}
+
+test "finishing names the lowest declined id first, even if the item has since been found" {
+  with_server(() => {
+    other = store_with_missing_item()
+    store = other.with_order(other.original, 3, 3)
+    taken = ["peanuts", "oats", "oats"].map(recipe => {
+      store.substitute(add_steady_product(store.staff, recipe, recipe)).int_at("id")
+    })
+
+    _ = avoid(store.shopper, ["peanuts"])
+    expect store.decline(taken[2]) == 204 and store.decline(taken[1]) == 204
+    expect store.to_take_out() == [taken[1], taken[2]]
+    expect store.refusal_to_finish(taken[1]) == "declined"
+
+    expect store.take_out(taken[0]) == 204 and store.take_out(taken[1]) == 204
+    expect report_missing(store.picker, store.item, 0).status() == 204
+    expect store.refusal_to_finish(taken[2]) == "declined"
+  })
+}
+
+test "a decline that races the finish either stops it or is refused" {
+  with_server(() => {
+    store = store_with_missing_pack()
+    taken = store.substitute(add_steady_product(store.staff, "Plain", "oats")).int_at("id")
+    finisher = each(0, 1)
+    statuses = simulate(only: [], () => tasks.map_index(2, at => if at == finisher {
+      store.finish().status()
+    } else {
+      store.decline(taken)
+    }))
+
+    (_, total) = store.credit_and_total()
+    outcome = (statuses[finisher], statuses[1 - finisher], total, store.to_take_out().size)
+    expect outcome == (200, 409, 400, 0) or outcome == (409, 204, 0, 1)
+  })
+}
+
+test "a decline that races the picker's undo leaves nothing to take out" {
+  with_server(() => {
+    store = store_with_missing_pack()
+    taken = store.substitute(add_steady_product(store.staff, "Plain", "oats")).int_at("id")
+    picker = each(0, 1)
+    statuses = simulate(only: [], () => tasks.map_index(2, at => if at == picker {
+      store.take_out(taken)
+    } else {
+      store.decline(taken)
+    }))
+
+    expect statuses[picker] == 204 and store.to_take_out().is_empty()
+    outcome = (statuses[1 - picker], store.offered_names().size)
+    expect outcome == (204, 0) or outcome == (404, 1)
+  })
+}
+
+test "an older database's orders have nothing to take out" {
+  with_old_orders(() => {
+    picker = add_user("pat", "picker")
+    for id in 1..=2 {
+      expect picker.get("/orders/{id}").json_at("items.0.to_take_out") == "[]"
+    }
+  })
+}
+
 // ## What the database itself refuses
 
 // Whether the database refuses a write that no route sends.

@@ -180,6 +180,19 @@ pub fn Store.substitute(self, product_id: Int, quantity: Int = 1, printed: Str? 
   @picker.post("/items/{@item}/substitutions", json.encode(choice))
 }
 
+pub fn Store.decline(self, id: Int) -> Int { @shopper.delete("/substitutions/{id}").status() }
+
+pub fn Store.take_out(self, id: Int) -> Int { @picker.delete("/substitutions/{id}").status() }
+
+// The ids that the order's first item lists, as the picker sees it.
+pub fn Store.to_take_out(self) -> List<Int> {
+  shown = @picker.get("/orders/{@order}")
+  List.filled_by(
+    shown.int_at("items.0.to_take_out.size"),
+    at => shown.int_at("items.0.to_take_out.{at}.id"),
+  )
+}
+
 pub fn Store.shown_order(self) -> Reply { @shopper.get("/orders/{@order}") }
 
 pub fn is_too_much(reply: Reply) -> Bool {
