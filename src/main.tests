@@ -1842,6 +1842,10 @@ test "the offers, refusals and bills of a long run agree with a plain model's" {
       "removal allowed",
       "removal refused",
       "removal corrected",
+      "undone",
+      "declined",
+      "decline confirmed",
+      "held by a decline",
     ] {
       expect seen.has(answer)
     }

@@ -42,6 +42,8 @@ pub data Item {
   price: Int,
   missing: Int = 0,
   picks: List<Pick> = [],
+  unwanted: List<Pick> = [],  // These were declined, and are still in the bag.
+  barred: Set<Int> = Set(),   // every product that was ever declined
 }
 
 pub data Order {
@@ -235,6 +237,7 @@ pub fn Model.offers(self, order: Order, item: Item) -> Offers {
     on_shelf = @packages(product, order.shopper, @today)  // Rule 1 is about all of these.
     safe = safe_days(@packages_for(order, product, @today))
     if safe.is_empty() or not @can_replace(order, item, product) { continue }
+    if item.barred.has(product.id) { continue }
 
     (firsts, lasts) =
       (safe.filter(day => not safe.has(day - 1)), safe.filter(day => not safe.has(day + 1)))
@@ -287,6 +290,8 @@ pub data Charge {
   charge_cents: Int,
 }
 
+pub data Unwanted { id: Int, product_id: Int, quantity: Int, printed_date: Date? }
+
 pub data Line {
   id: Int,
   product_id: Int,
@@ -296,6 +301,7 @@ pub data Line {
   price_cents: Int,
   missing: Int,
   substitutions: List<Charge>,
+  to_take_out: List<Unwanted> = [],
   credit_cents: Int,
   total_cents: Int,
 }
@@ -344,6 +350,10 @@ fn Item.line(self) -> Line {
     price_cents: @price,
     missing: @missing,
     substitutions: charges,
+    to_take_out: @unwanted.sorted_by(pick => pick.id).map(pick => {
+      printed_date = pick.printed.map(day => date(day))
+      Unwanted { id: pick.id, product_id: pick.product_id, quantity: pick.quantity, printed_date }
+    }),
     credit_cents: bag.sum() - total_cents,
     total_cents,
   }

@@ -284,6 +284,7 @@ fn Trial.pick_order(edit self) -> Int {
     0 if @rng.chance(0.3) => @finish(edit order)
     3 | 4 | 5 if is_well_along => @finish(edit order)
     1 => @take_out(edit order, which)
+    6 if not order.items[which].picks.is_empty() => @decline(edit order, which)
     2 => @report(edit order, which)
     else => if order.items[which].missing == 0 and @rng.chance(0.9) {
       @report(edit order, which)
@@ -362,6 +363,8 @@ fn Trial.substitute(edit self, edit order: Order, which: Int) {
     "not_missing"
   } else if not @model.can_replace(order, item, @model.product(pick.product_id)) {
     "not_a_replacement"
+  } else if item.barred.has(pick.product_id) {
+    "declined"
   } else {
     @model.refusal_to_record(order, pick)
   }
@@ -382,11 +385,26 @@ fn Trial.substitute(edit self, edit order: Order, which: Int) {
   }
 }
 
+// The picker takes out any package that's in the bag, whether or not it was declined.
 fn Trial.take_out(edit self, edit order: Order, which: Int) {
-  pick = order.items[which].picks.first() else return
-  reply = @shoppers[order.shopper].delete("/substitutions/{pick.id}")
+  edit item = order.items[which]
+  pick = copy @rng.choice(item.picks + item.unwanted) else return
+  reply = @picker.delete("/substitutions/{pick.id}")
   expect reply.status() == if order.is_finished { 409 } else { 204 }
-  if not order.is_finished { order.items[which].picks.remove(0) }
+  if order.is_finished { return }
+  @seen.add(if item.picks.has(pick) { "undone" } else { "decline confirmed" })
+  item.picks.retain(other => other != pick)
+  item.unwanted.retain(other => other != pick)
+}
+
+fn Trial.decline(edit self, edit order: Order, which: Int) {
+  edit item = order.items[which]
+  at = @rng.below(item.picks.size)
+  reply = @shoppers[order.shopper].delete("/substitutions/{item.picks[at].id}")
+  expect reply.status() == if order.is_finished { 409 } else { 204 }
+  if order.is_finished { return }
+  item.barred.add(item.picks[at].product_id)
+  item.unwanted.push(item.picks.remove(at))
 }
 
 // Aims a change at one substitute, since the other steps seldom hit one whose date wasn't read.
@@ -408,9 +426,19 @@ fn Trial.upset(edit self, order: Order, pick: Pick) {
   }
 }
 
+fn Trial.heed_refusal(self, edit order: Order, pick: Pick, code: Str) {
+  reply = @picker.post("/orders/{order.id}/finish", "")
+  expect reply.status() == 409 and reply.text_at("code") == code
+  expect reply.text_at("error") == "Take out substitution {pick.id} first."
+  expect @picker.delete("/substitutions/{pick.id}").status() == 204
+  for edit item in order.items {
+    item.picks.retain(other => other != pick)
+    item.unwanted.retain(other => other != pick)
+  }
+}
+
 // The picker takes out each substitute that's refused, until the order finishes.
 fn Trial.finish(edit self, edit order: Order) {
-  path = "/orders/{order.id}/finish"
   if not order.is_finished {
     if @rng.chance(0.5) { @restrict(order.shopper) }
     picks = order.items.flat_map(item => item.picks).sorted_by(pick => pick.id)
@@ -418,6 +446,11 @@ fn Trial.finish(edit self, edit order: Order) {
     target =
       picks.first_where(pick => (pick.printed is none) == wants_undated) else @rng.choice(picks)
     if target is some(pick) and @rng.chance(0.8) { @upset(order, pick) }
+
+    for pick in order.items.flat_map(item => item.unwanted).sorted_by(pick => pick.id) {
+      @heed_refusal(edit order, pick, "declined")
+      @seen.add("held by a decline")
+    }
 
     var has_kept_one = false
     for pick in picks {
@@ -432,11 +465,7 @@ fn Trial.finish(edit self, edit order: Order) {
         continue
       }
 
-      reply = @picker.post(path, "")
-      expect reply.status() == 409 and reply.text_at("code") == code
-      expect reply.text_at("error") == "Take out substitution {pick.id} first."
-      expect @picker.delete("/substitutions/{pick.id}").status() == 204
-      for edit item in order.items { item.picks.retain(other => other.id != pick.id) }
+      @heed_refusal(edit order, pick, code)
       @seen.add("{kind} {code}")
       if has_kept_one { @seen.add("later one taken out") }
     }
@@ -446,5 +475,5 @@ fn Trial.finish(edit self, edit order: Order) {
     @place_order(order.shopper)
   }
 
-  expect json.decode<model.Bill>(@picker.post(path, "").body) == order.bill()
+  expect json.decode<model.Bill>(@picker.post("/orders/{order.id}/finish", "").body) == order.bill()
 }
