@@ -13,13 +13,14 @@
    avoid, even where two versions share that date.
 3. A package whose ingredients are unknown never passes, and nor does one that's out of date.
 4. I never pay a cent more than I would have for what I ordered, however an item is made up.
-5. A suitable replacement that could have the days left that I asked for isn't kept from me. The one
-   whose packages come nearest to the amount that I'm short comes first, then the cheapest for those
-   packages.
+5. A suitable replacement that could have the days left that I asked for isn't kept from me, unless I
+   declined it for that item. The one whose packages come nearest to the amount that I'm short comes
+   first, then the cheapest for those packages.
 6. No other shopper sees or changes my order or what I avoid, and only catalog staff change recipes.
 7. My order is never finished with a substitute that the service can tell is past its date that day.
 8. My order is never finished with a substitute that the store has taken off sale.
-9. An order whose substitutes are all still suitable, for sale and not expired can be finished.
+9. An order whose substitutes are all still suitable, for sale and not expired can be finished, once
+   all that I declined has been taken out.
 10. I never pay more for each gram, milliliter or piece of a substitute than for what I ordered,
     unless my order was finished before substitutes were charged by amount.
 11. An item's substitutes always fit. Either there are no more packages than are missing, or there are
@@ -28,9 +29,11 @@
     too much.
 13. A finished order's numbers never change, whether by an upgrade or by later edits to the catalog.
 14. No date that's offered or recorded for my order has fewer days left than I asked for.
-15. An order that asks for 0 days gets the same offers, refusals and bill as before it could ask.
+15. An order that asks for 0 days gets the same offers, refusals and bill as before it could ask,
+    apart from what follows from a decline.
 16. Dropping a name from a list of ingredients, or removing a period, never erases an ingredient of a
     package that could be on sale, unless staff call it a correction.
+17. My order is never finished with a package that I declined and no picker has taken out.
 
 ## Other rules
 - A package's printed date is the day it was made plus its shelf life. It's on sale through that
@@ -68,7 +71,11 @@
 - A date that the picker sends has to be a safe one, even if no date check was asked for.
 - `min_days_left` can't be null, and the list of orders doesn't show it. `too_soon` comes before
   `too_many_substitutions`.
-- A retry of a substitution that has since been taken out gets 409, and doesn't put it back.
+- A retry of a substitution that has since been declined or undone gets 409, and doesn't put it back.
+- A decline can't be withdrawn. It stays in `to_take_out` even if the item is found after all. A picker
+  whose undo arrives just after it confirms it, and the product is barred.
+- Declining or undoing gets 409 once the order is finished. Confirming a second time gets 404.
+- Declines from before `to_take_out` left no record, so they aren't listed and bar nothing.
 - Any other retry of a substitution gets its first reply, even if its charge has changed since.
 - An item's price, size and unit are fixed when it's ordered, and a substitute's price and size when
   it's recorded. What's missing and isn't replaced is free. A saving on one substitute doesn't raise

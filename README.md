@@ -14,7 +14,7 @@ http://127.0.0.1:8080 on a development database:
 
 For a database of your own, set DATABASE_URL. HOST and PORT say where to listen, and HOSTS which
 names to answer to. Any number of copies can share a database. Stop any that are from before
-`min_days_left` when you upgrade: they'd take no notice of it, and can't be started again afterward.
+`to_take_out` when you upgrade: they'd skip the newer checks, and can't be started again afterward.
 
 ## An example
 In the same shell, with an empty database. Granola B dropped whey ten days ago, and Ann avoids milk.
@@ -74,7 +74,7 @@ a reply's `next` as `after`. A write that's repeated with the same `Idempotency-
 | picker | `PUT /items/:id/missing` | The `quantity` that's missing |
 | picker | `GET /items/:id/offers` | How `short` the item is, and suitable replacements, best first |
 | picker | `POST /items/:id/substitutions` | `product_id`, `quantity`, `printed_date?` |
-| shopper, picker | `DELETE /substitutions/:id` | Declines or undoes one |
+| shopper, picker | `DELETE /substitutions/:id` | Declines or undoes one, or confirms that a declined one is out |
 | picker | `POST /orders/:id/finish` | Checks the substitutes once more, and fixes the bill |
 
 NOTES.md has the finer rules and the limits.
@@ -143,9 +143,21 @@ date and its product has no date left. That comes after `not_suitable`, `date_ne
 **Days left aren't guaranteed for a package whose date wasn't read.** It's accepted if any package of
 its product could have them, so pickers should take from the back, or send the date.
 
+## Declining
+A substitution that the shopper declines leaves the bill at once, and the item is short again. But its
+packages are still in the bag, so the item lists it in `to_take_out`, by id, with its `id`, `product_id`,
+`name`, `quantity` and `printed_date`. It stays there until a picker confirms by
+`DELETE /substitutions/:id`. Meanwhile it counts toward the order's 2,000 substitutions, and the order
+can't be finished.
+
+That product is never offered again for that item, though its other substitutions stay. Recording it
+gets 409 `declined`, which comes next after `not_a_replacement`. A picker's own undo lists nothing and
+bars nothing.
+
 ## Finishing an order
-Finishing gets 409 while a substitute has to come out. The refusal names the failing substitution
-with the lowest id, and changes nothing. Its code is the first of these that applies:
+Finishing gets 409 while a substitute has to come out, and changes nothing. If any item has something
+in `to_take_out`, the refusal names the lowest such id, and its code is `declined`. Otherwise it names the
+failing substitution with the lowest id, and its code is the first of these that applies:
 
 | Code | When |
 |-|-|
@@ -185,7 +197,8 @@ avoid, because it contains milk, is only tested.
   with its product's longest shelf life.
 
 **Proved of offers.** The *candidates* are the products with the item's category and unit that are for
-sale, and aren't missing in the same order. Finding them is only tested.
+sale, aren't missing in the same order, and weren't declined for the item. Finding them is only tested.
+- No product that's on record as declined for the item is offered, or recorded.
 - Here and below, a product is screened by its own periods, and by what the order's shopper avoids.
   A picker's request reads that list only for an order that's open.
 - The picker is offered every candidate that has a safe date with the order's days left, and nothing
@@ -211,8 +224,11 @@ sale, and aren't missing in the same order. Finding them is only tested.
 - An order is finished only if each substitute is still suitable, for sale and not expired, as
   "Finishing an order" defines those. That goes by what was read during the check, so a restriction
   that's added while it runs can be missed.
+- An order is finished only if no decline was found that's still to be taken out. A shopper can't take
+  a substitution off the bill without a decline being recorded.
 - The check objects only to a substitute that fails one of those three. It names the first that it
-  read, with the first reason that applies. If none fails, the order goes on to be finished.
+  read, with the first reason that applies. If none fails, and nothing is in `to_take_out`, the order
+  goes on to be finished.
 - A new route can't skip the checks on recording or finishing, unless src/access.stet gives it a new
   way to write.
 
@@ -231,6 +247,7 @@ sale, and aren't missing in the same order. Finding them is only tested.
 - An order's `min_days_left` is from 0 to 365 and never changes, and no date is recorded with fewer.
 - A substitution is never altered, and nor is an item's product, quantity, size, unit or price.
 - A finished order isn't reopened, and its items and substitutions don't change.
+- An order isn't finished with a decline that's still to be taken out, and gets none afterward.
 - Every order that's finished now is charged by amount, and a finished order never changes to the other
   way of charging.
 - Periods agree with their product's dates and longest shelf life, and none is left open on a product
@@ -244,6 +261,7 @@ sale, and aren't missing in the same order. Finding them is only tested.
 - That the replies to placing an order, recording a substitute and finishing agree with the bill.
 - That offers which tie on amount and cost reach the picker by size, and then in the catalog's order.
 - That the store's date is right, and that ranges of dates come in order.
+- What `to_take_out` lists, that only a picker clears it, and that it counts toward the limit.
 - That a good substitute is accepted, that `too_soon` comes before `too_much`, and that a refused
   finish names the lowest id.
 - Who may see and do what, races and retries. That includes a recall or a change of periods that's

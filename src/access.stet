@@ -94,6 +94,12 @@ pub fn Shopper.party(self) -> OrderParty { OrderParty { shopper_id: @id } }
 
 pub fn Picker.party(self) -> OrderParty { OrderParty { shopper_id: none } }
 
+pub type Party = shopper(Shopper) | picker(Picker)
+
+pub fn OrderParty.who(self) -> Party {
+  if @shopper_id is some(id) { :shopper(Shopper { id }) } else { :picker(Picker {}) }
+}
+
 fn account_id(user: SignedIn<Text>) -> Int {
   user.id.to_int() else panic("sign_in makes each id from a number")
 }
@@ -256,4 +262,25 @@ pub fn lock_substitute_products(picker: Picker, order_id: Int) -> sql.Statement<
       where order_item.order_id = {order_id})
     """)
   "select id from {in_bag} order by id for share"
+}
+
+pub type Declines {}
+Declines is tables.Shared { name = "decline" }
+
+pub Declines is row_ids.Table {
+  Key = Int
+  fn column() -> row_ids.Column { Declines.whole().ids_in("id") }
+}
+
+pub fn declines(party: OrderParty) -> sql.Rows<Declines> {
+  Declines.rows().read_only().where("item_id in (select id from {items(party)})")
+}
+
+pub fn own_declines(shopper: Shopper) -> sql.Writable<Declines, sql.Everyone> {
+  Declines.rows()
+    .restrict_to("not is_taken_out and item_id in (select id from {items(shopper.party())})")
+}
+
+pub fn mark_taken_out(_: Picker, id: Int) -> sql.Statement {
+  "update {Declines.rows()} set is_taken_out = true where id = {id} and not is_taken_out"
 }

@@ -282,5 +282,41 @@ pub Migrations is db.Schema {
         """,
       message: "That has too few days left for this order.",
     ),
+    // A decline takes the place of its substitution, and keeps that id. An older build would take
+    // no notice of one.
+    db.step(
+      "create_decline",
+      """
+        create table decline (
+          id bigint primary key,
+          item_id bigint not null references order_item,
+          product_id bigint not null references product,
+          quantity integer not null check (quantity > 0),
+          printed_date date,
+          is_taken_out boolean not null default false);
+        create index decline_by_item on decline (item_id)
+        """,
+    ).block_rollback(),
+    db_rules.on_insert(
+      "decline_only_while_open",
+      "decline",
+      """
+        exists (
+          select 1 from order_item join grocery_order on grocery_order.id = order_item.order_id
+          where order_item.id = new.item_id and grocery_order.status = 'open')
+        """,
+      message: "That order is finished.",
+    ),
+    db_rules.on_update("decline_is_only_confirmed", "decline", "new.is_taken_out"),
+    // The route refuses this first, so that the refusal has a code.
+    db_rules.on_update(
+      "declines_come_out_first",
+      "grocery_order",
+      """
+        new.status = 'open' or not exists (
+          select 1 from order_item join decline on decline.item_id = order_item.id
+          where order_item.order_id = new.id and not decline.is_taken_out)
+        """,
+    ),
   ]
 }

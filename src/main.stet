@@ -30,6 +30,9 @@ claim never uses access.orders_to_pick except [substitutions.mark_finished]
 claim never uses access.own_orders except [orders.place_order]
 claim never uses substitutions.mark_finished except [substitutions.finish]
 
+// Nor can one take a substitute off the bill without telling the picker.
+claim never uses access.remove_substitution except [substitutions.take_out]
+
 // Nor can a picker's route read a shopper's restrictions, except for an order that's open.
 claim never uses access.restrictions_of except [restrictions.ruled_out]
 

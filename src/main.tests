@@ -1698,6 +1698,23 @@ test "a decline that races the picker's undo leaves nothing to take out" {
   })
 }
 
+test "a declined substitution counts toward its order's limit until it's taken out" {
+  with_server(() => {
+    store = store_with_missing_item()
+    (one, two) = (add_fresh_product(store.staff, "One"), add_fresh_product(store.staff, "Two"))
+    expect not is_refused("""
+      insert into decline (id, item_id, product_id, quantity)
+      select id, 1, 1, 1 from generate_series(1001, 2999) id
+      """)
+
+    last = store.substitute(one).int_at("id")
+    expect store.decline(last) == 204
+    expect store.substitute(two).text_at("code") == "too_many_substitutions"
+    expect store.with_order(store.original, 1, 1).substitute(two).status() == 201
+    expect store.take_out(last) == 204 and store.substitute(two).status() == 201
+  })
+}
+
 test "an older database's orders have nothing to take out" {
   with_old_orders(() => {
     picker = add_user("pat", "picker")
@@ -1787,6 +1804,21 @@ test "no statement can reopen a finished order, or change its items" {
       values (1, 2, 1, 500, 'g', 400)
       """)
     expect store.shown_order().body == before
+  })
+}
+
+test "no statement can finish an order with a declined package, or leave one in a finished order" {
+  with_server(() => {
+    store = store_with_missing_item()
+    taken = store.substitute(add_steady_product(store.staff, "Plain", "oats")).int_at("id")
+    expect store.decline(taken) == 204
+    finish: sql.Statement =
+      "update grocery_order set status = 'finished', was_finished_by_amount = true"
+    expect is_refused(finish)
+    expect store.take_out(taken) == 204 and not is_refused(finish)
+
+    expect is_refused("update decline set is_taken_out = false")
+    expect is_refused("insert into decline (id, item_id, product_id, quantity) values (9, 1, 2, 1)")
   })
 }
 
@@ -1908,14 +1940,15 @@ fn set_up_shopper(name: Str) -> Customer {
   _ = avoid(shopper, [avoided])
   original = add_steady_product(staff, "Original", harmless)
   other = add_steady_product(staff, "Other", harmless)
+  unwanted = add_steady_product(staff, "Unwanted", harmless)
 
   for _ in 0..2 {
     order = place_order(shopper, [(original, 3)])
     item = order.int_at("items.0.id")
     _ = report_missing(picker, item, 3)
     store = Store { staff, shopper, picker, original, order: order.int_at("id"), item }
+    _ = store.decline(store.substitute(unwanted).int_at("id"))
     _ = store.substitute(other)
-    _ = shopper.delete("/substitutions/{store.substitute(other).int_at("id")}")
   }
 
   _ = shopper.get("/orders?after={shopper.get("/orders?limit=1").text_at("next")}")

@@ -11,6 +11,7 @@ import ./access { Picker, Products }
 import ./amounts { Gap }
 import ./billing { Terms }
 import ./calendar { DateRange }
+import ./declines
 import ./orders { Item, MinDaysLeft, Order }
 import ./periods
 import ./products { Product, Unit }
@@ -30,6 +31,7 @@ pub data MissingItem {
   gap: Gap,
   original: Product,
   avoided: Set<Text>,
+  barred: Set<Int>,  // The ids of the products that its shopper has declined for it.
   min_days_left: MinDaysLeft,
 }
 
@@ -52,6 +54,12 @@ pub fn find_missing(picker: Picker, edit tx: Tx, id: Int) -> MissingItem {
         and restrictions.were_loaded(order, result.avoided)
         and result.min_days_left == order.min_days_left
         and result.terms == result.item.terms(order)
+    }
+  }
+
+  claim if succeeds {
+    any declines.barred_products(_, _, asked) returned ids {
+      asked == result.item.id and identical(ids, result.barred)
     }
   }
 
@@ -80,6 +88,7 @@ pub fn find_missing(picker: Picker, edit tx: Tx, id: Int) -> MissingItem {
     gap: orders.find_gap(picker.party(), edit tx, item),
     original: products.find(edit tx, item.product_id.value),
     avoided: restrictions.ruled_out(picker, edit tx, order),
+    barred: declines.barred_products(picker, edit tx, item.id),
     min_days_left: order.min_days_left,
     item,
   }
@@ -132,6 +141,13 @@ fn list_offers(picker: Picker, edit tx: Tx, id: Int) -> Offers {
     }
   }
 
+  // Nothing that was declined for this item is offered again.
+  claim if succeeds {
+    any find_missing(_, _, item_id) returned missing {
+      item_id == id and every shown in result.offers { not missing.barred.has(shown.product_id) }
+    }
+  }
+
   // No date is offered with fewer days left than the reply says were asked for.
   claim if succeeds {
     every shown in result.offers { has_days_left(shown, result.today, result.min_days_left) }
@@ -170,8 +186,10 @@ fn list_offers(picker: Picker, edit tx: Tx, id: Int) -> Offers {
   Offers { today, min_days_left: missing.min_days_left, short: missing.gap.short(), offers }
 }
 
+// Leaves out those that were declined.
 fn all_candidates(picker: Picker, edit tx: Tx, missing: MissingItem) -> List<Product> {
   tx.all<Product>("select * from {candidates(picker, missing)} order by id")
+    .filter(product => not missing.barred.has(product.id.value))
 }
 
 fn offer_of(edit tx: Tx, product: Product, missing: MissingItem, today: Date) -> Offer? {

@@ -12,6 +12,7 @@ import server/verbs { Verbs }
 import ./access { OrderParty, Picker, Products, Shopper, Substitutions }
 import ./amounts { Batch, Gap }
 import ./billing { Amount, Cents, Line, Missing, Quantity, Substitute, Terms }
+import ./declines { Decline, DeclineView }
 import ./products { Product, Unit }
 
 pub fn add_routes(edit router: http.Router<Text>) {
@@ -165,6 +166,7 @@ pub data ItemView is Json {
   price_cents: Int,
   missing: Int,
   substitutions: List<SubstitutionView>,
+  to_take_out: List<DeclineView>,
   credit_cents: Int,
   total_cents: Int,
 }
@@ -212,6 +214,7 @@ pub fn show_order(party: OrderParty, edit tx: Tx, id: Int) -> OrderView {
   order = find_order(party, edit tx, id)
   named = items_in(party, edit tx, order)
   substitutions = substitutions_in(party, edit tx, order)
+  declined = declines.to_take_out(party, edit tx, order.id)
 
   var lines = List<Line>(), items = List<ItemView>()
   for at, each_named in named {
@@ -223,7 +226,7 @@ pub fn show_order(party: OrderParty, edit tx: Tx, id: Int) -> OrderView {
     invariant items.sum(shown => shown.quantity * shown.price_cents)
       == lines.sum(line => line.ordered * line.terms.price)
 
-    (shown, line) = bill_item(order, each_named, substitutions)
+    (shown, line) = bill_item(order, each_named, substitutions, declined)
     items.push(shown)
     lines.push(line)
   }
@@ -247,8 +250,13 @@ fn items_in(party: OrderParty, edit tx: Tx, order: Order) -> List<NamedItem> {
     """)
 }
 
-// `bag` has the substitutions of the item's whole order.
-fn bill_item(order: Order, named: NamedItem, bag: [Substitution]) -> (ItemView, Line) {
+// `bag` and `declined` are those of the item's whole order.
+fn bill_item(
+  order: Order,
+  named: NamedItem,
+  bag: [Substitution],
+  declined: [Decline],
+) -> (ItemView, Line) {
   claim is_billed(result.0, order, named.item, bag)
   claim result.0.total_cents == billing.owed(result.1)
   claim result.0.quantity == result.1.ordered and result.0.price_cents == result.1.terms.price
@@ -273,6 +281,7 @@ fn bill_item(order: Order, named: NamedItem, bag: [Substitution]) -> (ItemView, 
     price_cents: item.price_cents,
     missing: item.missing,
     substitutions: own.map(each => each.view(line.terms)),
+    to_take_out: declined.filter(each => each.item_id == item.id).map(each => each.view),
     credit_cents: line.credit(),
     total_cents: line.total(),
   }

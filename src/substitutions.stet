@@ -10,6 +10,7 @@ import ./access { OrderParty, Picker }
 import ./amounts { Batch }
 import ./billing { Amount, Cents, Quantity }
 import ./calendar
+import ./declines
 import ./offers { MissingItem }
 import ./orders { Item, Order, OrderView, Status, Substitution, SubstitutionView }
 import ./periods
@@ -71,6 +72,13 @@ fn substitute(picker: Picker, edit tx: Tx, id: Int, choice: Choice) -> Created<S
     }
   }
 
+  // Nothing that was declined for this item is recorded again.
+  claim before save(_, _, saved) {
+    any offers.find_missing(_, _, item_id) returned missing {
+      item_id == id and not missing.barred.has(saved.product_id)
+    }
+  }
+
   // No date is recorded with fewer days left than the order asks for.
   claim before save(_, _, saved) {
     any offers.find_missing(_, _, item_id) returned missing {
@@ -113,6 +121,10 @@ fn substitute(picker: Picker, edit tx: Tx, id: Int, choice: Choice) -> Created<S
 
   missing = offers.find_missing(picker, edit tx, id)
   product = find_candidate(picker, edit tx, missing, choice.product_id)
+  if missing.barred.has(product.id.value) {
+    fail error.conflict("The shopper has declined that product for this item.", code: "declined")
+  }
+
   today = calendar.today()
   screened = screen_product(edit tx, product, missing.avoided, today)
   needed_through = today.day_number() + missing.min_days_left
@@ -143,9 +155,13 @@ fn find_candidate(picker: Picker, edit tx: Tx, missing: MissingItem, id: Int) ->
     else fail error.conflict("That product can't replace this one.", code: "not_a_replacement")
 }
 
+// A declined one counts until it's taken out.
 fn count_in_order(picker: Picker, edit tx: Tx, order_id: Int) -> Int {
   row.required(tx.one<Int>("""
-    select count(*) from {access.substitutions(picker.party())}
+    select count(*) from (
+      select item_id from {access.substitutions(picker.party())}
+      union all
+      select item_id from {access.declines(picker.party())} where not is_taken_out) in_bag
     where item_id in (
       select order_item.id from {access.items(picker.party())} where order_item.order_id = {order_id})
     """))
@@ -233,8 +249,19 @@ spec fn is_too_soon(product: Product, missing: MissingItem, day: Date, printed: 
   }
 }
 
-// The picker may undo a substitution, and the shopper may decline it.
+// The shopper may decline a substitution. The picker may undo one, or confirm that a declined one
+// is out of the bag.
 fn take_out(party: OrderParty, edit tx: Tx, id: Int) {
+  // A shopper takes nothing off the bill without the picker being told.
+  claim before access.remove_substitution(_, removed) {
+    party.who() is :picker(_) or declines.record(id: removed) returned _
+  }
+
+  match party.who() {
+    :shopper(shopper) => declines.record(shopper, edit tx, id)
+    :picker(picker) => if declines.confirm(picker, edit tx, id) { return }
+  }
+
   tx.must_change(access.remove_substitution(party, id))
 }
 
@@ -247,22 +274,34 @@ fn finish(picker: Picker, edit tx: Tx, id: Int) -> OrderView {
       and screen_again(order: finished) returned none
   }
 
+  // Nothing that the shopper declined is still in the bag.
+  claim before mark_finished(_, _, finished) {
+    any declines.to_take_out(_, _, asked) returned left { asked == finished.id and left.is_empty() }
+  }
+
   claim after screen_again(_, _, passed) returned none { mark_finished(order: passed) called }
 
   order = orders.find_order(picker.party(), edit tx, id)
   if order.status is :open {
-    if screen_again(picker, edit tx, order) is some((taken, reason)) { fail reason.error(taken) }
+    if declines.to_take_out(picker.party(), edit tx, order.id).first() is some(declined) {
+      fail must_come_out(declined.view.id.value, "declined")
+    }
+
+    if screen_again(picker, edit tx, order) is some((taken, reason)) {
+      fail must_come_out(taken, "{reason}")
+    }
+
     mark_finished(picker, edit tx, order)
   }
 
   orders.show_order(picker.party(), edit tx, id)
 }
 
-type Objection = no_longer_suitable | not_for_sale | expired
-
-fn Objection.error(self, substitution_id: Int) -> error.Error {
-  error.conflict("Take out substitution {substitution_id} first.", code: "{self}")
+fn must_come_out(substitution_id: Int, take code: error.Sentence) -> error.Error {
+  error.conflict("Take out substitution {substitution_id} first.", code)
 }
+
+type Objection = no_longer_suitable | not_for_sale | expired
 
 // A product as it's now recorded. `screened` is for the day that a package of it was picked.
 data Standing { is_for_sale: Bool, screened: Clearance? }
