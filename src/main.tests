@@ -5,7 +5,7 @@ import tasks
 import unicode
 import server/access_test { Customer }
 import server/db { Schema }
-import server/scenarios { anonymous, checkpoint, day, move_clock }
+import server/scenarios { Reply, anonymous, checkpoint, day, move_clock }
 import server/test_db
 import server/two_worlds
 import ./model { date }
@@ -1481,24 +1481,29 @@ test "a retry of a finish that was refused is checked afresh" {
   })
 }
 
-// `rule_out` is given the product in the bag. If the order is still open after that, it must stay
-// so.
+// If the order is still open after `rule_out`, it must stay so. Returns the finish's reply.
+fn finish_during(store: Store, rule_out: fn()) -> Reply {
+  finisher = each(0, 1)
+  replies = simulate(only: [], () => tasks.map_index(2, at => if at == finisher {
+    store.finish()
+  } else {
+    rule_out()
+    store.shown_order()
+  }))
+
+  outcome = (replies[finisher].status(), replies[1 - finisher].text_at("status"))
+  expect outcome == (200, "finished") or outcome == (409, "open")
+  replies[finisher]
+}
+
+// `rule_out` is given the product in the bag.
 fn race_the_finish(rule_out: fn(Store, Int)) {
   store = store_with_missing_item()
   fresh = add_fresh_product(store.staff, "Fresh")
   expect store.substitute(fresh).status() == 201
 
   move_clock(day)
-  finisher = each(0, 1)
-  replies = simulate(only: [], () => tasks.map_index(2, at => if at == finisher {
-    store.finish()
-  } else {
-    rule_out(store, fresh)
-    store.shown_order()
-  }))
-
-  outcome = (replies[finisher].status(), replies[1 - finisher].text_at("status"))
-  expect outcome == (200, "finished") or outcome == (409, "open")
+  _ = finish_during(store, () => rule_out(store, fresh))
 }
 
 test "an order that's still open after a recall isn't finished by a request that raced it" {
@@ -1518,6 +1523,31 @@ test "an order that's still open after a period changes isn't finished by a requ
         else => expect store.staff.delete("{path}?correction=true").status() == 204
       }
     })
+  })
+}
+
+test "a restriction that's added while the order is open counts for a finish that's under way" {
+  with_server(() => {
+    store = store_with_missing_pack()
+    _ = avoid(store.shopper, [])
+    expect store.substitute(add_steady_product(store.staff, "Wheyish", "whey")).status() == 201
+    reply = finish_during(store, () => { expect avoid(store.shopper, ["milk"]).status() == 204 })
+    expect reply.status() == 200 or reply.text_at("code") == "no_longer_suitable"
+  })
+}
+
+test "a link that's added while the order is open counts for a finish that's under way" {
+  with_server(() => {
+    store = store_with_missing_pack()
+    _ = add_ingredient(store.staff, "soy")
+    _ = avoid(store.shopper, ["soy"])
+    expect store.substitute(add_steady_product(store.staff, "Wheyish", "whey")).status() == 201
+    whey = store.staff.get("/ingredients?search=whey").int_at("items.0.id")
+    reply = finish_during(store, () => {
+      expect set_contents(store.staff, whey, ["milk", "soy"]).status() == 200
+    })
+
+    expect reply.status() == 200 or reply.text_at("code") == "no_longer_suitable"
   })
 }
 
