@@ -1551,6 +1551,49 @@ test "a link that's added while the order is open counts for a finish that's und
   })
 }
 
+// The recipe has "0", which contains "1", which contains "2", which the shopper avoids. One of
+// those four steps is only made during the finish, either directly or through an ingredient that's
+// new.
+test "whichever step from a package to a restriction is made last, a racing finish counts it" {
+  set_time_limit(5m)
+  with_server(() => {
+    store = store_with_missing_pack()
+    ids = List.filled_by(3, at => add_ingredient(store.staff, "{at}").int_at("id"))
+    product = add_steady_product(store.staff, "Plain", "oats")
+    expect store.substitute(product).status() == 201
+
+    (last, is_direct) = (each(0..4), each(true, false))
+    for step in 0..4 {
+      if step != last { join(store, product, ids, step, is_direct: true) }
+    }
+
+    _ = finish_during(store, () => join(store, product, ids, last, is_direct))
+  })
+}
+
+fn join(store: Store, product: Int, ids: [Int], step: Int, is_direct: Bool) {
+  if step == 3 {
+    if not is_direct {
+      expect add_ingredient(store.staff, "new").status() == 201
+      expect set_contents(store.staff, ids[2], ["new"]).status() == 200
+    }
+
+    expect avoid(store.shopper, [if is_direct { "2" } else { "new" }]).status() == 204
+    return
+  }
+
+  if not is_direct {
+    expect add_ingredient(store.staff, "new", ["{step}"]).status() == 201
+  }
+
+  name: Text = if is_direct { "{step}" } else { "new" }
+  if step == 0 {
+    expect add_period(store.staff, product, "2026-01-01", none, name).status() == 201
+  } else {
+    expect set_contents(store.staff, ids[step - 1], [name]).status() == 200
+  }
+}
+
 test "finishing takes no more statements for more substitutions of the same products" {
   with_server(() => {
     store = store_with_missing_item()
