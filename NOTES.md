@@ -34,6 +34,8 @@
 16. Dropping a name from a list of ingredients, or removing a period, never erases an ingredient of a
     package that could be on sale, unless staff call it a correction.
 17. My order is never finished with a package that I declined and no picker has taken out.
+18. A restriction that I add while my order is open counts when it's finished, and so does a name that
+    staff add to what an ingredient contains.
 
 ## Other rules
 - A package's printed date is the day it was made plus its shelf life. It's on sale through that
@@ -86,8 +88,9 @@
   them. Any picker may work on any order.
 - What the shopper ordered themselves is never checked, for ingredients, dates, days left or being for
   sale, once the order is placed.
-- A change to a substitute's product or periods stops a finish that's already running. A change of
-  restrictions, ingredient links or day doesn't, since those are read as the last check begins.
+- A finish that's already running starts again after a change to a substitute's product or periods, to
+  the shopper's restrictions, or to which ingredients are ruled out for them. It doesn't for a change
+  of day, which is read as the last check begins.
 - Nothing is screened once an order is finished, so asking for its offers gets 409.
 - A picker can guess what a shopper avoids from what's offered, while the order is open. Ids are
   counted up, so a shopper can tell how many orders and items others have had.

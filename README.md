@@ -222,8 +222,8 @@ sale, aren't missing in the same order, and weren't declined for the item. Findi
 
 **Proved of finishing:**
 - An order is finished only if each substitute is still suitable, for sale and not expired, as
-  "Finishing an order" defines those. That goes by what was read during the check, so a restriction
-  that's added while it runs can be missed.
+  "Finishing an order" defines those. That goes by what was read during the check. Starting again if
+  that changes meanwhile is only tested.
 - An order is finished only if no decline was found that's still to be taken out. A shopper can't take
   a substitution off the bill without a decline being recorded.
 - The check objects only to a substitute that fails one of those three. It names the first that it
@@ -264,8 +264,9 @@ sale, aren't missing in the same order, and weren't declined for the item. Findi
 - What `to_take_out` lists, that only a picker clears it, and that it counts toward the limit.
 - That a good substitute is accepted, that `too_soon` comes before `too_much`, and that a refused
   finish names the lowest id.
-- Who may see and do what, races and retries. That includes a recall or a change of periods that's
-  made while an order is being finished, and pickers who add too much between them.
+- Who may see and do what, races and retries. That includes a recall, a decline, or a change of
+  periods, restrictions or what an ingredient contains that's made while an order is being finished,
+  and pickers who add too much between them.
 - That odd spacing, a control character or one that Unicode calls ignorable can't make a twin of an
   ingredient or a category. Other blank characters still can (see REVIEWS.md), as can letters that
   look alike.

@@ -138,6 +138,11 @@ pub fn editable_ingredients(_: Cataloger) -> sql.Writable<Ingredients, sql.Every
   Ingredients.rows()
 }
 
+// A lock takes writable rows. Only the statement is given out, so a picker can't change them.
+pub fn lock_ingredients(_: Picker, names: [Text]) -> sql.Statement<Int> {
+  "select id from {Ingredients.rows()} where name = any({names}) order by id for share"
+}
+
 pub type Parts {}
 Parts is tables.Shared { name = "ingredient_part" }
 
@@ -207,6 +212,11 @@ pub fn orders(party: OrderParty) -> sql.Rows<Orders> {
 
 pub fn own_orders(shopper: Shopper) -> sql.Writable<Orders, sql.Everyone> {
   Orders.rows().restrict_to("shopper_id = {shopper.id}")
+}
+
+// This rewrites the rows as they are. Only the statement is given out, so it can't finish an order.
+pub fn mark_open_orders(shopper: Shopper) -> sql.Statement {
+  "update {Orders.rows()} set status = status where shopper_id = {shopper.id} and status = 'open'"
 }
 
 pub fn orders_to_pick(_: Picker) -> sql.Writable<Orders, sql.Everyone> { Orders.rows() }

@@ -36,6 +36,9 @@ claim never uses access.remove_substitution except [substitutions.take_out]
 // Nor can a picker's route read a shopper's restrictions, except for an order that's open.
 claim never uses access.restrictions_of except [restrictions.ruled_out]
 
+// Nor can one add a link between ingredients, unseen by a finish that's under way.
+claim never uses access.editable_parts except [ingredients.change_contents]
+
 fn add_routes(edit router: http.Router<Text>) {
   accounts.add_routes(edit router)
   ingredients.add_routes(edit router)

@@ -24,6 +24,10 @@ data Avoided is Row { shopper_id: Int, ingredient: Text }
 
 fn replace_restrictions(shopper: Shopper, edit tx: Tx, new: Restrictions) {
   names = ingredients.look_up(edit tx, "avoids", new.avoids)
+
+  // Finishing an order rewrites its row too, so a finish that has read the old list runs again.
+  tx.execute(access.mark_open_orders(shopper))
+
   rows = access.own_restrictions(shopper)
   tx.execute("delete from {rows}")
   _ = tx.insert_all(rows, names.map(name => Avoided { shopper_id: shopper.id, ingredient: name }))

@@ -428,10 +428,15 @@ spec fn deserves(picked: Substitution, reason: Objection, avoided: Set<Text>, to
 }
 
 fn mark_finished(picker: Picker, edit tx: Tx, order: Order) {
+  proved require order.status is :open
+
   // Being serializable isn't enough: an order could finish after a recall was answered, and count
-  // as having come first. With the lock, a product that has changed since it was read makes this
-  // transaction run again. It's taken last, so that a recall doesn't wait for a long check.
+  // as having come first. With the locks, a product or an ingredient that has changed since it was
+  // read makes this transaction run again, as new restrictions do through the order's own row.
+  // They're taken last, so that a change doesn't wait for a long check.
   _ = tx.all<Int>(access.lock_substitute_products(picker, order.id))
+  avoided = restrictions.ruled_out(picker, edit tx, order)
+  _ = tx.all<Int>(access.lock_ingredients(picker, avoided.keys()))
   tx.must_change("""
     update {access.orders_to_pick(picker)}
     set status = {Status.finished}, was_finished_by_amount = true where id = {order.id}
