@@ -5,7 +5,7 @@ import tasks
 import unicode
 import server/access_test { Customer }
 import server/db { Schema }
-import server/scenarios { Reply, anonymous, checkpoint, day, move_clock }
+import server/scenarios { Reply, TestClient, anonymous, checkpoint, day, move_clock }
 import server/test_db
 import server/two_worlds
 import ./model { date }
@@ -135,6 +135,63 @@ test "no space or invisible character makes a twin of an ingredient or a categor
         }
       }
     }
+  })
+}
+
+// Returns the statuses of adding it as an ingredient, and as a new product's category.
+fn add_name(staff: TestClient, name: Str) -> (Int, Int) {
+  body = json.object()
+    .put("name", "Any")
+    .put("category", name)
+    .put("size", 1)
+    .put("unit", "g")
+    .put("price_cents", 1)
+    .put("longest_shelf_life_days", 1)
+    .finish()
+  (add_ingredient(staff, name).status(), staff.post("/products", body).status())
+}
+
+test "a new name has only letters, their marks, digits, ASCII punctuation and plain spaces" {
+  with_server(() => {
+    staff = add_user("cat", "catalog")
+    path = "/products/{add_product(staff, "Crunch")}"
+    for name in [
+      "milk\u{2800}",
+      "milk\u{fffc}",
+      "soy\u{1d159}",
+      "cow\u{2019}s milk",
+      "half\u{2013}and\u{2013}half",
+    ] {
+      expect add_name(staff, name) == (400, 400)
+      expect staff.patch(path, json.object().put("category", name).finish()).status() == 400
+    }
+
+    for name in [
+      "cow's milk", "half-and-half", "crème fraîche", "E150d (caramel)", "2% milk + iron", "牛乳",
+      "दूध",
+    ] {
+      expect add_name(staff, name) == (201, 201)
+    }
+  })
+}
+
+test "a name that's already stored with a curly apostrophe can still be used" {
+  old_rows: Sql = """
+    insert into ingredient (name) values ('baker’s yeast');
+    insert into product (name, category, size, unit, price_cents, is_for_sale, longest_shelf_life_days)
+    values ('Loaf', 'baker’s yeast', 1, 'g', 1, true, 30)
+    """
+
+  test_db.run(main, database.Migrations.steps, settings: [store_zone], inserts: [old_rows], () => {
+    (staff, typed) = (add_user("cat", "catalog"), "Baker\u{2019}s Yeast")
+    expect add_period(staff, 1, "2027-01-01", none, typed).status() == 201
+    expect avoid(add_user("ann", "shopper"), [typed]).status() == 204
+    expect add_ingredient(staff, "starter", [typed]).status() == 201
+    expect add_name(staff, typed) == (409, 201)
+
+    path = "/products/{add_product(staff, "Roll")}"
+    expect staff.patch(path, json.object().put("category", typed).finish()).status() == 200
+    expect staff.get("/products?category={typed.percent_encode()}").int_at("items.size") == 3
   })
 }
 
