@@ -59,8 +59,10 @@
   refused, even from a shopper.
 - Ingredients and categories are compared without regard to case or surrounding spaces, and are shown
   in lower case. An ingredient is never renamed or removed.
-- A new ingredient or category is refused if it has an invisible character, even a joiner, or any
-  space but a single, plain one between its words. Names that are already stored still work.
+- In a new name, a digit is a decimal one of any script, so ½ and ² are refused. So is a mark that isn't
+  on a letter, and an invisible character, even a joiner or one that Unicode counts as a letter.
+- A category is stored for as long as some product has it, and any other product can then be given it.
+  Adding a stored ingredient again gets 409 `name_taken`, however it's spelled.
 - Avoiding an ingredient rules out whatever contains it, at any depth, but not the other way round.
   So avoiding whey rules out milk only if staff say that milk contains whey. Nothing finds a link
   that they've left out, or two spellings such as "peanut" and "peanuts".

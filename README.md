@@ -79,6 +79,15 @@ a reply's `next` as `after`. A write that's repeated with the same `Idempotency-
 
 NOTES.md has the finer rules and the limits.
 
+## Names
+A new ingredient or category may hold only letters and their marks, in any script, digits, ASCII
+punctuation and single plain spaces. Anything else gets 400. Names that are already stored still work.
+
+**Some twins aren't caught,** and a product with one passes for a shopper who avoids the other. Those are
+look-alike letters, such as a Cyrillic і in "milk", second spellings, such as "soy" and "soya", and twins
+of names that were stored before this rule, such as `baker's yeast` beside `baker’s yeast`. Staff can join
+two ingredients by having each contain the other.
+
 ## Changing a recipe
 The service can't tell a correction from a new recipe. So an edit that drops a name from a period's
 `ingredients`, or from what an ingredient `contains`, gets 409 `rewrites_history` and changes nothing.
@@ -267,9 +276,7 @@ sale, aren't missing in the same order, and weren't declined for the item. Findi
 - Who may see and do what, races and retries. That includes a recall, a decline, or a change of
   periods, restrictions or what an ingredient contains that's made while an order is being finished,
   and pickers who add too much between them.
-- That odd spacing, a control character or one that Unicode calls ignorable can't make a twin of an
-  ingredient or a category. Other blank characters still can (see REVIEWS.md), as can letters that
-  look alike.
+- Which characters a new name may hold, though every one is tried.
 - Privacy. Other shoppers get the same replies whatever a shopper avoids or has ordered. So does a
   picker, for two lists that rule out the same packages. But a picker can guess from what's offered.
 - The largest requests, which test/largest.py sends to the built server. The largest orders take

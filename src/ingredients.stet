@@ -71,8 +71,14 @@ fn list_ingredients(
 data NewIngredient is Json { name: Name, contains: Names }
 
 fn add_ingredient(staff: Cataloger, edit tx: Tx, new: NewIngredient) -> Created<Ingredient> {
-  name =
-    error.check_field("name", Name.of(spelling.new_key("name", new.name)), "is blank or too long")
+  // A stored name is said to be taken, however it's spelled, or staff would retype it and make a
+  // twin.
+  key = spelling.new_key("name", new.name) catch refusal {
+    stored = access.ingredients().where("name = {unicode.name_key(new.name)}")
+    tx.one<Text>("select name from {stored}") else fail refusal
+  }
+
+  name = error.check_field("name", Name.of(key), "is blank or too long")
   id = tx.execute_one<Int>("""
     insert into {access.editable_ingredients(staff)} (name) values ({name})
     on conflict (name) do nothing returning id

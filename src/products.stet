@@ -73,21 +73,25 @@ fn list_products(_: SignedIn<Text>, filter: Filter, paging: owned.Wanted<100>) -
 
 fn show_product(_: SignedIn<Text>, edit tx: Tx, id: Int) -> Product { find(edit tx, id) }
 
-// Returns the details as they're stored, or fails with 400. A product can always keep the category
-// that it has, however that's spelled.
-fn checked(take details: Details, current_category: Str? = none) -> Details {
+// Returns the details as they're stored, or fails with 400. A category that's already stored can be
+// used, however it's spelled.
+fn checked(edit tx: Tx, take details: Details, current_category: Str? = none) -> Details {
   if details.first_made_on is some(first) and details.last_made_on is some(last) and last < first {
     fail error.with_field(error.bad_request("That's before first_made_on."), "last_made_on")
   }
 
   if current_category == details.category { return details }
-  key = spelling.new_key("category", details.category)
+  key = spelling.new_key("category", details.category) catch refusal {
+    stored = access.products().where("category = {unicode.name_key(details.category)}")
+    tx.one<Text>("select category from {stored} limit 1") else fail refusal
+  }
+
   category = error.check_field("category", Label.of(key), "is blank or too long")
   Details { ..details, category }
 }
 
 fn add_product(staff: Cataloger, edit tx: Tx, given: Details) -> Created<Product> {
-  new = checked(given)
+  new = checked(edit tx, given)
   Created(row.required(tx.execute_one<Product>("""
     insert into {access.editable_products(staff)} (
       name, category, size, unit, price_cents, is_for_sale,
@@ -102,7 +106,7 @@ fn add_product(staff: Cataloger, edit tx: Tx, given: Details) -> Created<Product
 fn change_product(staff: Cataloger, edit tx: Tx, id: Int, patch: http.Patch<Details>) -> Product {
   before = find(edit tx, id)
   current = before.details.value
-  details = checked(patch.applied_to(current), current.category)
+  details = checked(edit tx, patch.applied_to(current), current.category)
   after = Product { id: before.id, details: Flat(details) }
   tx.save(access.editable_products(staff), before, after)
   if after.details.value.last_made_on is some(last) { end_open_periods(staff, edit tx, id, last) }

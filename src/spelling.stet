@@ -2,16 +2,33 @@
 import error
 import unicode
 
-// Returns a new name as it's stored. Fails with 400 if it has spacing or characters that a reader
-// can't see, since it could then look just like another name and never match it.
+// Returns a new name as it's stored. Fails with 400 unless it's plainly spelled, since it could
+// then look just like another name and never match it.
 pub fn new_key(field: Str, typed: Str) -> Text {
   key = unicode.name_key(typed)
-  is_visible =
-    key.char_list().all(c => unicode.is_printable(c) and not unicode.is_default_ignorable(c))
-  if key.contains("  ") or not is_visible {
-    refusal = error.bad_request("Type it with single, plain spaces, and no invisible characters.")
+  if not is_plain(key) {
+    refusal =
+      error.bad_request("Use only letters, digits, ASCII punctuation and single, plain spaces.")
     fail error.with_field(refusal, field)
   }
 
   key
+}
+
+fn is_plain(key: Str) -> Bool {
+  var is_on_letter = false
+  for c in key.chars {
+    is_mark = unicode.category(c) is :nonspacing_mark | :spacing_mark | :enclosing_mark
+    is_on_letter = unicode.is_letter(c) or (is_mark and is_on_letter)
+    is_allowed = is_on_letter or unicode.is_digit(c) or c is ' '..='~'
+    if not is_allowed or is_invisible(c) { return false }
+  }
+
+  not key.contains("  ")
+}
+
+// Unicode counts some of these as letters or marks. The three that it doesn't call ignorable are
+// two Egyptian blanks and the Khitan filler.
+fn is_invisible(c: Char) -> Bool {
+  unicode.is_default_ignorable(c) or c is '\u{13441}' | '\u{13442}' | '\u{16fe4}'
 }
