@@ -184,12 +184,79 @@ def pickers_at_once(staff, shopper, picker):
     assert len(call(shopper, "GET", f"/orders/{order['id']}")["items"][0]["substitutions"]) == 4
 
 
-def most_orders(staff):
+def most_declines(staff, shopper, picker, substitutions):
+    """Every substitution of the largest item is declined, and each is of another product."""
+    original = add_product(staff, "declined", 2)
+    products = [add_product(staff, "declined", 1) for _ in range(substitutions + 1)]
+    for product in products:
+        add_period(staff, product, days_ago(200), None, ["oats"])
+    order = order_and_miss(shopper, picker, [original])
+    path, finish = f"/items/{order['items'][0]['id']}", f"/orders/{order['id']}/finish"
+    taken = [
+        call(picker, "POST", f"{path}/substitutions", {"product_id": product, "quantity": 1})["id"]
+        for product in products[1:]
+    ]
+    for id in taken:
+        call(shopper, "DELETE", f"/substitutions/{id}")
+
+    listed = call(picker, "GET", f"/orders/{order['id']}")["items"][0]["to_take_out"]
+    assert [declined["id"] for declined in listed] == taken
+    offers = call(picker, "GET", f"{path}/offers")["offers"]
+    assert [offer["product_id"] for offer in offers] == products[:1]
+    assert call(picker, "POST", finish, status=409)["code"] == "declined"
+    for id in taken:
+        call(picker, "DELETE", f"/substitutions/{id}")
+    assert call(picker, "POST", finish)["total_cents"] == 0
+
+
+def longest_corrections(staff, harmless, avoided):
+    """Every name of the longest lists is replaced."""
+    ingredient = call(staff, "POST", "/ingredients", {"name": "mix", "contains": harmless})
+    product = add_product(staff, "corrected", 1)
+    add_period(staff, product, days_ago(200), None, harmless)
+    period = call(staff, "GET", f"/products/{product}/periods")["items"][0]
+    for method, path, body in [
+        ("PUT", f"/ingredients/{ingredient['id']}", {"contains": avoided}),
+        ("PATCH", f"/periods/{period['id']}", {"ingredients": avoided}),
+        ("DELETE", f"/periods/{period['id']}", None),
+    ]:
+        assert call(staff, method, path, body, status=409)["code"] == "rewrites_history"
+        call(staff, method, f"{path}?correction=true", body)
+
+
+def changes_during_a_finish(staff, picker, offers, harmless):
+    """A slow finish is raced by a new restriction, and by a new link to an old one."""
+    call(staff, "POST", "/ingredients", {"name": "soy", "contains": []})
+    in_recipes = call(staff, "GET", f"/ingredients?search={harmless[-1]}")["items"][0]
+    link = f"/ingredients/{in_recipes['id']}"
+    shopper = add_user("shopper")
+    for change in [
+        (shopper, "PUT", "/restrictions", {"avoids": harmless[-1:]}),
+        (staff, "PUT", link, {"contains": ["soy"]}),
+    ]:
+        call(shopper, "PUT", "/restrictions", {"avoids": ["soy"]})
+        order = order_and_miss(shopper, picker, [add_product(staff, "long", 1)])
+        for offer in offers:
+            choice = {"product_id": offer["product_id"], "quantity": 1}
+            call(picker, "POST", f"/items/{order['items'][0]['id']}/substitutions", choice)
+
+        path = f"/orders/{order['id']}"
+        with concurrent.futures.ThreadPoolExecutor(1) as pool:
+            finish = pool.submit(call, picker, "POST", f"{path}/finish", status=(200, 409))
+            time.sleep(0.03)
+            call(*change)
+            outcome = call(shopper, "GET", path)["status"], finish.result().get("code")
+        assert outcome in [("open", "no_longer_suitable"), ("finished", None)], outcome
+    call(staff, "PUT", f"{link}?correction=true", {"contains": []})
+
+
+def most_orders(staff, avoided):
     shopper = add_user("shopper")
     order = {"items": [{"product_id": add_product(staff, "other", 1), "quantity": 1}]}
     for _ in range(100):
         call(shopper, "POST", "/orders", order)
     call(shopper, "POST", "/orders", order, status=409)
+    call(shopper, "PUT", "/restrictions", {"avoids": avoided})
 
 
 def run():
@@ -208,7 +275,10 @@ def run():
         largest_order(staff, shopper, picker, harmless)
     most_substitutes_for_one_item(staff, shopper, picker, 2_000 if "--order" in sys.argv else 20)
     pickers_at_once(staff, shopper, picker)
-    most_orders(staff)
+    most_declines(staff, shopper, picker, 2_000 if "--order" in sys.argv else 20)
+    longest_corrections(staff, harmless, avoided)
+    changes_during_a_finish(staff, picker, offers, harmless)
+    most_orders(staff, avoided)
 
 
 settings = dict(os.environ, ADMIN_TOKEN=ADMIN, STORE_TIME_ZONE="Nowhere/At_All")
