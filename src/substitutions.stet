@@ -157,14 +157,13 @@ fn find_candidate(picker: Picker, edit tx: Tx, missing: MissingItem, id: Int) ->
 
 // A declined one counts until it's taken out.
 fn count_in_order(picker: Picker, edit tx: Tx, order_id: Int) -> Int {
-  row.required(tx.one<Int>("""
-    select count(*) from (
-      select item_id from {access.substitutions(picker.party())}
-      union all
-      select item_id from {access.declines(picker.party())} where not is_taken_out) in_bag
+  billed = row.required(tx.one<Int>("""
+    select count(*) from {access.substitutions(picker.party())}
     where item_id in (
       select order_item.id from {access.items(picker.party())} where order_item.order_id = {order_id})
     """))
+
+  billed + declines.to_take_out(picker.party(), edit tx, order_id).size
 }
 
 fn save(picker: Picker, edit tx: Tx, new: Picked) -> Substitution {
@@ -362,6 +361,12 @@ fn screen_again(picker: Picker, edit tx: Tx, order: Order) -> (Int, Objection)? 
     }
   }
 
+  // Being serializable isn't enough: an order could finish after a recall was answered, and count
+  // as having come first. With the locks, a product or an ingredient that has changed since it was
+  // read makes this transaction run again, as new restrictions do through the order's own row.
+  // They're taken last, so that a change doesn't wait for a long check.
+  _ = tx.all<Int>(access.lock_substitute_products(picker, order.id))
+  _ = tx.all<Int>(access.lock_ingredients(picker, avoided.keys()))
   none
 }
 
@@ -428,15 +433,6 @@ spec fn deserves(picked: Substitution, reason: Objection, avoided: Set<Text>, to
 }
 
 fn mark_finished(picker: Picker, edit tx: Tx, order: Order) {
-  proved require order.status is :open
-
-  // Being serializable isn't enough: an order could finish after a recall was answered, and count
-  // as having come first. With the locks, a product or an ingredient that has changed since it was
-  // read makes this transaction run again, as new restrictions do through the order's own row.
-  // They're taken last, so that a change doesn't wait for a long check.
-  _ = tx.all<Int>(access.lock_substitute_products(picker, order.id))
-  avoided = restrictions.ruled_out(picker, edit tx, order)
-  _ = tx.all<Int>(access.lock_ingredients(picker, avoided.keys()))
   tx.must_change("""
     update {access.orders_to_pick(picker)}
     set status = {Status.finished}, was_finished_by_amount = true where id = {order.id}
