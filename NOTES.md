@@ -76,11 +76,11 @@
 - `min_days_left` can't be null, and the list of orders doesn't show it. `too_soon` comes before
   `too_many_substitutions`.
 - A retry of a substitution that has since been declined or undone gets 409, and doesn't put it back.
+- Any other retry of a substitution gets its first reply, even if its charge has changed since.
 - A decline can't be withdrawn. It stays in `to_take_out` even if the item is found after all. A picker
   whose undo arrives just after it confirms it, and the product is barred.
 - Declining or undoing gets 409 once the order is finished. Confirming a second time gets 404.
 - Declines from before `to_take_out` left no record, so they aren't listed and bar nothing.
-- Any other retry of a substitution gets its first reply, even if its charge has changed since.
 - An item's price, size and unit are fixed when it's ordered, and a substitute's price and size when
   it's recorded. What's missing and isn't replaced is free. A saving on one substitute doesn't raise
   another's charge.

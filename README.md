@@ -93,7 +93,7 @@ The service can't tell a correction from a new recipe. So an edit that drops a n
 `ingredients`, or from what an ingredient `contains`, gets 409 `rewrites_history` and changes nothing.
 Adding names needs no flag, and nor does changing `ingredients` to or from null.
 Removing a period gets the same refusal, unless it ended more than its product's longest shelf life
-before the store's day. Its days become unrecorded, unless another period covers them.
+before the store's day. A removed period's days become unrecorded, unless another covers them.
 
 **If the recipe has changed,** end its period and begin another, so that the old packages still count.
 If it's an ingredient that has changed, add a new one for the new period. Say that chocolate chips,
@@ -199,7 +199,7 @@ avoid, because it contains milk, is only tested.
 - An accepted package is never called expired while it's in date.
 - Asking for 0 days left takes away no safe date, changes no date check, and makes nothing too soon.
 
-**Proved of edits,** one at a time. That a harmless one is accepted is only tested.
+**Proved of edits,** one at a time. Reading the flag, and accepting a harmless edit, are only tested.
 - Unless it's a correction, an edit keeps every name that an ingredient contained, and every name of a
   period whose ingredients are known both before and after it.
 - Unless it's a correction, a period is removed only if all that it made would be past its date, even
@@ -234,7 +234,8 @@ sale, aren't missing in the same order, and weren't declined for the item. Findi
   "Finishing an order" defines those. That goes by what was read during the check. Starting again if
   that changes meanwhile is only tested.
 - An order is finished only if no decline was found that's still to be taken out. A shopper can't take
-  a substitution off the bill without a decline being recorded.
+  a substitution off the bill without a decline being recorded. Telling a shopper from a picker is
+  only tested.
 - The check objects only to a substitute that fails one of those three. It names the first that it
   read, with the first reason that applies. If none fails, and nothing is in `to_take_out`, the order
   goes on to be finished.
