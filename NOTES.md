@@ -1,41 +1,33 @@
 # Notes
 
-## Open questions about the spec
-- **Should a recipe that's made unknown remember its names?** Changing a period's `ingredients` to or
-  from null needs no flag, as the ticket says. So two edits, from oats and whey to null and then to
-  oats, erase whey with no correction, and old packages pass. Rule 16 is taken to be about one edit at
-  a time. To close that, the last known list would have to be kept while it's null.
-
 ## Rules that must always hold
-1. I'm offered a substitute with no date check only if every version that could be on sale is free
-   of all that I avoid.
-2. A printed date that the picker is told to look for can't be on a package that has something I
-   avoid, even where two versions share that date.
-3. A package whose ingredients are unknown never passes, and nor does one that's out of date.
-4. I never pay a cent more than I would have for what I ordered, however an item is made up.
-5. A suitable replacement that could have the days left that I asked for isn't kept from me, unless I
-   declined it for that item. The one whose packages come nearest to the amount that I'm short comes
-   first, then the cheapest for those packages.
-6. No other shopper sees or changes my order or what I avoid, and only catalog staff change recipes.
-7. My order is never finished with a substitute that the service can tell is past its date that day.
-8. My order is never finished with a substitute that the store has taken off sale.
-9. An order whose substitutes are all still suitable, for sale and not expired can be finished, once
-   all that I declined has been taken out.
-10. I never pay more for each gram, milliliter or piece of a substitute than for what I ordered,
-    unless my order was finished before substitutes were charged by amount.
-11. An item's substitutes always fit. Either there are no more packages than are missing, or there are
-    at most four for each missing one, and the item would be short without the smallest.
-12. An offer's quantity above 0, sent with a safe date while nothing has changed, is never refused as
-    too much.
-13. A finished order's numbers never change, whether by an upgrade or by later edits to the catalog.
-14. No date that's offered or recorded for my order has fewer days left than I asked for.
-15. An order that asks for 0 days gets the same offers, refusals and bill as before it could ask,
-    apart from what follows from a decline.
-16. Dropping a name from a list of ingredients, or removing a period, never erases an ingredient of a
-    package that could be on sale, unless staff call it a correction.
-17. My order is never finished with a package that I declined and no picker has taken out.
-18. A restriction that I add while my order is open counts when it's finished, and so does a name that
-    staff add to what an ingredient contains.
+They're in a shopper's words.
+
+- **Ingredients.** I'm offered a substitute with no date check only if every version that could be on
+  sale is free of all that I avoid. A printed date that the picker is told to look for can't be on a
+  package that has something I avoid, even where two versions share that date. A package whose
+  ingredients are unknown never passes.
+- **Dates.** A package that's out of date never passes. No date that's offered or recorded for my order
+  has fewer days left than I asked for.
+- **Offers.** A suitable replacement that could have those days left isn't kept from me, unless I
+  declined it for that item. The one whose packages come nearest to the amount that I'm short comes
+  first, then the cheapest for those packages.
+- **Amounts.** An item's substitutes always fit. Either there are no more packages than are missing, or
+  there are at most four for each missing one, and the item would be short without the smallest. An
+  offer's quantity above 0, sent with a safe date while nothing has changed, is never refused as too much.
+- **Price.** I never pay a cent more than I would have for what I ordered, however an item is made up.
+  Nor do I pay more for each gram, milliliter or piece, unless my order was finished before substitutes
+  were charged by amount.
+- **Finishing.** My order can be finished just when all that I declined has been taken out, and each
+  substitute is still suitable, for sale, and not known to be past its date that day. A restriction
+  that I add while the order is open counts, and so does a name that staff add to what an ingredient
+  contains.
+- **Finished orders.** Their numbers never change, whether by an upgrade or by later edits to the catalog.
+- **Corrections.** No single edit that drops a name from a list of ingredients, or removes a period,
+  erases an ingredient of a package that could be on sale, unless staff call it a correction. A recipe
+  that's made unknown doesn't remember its names.
+- **Access.** No other shopper sees or changes my order or what I avoid, and only catalog staff change
+  recipes.
 
 ## Other rules
 - A package's printed date is the day it was made plus its shelf life. It's on sale through that

@@ -234,7 +234,8 @@ pub fn Model.can_replace(self, order: Order, item: Item, product: Product) -> Bo
 pub fn Model.offers(self, order: Order, item: Item) -> Offers {
   var offers = List<Offer>()
   for product in @products {
-    on_shelf = @packages(product, order.shopper, @today)  // Rule 1 is about all of these.
+    // Any of these can call for a date check, however few days it has left.
+    on_shelf = @packages(product, order.shopper, @today)
     safe = safe_days(@packages_for(order, product, @today))
     if safe.is_empty() or not @can_replace(order, item, product) { continue }
     if item.barred.has(product.id) { continue }
