@@ -95,6 +95,12 @@ They're in a shopper's words.
 - A category can be of any size, but a request has 30 s. Offers took 2 s for 1,000 products that each
   had 100 periods of 40 ingredients, and 11 s for 500 with the largest recipes allowed. A few times
   that would time out, as would finishing an order with that many different ones.
+- Several pickers who ask for offers in a heavy category at once may get 500, which is worth a retry.
+  With 300 products that each had 100 periods of 40 ingredients, 8 at once were fine, and 3 of 12 failed.
+- A retry of a finish with the same `Idempotency-Key` gets 409 `already_done` if the bill is over 1 MiB.
+  The order is finished, and `GET /orders/:id` shows its bill.
+- Nothing finds the finished orders that a recall or a correction affects, and they show no sign of one.
+- `/healthz` says ok even while the database is out of reach, when other routes get 503.
 - Limits: 64 KiB in a request, 500 names in a list, 100 periods for a product, 100 years of shelf
   life, $1,000,000 for a package, 100 open orders for a shopper, and in an order 500 items of up to
   1,000 packages each, and 2,000 substitutions.
