@@ -13,7 +13,8 @@ import ./scenes {
   Store, add_cataloger, add_changed_product, add_steady_product, store_with_missing_item,
   add_ingredient, add_period, add_product, add_user, admin, avoid, place_order, report_missing,
   add_fresh_product, correct_first_period, set_for_sale, Flour, store_without_flour, is_too_much,
-  Granola, store_without_granola, store_with_missing_pack, set_contents, rewrites_history,
+  Granola, store_without_granola, store_with_missing_pack, set_contents, rewrites_history, People,
+  add_people,
 }
 import ./trial
 
@@ -870,8 +871,8 @@ test "a small package is charged for its share of the original's price" {
 
 test "a large package's charge follows the missing count" {
   with_server(() => {
-    flour = store_without_flour()
-    store = flour.with_order(add_steady_product(flour.staff, "Pack", "oats", 500, 399), 3, 2)
+    people = add_people()
+    store = people.with_order(add_steady_product(people.staff, "Pack", "oats", 500, 399), 3, 2)
     large = add_steady_product(store.staff, "Large", "oats", 750, 900)
     expect store.substitute(large).int_at("charge_cents") == 598
     expect store.credit_and_total() == (0, 997)
@@ -1172,8 +1173,8 @@ test "safe dates begin at the days left, and short dates alone need no date chec
 test "a product with no date left isn't offered, to the order that asked" {
   with_server(() => {
     store = store_without_granola(10)
-    longest = store.with_order(store.original, 1, 1, 365)
-    any_date = store.with_order(store.original, 1, 1)
+    longest = store.with_next_order(1, 1, 365)
+    any_date = store.with_next_order(1, 1)
     expect store.offered_days() == ["A 10-30", "C 20-30 check"]
     expect longest.offers().json_at("offers") == "[]"
     expect any_date.offered_names() == ["A", "B", "C", "D"]
@@ -1183,8 +1184,7 @@ test "a product with no date left isn't offered, to the order that asked" {
 test "days left cut into one range of safe dates, and drop those before it" {
   with_server(() => {
     (days, shown) = each((6, "6-6 17-30"), (7, "17-30"), (18, "18-30"), (30, "30-30"))
-    other = store_with_missing_item()
-    store = other.with_order(other.original, 1, 1, days)
+    store = store_with_missing_item(ordered: 1, missing: 1, min_days_left: days)
     twice = add_product(store.staff, "Twice")
     _ = add_period(store.staff, twice, "2026-01-01", "2027-02-05", "oats")
     _ = add_period(store.staff, twice, "2027-02-06", "2027-02-15", "oats,whey")
@@ -1585,7 +1585,8 @@ test "an order that's still open after a period changes isn't finished by a requ
 
 test "a restriction that's added while the order is open counts for a finish that's under way" {
   with_server(() => {
-    store = store_with_missing_pack()
+    // It has to reach each of the shopper's open orders, and not just the first.
+    store = store_with_missing_pack().with_next_order(1, 1)
     _ = avoid(store.shopper, [])
     expect store.substitute(add_steady_product(store.staff, "Wheyish", "whey")).status() == 201
     reply = finish_during(store, () => { expect avoid(store.shopper, ["milk"]).status() == 204 })
@@ -1656,14 +1657,7 @@ test "finishing takes no more statements for more substitutions of the same prod
     store = store_with_missing_item()
     alike = ["One", "Two"].map(name => add_changed_product(store.staff, name))
     statements = [2, 16].map(count => {
-      placed = place_order(store.shopper, [(store.original, count)])
-      picking = Store {
-        ..copy store,
-        order: placed.int_at("id"),
-        item: placed.int_at("items.0.id"),
-      }
-
-      _ = report_missing(store.picker, picking.item, count)
+      picking = store.with_next_order(count, count)
       for at in 0..count {
         expect picking.substitute(alike[at % 2], printed: "2027-03-{13 + at}").status() == 201
       }
@@ -1739,7 +1733,7 @@ test "a declined product is barred for that item, and a picker's own undo bars n
     refused = store.substitute(d)
     expect refused.status() == 409 and refused.text_at("code") == "declined"
     expect store.finish().int_at("total_cents") == 400
-    expect store.with_order(store.original, 1, 1).offered_names() == ["D", "E"]
+    expect store.with_next_order(1, 1).offered_names() == ["D", "E"]
   })
 }
 
@@ -1777,8 +1771,7 @@ test "a decline leaves the product's other substitutions, and the order's other 
 
 test "finishing names the lowest declined id first, even if the item has since been found" {
   with_server(() => {
-    other = store_with_missing_item()
-    store = other.with_order(other.original, 3, 3)
+    store = store_with_missing_item(ordered: 3, missing: 3)
     taken = ["peanuts", "oats", "oats"].map(recipe => {
       store.substitute(add_steady_product(store.staff, recipe, recipe)).int_at("id")
     })
@@ -1840,7 +1833,7 @@ test "a declined substitution counts toward its order's limit until it's taken o
     last = store.substitute(one).int_at("id")
     expect store.decline(last) == 204
     expect store.substitute(two).text_at("code") == "too_many_substitutions"
-    expect store.with_order(store.original, 1, 1).substitute(two).status() == 201
+    expect store.with_next_order(1, 1).substitute(two).status() == 201
     expect store.take_out(last) == 204 and store.substitute(two).status() == 201
   })
 }
@@ -1912,7 +1905,7 @@ fn insert_dated(days_left: Int) -> sql.Statement {
 test "no statement can record a date with too few days left" {
   with_server(() => {
     store = store_without_granola(10)
-    _ = store.with_order(store.original, 1, 1, 20)
+    _ = store.with_next_order(1, 1, 20)
     expect is_refused(insert_dated(9))
     expect not is_refused(insert_dated(10))
   })
@@ -2073,10 +2066,7 @@ fn set_up_shopper(name: Str) -> Customer {
   unwanted = add_steady_product(staff, "Unwanted", harmless)
 
   for _ in 0..2 {
-    order = place_order(shopper, [(original, 3)])
-    item = order.int_at("items.0.id")
-    _ = report_missing(picker, item, 3)
-    store = Store { staff, shopper, picker, original, order: order.int_at("id"), item }
+    store = People { staff, shopper, picker }.with_order(original, 3, 3)
     _ = store.decline(store.substitute(unwanted).int_at("id"))
     _ = store.substitute(other)
   }

@@ -133,6 +133,17 @@ pub fn add_changed_product(staff: TestClient, name: Str, cents: Int = 400) -> In
   id
 }
 
+pub data People { staff: TestClient, shopper: TestClient, picker: TestClient }
+
+// The catalog has only `add_cataloger`'s ingredients so far.
+pub fn add_people(avoids: [Str] = []) -> People {
+  (staff, shopper, picker) =
+    (add_cataloger(), add_user("ann", "shopper"), add_user("pat", "picker"))
+  if not avoids.is_empty() { expect avoid(shopper, avoids).status() == 204 }
+  People { staff, shopper, picker }
+}
+
+// Those people, and an item of the `original` product that's being picked for an order.
 pub data Store {
   staff: TestClient,
   shopper: TestClient,
@@ -142,23 +153,44 @@ pub data Store {
   item: Int,
 }
 
-// A shopper who avoids milk has ordered three packages of 500 g at $4, and two are missing.
-pub fn store_with_missing_item() -> Store {
-  (staff, shopper, picker) =
-    (add_cataloger(), add_user("ann", "shopper"), add_user("pat", "picker"))
-  original = add_steady_product(staff, "Original", "oats")
-  expect avoid(shopper, ["milk"]).status() == 204
-  order = place_order(shopper, [(original, 3)])
+// The shopper orders just this product, and the picker reports some of it missing.
+pub fn People.with_order(
+  self,
+  original: Int,
+  ordered: Int,
+  missing: Int,
+  min_days_left: Int? = none,
+) -> Store {
+  People { staff, shopper, picker } = self
+  order = place_order(shopper, [(original, ordered)], min_days_left)
   item = order.int_at("items.0.id")
-  expect report_missing(picker, item, 2).status() == 204
+  expect report_missing(picker, item, missing).status() == 204
   Store { staff, shopper, picker, original, order: order.int_at("id"), item }
 }
 
-// The same, with an order for one package.
-pub fn store_with_missing_pack() -> Store {
-  store = store_with_missing_item()
-  store.with_order(store.original, 1, 1)
+// Another order, for the same product.
+pub fn Store.with_next_order(
+  self,
+  ordered: Int,
+  missing: Int,
+  min_days_left: Int? = none,
+) -> Store {
+  people = People { staff: @staff, shopper: @shopper, picker: @picker }
+  people.with_order(@original, ordered, missing, min_days_left)
 }
+
+// A shopper who avoids milk has ordered packages of 500 g at $4, and some are missing.
+pub fn store_with_missing_item(
+  ordered: Int = 3,
+  missing: Int = 2,
+  min_days_left: Int? = none,
+) -> Store {
+  people = add_people(avoids: ["milk"])
+  original = add_steady_product(people.staff, "Original", "oats")
+  people.with_order(original, ordered, missing, min_days_left)
+}
+
+pub fn store_with_missing_pack() -> Store { store_with_missing_item(ordered: 1, missing: 1) }
 
 pub fn Store.offers(self) -> Reply { @picker.get("/items/{@item}/offers") }
 
@@ -223,20 +255,6 @@ pub fn Store.refusal_to_finish(self, substitution: Int) -> Text {
 
 // ## Flour
 
-// Returns this store with a new order, for just this product.
-pub fn Store.with_order(
-  self,
-  original: Int,
-  ordered: Int,
-  missing: Int,
-  min_days_left: Int? = none,
-) -> Store {
-  order = place_order(@shopper, [(original, ordered)], min_days_left)
-  item = order.int_at("items.0.id")
-  expect report_missing(@picker, item, missing).status() == 204
-  Store { ..copy self, original, order: order.int_at("id"), item }
-}
-
 pub table Flour | grams: Int | cents: Int {
   a             | 1_000      | 900
   b             | 500        | 380
@@ -251,15 +269,13 @@ pub fn Flour.id(self) -> Int { Int(self) + 1 }
 
 // A shopper has ordered bags of 1,000 g at $8, and all are missing.
 pub fn store_without_flour(bags: Int = 1) -> Store {
-  (staff, shopper, picker) =
-    (add_cataloger(), add_user("ann", "shopper"), add_user("pat", "picker"))
+  people = add_people()
   for flour in Flour.all {
     name = flour.name.upper_ascii()
-    expect add_steady_product(staff, name, "oats", flour.grams, flour.cents) == flour.id()
+    expect add_steady_product(people.staff, name, "oats", flour.grams, flour.cents) == flour.id()
   }
 
-  original = add_steady_product(staff, "Flour", "oats", 1_000, 800)
-  Store { staff, shopper, picker, original, order: 0, item: 0 }.with_order(original, bags, bags)
+  people.with_order(add_steady_product(people.staff, "Flour", "oats", 1_000, 800), bags, bags)
 }
 
 // ## Granola
@@ -286,17 +302,9 @@ pub fn add_granolas(staff: TestClient) {
 
 // A shopper who avoids milk has ordered one pack of another granola, and it's missing.
 pub fn store_without_granola(min_days_left: Int?) -> Store {
-  (staff, shopper, picker) =
-    (add_cataloger(), add_user("ann", "shopper"), add_user("pat", "picker"))
-  add_granolas(staff)
-  original = add_steady_product(staff, "Granola", "oats")
-  expect avoid(shopper, ["milk"]).status() == 204
-  Store { staff, shopper, picker, original, order: 0, item: 0 }.with_order(
-    original,
-    1,
-    1,
-    min_days_left,
-  )
+  people = add_people(avoids: ["milk"])
+  add_granolas(people.staff)
+  people.with_order(add_steady_product(people.staff, "Granola", "oats"), 1, 1, min_days_left)
 }
 
 // Each offer as in "C 20-30 check", with its safe dates counted from the scene's first day.
