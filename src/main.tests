@@ -12,9 +12,9 @@ import ./model { date }
 import ./scenes {
   Store, add_cataloger, add_changed_product, add_steady_product, store_with_missing_item,
   add_ingredient, add_period, add_product, add_user, admin, avoid, place_order, report_missing,
-  add_fresh_product, correct_first_period, set_for_sale, Flour, store_without_flour, is_too_much,
-  Granola, store_without_granola, store_with_missing_pack, set_contents, rewrites_history, People,
-  add_people,
+  add_fresh_product, correct_first_period, set_for_sale, Flour, store_without_flour, answer,
+  Granola, store_without_granola, store_with_missing_pack, set_contents, remove_substitution,
+  People, add_people,
 }
 import ./trial
 
@@ -55,7 +55,7 @@ test "an ingredient has one name, however it's typed" {
   with_server(() => {
     staff = add_user("cat", "catalog")
     expect add_ingredient(staff, " Crème Fraîche ").text_at("name") == "crème fraîche"
-    expect add_ingredient(staff, "CRÈME FRAÎCHE").status() == 409
+    expect answer(add_ingredient(staff, "CRÈME FRAÎCHE")) == "409 name_taken"
     expect add_ingredient(staff, "  ").status() == 400
     _ = add_ingredient(staff, "oats")
 
@@ -244,8 +244,8 @@ test "a period that would mislead the screening is refused" {
     id = add_period(staff, crunch, "2027-02-01", none, "oats").int_at("id")
     expect staff.patch("/periods/{id}", `{"ingredients":["peanut"]}`).status() == 400
     expect staff.patch("/periods/{id}", `{"ingredients":[]}`).status() == 400
-    expect staff.patch("/periods/{id}", `{"shelf_life_days":31}`).status() == 409
-    expect staff.patch("/products/{crunch}", `{"longest_shelf_life_days":29}`).status() == 409
+    expect answer(staff.patch("/periods/{id}", `{"shelf_life_days":31}`)) == "409"
+    expect answer(staff.patch("/products/{crunch}", `{"longest_shelf_life_days":29}`)) == "409"
   })
 }
 
@@ -292,13 +292,13 @@ test "a product's first and last days can't contradict its periods" {
     staff = add_cataloger()
     crunch = add_product(staff, "Crunch")
     _ = add_period(staff, crunch, "2027-02-10", "2027-02-20", "oats")
-    expect staff.patch("/products/{crunch}", `{"first_made_on":"2027-02-11"}`).status() == 409
-    expect staff.patch("/products/{crunch}", `{"last_made_on":"2027-02-19"}`).status() == 409
+    expect answer(staff.patch("/products/{crunch}", `{"first_made_on":"2027-02-11"}`)) == "409"
+    expect answer(staff.patch("/products/{crunch}", `{"last_made_on":"2027-02-19"}`)) == "409"
     expect staff.patch("/products/{crunch}", `{"last_made_on":"2027-02-20"}`).status() == 200
-    expect add_period(staff, crunch, "2027-02-25", none, "oats").status() == 409
+    expect answer(add_period(staff, crunch, "2027-02-25", none, "oats")) == "409"
 
     flakes = add_steady_product(staff, "Flakes", "oats")
-    expect staff.patch("/products/{flakes}", `{"last_made_on":"2025-12-31"}`).status() == 409
+    expect answer(staff.patch("/products/{flakes}", `{"last_made_on":"2025-12-31"}`)) == "409"
   })
 }
 
@@ -351,7 +351,7 @@ test "a name is dropped from what an ingredient contains only as a correction" {
     listed = store.staff.get("/ingredients").body
     for query in ["", "?correction=false", "?correction=", "?correction=on"] {
       refused = set_contents(store.staff, chips, ["cocoa"], query)
-      expect rewrites_history(refused)
+      expect answer(refused) == "409 rewrites_history"
       expect refused.contains("new period") and refused.contains("new ingredient")
       expect store.offered_names().is_empty() and store.staff.get("/ingredients").body == listed
     }
@@ -371,7 +371,7 @@ test "a name is dropped from a period only as a correction, and a new recipe is 
     listed = store.staff.get("/products/{b}/periods").body
     oats = `{"ingredients":["oats"]}`
     for change in [oats, `{"ingredients":["oats","soy"],"shelf_life_days":9}`] {
-      expect rewrites_history(store.staff.patch(path, change))
+      expect answer(store.staff.patch(path, change)) == "409 rewrites_history"
       expect store.offered_names().is_empty()
       expect store.staff.get("/products/{b}/periods").body == listed
     }
@@ -398,7 +398,7 @@ test "when staff each add a name at once, neither drops the other's" {
       simulate(only: [], () => tasks.map_index(2, at => set_contents(staff, chips, [names[at]])))
 
     winner = if replies[0].status() == 200 { 0 } else { 1 }
-    expect replies[winner].status() == 200 and rewrites_history(replies[1 - winner])
+    expect replies[winner].status() == 200 and answer(replies[1 - winner]) == "409 rewrites_history"
     expect staff.get("/ingredients?search=chips").json_at("items.0.contains")
       == json.encode([names[winner]])
   })
@@ -411,7 +411,7 @@ test "a period that's still being made is removed only as a correction" {
     id = add_period(store.staff, f, "{date(-5)}", none, each("whey", "?")).int_at("id")
     expect store.offered_days() == ["F 0-24 check"]
     for query in ["", "?correction=false"] {
-      expect rewrites_history(store.staff.delete("/periods/{id}{query}"))
+      expect answer(store.staff.delete("/periods/{id}{query}")) == "409 rewrites_history"
       expect store.offered_days() == ["F 0-24 check"]
     }
 
@@ -435,7 +435,7 @@ test "a period is removed freely once it ended more than the longest shelf life 
       first = add_period(store.staff, id, "2020-01-01", "{date(ended)}", "oats").int_at("id")
       expect add_period(store.staff, id, "{date(ended + 1)}", none, "oats").status() == 201
       reply = store.staff.delete("/periods/{first}")
-      expect if may_go { reply.status() == 204 } else { rewrites_history(reply) }
+      expect answer(reply) == if may_go { "204" } else { "409 rewrites_history" }
     }
 
     expect store.offered_days() == ["G 0-30", "H 0-30", "I 0-30"]
@@ -452,9 +452,9 @@ test "too_many_periods says which periods can be removed" {
     }
 
     refused = add_period(staff, crunch, "{date(0)}", none, "oats")
-    expect refused.text_at("code") == "too_many_periods"
+    expect answer(refused) == "409 too_many_periods"
     expect refused.contains("ended more than 30 days ago")
-    expect rewrites_history(staff.delete("/periods/30"))
+    expect answer(staff.delete("/periods/30")) == "409 rewrites_history"
     expect staff.delete("/periods/31").status() == 204
     expect add_period(staff, crunch, "{date(0)}", none, "oats").status() == 201
   })
@@ -564,7 +564,7 @@ test "the dates of a bad recipe that lies between two good ones aren't shown, or
       == `[{"from":"2027-03-01","through":"2027-03-07"},{"from":"2027-03-18","through":"2027-03-31"}]`
 
     for printed in ["2027-03-08", "2027-03-17"] {
-      expect store.substitute(twice, printed: printed).text_at("code") == "date_not_safe"
+      expect answer(store.substitute(twice, printed: printed)) == "409 date_not_safe"
     }
 
     for printed in ["2027-03-07", "2027-03-18"] {
@@ -599,7 +599,7 @@ test "a period that was left open ends on its product's last day" {
 
     move_clock(day)  // Every package of it is now out of date.
     expect store.offered_names().is_empty()
-    expect store.substitute(gone).text_at("code") == "not_suitable"
+    expect answer(store.substitute(gone)) == "409 not_suitable"
   })
 }
 
@@ -609,10 +609,10 @@ test "a recipe that staff record as still being made is refused, if it wouldn't 
     back = add_product(store.staff, "Back")
     _ = add_period(store.staff, back, "2026-01-01", "2027-02-14", "oats")
     _ = store.staff.patch("/products/{back}", `{"last_made_on":"2027-02-14"}`)
-    expect add_period(store.staff, back, "2027-02-10", none, "milk", 10).status() == 409
+    expect answer(add_period(store.staff, back, "2027-02-10", none, "milk", 10)) == "409"
 
     ended = add_period(store.staff, back, "2027-02-10", "2027-02-14", "milk", 10).int_at("id")
-    expect store.staff.patch("/periods/{ended}", `{"made_through":null}`).status() == 409
+    expect answer(store.staff.patch("/periods/{ended}", `{"made_through":null}`)) == "409"
     expect store.offers().json_at("offers.0.needs_date_check") == "false"
 
     _ = store.staff.patch("/products/{back}", `{"last_made_on":null}`)
@@ -630,7 +630,7 @@ test "a product that's made again isn't taken to have its old recipe" {
     restart = each(`{"last_made_on":null}`, `{"last_made_on":"2027-02-28"}`)
     expect store.staff.patch("/products/{back}", restart).status() == 200
     expect store.offered_names().is_empty()
-    expect store.substitute(back).text_at("code") == "not_suitable"
+    expect answer(store.substitute(back)) == "409 not_suitable"
 
     _ = add_period(store.staff, back, "2027-01-01", "2027-02-28", "peanuts")
     _ = store.staff.patch("/products/{back}", `{"last_made_on":"2027-02-28"}`)
@@ -708,7 +708,7 @@ test "a replacement is of the same kind, for sale, and not missing itself" {
     alike = add_steady_product(store.staff, "alike", "oats")
     order = place_order(store.shopper, [(store.original, 1), (alike, 1)])
     (first, second) = (order.int_at("items.0.id"), order.int_at("items.1.id"))
-    expect store.picker.get("/items/{first}/offers").text_at("code") == "not_missing"
+    expect answer(store.picker.get("/items/{first}/offers")) == "409 not_missing"
 
     for item in [first, second] { _ = report_missing(store.picker, item, 1) }
     expect store.picker.get("/items/{first}/offers").int_at("offers.size") == 0
@@ -722,9 +722,9 @@ test "where versions differ, only a package with a safe date goes in the bag" {
   with_server(() => {
     store = store_with_missing_item()
     changed = add_changed_product(store.staff, "Changed")
-    expect store.substitute(changed).text_at("code") == "date_needed"
+    expect answer(store.substitute(changed)) == "409 date_needed"
     for printed in ["2027-02-28", "2027-03-12", "2027-04-01", "9999-12-31"] {
-      expect store.substitute(changed, printed: printed).text_at("code") == "date_not_safe"
+      expect answer(store.substitute(changed, printed: printed)) == "409 date_not_safe"
     }
 
     expect store.substitute(changed, printed: "2027-03-13").status() == 201
@@ -739,8 +739,8 @@ test "an offer is checked again when it's taken" {
     nutty = add_steady_product(store.staff, "Nutty", "peanuts")
     expect store.offered_names() == ["Nutty"]
     _ = avoid(store.shopper, ["peanuts"])
-    expect store.substitute(nutty, printed: "2027-03-20").text_at("code") == "not_suitable"
-    expect store.substitute(store.original).text_at("code") == "not_a_replacement"
+    expect answer(store.substitute(nutty, printed: "2027-03-20")) == "409 not_suitable"
+    expect answer(store.substitute(store.original)) == "409 not_a_replacement"
   })
 }
 
@@ -755,8 +755,8 @@ test "the shopper pays the lower price, whatever happens to prices later" {
     _ = store.staff.patch("/products/{cheap}", `{"price_cents":900}`)
     expect store.shown_order().int_at("total_cents") == 950
 
-    expect add_user("bo", "shopper").delete("/substitutions/{taken}").status() == 404
-    expect store.shopper.delete("/substitutions/{taken}").status() == 204
+    expect remove_substitution(add_user("bo", "shopper"), taken).status() == 404
+    expect store.decline(taken).status() == 204
     expect store.shown_order().int_at("total_cents") == 800
   })
 }
@@ -765,10 +765,10 @@ test "no more packages of the same size are taken than are missing" {
   with_server(() => {
     store = store_with_missing_item()
     plain = add_steady_product(store.staff, "Plain", "oats")
-    expect store.substitute(plain, 3).status() == 409
+    expect answer(store.substitute(plain, 3)) == "409 too_much"
     expect store.substitute(plain, 2).status() == 201
-    expect store.substitute(plain, 1).status() == 409
-    expect report_missing(store.picker, store.item, 1).status() == 409
+    expect answer(store.substitute(plain, 1)) == "409 too_much"
+    expect answer(report_missing(store.picker, store.item, 1)) == "409 too_much"
     expect store.shown_order().int_at("total_cents") == 1_200
   })
 }
@@ -823,9 +823,9 @@ test "a retry isn't told that a substitute is recorded, once it has been taken o
     keyed = Store { ..copy store, picker: store.picker.with_header("idempotency-key", "k") }
     taken = keyed.substitute(plain).int_at("id")
     expect keyed.substitute(plain).int_at("id") == taken
-    expect store.shopper.delete("/substitutions/{taken}").status() == 204
+    expect store.decline(taken).status() == 204
 
-    expect keyed.substitute(plain).status() == 409
+    expect answer(keyed.substitute(plain)) == "409 already_done"
     expect store.shown_order().int_at("items.0.substitutions.size") == 0
   })
 }
@@ -841,7 +841,7 @@ test "an order keeps its sizes and units, whatever happens to the catalog" {
     _ = store.staff.patch("/products/{Flour.c.id()}", `{"unit":"ml"}`)
     expect store.offered_names() == ["B", "D", "E", "A", "F"]
     expect store.offers().text_at("offers.0.unit") == "g"
-    expect store.substitute(Flour.c.id()).text_at("code") == "not_a_replacement"
+    expect answer(store.substitute(Flour.c.id())) == "409 not_a_replacement"
 
     shown = store.shown_order()
     expect shown.int_at("items.0.size") == 1_000 and shown.text_at("items.0.unit") == "g"
@@ -880,7 +880,7 @@ test "a large package's charge follows the missing count" {
     expect report_missing(store.picker, store.item, 1).status() == 204
     expect store.shown_order().int_at("items.0.substitutions.0.charge_cents") == 399
     expect store.credit_and_total() == (0, 1_197)
-    expect is_too_much(report_missing(store.picker, store.item, 0))
+    expect answer(report_missing(store.picker, store.item, 0)) == "409 too_much"
     expect store.credit_and_total() == (0, 1_197)
   })
 }
@@ -889,9 +889,9 @@ test "two half bags replace a bag, and no package may be spare" {
   with_server(() => {
     store = store_without_flour()
     expect store.substitute(Flour.b.id()).status() == 201
-    expect is_too_much(store.substitute(Flour.a.id()))
+    expect answer(store.substitute(Flour.a.id())) == "409 too_much"
     expect store.substitute(Flour.b.id()).status() == 201
-    expect is_too_much(store.substitute(Flour.b.id()))
+    expect answer(store.substitute(Flour.b.id())) == "409 too_much"
     expect store.credit_and_total() == (0, 760)
   })
 }
@@ -904,8 +904,8 @@ test "three packages cost no more than the one that they replace, and five are t
     expect store.credit_and_total() == (160, 800)
     expect store.shown_order().int_at("total_cents") == 800
 
-    expect store.picker.delete("/substitutions/{taken.int_at("id")}").status() == 204
-    expect is_too_much(store.substitute(Flour.e.id(), 5))
+    expect store.take_out(taken.int_at("id")).status() == 204
+    expect answer(store.substitute(Flour.e.id(), 5)) == "409 too_much"
     expect store.substitute(Flour.e.id(), 4).status() == 201
     expect store.credit_and_total() == (0, 128)
   })
@@ -916,9 +916,9 @@ test "the missing count can be lowered only as far as the substitutes fit" {
     store = store_without_flour(bags: 2)
     taken = List.filled_by(2, _ => store.substitute(Flour.b.id(), 2).int_at("id"))
     expect store.credit_and_total() == (0, 1_520)
-    expect is_too_much(report_missing(store.picker, store.item, 1))
+    expect answer(report_missing(store.picker, store.item, 1)) == "409 too_much"
 
-    expect store.picker.delete("/substitutions/{taken[each(0, 1)]}").status() == 204
+    expect store.take_out(taken[each(0, 1)]).status() == 204
     expect report_missing(store.picker, store.item, 1).status() == 204
     expect store.credit_and_total() == (0, 1_560)
   })
@@ -933,15 +933,15 @@ test "each package's date is checked, and the other refusals come before too_muc
     _ = avoid(store.shopper, ["milk"])
 
     first = store.substitute(b, printed: "2027-03-01").int_at("id")
-    expect store.substitute(b).text_at("code") == "date_needed"
+    expect answer(store.substitute(b)) == "409 date_needed"
     expect store.substitute(b, printed: "2027-03-02").status() == 201
-    expect store.substitute(b).text_at("code") == "date_needed"
-    expect store.substitute(b, printed: "2027-03-03").text_at("code") == "date_not_safe"
-    expect is_too_much(store.substitute(b, printed: "2027-03-02"))
+    expect answer(store.substitute(b)) == "409 date_needed"
+    expect answer(store.substitute(b, printed: "2027-03-03")) == "409 date_not_safe"
+    expect answer(store.substitute(b, printed: "2027-03-02")) == "409 too_much"
 
     move_clock(day)
-    expect store.refusal_to_finish(first) == "expired"
-    expect store.picker.delete("/substitutions/{first}").status() == 204
+    expect store.refusal_to_finish(first) == "409 expired"
+    expect store.take_out(first).status() == 204
     expect store.finish().int_at("total_cents") == 380
     expect report_missing(store.picker, store.item, 0).body == `{"error":"That order is finished."}`
   })
@@ -953,7 +953,7 @@ test "substitutes fit by the sizes that were kept, and not by the catalog's" {
     expect store.substitute(Flour.b.id(), 2).status() == 201
     _ = store.staff.patch("/products/{store.original}", `{"size":2000}`)
     _ = store.staff.patch("/products/{Flour.b.id()}", `{"size":250}`)
-    expect is_too_much(store.substitute(Flour.b.id()))
+    expect answer(store.substitute(Flour.b.id())) == "409 too_much"
 
     shown = store.shown_order()
     expect shown.int_at("items.0.size") == 1_000 and shown.text_at("items.0.unit") == "g"
@@ -991,13 +991,13 @@ test "an offer's quantity can be recorded, and makes the item that much less sho
     (ids, sizes) = (store.offered("product_id"), store.offered("size"))
     for at, quantity in store.offered("quantity") {
       if quantity == 0 {
-        expect is_too_much(store.substitute(ids[at]))
+        expect answer(store.substitute(ids[at])) == "409 too_much"
         continue
       }
 
       taken = store.substitute(ids[at], quantity).int_at("id")
       expect store.offers().int_at("short") == max(short - quantity * sizes[at], 0)
-      expect store.picker.delete("/substitutions/{taken}").status() == 204
+      expect store.take_out(taken).status() == 204
     }
   })
 }
@@ -1011,7 +1011,7 @@ test "when pickers add packages at once that don't fit together, one is told tha
       simulate(only: [], () => tasks.map_index(2, at => { stores[at].substitute(flours[at].id()) }))
 
     winner = if replies[0].status() == 201 { 0 } else { 1 }
-    expect replies[winner].status() == 201 and is_too_much(replies[1 - winner])
+    expect replies[winner].status() == 201 and answer(replies[1 - winner]) == "409 too_much"
     expect store.credit_and_total() == (0, [800, 380][winner])
   })
 }
@@ -1028,8 +1028,8 @@ test "when the missing count is lowered as more is added, one of the two is too 
 
     (lowered, added) = (replies[finder], replies[1 - finder])
     (_, total) = store.credit_and_total()
-    expect (lowered.status() == 204 and is_too_much(added) and total == 800)
-      or (is_too_much(lowered) and added.status() == 201 and total == 1_140)
+    expect (lowered.status() == 204 and answer(added) == "409 too_much" and total == 800)
+      or (answer(lowered) == "409 too_much" and added.status() == 201 and total == 1_140)
   })
 }
 
@@ -1067,7 +1067,7 @@ test "an older database's orders take their sizes and units from the catalog, on
       expect shown.int_at("items.0.substitutions.0.size") == 40
     }
 
-    expect picker.delete("/substitutions/1").text_at("error") == "That order is finished."
+    expect remove_substitution(picker, 1).text_at("error") == "That order is finished."
     expect report_missing(picker, 1, 1).text_at("error") == "That order is finished."
   })
 }
@@ -1200,7 +1200,7 @@ test "an unsuitable package calls for a date check, even if it has too few days 
     c = Granola.c.id()
     if each(true, false) { correct_first_period(store.staff, c, `{"ingredients":null}`) }
     expect store.offered_days() == ["A 20-30", "C 20-30 check"]
-    expect store.substitute(c).text_at("code") == "date_needed"
+    expect answer(store.substitute(c)) == "409 date_needed"
     expect store.substitute(c, printed: "2027-03-21").status() == 201
   })
 }
@@ -1209,15 +1209,15 @@ test "too_soon comes after the refusals about ingredients, and changes nothing" 
   with_server(() => {
     store = store_without_granola(10)
     before = store.shown_order()
-    expect store.pick(:b) == "409 too_soon"
-    expect store.pick(:d, 9) == "409 too_soon"
-    expect store.pick(:c, 9) == "409 date_not_safe"
-    expect store.pick(:a, -1) == "409 date_not_safe"
-    expect store.pick(:c) == "409 date_needed"
-    expect store.pick(:d) == "409 date_needed"
+    expect answer(store.pick(:b)) == "409 too_soon"
+    expect answer(store.pick(:d, 9)) == "409 too_soon"
+    expect answer(store.pick(:c, 9)) == "409 date_not_safe"
+    expect answer(store.pick(:a, -1)) == "409 date_not_safe"
+    expect answer(store.pick(:c)) == "409 date_needed"
+    expect answer(store.pick(:d)) == "409 date_needed"
 
     correct_first_period(store.staff, Granola.b.id(), `{"ingredients":["milk"]}`)
-    expect store.pick(:b) == "409 not_suitable"
+    expect answer(store.pick(:b)) == "409 not_suitable"
     expect before.int_at("items.0.substitutions.size") == 0
     expect store.shown_order().body == before.body
   })
@@ -1226,10 +1226,10 @@ test "too_soon comes after the refusals about ingredients, and changes nothing" 
 test "a date with just the days left is recorded, and too_soon comes before too_much" {
   with_server(() => {
     store = store_without_granola(10)
-    expect store.pick(:a, 9) == "409 too_soon"
-    expect store.pick(:a, 10) == "201"
-    expect store.pick(:a, 9) == "409 too_soon"
-    expect store.pick(:a, 10) == "409 too_much"
+    expect answer(store.pick(:a, 9)) == "409 too_soon"
+    expect answer(store.pick(:a, 10)) == "201"
+    expect answer(store.pick(:a, 9)) == "409 too_soon"
+    expect answer(store.pick(:a, 10)) == "409 too_much"
   })
 }
 
@@ -1238,11 +1238,11 @@ test "days left are counted from the store's day of picking, and not from the or
     store = store_without_granola(10)
     move_clock(20h)  // It's 23:00 in the store, and the next day in UTC.
     expect store.offered_days() == ["A 10-30", "C 20-30 check"]
-    expect store.pick(:a, 10) == "201"
+    expect answer(store.pick(:a, 10)) == "201"
 
     move_clock(1h)
     expect store.offered_days() == ["A 11-31", "C 20-31 check"]
-    expect store.pick(:a, 10) == "409 too_soon"
+    expect answer(store.pick(:a, 10)) == "409 too_soon"
   })
 }
 
@@ -1250,7 +1250,7 @@ test "finishing doesn't count the days left again" {
   with_server(() => {
     (days, granola, dated) = each<(Int, Granola, Int?)>((10, :a, 10), (3, :b, none))
     store = store_without_granola(days)
-    expect store.pick(granola, dated) == "201"
+    expect answer(store.pick(granola, dated)) == "201"
 
     move_clock(day * each(1, days))
     finished = store.finish()
@@ -1261,7 +1261,7 @@ test "finishing doesn't count the days left again" {
 test "a package whose date wasn't read is finished, even if it can't have had the days left" {
   with_server(() => {
     store = store_without_granola(10)
-    expect store.pick(:a) == "201"
+    expect answer(store.pick(:a)) == "201"
     correct_first_period(store.staff, Granola.a.id(), `{"shelf_life_days":3}`)
     expect store.finish().status() == 200
   })
@@ -1277,9 +1277,9 @@ test "a finished order doesn't change" {
     finished = store.finish()
     expect finished.text_at("status") == "finished" and finished.int_at("total_cents") == 550
 
-    expect store.substitute(cheap).status() == 409
-    expect report_missing(store.picker, store.item, 1).status() == 409
-    expect store.shopper.delete("/substitutions/{taken}").status() == 409
+    expect answer(store.substitute(cheap)) == "409 finished"
+    expect answer(report_missing(store.picker, store.item, 1)) == "409"
+    expect answer(store.decline(taken)) == "409"
     expect store.finish().body == finished.body
     expect store.picker.get("/orders?status=open").int_at("items.size") == 0
   })
@@ -1292,7 +1292,7 @@ test "a finished order's items get no offers, whatever its shopper avoids by now
     expect store.finish().status() == 200
     _ = avoid(store.shopper, [each("milk", "peanuts")])
     for reply in [store.offers(), store.substitute(nutty)] {
-      expect reply.status() == 409 and reply.text_at("error") == "That order is finished."
+      expect answer(reply) == "409 finished" and reply.text_at("error") == "That order is finished."
     }
   })
 }
@@ -1302,8 +1302,8 @@ test "an order can't be finished with a substitute that has since been ruled out
     store = store_with_missing_item()
     taken = store.substitute(add_steady_product(store.staff, "Nutty", "peanuts")).int_at("id")
     _ = avoid(store.shopper, ["peanuts"])
-    expect store.finish().text_at("error") == "Take out substitution {taken} first."
-    expect store.picker.delete("/substitutions/{taken}").status() == 204
+    expect store.refusal_to_finish(taken) == "409 no_longer_suitable"
+    expect store.take_out(taken).status() == 204
     expect store.finish().int_at("total_cents") == 400
   })
 }
@@ -1317,7 +1317,7 @@ test "a corrected recipe counts against a package that was picked on its last da
     move_clock(day)
     _ = add_period(store.staff, plain, "2027-01-30", "2027-01-30", "milk")
     expect store.offers().json_at("offers.0.needs_date_check") == "false"
-    expect store.finish().text_at("code") == "no_longer_suitable"
+    expect answer(store.finish()) == "409 no_longer_suitable"
   })
 }
 
@@ -1330,7 +1330,7 @@ test "packages of one product are each checked again for their own day" {
     move_clock(day)
     later = store.substitute(plain).int_at("id")
     _ = add_period(store.staff, plain, "2027-03-02", none, "milk")
-    expect store.finish().text_at("error") == "Take out substitution {later} first."
+    expect store.refusal_to_finish(later) == "409 no_longer_suitable"
   })
 }
 
@@ -1344,9 +1344,8 @@ test "a package whose date was read is checked again, by that date" {
 
     // The old recipe was made for one more day, so its packages are dated through March 13.
     _ = store.staff.patch("/periods/{old_recipe}", `{"made_through":"2027-02-11"}`)
-    expect store.finish().text_at("error") == "Take out substitution {early} first."
-    expect store.shown_order().text_at("status") == "open"
-    _ = store.picker.delete("/substitutions/{early}")
+    expect store.refusal_to_finish(early) == "409 no_longer_suitable"
+    _ = store.take_out(early)
     expect store.finish().text_at("status") == "finished"
   })
 }
@@ -1370,8 +1369,8 @@ test "every substitute is checked again, wherever it is in the order" {
     })
 
     _ = avoid(store.shopper, ["peanuts"])
-    expect Store { ..store, order: order.int_at("id") }.finish().text_at("error")
-      == "Take out substitution {taken[nutty_at]} first."
+    expect Store { ..store, order: order.int_at("id") }.refusal_to_finish(taken[nutty_at])
+      == "409 no_longer_suitable"
   })
 }
 
@@ -1385,8 +1384,8 @@ test "an order can't be finished with a substitute that's past its date" {
     }
 
     move_clock(day)
-    expect store.refusal_to_finish(taken) == "expired"
-    expect store.picker.delete("/substitutions/{taken}").status() == 204
+    expect store.refusal_to_finish(taken) == "409 expired"
+    expect store.take_out(taken).status() == 204
     expect store.finish().int_at("total_cents") == 400  // That's the one package that was found.
   })
 }
@@ -1406,7 +1405,7 @@ test "a substitute is good through its last date, in the store's time zone" {
       expect store.finish().int_at("total_cents") == 800
     } else {
       move_clock(1h)
-      expect store.refusal_to_finish(taken) == "expired"
+      expect store.refusal_to_finish(taken) == "409 expired"
     }
   })
 }
@@ -1419,7 +1418,7 @@ test "a package whose date wasn't read expires by the shelf life that's now reco
 
     move_clock(day * 3)
     correct_first_period(store.staff, fresh, `{"shelf_life_days":2}`)
-    expect store.refusal_to_finish(taken) == "expired"
+    expect store.refusal_to_finish(taken) == "409 expired"
 
     move_clock(day * 4)
     correct_first_period(store.staff, fresh, `{"shelf_life_days":7}`)
@@ -1461,7 +1460,7 @@ test "packages of one product, picked on one day, each expire on their own date"
     older = store.substitute(fresh, printed: "2027-03-01").int_at("id")
 
     move_clock(day)
-    expect store.refusal_to_finish(older) == "expired"
+    expect store.refusal_to_finish(older) == "409 expired"
   })
 }
 
@@ -1471,7 +1470,7 @@ test "an order can't be finished while a substitute is off sale, though its orig
     fresh = add_fresh_product(store.staff, "Fresh")
     taken = store.substitute(fresh).int_at("id")
     set_for_sale(store.staff, fresh, false)
-    expect store.refusal_to_finish(taken) == "not_for_sale"
+    expect store.refusal_to_finish(taken) == "409 not_for_sale"
 
     set_for_sale(store.staff, fresh, true)
     set_for_sale(store.staff, store.original, false)
@@ -1488,9 +1487,9 @@ test "the substitution with the lowest id is named first, whatever is wrong with
     set_for_sale(store.staff, two, false)
 
     move_clock(day)
-    expect store.refusal_to_finish(first) == "expired"
-    expect store.picker.delete("/substitutions/{first}").status() == 204
-    expect store.refusal_to_finish(second) == "not_for_sale"
+    expect store.refusal_to_finish(first) == "409 expired"
+    expect store.take_out(first).status() == 204
+    expect store.refusal_to_finish(second) == "409 not_for_sale"
   })
 }
 
@@ -1502,9 +1501,9 @@ test "a substitute that fails in several ways is unsuitable first, then off sale
     set_for_sale(store.staff, fresh, false)
 
     move_clock(day)
-    expect store.refusal_to_finish(taken) == "not_for_sale"
+    expect store.refusal_to_finish(taken) == "409 not_for_sale"
     correct_first_period(store.staff, fresh, `{"ingredients":["oats","milk"]}`)
-    expect store.refusal_to_finish(taken) == "no_longer_suitable"
+    expect store.refusal_to_finish(taken) == "409 no_longer_suitable"
   })
 }
 
@@ -1532,7 +1531,7 @@ test "a retry of a finish that was refused is checked afresh" {
     taken = store.substitute(fresh).int_at("id")
     keyed = Store { ..copy store, picker: store.picker.with_header("idempotency-key", "k") }
     set_for_sale(store.staff, fresh, false)
-    expect keyed.refusal_to_finish(taken) == "not_for_sale"
+    expect keyed.refusal_to_finish(taken) == "409 not_for_sale"
     set_for_sale(store.staff, fresh, true)
     expect keyed.finish().status() == 200
   })
@@ -1590,7 +1589,7 @@ test "a restriction that's added while the order is open counts for a finish tha
     _ = avoid(store.shopper, [])
     expect store.substitute(add_steady_product(store.staff, "Wheyish", "whey")).status() == 201
     reply = finish_during(store, () => { expect avoid(store.shopper, ["milk"]).status() == 204 })
-    expect reply.status() == 200 or reply.text_at("code") == "no_longer_suitable"
+    expect answer(reply) is "200" | "409 no_longer_suitable"
   })
 }
 
@@ -1605,7 +1604,7 @@ test "a link that's added while the order is open counts for a finish that's und
       expect set_contents(store.staff, whey, ["milk", "soy"]).status() == 200
     })
 
-    expect reply.status() == 200 or reply.text_at("code") == "no_longer_suitable"
+    expect answer(reply) is "200" | "409 no_longer_suitable"
   })
 }
 
@@ -1698,19 +1697,19 @@ test "a declined substitute leaves the bill at once, and holds the order until i
     (printed, as_shown) = each<(Str?, Str)>((none, "null"), ("2027-03-20", `"2027-03-20"`))
     taken = store.substitute(c, printed: printed).int_at("id")
     _ = avoid(store.shopper, ["milk"])
-    expect store.refusal_to_finish(taken) == "no_longer_suitable"
+    expect store.refusal_to_finish(taken) == "409 no_longer_suitable"
 
-    expect store.decline(taken) == 204
+    expect store.decline(taken).status() == 204
     shown = store.shown_order()
     expect shown.json_at("items.0.substitutions") == "[]" and store.credit_and_total() == (0, 0)
     expect shown.json_at("items.0.to_take_out")
       == `[{"id":1,"product_id":2,"name":"C","quantity":1,"printed_date":` + as_shown + "}]"
-    expect store.decline(taken) == 404
-    expect add_user("bo", "shopper").delete("/substitutions/{taken}").status() == 404
-    expect store.refusal_to_finish(taken) == "declined"
+    expect store.decline(taken).status() == 404
+    expect remove_substitution(add_user("bo", "shopper"), taken).status() == 404
+    expect store.refusal_to_finish(taken) == "409 declined"
 
-    expect store.take_out(taken) == 204 and store.to_take_out().is_empty()
-    expect store.take_out(taken) == 404 and store.decline(taken) == 404
+    expect store.take_out(taken).status() == 204 and store.to_take_out().is_empty()
+    expect store.take_out(taken).status() == 404 and store.decline(taken).status() == 404
     expect store.finish().int_at("total_cents") == 0
   })
 }
@@ -1720,18 +1719,17 @@ test "a declined product is barred for that item, and a picker's own undo bars n
     store = store_with_missing_pack()
     (d, e) =
       (add_steady_product(store.staff, "D", "oats"), add_steady_product(store.staff, "E", "oats"))
-    expect store.take_out(store.substitute(d).int_at("id")) == 204
+    expect store.take_out(store.substitute(d).int_at("id")).status() == 204
     expect store.to_take_out().is_empty() and store.offered_names() == ["D", "E"]
 
     declined = store.substitute(d).int_at("id")
-    expect store.decline(declined) == 204
+    expect store.decline(declined).status() == 204
     expect store.offered_names() == ["E"] and store.offers().int_at("short") == 500
-    expect store.substitute(d).text_at("code") == "declined"
+    expect answer(store.substitute(d)) == "409 declined"
     expect store.substitute(e).status() == 201
 
-    expect store.take_out(declined) == 204
-    refused = store.substitute(d)
-    expect refused.status() == 409 and refused.text_at("code") == "declined"
+    expect store.take_out(declined).status() == 204
+    expect answer(store.substitute(d)) == "409 declined"
     expect store.finish().int_at("total_cents") == 400
     expect store.with_next_order(1, 1).offered_names() == ["D", "E"]
   })
@@ -1741,11 +1739,11 @@ test "declined comes next after not_a_replacement" {
   with_server(() => {
     store = store_with_missing_pack()
     nutty = add_steady_product(store.staff, "Nutty", "peanuts")
-    expect store.decline(store.substitute(nutty).int_at("id")) == 204
+    expect store.decline(store.substitute(nutty).int_at("id")).status() == 204
     _ = avoid(store.shopper, ["peanuts"])
-    expect store.substitute(nutty).text_at("code") == "declined"
+    expect answer(store.substitute(nutty)) == "409 declined"
     set_for_sale(store.staff, nutty, false)
-    expect store.substitute(nutty).text_at("code") == "not_a_replacement"
+    expect answer(store.substitute(nutty)) == "409 not_a_replacement"
   })
 }
 
@@ -1761,10 +1759,10 @@ test "a decline leaves the product's other substitutions, and the order's other 
     _ = report_missing(store.picker, second.item, 1)
 
     taken = List.filled_by(2, _ => store.substitute(plain).int_at("id"))
-    expect store.decline(taken[0]) == 204
+    expect store.decline(taken[0]).status() == 204
     expect store.shown_order().json_at("items.1.to_take_out") == "[]"
     expect second.offered_names() == ["Plain"] and second.substitute(plain).status() == 201
-    expect store.take_out(taken[0]) == 204
+    expect store.take_out(taken[0]).status() == 204
     expect store.finish().int_at("total_cents") == 800
   })
 }
@@ -1777,13 +1775,13 @@ test "finishing names the lowest declined id first, even if the item has since b
     })
 
     _ = avoid(store.shopper, ["peanuts"])
-    expect store.decline(taken[2]) == 204 and store.decline(taken[1]) == 204
+    expect store.decline(taken[2]).status() == 204 and store.decline(taken[1]).status() == 204
     expect store.to_take_out() == [taken[1], taken[2]]
-    expect store.refusal_to_finish(taken[1]) == "declined"
+    expect store.refusal_to_finish(taken[1]) == "409 declined"
 
-    expect store.take_out(taken[0]) == 204 and store.take_out(taken[1]) == 204
+    expect store.take_out(taken[0]).status() == 204 and store.take_out(taken[1]).status() == 204
     expect report_missing(store.picker, store.item, 0).status() == 204
-    expect store.refusal_to_finish(taken[2]) == "declined"
+    expect store.refusal_to_finish(taken[2]) == "409 declined"
   })
 }
 
@@ -1795,7 +1793,7 @@ test "a decline that races the finish either stops it or is refused" {
     statuses = simulate(only: [], () => tasks.map_index(2, at => if at == finisher {
       store.finish().status()
     } else {
-      store.decline(taken)
+      store.decline(taken).status()
     }))
 
     (_, total) = store.credit_and_total()
@@ -1810,9 +1808,9 @@ test "a decline that races the picker's undo leaves nothing to take out" {
     taken = store.substitute(add_steady_product(store.staff, "Plain", "oats")).int_at("id")
     picker = each(0, 1)
     statuses = simulate(only: [], () => tasks.map_index(2, at => if at == picker {
-      store.take_out(taken)
+      store.take_out(taken).status()
     } else {
-      store.decline(taken)
+      store.decline(taken).status()
     }))
 
     expect statuses[picker] == 204 and store.to_take_out().is_empty()
@@ -1831,10 +1829,10 @@ test "a declined substitution counts toward its order's limit until it's taken o
       """)
 
     last = store.substitute(one).int_at("id")
-    expect store.decline(last) == 204
-    expect store.substitute(two).text_at("code") == "too_many_substitutions"
+    expect store.decline(last).status() == 204
+    expect answer(store.substitute(two)) == "409 too_many_substitutions"
     expect store.with_next_order(1, 1).substitute(two).status() == 201
-    expect store.take_out(last) == 204 and store.substitute(two).status() == 201
+    expect store.take_out(last).status() == 204 and store.substitute(two).status() == 201
   })
 }
 
@@ -1934,11 +1932,11 @@ test "no statement can finish an order with a declined package, or leave one in 
   with_server(() => {
     store = store_with_missing_item()
     taken = store.substitute(add_steady_product(store.staff, "Plain", "oats")).int_at("id")
-    expect store.decline(taken) == 204
+    expect store.decline(taken).status() == 204
     finish: sql.Statement =
       "update grocery_order set status = 'finished', was_finished_by_amount = true"
     expect is_refused(finish)
-    expect store.take_out(taken) == 204 and not is_refused(finish)
+    expect store.take_out(taken).status() == 204 and not is_refused(finish)
 
     expect is_refused("update decline set is_taken_out = false")
     expect is_refused("insert into decline (id, item_id, product_id, quantity) values (9, 1, 2, 1)")
@@ -1960,7 +1958,7 @@ test "the offers, refusals and bills of a long run agree with a plain model's" {
   set_time_limit(5m)
   with_server(() => {
     seen = trial.run(3, 1_200)
-    for answer in [
+    for kind in [
       "no date check",
       "date check",
       "several ranges",
@@ -2002,7 +2000,7 @@ test "the offers, refusals and bills of a long run agree with a plain model's" {
       "decline confirmed",
       "held by a decline",
     ] {
-      expect seen.has(answer)
+      expect seen.has(kind)
     }
   })
 }
@@ -2145,8 +2143,8 @@ test "a picker can't tell apart two restrictions that rule out the same packages
     )
 
     expect store.offers().json_at("offers.0.needs_date_check") == "true"
-    expect store.substitute(changed).text_at("code") == "date_needed"
-    expect store.substitute(changed, printed: "2027-03-12").text_at("code") == "date_not_safe"
-    expect store.finish().text_at("code") == "no_longer_suitable"
+    expect answer(store.substitute(changed)) == "409 date_needed"
+    expect answer(store.substitute(changed, printed: "2027-03-12")) == "409 date_not_safe"
+    expect answer(store.finish()) == "409 no_longer_suitable"
   })
 }

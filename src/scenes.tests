@@ -12,6 +12,15 @@ pub fn server_keys() -> FakeKeys {
   FakeKeys.with_keys([("DATABASE_URL", "".bytes), ("ADMIN_TOKEN", admin_token.bytes)])
 }
 
+// A reply's status, and its code if it's a refusal that has one, as in "201" or "409 too_much".
+pub fn answer(reply: Reply) -> Text {
+  if reply.status() >= 400 and json.parse(reply.body).at("code").opt_text() is some(code) {
+    return "{reply.status()} {code}"
+  }
+
+  "{reply.status()}"
+}
+
 pub fn with_token(name: Str, token: Str) -> TestClient {
   as_user(name).with_header("authorization", "Bearer {token}")
 }
@@ -212,9 +221,14 @@ pub fn Store.substitute(self, product_id: Int, quantity: Int = 1, printed: Str? 
   @picker.post("/items/{@item}/substitutions", json.encode(choice))
 }
 
-pub fn Store.decline(self, id: Int) -> Int { @shopper.delete("/substitutions/{id}").status() }
+// From a shopper this declines it. From a picker it undoes it, or confirms that it's out.
+pub fn remove_substitution(caller: TestClient, id: Int) -> Reply {
+  caller.delete("/substitutions/{id}")
+}
 
-pub fn Store.take_out(self, id: Int) -> Int { @picker.delete("/substitutions/{id}").status() }
+pub fn Store.decline(self, id: Int) -> Reply { remove_substitution(@shopper, id) }
+
+pub fn Store.take_out(self, id: Int) -> Reply { remove_substitution(@picker, id) }
 
 // The ids that the order's first item lists, as the picker sees it.
 pub fn Store.to_take_out(self) -> List<Int> {
@@ -227,14 +241,6 @@ pub fn Store.to_take_out(self) -> List<Int> {
 
 pub fn Store.shown_order(self) -> Reply { @shopper.get("/orders/{@order}") }
 
-pub fn is_too_much(reply: Reply) -> Bool {
-  reply.status() == 409 and reply.text_at("code") == "too_much"
-}
-
-pub fn rewrites_history(reply: Reply) -> Bool {
-  reply.status() == 409 and reply.body.contains(`"code":"rewrites_history"`)
-}
-
 // The credit and the total of the order's first item.
 pub fn Store.credit_and_total(self) -> (Int, Int) {
   shown = @shown_order()
@@ -243,14 +249,14 @@ pub fn Store.credit_and_total(self) -> (Int, Int) {
 
 pub fn Store.finish(self) -> Reply { @picker.post("/orders/{@order}/finish", "") }
 
-// Expects that finishing is refused for this substitution, and changes nothing. Returns the code.
+// Expects that finishing is refused for this substitution, and changes nothing. Returns its
+// `answer`.
 pub fn Store.refusal_to_finish(self, substitution: Int) -> Text {
   before = @shown_order()
   reply = @finish()
-  expect reply.status() == 409
   expect reply.text_at("error") == "Take out substitution {substitution} first."
   expect before.text_at("status") == "open" and @shown_order().body == before.body
-  reply.text_at("code")
+  answer(reply)
 }
 
 // ## Flour
@@ -321,10 +327,8 @@ pub fn Store.offered_days(self) -> List<Text> {
   })
 }
 
-// Records one package, whose date is counted from the scene's first day. Returns the status, and a
-// refusal's code.
-pub fn Store.pick(self, granola: Granola, dated: Int? = none) -> Text {
+// Records one package, whose date is counted from the scene's first day.
+pub fn Store.pick(self, granola: Granola, dated: Int? = none) -> Reply {
   printed = dated.map(days => "{date(days)}")
-  reply = @substitute(granola.id(), printed: printed)
-  if reply.status() == 201 { "201" } else { "{reply.status()} {reply.text_at("code")}" }
+  @substitute(granola.id(), printed: printed)
 }

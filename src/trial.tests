@@ -5,7 +5,10 @@ import json { Json }
 import random
 import server/scenarios { Reply, TestClient, day, move_clock }
 import ./model { Item, Model, Order, Period, Pick, Product, date }
-import ./scenes { add_ingredient, add_user, avoid, place_order, report_missing, set_for_sale }
+import ./scenes {
+  add_ingredient, add_user, answer, avoid, place_order, remove_substitution, report_missing,
+  set_for_sale,
+}
 
 const names: List<Text> = ["a", "b", "c", "d", "e", "f", "g", "h"]
 const sizes: List<Int> = [40, 250, 400, 500, 500, 600, 900]
@@ -69,7 +72,7 @@ fn Trial.compare(edit self, order: Order) {
   for item in order.items.filter(item => item.missing > 0) {
     reply = @picker.get("/items/{item.id}/offers")
     if order.is_finished {
-      expect reply.status() == 409 and reply.text_at("code") == "finished"
+      expect answer(reply) == "409 finished"
       continue
     }
 
@@ -104,7 +107,7 @@ fn Trial.draw_query(edit self) -> Text {
 // Expects a refusal if an edit erases something and isn't a correction, and returns whether so.
 fn Trial.is_refused(edit self, kind: Str, erases: Bool, query: Str, reply: Reply) -> Bool {
   is_due = erases and query != as_correction
-  expect scenes.rewrites_history(reply) == is_due
+  expect (answer(reply) == "409 rewrites_history") == is_due
   @seen.add("{kind} {if is_due { "refused" } else if erases { "corrected" } else { "allowed" }}")
   is_due
 }
@@ -302,9 +305,9 @@ fn Trial.report(edit self, edit order: Order, which: Int) {
   missing = item.quantity - @rng.below(if item.picks.is_empty() { 3 } else { item.quantity + 1 })
   reply = report_missing(@picker, item.id, missing)
   if order.is_finished {
-    expect reply.status() == 409 and reply.text_at("error") == "That order is finished."
+    expect answer(reply) == "409" and reply.text_at("error") == "That order is finished."
   } else if not Item { ..copy item, missing }.fits() {
-    expect reply.status() == 409 and reply.text_at("code") == "too_much"
+    expect answer(reply) == "409 too_much"
     @seen.add("too few missing")
   } else {
     expect reply.status() == 204
@@ -370,11 +373,11 @@ fn Trial.substitute(edit self, edit order: Order, which: Int) {
   }
 
   if refusal is some(code) {
-    expect reply.status() == 409 and reply.text_at("code") == code
+    expect answer(reply) == "409 {code}"
     @seen.add(code)
     if code == "too_soon" { @seen.add("{kind_of(pick)} too_soon") }
   } else if not item.fits(List.filled(pick.quantity, pick.size)) {
-    expect reply.status() == 409 and reply.text_at("code") == "too_much"
+    expect answer(reply) == "409 too_much"
     @seen.add("too_much")
   } else {
     charge = item.charge(pick.size, pick.price)
@@ -389,7 +392,7 @@ fn Trial.substitute(edit self, edit order: Order, which: Int) {
 fn Trial.take_out(edit self, edit order: Order, which: Int) {
   edit item = order.items[which]
   pick = copy @rng.choice(item.picks + item.unwanted) else return
-  reply = @picker.delete("/substitutions/{pick.id}")
+  reply = remove_substitution(@picker, pick.id)
   expect reply.status() == if order.is_finished { 409 } else { 204 }
   if order.is_finished { return }
   @seen.add(if item.picks.has(pick) { "undone" } else { "decline confirmed" })
@@ -400,7 +403,7 @@ fn Trial.take_out(edit self, edit order: Order, which: Int) {
 fn Trial.decline(edit self, edit order: Order, which: Int) {
   edit item = order.items[which]
   at = @rng.below(item.picks.size)
-  reply = @shoppers[order.shopper].delete("/substitutions/{item.picks[at].id}")
+  reply = remove_substitution(@shoppers[order.shopper], item.picks[at].id)
   expect reply.status() == if order.is_finished { 409 } else { 204 }
   if order.is_finished { return }
   item.barred.add(item.picks[at].product_id)
@@ -428,9 +431,9 @@ fn Trial.upset(edit self, order: Order, pick: Pick) {
 
 fn Trial.heed_refusal(self, edit order: Order, pick: Pick, code: Str) {
   reply = @picker.post("/orders/{order.id}/finish", "")
-  expect reply.status() == 409 and reply.text_at("code") == code
+  expect answer(reply) == "409 {code}"
   expect reply.text_at("error") == "Take out substitution {pick.id} first."
-  expect @picker.delete("/substitutions/{pick.id}").status() == 204
+  expect remove_substitution(@picker, pick.id).status() == 204
   for edit item in order.items {
     item.picks.retain(other => other != pick)
     item.unwanted.retain(other => other != pick)
