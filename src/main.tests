@@ -14,7 +14,7 @@ import ./scenes {
   add_ingredient, add_period, add_product, add_user, admin, avoid, place_order, report_missing,
   add_fresh_product, correct_first_period, set_for_sale, Flour, store_without_flour, answer,
   Granola, store_without_granola, store_with_missing_pack, set_contents, remove_substitution,
-  People, add_people,
+  People, add_people, race,
 }
 import ./trial
 
@@ -306,15 +306,13 @@ test "a period that's added while its product is being ended isn't left open" {
   with_server(() => {
     staff = add_cataloger()
     crunch = add_product(staff, "Crunch")
-    ender = each(0, 1)
-    statuses = tasks.map_index(2, at => if at == ender {
-      staff.patch("/products/{crunch}", `{"last_made_on":"2027-02-20"}`).status()
-    } else {
-      add_period(staff, crunch, "2027-02-10", none, "oats").status()
-    })
+    (ended, added) = race(
+      () => staff.patch("/products/{crunch}", `{"last_made_on":"2027-02-20"}`),
+      () => add_period(staff, crunch, "2027-02-10", none, "oats"),
+    )
 
     ends = test_db.rows("select made_through from production_period").map(row => row[0] else "open")
-    outcome = (statuses[ender], statuses[1 - ender], ends.join(" "))
+    outcome = (ended.status(), added.status(), ends.join(" "))
     expect outcome == (200, 201, "2027-02-20") or outcome == (200, 409, "")
   })
 }
@@ -393,14 +391,15 @@ test "when staff each add a name at once, neither drops the other's" {
   with_server(() => {
     staff = add_cataloger()
     chips = add_ingredient(staff, "chips").int_at("id")
-    names = ["milk", "peanuts"]
-    replies =
-      simulate(only: [], () => tasks.map_index(2, at => set_contents(staff, chips, [names[at]])))
+    (milk, peanuts) = race(
+      () => set_contents(staff, chips, ["milk"]),
+      () => set_contents(staff, chips, ["peanuts"]),
+    )
 
-    winner = if replies[0].status() == 200 { 0 } else { 1 }
-    expect replies[winner].status() == 200 and answer(replies[1 - winner]) == "409 rewrites_history"
-    expect staff.get("/ingredients?search=chips").json_at("items.0.contains")
-      == json.encode([names[winner]])
+    kept = staff.get("/ingredients?search=chips").json_at("items.0.contains")
+    outcome = (answer(milk), answer(peanuts), kept)
+    expect outcome == ("200", "409 rewrites_history", `["milk"]`)
+      or outcome == ("409 rewrites_history", "200", `["peanuts"]`)
   })
 }
 
@@ -482,9 +481,8 @@ test "two lists that are sent at once aren't mixed" {
   with_server(() => {
     _ = add_cataloger()
     ann = add_user("ann", "shopper")
-    lists = [["milk", "oats"], ["peanuts", "whey"]]
-    statuses = simulate(only: [], () => tasks.map_index(2, at => avoid(ann, lists[at]).status()))
-    expect statuses == [204, 204]
+    (one, other) = race(() => avoid(ann, ["milk", "oats"]), () => avoid(ann, ["peanuts", "whey"]))
+    expect one.status() == 204 and other.status() == 204
     kept = ann.get("/restrictions").json_at("avoids")
     expect kept == `["milk","oats"]` or kept == `["peanuts","whey"]`
   })
@@ -788,18 +786,11 @@ test "a package isn't both found after all and replaced" {
   with_server(() => {
     store = store_with_missing_item()
     (plain, kim) = (add_steady_product(store.staff, "Plain", "oats"), add_user("kim", "picker"))
-    finder = each(0, 1)
-    statuses = simulate(only: [], () => tasks.map_index(2, at => if at == finder {
-      report_missing(kim, store.item, 0).status()
-    } else {
-      store.substitute(plain, 2).status()
-    }))
+    (found, replaced) =
+      race(() => report_missing(kim, store.item, 0), () => store.substitute(plain, 2))
 
-    outcome = (
-      statuses[finder],
-      statuses[1 - finder],
-      store.shown_order().int_at("items.0.substitutions.size"),
-    )
+    billed = store.shown_order().int_at("items.0.substitutions.size")
+    outcome = (found.status(), replaced.status(), billed)
     expect outcome == (204, 409, 0) or outcome == (409, 201, 1)
     expect store.shown_order().int_at("total_cents") == 1_200
   })
@@ -1005,31 +996,24 @@ test "an offer's quantity can be recorded, and makes the item that much less sho
 test "when pickers add packages at once that don't fit together, one is told that it's too much" {
   with_server(() => {
     store = store_without_flour()
-    stores = [copy store, Store { ..copy store, picker: add_user("kim", "picker") }]
-    flours = [Flour.a, Flour.b]
-    replies =
-      simulate(only: [], () => tasks.map_index(2, at => { stores[at].substitute(flours[at].id()) }))
+    kims = Store { ..copy store, picker: add_user("kim", "picker") }
+    (whole, half) = race(() => store.substitute(Flour.a.id()), () => kims.substitute(Flour.b.id()))
 
-    winner = if replies[0].status() == 201 { 0 } else { 1 }
-    expect replies[winner].status() == 201 and answer(replies[1 - winner]) == "409 too_much"
-    expect store.credit_and_total() == (0, [800, 380][winner])
+    outcome = (answer(whole), answer(half), store.credit_and_total())
+    expect outcome == ("201", "409 too_much", (0, 800))
+      or outcome == ("409 too_much", "201", (0, 380))
   })
 }
 
 test "when the missing count is lowered as more is added, one of the two is too much" {
   with_server(() => {
     (store, kim) = (store_without_flour(bags: 2), add_user("kim", "picker"))
-    finder = each(0, 1)
-    replies = simulate(only: [], () => tasks.map_index(2, at => if at == finder {
-      report_missing(kim, store.item, 1)
-    } else {
-      store.substitute(Flour.b.id(), 3)
-    }))
+    (lowered, added) =
+      race(() => report_missing(kim, store.item, 1), () => store.substitute(Flour.b.id(), 3))
 
-    (lowered, added) = (replies[finder], replies[1 - finder])
     (_, total) = store.credit_and_total()
-    expect (lowered.status() == 204 and answer(added) == "409 too_much" and total == 800)
-      or (answer(lowered) == "409 too_much" and added.status() == 201 and total == 1_140)
+    outcome = (answer(lowered), answer(added), total)
+    expect outcome == ("204", "409 too_much", 800) or outcome == ("409 too_much", "201", 1_140)
   })
 }
 
@@ -1539,17 +1523,17 @@ test "a retry of a finish that was refused is checked afresh" {
 
 // If the order is still open after `rule_out`, it must stay so. Returns the finish's reply.
 fn finish_during(store: Store, rule_out: fn()) -> Reply {
-  finisher = each(0, 1)
-  replies = simulate(only: [], () => tasks.map_index(2, at => if at == finisher {
-    store.finish()
-  } else {
-    rule_out()
-    store.shown_order()
-  }))
+  (finished, shown) = race(
+    () => store.finish(),
+    () => {
+      rule_out()
+      store.shown_order()
+    },
+  )
 
-  outcome = (replies[finisher].status(), replies[1 - finisher].text_at("status"))
+  outcome = (finished.status(), shown.text_at("status"))
   expect outcome == (200, "finished") or outcome == (409, "open")
-  replies[finisher]
+  finished
 }
 
 // `rule_out` is given the product in the bag.
@@ -1674,14 +1658,9 @@ test "a substitution that races the finish is either on its bill or refused" {
   with_server(() => {
     store = store_with_missing_item()
     plain = add_steady_product(store.staff, "Plain", "oats")
-    finisher = each(0, 1)
-    replies = tasks.map_index(2, at => if at == finisher {
-      store.finish()
-    } else {
-      store.substitute(plain)
-    })
+    (finished, added) = race(() => store.finish(), () => store.substitute(plain))
 
-    (billed, status) = (replies[finisher].int_at("total_cents"), replies[1 - finisher].status())
+    (billed, status) = (finished.int_at("total_cents"), added.status())
     expect (billed, status) == (800, 201) or (billed, status) == (400, 409)
     expect store.shown_order().int_at("total_cents") == billed
   })
@@ -1789,15 +1768,10 @@ test "a decline that races the finish either stops it or is refused" {
   with_server(() => {
     store = store_with_missing_pack()
     taken = store.substitute(add_steady_product(store.staff, "Plain", "oats")).int_at("id")
-    finisher = each(0, 1)
-    statuses = simulate(only: [], () => tasks.map_index(2, at => if at == finisher {
-      store.finish().status()
-    } else {
-      store.decline(taken).status()
-    }))
+    (finished, declined) = race(() => store.finish(), () => store.decline(taken))
 
     (_, total) = store.credit_and_total()
-    outcome = (statuses[finisher], statuses[1 - finisher], total, store.to_take_out().size)
+    outcome = (finished.status(), declined.status(), total, store.to_take_out().size)
     expect outcome == (200, 409, 400, 0) or outcome == (409, 204, 0, 1)
   })
 }
@@ -1806,15 +1780,10 @@ test "a decline that races the picker's undo leaves nothing to take out" {
   with_server(() => {
     store = store_with_missing_pack()
     taken = store.substitute(add_steady_product(store.staff, "Plain", "oats")).int_at("id")
-    picker = each(0, 1)
-    statuses = simulate(only: [], () => tasks.map_index(2, at => if at == picker {
-      store.take_out(taken).status()
-    } else {
-      store.decline(taken).status()
-    }))
+    (undone, declined) = race(() => store.take_out(taken), () => store.decline(taken))
 
-    expect statuses[picker] == 204 and store.to_take_out().is_empty()
-    outcome = (statuses[1 - picker], store.offered_names().size)
+    expect undone.status() == 204 and store.to_take_out().is_empty()
+    outcome = (declined.status(), store.offered_names().size)
     expect outcome == (204, 0) or outcome == (404, 1)
   })
 }

@@ -2,6 +2,7 @@
 // and clock. Each scene begins on 2027-03-01, just after 09:00 UTC.
 import json { Json }
 import keys { FakeKeys }
+import tasks
 import server/scenarios { Reply, TestClient, as_user }
 import ./model { date }
 
@@ -19,6 +20,15 @@ pub fn answer(reply: Reply) -> Text {
   }
 
   "{reply.status()}"
+}
+
+// Has two callers act at once, and returns their replies. The test is run again with each of them
+// starting first, and with their tasks in many orders.
+pub fn race(one: fn() -> Reply, other: fn() -> Reply) -> (Reply, Reply) {
+  one_at = each(0, 1)
+  replies =
+    simulate(only: [], () => tasks.map_index(2, at => if at == one_at { one() } else { other() }))
+  (replies[one_at], replies[1 - one_at])
 }
 
 pub fn with_token(name: Str, token: Str) -> TestClient {
