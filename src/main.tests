@@ -28,6 +28,26 @@ fn with_server(scene: fn()) {
   test_db.run(main, database.Migrations.steps, settings: [store_zone], scene)
 }
 
+// The database begins with rows that no route would add today.
+fn with_stored_rows(rows: Sql, scene: fn()) {
+  test_db.run(main, database.Migrations.steps, settings: [store_zone], inserts: [rows], scene)
+}
+
+// A migration in database.stet, and how many come before it. New ones go at the end, so that never
+// changes.
+table Migration     | steps_before: Int {
+  end_open_periods  | 20
+  add_item_size     | 22
+  add_min_days_left | 29
+}
+
+// The database has these rows, and has run only the migrations before `next`. The server runs the
+// rest as it starts.
+fn with_upgrade(next: Migration, rows: Sql, scene: fn()) {
+  steps = database.Migrations.steps[..next.steps_before]
+  test_db.run(main, steps, settings: [store_zone], inserts: [rows], scene)
+}
+
 // ## Accounts
 
 test "the admin adds accounts, and a stranger can't" {
@@ -183,7 +203,7 @@ test "a name that's already stored with a curly apostrophe can still be used" {
     values ('Loaf', 'baker’s yeast', 1, 'g', 1, true, 30)
     """
 
-  test_db.run(main, database.Migrations.steps, settings: [store_zone], inserts: [old_rows], () => {
+  with_stored_rows(old_rows, () => {
     (staff, typed) = (add_user("cat", "catalog"), "Baker\u{2019}s Yeast")
     expect add_period(staff, 1, "2027-01-01", none, typed).status() == 201
     expect avoid(add_user("ann", "shopper"), [typed]).status() == 204
@@ -203,7 +223,7 @@ test "a name that's already stored with odd spacing can still be used" {
     values ('Vanilla', 'ice  cream', 1, 'g', 1, true, 30)
     """
 
-  test_db.run(main, database.Migrations.steps, settings: [store_zone], inserts: [old_rows], () => {
+  with_stored_rows(old_rows, () => {
     staff = add_user("cat", "catalog")
     expect staff.patch("/products/1", `{"is_for_sale":false}`).text_at("category") == "ice  cream"
     expect add_period(staff, 1, "2027-01-01", none, "tree  nuts").status() == 201
@@ -326,16 +346,10 @@ test "an older database's open periods end on their own product's last day" {
     values (1, '2026-01-01', '2026-12-31', 30), (1, '2027-01-01', null, 30), (2, '2027-01-01', null, 30)
     """
 
-  test_db.run(
-    main,
-    database.Migrations.steps[..20],
-    settings: [store_zone],
-    inserts: [old_rows],
-    () => {
-      rows = test_db.rows("select made_through from production_period order by id")
-      expect rows.map(row => row[0] else "open") == ["2026-12-31", "2027-02-20", "open"]
-    },
-  )
+  with_upgrade(:end_open_periods, old_rows, () => {
+    rows = test_db.rows("select made_through from production_period order by id")
+    expect rows.map(row => row[0] else "open") == ["2026-12-31", "2027-02-20", "open"]
+  })
 }
 
 // ## Corrections
@@ -1034,8 +1048,7 @@ fn with_old_orders(scene: fn()) {
     update grocery_order set status = 'finished' where id = 1
     """
 
-  steps = database.Migrations.steps[..22]
-  test_db.run(main, steps, settings: [store_zone], inserts: [old_rows], scene)
+  with_upgrade(:add_item_size, old_rows, scene)
 }
 
 test "an older database's orders take their sizes and units from the catalog, once" {
@@ -1131,8 +1144,7 @@ test "an open order from before days left has the offers that it had" {
     values (1, 99, 1, 400, 500, 'g', 1)
     """
 
-  steps = database.Migrations.steps[..29]
-  test_db.run(main, steps, settings: [store_zone], inserts: [old_rows], () => {
+  with_upgrade(:add_min_days_left, old_rows, () => {
     (staff, picker) = (add_cataloger(), add_user("pat", "picker"))
     shopper = scenes.with_token("ann", admin().post("/accounts/2/token", "").text_at("token"))
     scenes.add_granolas(staff)
