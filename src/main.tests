@@ -16,7 +16,6 @@ import ./scenes {
   Granola, store_without_granola, store_with_missing_pack, set_contents, remove_substitution,
   People, add_people, race,
 }
-import ./trial
 
 with scenarios
 with Keys, KeyChecks = scenes.server_keys()
@@ -24,7 +23,7 @@ with Keys, KeyChecks = scenes.server_keys()
 // That zone is six hours behind UTC in early March, so a scene begins at 03:00 there.
 const store_zone: Str = "STORE_TIME_ZONE=America/Chicago"
 
-fn with_server(scene: fn()) {
+pub fn with_server(scene: fn()) {
   test_db.run(main, database.Migrations.steps, settings: [store_zone], scene)
 }
 
@@ -1931,64 +1930,6 @@ test "no statement can finish an order by the old charges, or reprice one that w
     expect add_user("pat", "picker").post("/orders/2/finish", "").status() == 200
     expect is_refused("update grocery_order set was_finished_by_amount = false where id = 2")
   })
-}
-
-// ## Against a plain model
-
-test "the offers, refusals and bills of a long run agree with a plain model's" {
-  set_time_limit(5m)
-  with_server(() => {
-    seen = trial.run(3, 1_200)
-    for kind in [
-      "no date check",
-      "date check",
-      "several ranges",
-      "not_a_replacement",
-      "not_suitable",
-      "date_needed",
-      "date_not_safe",
-      "dated too_soon",
-      "undated too_soon",
-      "dearer",
-      "no dearer",
-      "credit",
-      "more packages",
-      "too_much",
-      "too few missing",
-      "none fits",
-      "not short",
-      "dated no_longer_suitable",
-      "undated no_longer_suitable",
-      "dated not_for_sale",
-      "undated not_for_sale",
-      "dated expired",
-      "undated expired",
-      "dated kept overnight",
-      "undated kept overnight",
-      "kept with fewer days left",
-      "later one taken out",
-      "contents allowed",
-      "contents refused",
-      "contents corrected",
-      "recipe allowed",
-      "recipe refused",
-      "recipe corrected",
-      "removal allowed",
-      "removal refused",
-      "removal corrected",
-      "undone",
-      "declined",
-      "decline confirmed",
-      "held by a decline",
-    ] {
-      expect seen.has(kind)
-    }
-  })
-}
-
-test "the offers, refusals and bills of any drawn store agree with a plain model's" (seed: u64) {
-  set_time_limit(5m)
-  with_server(() => { _ = trial.run(seed, 40) })
 }
 
 // ## Who may do what

@@ -2,13 +2,81 @@
 // each. It draws from a seed, because generated records would seldom add up to a product that's
 // offered.
 import json { Json }
+import keys { KeyChecks }
 import random
 import server/scenarios { Reply, TestClient, day, move_clock }
+import ./main { with_server }
 import ./model { Item, Model, Order, Period, Pick, Product, date }
 import ./scenes {
   add_ingredient, add_user, answer, avoid, place_order, remove_substitution, report_missing,
   set_for_sale,
 }
+
+with scenarios
+with Keys, KeyChecks = scenes.server_keys()
+
+test "the offers, refusals and bills of any drawn store agree with a plain model's" (seed: u64) {
+  set_time_limit(5m)
+  with_server(() => { _ = run(seed, 40) })
+}
+
+// Some kinds of answer are rare, and this seed was picked because its run meets them all. Any
+// change to what's drawn gives it another run. If that agrees with the model and only misses a
+// kind, try other seeds, and leave the list whole.
+const seed_that_meets_every_kind: u64 = 3
+
+test "the offers, refusals and bills of a long run agree with a plain model's" {
+  set_time_limit(5m)
+  with_server(() => {
+    seen = run(seed_that_meets_every_kind, 1_200)
+    expect kinds_of_answer.filter(kind => not seen.has(kind)) == []
+  })
+}
+
+const kinds_of_answer: List<Text> = [
+  "no date check",
+  "date check",
+  "several ranges",
+  "not_a_replacement",
+  "not_suitable",
+  "date_needed",
+  "date_not_safe",
+  "dated too_soon",
+  "undated too_soon",
+  "dearer",
+  "no dearer",
+  "credit",
+  "more packages",
+  "too_much",
+  "too few missing",
+  "none fits",
+  "not short",
+  "dated no_longer_suitable",
+  "undated no_longer_suitable",
+  "dated not_for_sale",
+  "undated not_for_sale",
+  "dated expired",
+  "undated expired",
+  "dated kept overnight",
+  "undated kept overnight",
+  "kept with fewer days left",
+  "later one taken out",
+  "contents allowed",
+  "contents refused",
+  "contents corrected",
+  "recipe allowed",
+  "recipe refused",
+  "recipe corrected",
+  "removal allowed",
+  "removal refused",
+  "removal corrected",
+  "undone",
+  "declined",
+  "decline confirmed",
+  "held by a decline",
+]
+
+// ## A run
 
 const names: List<Text> = ["a", "b", "c", "d", "e", "f", "g", "h"]
 const sizes: List<Int> = [40, 250, 400, 500, 500, 600, 900]
@@ -24,7 +92,7 @@ type Trial {
 }
 
 // Returns the kinds of answer that came up, so that a test can tell that it wasn't an idle run.
-pub fn run(seed: u64, steps: Int) -> Set<Text> {
+fn run(seed: u64, steps: Int) -> Set<Text> {
   move_clock(19h)  // It's late evening in the store, so UTC's date is the wrong one.
   staff = add_user("cat", "catalog")
   var trial = Trial {
