@@ -1,5 +1,6 @@
 // These tests run the real server. scenes.tests has their helpers.
 import json
+import keys { KeyChecks }
 import sql
 import tasks
 import unicode
@@ -10,12 +11,13 @@ import server/test_db
 import server/two_worlds
 import ./model { date }
 import ./scenes {
-  Store, add_cataloger, add_changed_product, add_steady_product, store_with_missing_item,
-  add_ingredient, add_period, add_product, add_user, admin, avoid, place_order, report_missing,
-  add_fresh_product, correct_first_period, set_for_sale, Flour, store_without_flour, answer,
-  Granola, store_without_granola, store_with_missing_pack, set_contents, remove_substitution,
-  People, add_people, race,
+  Flour, Granola, People, Store, add_cataloger, add_changed_product, add_fresh_product,
+  add_ingredient, add_people, add_period, add_product, add_steady_product, add_user, admin, answer,
+  avoid, correct_first_period, place_order, race, remove_substitution, report_missing, set_contents,
+  set_for_sale, store_with_missing_item, store_with_missing_pack, store_without_flour,
+  store_without_granola,
 }
+import ./scenes/database_rules { is_refused }
 
 with scenarios
 with Keys, KeyChecks = scenes.server_keys()
@@ -28,13 +30,13 @@ pub fn with_server(scene: fn()) {
 }
 
 // The database begins with rows that no route would add today.
-fn with_stored_rows(rows: Sql, scene: fn()) {
+pub fn with_stored_rows(rows: Sql, scene: fn()) {
   test_db.run(main, database.Migrations.steps, settings: [store_zone], inserts: [rows], scene)
 }
 
 // A migration in database.stet, and how many come before it. New ones go at the end, so that never
 // changes.
-table Migration     | steps_before: Int {
+pub table Migration | steps_before: Int {
   end_open_periods  | 20
   add_item_size     | 22
   add_min_days_left | 29
@@ -42,7 +44,7 @@ table Migration     | steps_before: Int {
 
 // The database has these rows, and has run only the migrations before `next`. The server runs the
 // rest as it starts.
-fn with_upgrade(next: Migration, rows: Sql, scene: fn()) {
+pub fn with_upgrade(next: Migration, rows: Sql, scene: fn()) {
   steps = database.Migrations.steps[..next.steps_before]
   test_db.run(main, steps, settings: [store_zone], inserts: [rows], scene)
 }
@@ -333,21 +335,6 @@ test "a period that's added while its product is being ended isn't left open" {
     ends = test_db.rows("select made_through from production_period").map(row => row[0] else "open")
     outcome = (ended.status(), added.status(), ends.join(" "))
     expect outcome == (200, 201, "2027-02-20") or outcome == (200, 409, "")
-  })
-}
-
-test "an older database's open periods end on their own product's last day" {
-  old_rows: Sql = """
-    insert into product
-      (name, category, size, unit, price_cents, is_for_sale, longest_shelf_life_days, last_made_on)
-    values ('Gone', 'c', 1, 'g', 1, true, 30, '2027-02-20'), ('Going', 'c', 1, 'g', 1, true, 30, null);
-    insert into production_period (product_id, made_from, made_through, shelf_life_days)
-    values (1, '2026-01-01', '2026-12-31', 30), (1, '2027-01-01', null, 30), (2, '2027-01-01', null, 30)
-    """
-
-  with_upgrade(:end_open_periods, old_rows, () => {
-    rows = test_db.rows("select made_through from production_period order by id")
-    expect rows.map(row => row[0] else "open") == ["2026-12-31", "2027-02-20", "open"]
   })
 }
 
@@ -1030,60 +1017,6 @@ test "when the missing count is lowered as more is added, one of the two is too 
   })
 }
 
-// Before sizes were kept, two orders each had 40 g in place of 1,000 g. The first was finished.
-fn with_old_orders(scene: fn()) {
-  old_rows: Sql = """
-    insert into product (name, category, size, unit, price_cents, is_for_sale, longest_shelf_life_days)
-    values ('Flour', 'c', 1000, 'g', 800, true, 30), ('E', 'c', 40, 'g', 790, true, 30);
-    insert into grocery_order (shopper_id, status) values (1, 'open'), (1, 'open');
-    insert into order_item (order_id, product_id, quantity, price_cents, missing)
-    values (1, 1, 1, 800, 1), (2, 1, 1, 800, 1);
-    insert into substitution (item_id, product_id, quantity, price_cents, picked_on)
-    values (1, 2, 1, 790, '2027-02-28'), (2, 2, 1, 790, '2027-02-28');
-    insert into ingredient (name) values ('wheat');
-    insert into production_period (product_id, made_from, shelf_life_days, ingredients)
-    values (2, '2026-01-01', 30, array['wheat']);
-    set constraints all immediate;
-    update grocery_order set status = 'finished' where id = 1
-    """
-
-  with_upgrade(:add_item_size, old_rows, scene)
-}
-
-test "an older database's orders take their sizes and units from the catalog, once" {
-  with_old_orders(() => {
-    (staff, picker) = (add_user("cat", "catalog"), add_user("pat", "picker"))
-    for id in 1..=2 {
-      expect staff.patch("/products/{id}", `{"size":7,"unit":"ml"}`).status() == 200
-    }
-
-    for id in 1..=2 {
-      shown = picker.get("/orders/{id}")
-      expect shown.int_at("items.0.size") == 1_000 and shown.text_at("items.0.unit") == "g"
-      expect shown.int_at("items.0.substitutions.0.size") == 40
-    }
-
-    expect remove_substitution(picker, 1).text_at("error") == "That order is finished."
-    expect report_missing(picker, 1, 1).text_at("error") == "That order is finished."
-  })
-}
-
-test "an older database's finished orders keep their bills, and its open ones go by amount" {
-  with_old_orders(() => {
-    picker = add_user("pat", "picker")
-    for (id, cents) in [(1, 790), (2, 32)] {
-      path = "/orders/{id}"
-      for shown in [picker.get(path), picker.post("{path}/finish", ""), picker.get(path)] {
-        expect shown.int_at("items.0.substitutions.0.charge_cents") == cents
-        expect shown.int_at("items.0.credit_cents") == 0
-        expect shown.int_at("items.0.total_cents") == cents and shown.int_at("total_cents") == cents
-      }
-    }
-
-    expect picker.get("/orders").json_at("items.1") == `{"id":2,"shopper_id":1,"status":"finished"}`
-  })
-}
-
 // ## Days left
 
 test "an order's bill shows the days left that it asked for, or 0" {
@@ -1115,42 +1048,9 @@ test "the days left have to be a whole number from 0 to 365" {
   })
 }
 
-test "an older database's orders ask for no days left, whether they're open or finished" {
-  with_old_orders(() => {
-    picker = add_user("pat", "picker")
-    for id in 1..=2 {
-      expect picker.get("/orders/{id}").int_at("min_days_left") == 0
-    }
-  })
-}
-
 test "an order that asks for no days left is offered every safe date" {
   with_server(() => {
     store = store_without_granola(each(none, some(0)))
-    expect store.offers().int_at("min_days_left") == 0
-    expect store.offered_days() == ["A 0-30", "B 0-3", "C 20-30 check", "D 0-9 check"]
-  })
-}
-
-test "an open order from before days left has the offers that it had" {
-  old_rows: Sql = """
-    insert into account (name, role) values ('ann', 'shopper');
-    insert into product
-      (id, name, category, size, unit, price_cents, is_for_sale, longest_shelf_life_days)
-    values (99, 'Granola', 'granola', 500, 'g', 400, true, 30);
-    insert into grocery_order (shopper_id, status) values (2, 'open');
-    insert into order_item (order_id, product_id, quantity, price_cents, size, unit, missing)
-    values (1, 99, 1, 400, 500, 'g', 1)
-    """
-
-  with_upgrade(:add_min_days_left, old_rows, () => {
-    (staff, picker) = (add_cataloger(), add_user("pat", "picker"))
-    shopper = scenes.with_token("ann", admin().post("/accounts/2/token", "").text_at("token"))
-    scenes.add_granolas(staff)
-    expect avoid(shopper, ["milk"]).status() == 204
-
-    store = Store { staff, shopper, picker, original: 99, order: 1, item: 1 }
-    expect store.shown_order().int_at("min_days_left") == 0
     expect store.offers().int_at("min_days_left") == 0
     expect store.offered_days() == ["A 0-30", "B 0-3", "C 20-30 check", "D 0-9 check"]
   })
@@ -1813,122 +1713,6 @@ test "a declined substitution counts toward its order's limit until it's taken o
     expect answer(store.substitute(two)) == "409 too_many_substitutions"
     expect store.with_next_order(1, 1).substitute(two).status() == 201
     expect store.take_out(last).status() == 204 and store.substitute(two).status() == 201
-  })
-}
-
-test "an older database's orders have nothing to take out" {
-  with_old_orders(() => {
-    picker = add_user("pat", "picker")
-    for id in 1..=2 {
-      expect picker.get("/orders/{id}").json_at("items.0.to_take_out") == "[]"
-    }
-  })
-}
-
-// ## What the database itself refuses
-
-// Whether the database refuses a write that no route sends.
-fn is_refused(write: sql.Statement) -> Bool {
-  with db.Pool = db.new_pool(), db.Db = test_db.of_scene() {
-    db.transaction(tx => tx.execute(write)) catch _ { return true }
-  }
-
-  false
-}
-
-test "no statement can alter a substitute, or what was ordered" {
-  with_server(() => {
-    store = store_with_missing_item()
-    _ = store.substitute(add_steady_product(store.staff, "Plain", "oats"))
-    before = store.shown_order().body
-    expect is_refused("update substitution set product_id = 1")
-    expect is_refused("update substitution set printed_date = '2027-03-02'")
-    expect is_refused("update order_item set price_cents = 401")
-    expect is_refused("update order_item set size = 501")
-    expect is_refused("update order_item set unit = 'ml'")
-    expect is_refused("update order_item set quantity = 4")
-    expect is_refused("update order_item set product_id = 2")
-    expect is_refused("update grocery_order set shopper_id = 1")
-    expect is_refused("update grocery_order set min_days_left = 1")
-    expect not is_refused("update order_item set missing = 2")
-    expect store.shown_order().body == before
-  })
-}
-
-fn insert_packages(quantity: Int, size: Int) -> sql.Statement {
-  """
-    insert into substitution (item_id, product_id, quantity, size, price_cents, picked_on)
-    values (1, 2, {quantity}, {size}, 400, '2027-03-01')
-    """
-}
-
-test "no statement can leave an item with substitutes that don't fit" {
-  with_server(() => {
-    store = store_without_flour(bags: 2)
-    expect store.substitute(Flour.b.id()).status() == 201
-    expect is_refused(insert_packages(8, 1)) and is_refused(insert_packages(2, 1_000))
-    expect is_refused(insert_packages(4, 500))
-    expect not is_refused(insert_packages(3, 500))
-    expect is_refused("update order_item set missing = 1")
-  })
-}
-
-fn insert_dated(days_left: Int) -> sql.Statement {
-  """
-    insert into substitution (item_id, product_id, quantity, size, price_cents, printed_date, picked_on)
-    values (1, 1, 1, 500, 400, date '2027-03-01' + {days_left}::int, '2027-03-01')
-    """
-}
-
-test "no statement can record a date with too few days left" {
-  with_server(() => {
-    store = store_without_granola(10)
-    _ = store.with_next_order(1, 1, 20)
-    expect is_refused(insert_dated(9))
-    expect not is_refused(insert_dated(10))
-  })
-}
-
-test "no statement can reopen a finished order, or change its items" {
-  with_server(() => {
-    store = store_with_missing_item()
-    _ = add_product(store.staff, "Other")
-    before = store.finish().body
-    expect is_refused("update grocery_order set status = 'open'")
-    expect is_refused("delete from order_item")
-    expect is_refused("""
-      insert into substitution (item_id, product_id, quantity, size, price_cents, picked_on)
-      values (1, 2, 1, 500, 400, '2027-03-01')
-      """)
-    expect is_refused("""
-      insert into order_item (order_id, product_id, quantity, size, unit, price_cents)
-      values (1, 2, 1, 500, 'g', 400)
-      """)
-    expect store.shown_order().body == before
-  })
-}
-
-test "no statement can finish an order with a declined package, or leave one in a finished order" {
-  with_server(() => {
-    store = store_with_missing_item()
-    taken = store.substitute(add_steady_product(store.staff, "Plain", "oats")).int_at("id")
-    expect store.decline(taken).status() == 204
-    finish: sql.Statement =
-      "update grocery_order set status = 'finished', was_finished_by_amount = true"
-    expect is_refused(finish)
-    expect store.take_out(taken).status() == 204 and not is_refused(finish)
-
-    expect is_refused("update decline set is_taken_out = false")
-    expect is_refused("insert into decline (id, item_id, product_id, quantity) values (9, 1, 2, 1)")
-  })
-}
-
-test "no statement can finish an order by the old charges, or reprice one that was" {
-  with_old_orders(() => {
-    expect is_refused("update grocery_order set was_finished_by_amount = true where id = 1")
-    expect is_refused("update grocery_order set status = 'finished' where id = 2")
-    expect add_user("pat", "picker").post("/orders/2/finish", "").status() == 200
-    expect is_refused("update grocery_order set was_finished_by_amount = false where id = 2")
   })
 }
 
