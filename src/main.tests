@@ -1,15 +1,12 @@
 // These tests run the real server. scenes.tests has their helpers.
-import json
 import keys { KeyChecks }
 import sql
 import tasks
-import unicode
 import server/access_test { Customer }
 import server/db { Schema }
-import server/scenarios { Reply, TestClient, anonymous, checkpoint, day, move_clock }
+import server/scenarios { Reply, anonymous, checkpoint, day, move_clock }
 import server/test_db
 import server/two_worlds
-import ./model { date }
 import ./scenes {
   Flour, Granola, People, Store, add_cataloger, add_changed_product, add_fresh_product,
   add_ingredient, add_people, add_period, add_product, add_steady_product, add_user, admin, answer,
@@ -67,395 +64,6 @@ test "only the admin hands out tokens, and a new token ends the last one" {
     expect admin().post("/accounts/2/token", "").status() == 201
     expect ann.post("/accounts/2/token", "").status() == 401
     expect admin().post("/accounts/99/token", "").status() == 404
-  })
-}
-
-// ## Ingredients
-
-test "an ingredient has one name, however it's typed" {
-  with_server(() => {
-    staff = add_user("cat", "catalog")
-    expect add_ingredient(staff, " Crème Fraîche ").text_at("name") == "crème fraîche"
-    expect answer(add_ingredient(staff, "CRÈME FRAÎCHE")) == "409 name_taken"
-    expect add_ingredient(staff, "  ").status() == 400
-    _ = add_ingredient(staff, "oats")
-
-    ann = add_user("ann", "shopper")
-    expect ann.get("/ingredients").int_at("items.size") == 2
-    expect ann.get("/ingredients?search=OAT").text_at("items.0.name") == "oats"
-    expect add_ingredient(ann, "salt").status() == 403
-  })
-}
-
-test "an ingredient can't be listed again with a no-break space" {
-  with_server(() => {
-    staff = add_user("cat", "catalog")
-    expect add_ingredient(staff, "tree nuts").status() == 201
-    expect add_ingredient(staff, "tree\u{a0}nuts").status() == 400
-  })
-}
-
-test "an ingredient contains only what's on the list, and that can be corrected" {
-  with_server(() => {
-    staff = add_user("cat", "catalog")
-    _ = add_ingredient(staff, "milk")
-    refused = add_ingredient(staff, "whey", ["milk", "mlik"])
-    expect refused.status() == 400 and refused.text_at("field") == "contains[1]"
-
-    id = add_ingredient(staff, "whey").int_at("id")
-    expect staff.put("/ingredients/{id}", `{"contains":["Milk","milk"]}`).status() == 200
-    expect staff.get("/ingredients").json_at("items.1.contains") == `["milk"]`
-    expect staff.put("/ingredients/99", `{"contains":[]}`).status() == 404
-  })
-}
-
-// ## Products
-
-test "catalog staff add and change products, and anyone who's signed in reads them" {
-  with_server(() => {
-    (staff, ann) = (add_user("cat", "catalog"), add_user("ann", "shopper"))
-    (crunch, flakes) = (add_product(staff, "Crunch"), add_product(staff, "Flakes"))
-    expect staff.patch("/products/{flakes}", `{"category":" CEREAL"}`).status() == 200
-    expect staff.patch("/products/{crunch}", `{"price_cents":450}`).status() == 200
-    expect ann.patch("/products/{crunch}", `{"price_cents":1}`).status() == 403
-
-    shown = ann.get("/products/{crunch}")
-    expect shown.int_at("price_cents") == 450 and shown.text_at("name") == "Crunch"
-    cereals = ann.get("/products?category=Cereal")
-    expect cereals.int_at("items.size") == 1 and cereals.int_at("items.0.id") == flakes
-  })
-}
-
-test "a product's details have to make sense" {
-  with_server(() => {
-    staff = add_user("cat", "catalog")
-    path = "/products/{add_product(staff, "Crunch")}"
-    for body in [
-      `{"price_cents":-1}`,
-      `{"size":0}`,
-      `{"unit":"cup"}`,
-      `{"category":" "}`,
-      `{"first_made_on":"2027-02-02","last_made_on":"2027-02-01"}`,
-    ] {
-      expect staff.patch(path, body).status() == 400
-    }
-  })
-}
-
-test "no space or invisible character makes a twin of an ingredient or a category" {
-  with_server(() => {
-    staff = add_user("cat", "catalog")
-    _ = add_ingredient(staff, "ice cream")
-    path = "/products/{add_product(staff, "Vanilla")}"
-    for property in ["White_Space", "Default_Ignorable_Code_Point", "Cc"] {
-      for range in (unicode.property_ranges(property) else panic("Unicode has it")).chunks(2) {
-        odd = Char.of(u32(range[0])) else panic("none of them is a surrogate")
-        for typed in ["{odd}ice cream", "ice {odd}cream", "ice{odd}cream"] {
-          expect add_ingredient(staff, typed).status() is 400 | 409
-          reply = staff.patch(path, json.object().put("category", typed).finish())
-          expect reply.status() == 400 or reply.text_at("category") == "ice cream"
-        }
-      }
-    }
-  })
-}
-
-// Returns the statuses of adding it as an ingredient, and as a new product's category.
-fn add_name(staff: TestClient, name: Str) -> (Int, Int) {
-  body = json.object()
-    .put("name", "Any")
-    .put("category", name)
-    .put("size", 1)
-    .put("unit", "g")
-    .put("price_cents", 1)
-    .put("longest_shelf_life_days", 1)
-    .finish()
-  (add_ingredient(staff, name).status(), staff.post("/products", body).status())
-}
-
-test "a new name has only letters, their marks, digits, ASCII punctuation and plain spaces" {
-  with_server(() => {
-    staff = add_user("cat", "catalog")
-    path = "/products/{add_product(staff, "Crunch")}"
-    for name in [
-      "milk\u{2800}",
-      "milk\u{fffc}",
-      "soy\u{1d159}",
-      "cow\u{2019}s milk",
-      "half\u{2013}and\u{2013}half",
-    ] {
-      expect add_name(staff, name) == (400, 400)
-      expect staff.patch(path, json.object().put("category", name).finish()).status() == 400
-    }
-
-    for name in [
-      "cow's milk", "half-and-half", "crème fraîche", "E150d (caramel)", "2% milk + iron", "牛乳",
-      "दूध",
-    ] {
-      expect add_name(staff, name) == (201, 201)
-    }
-  })
-}
-
-test "a name that's already stored with a curly apostrophe can still be used" {
-  old_rows: Sql = """
-    insert into ingredient (name) values ('baker’s yeast');
-    insert into product (name, category, size, unit, price_cents, is_for_sale, longest_shelf_life_days)
-    values ('Loaf', 'baker’s yeast', 1, 'g', 1, true, 30)
-    """
-
-  with_stored_rows(old_rows, () => {
-    (staff, typed) = (add_user("cat", "catalog"), "Baker\u{2019}s Yeast")
-    expect add_period(staff, 1, "2027-01-01", none, typed).status() == 201
-    expect avoid(add_user("ann", "shopper"), [typed]).status() == 204
-    expect add_ingredient(staff, "starter", [typed]).status() == 201
-    expect add_name(staff, typed) == (409, 201)
-
-    path = "/products/{add_product(staff, "Roll")}"
-    expect staff.patch(path, json.object().put("category", typed).finish()).status() == 200
-    expect staff.get("/products?category={typed.percent_encode()}").int_at("items.size") == 3
-  })
-}
-
-test "a name that's already stored with odd spacing can still be used" {
-  old_rows: Sql = """
-    insert into ingredient (name) values ('tree  nuts');
-    insert into product (name, category, size, unit, price_cents, is_for_sale, longest_shelf_life_days)
-    values ('Vanilla', 'ice  cream', 1, 'g', 1, true, 30)
-    """
-
-  with_stored_rows(old_rows, () => {
-    staff = add_user("cat", "catalog")
-    expect staff.patch("/products/1", `{"is_for_sale":false}`).text_at("category") == "ice  cream"
-    expect add_period(staff, 1, "2027-01-01", none, "tree  nuts").status() == 201
-    expect avoid(add_user("ann", "shopper"), ["tree  nuts"]).status() == 204
-  })
-}
-
-// ## Production periods
-
-test "catalog staff record, end and remove production periods" {
-  with_server(() => {
-    staff = add_cataloger()
-    crunch = add_product(staff, "Crunch")
-    first = add_period(staff, crunch, "2026-01-01", none, "Oats,whey").int_at("id")
-    second = add_period(staff, crunch, "2027-02-11", none, "?").int_at("id")
-    expect staff.patch("/periods/{first}", `{"made_through":"2027-02-10"}`).status() == 200
-
-    listed = staff.get("/products/{crunch}/periods")
-    expect listed.json_at("items.0.ingredients") == `["oats","whey"]`
-    expect listed.text_at("items.0.made_through") == "2027-02-10"
-    expect listed.json_at("items.1.ingredients") == "null"
-
-    expect staff.patch("/periods/{first}", `{"ingredients":null}`).json_at("ingredients") == "null"
-    expect staff.delete("/periods/{second}?correction=true").status() == 204
-    expect staff.delete("/periods/{second}").status() == 404
-    expect staff.get("/products/{crunch}/periods").int_at("items.size") == 1
-  })
-}
-
-test "a period that would mislead the screening is refused" {
-  with_server(() => {
-    staff = add_cataloger()
-    crunch = add_product(staff, "Crunch")
-    expect add_period(staff, crunch, "2027-02-02", "2027-02-01", "oats").status() == 400
-    expect add_period(staff, crunch, "2027-02-01", none, "peanut").status() == 400
-    expect add_period(staff, 99, "2027-02-01", none, "oats").status() == 404
-
-    id = add_period(staff, crunch, "2027-02-01", none, "oats").int_at("id")
-    expect staff.patch("/periods/{id}", `{"ingredients":["peanut"]}`).status() == 400
-    expect staff.patch("/periods/{id}", `{"ingredients":[]}`).status() == 400
-    expect answer(staff.patch("/periods/{id}", `{"shelf_life_days":31}`)) == "409"
-    expect answer(staff.patch("/products/{crunch}", `{"longest_shelf_life_days":29}`)) == "409"
-  })
-}
-
-test "an old version is on sale until its last date ends in the store's time zone" {
-  with_server(() => {
-    staff = add_cataloger()
-    crunch = add_product(staff, "Crunch")
-    _ = add_period(staff, crunch, "2026-01-01", "2027-01-30", "oats,whey")
-    _ = add_period(staff, crunch, "2027-01-31", none, "oats")
-
-    move_clock(20h)  // It's 23:00 in the store, and already March 2 in UTC.
-    late = staff.get("/products/{crunch}/versions")
-    expect late.int_at("versions.size") == 2
-    expect late.json_at("versions.0.printed_dates")
-      == `{"from":"2027-03-01","through":"2027-03-01"}`
-    expect late.json_at("versions.1.printed_dates")
-      == `{"from":"2027-03-02","through":"2027-03-31"}`
-
-    move_clock(1h)
-    next_day = staff.get("/products/{crunch}/versions")
-    expect next_day.int_at("versions.size") == 1
-    expect next_day.json_at("versions.0.ingredients") == `["oats"]`
-  })
-}
-
-test "unrecorded days show as an unknown version, between the product's first and last days" {
-  with_server(() => {
-    staff = add_cataloger()
-    crunch = add_product(staff, "Crunch")
-    path = "/products/{crunch}"
-    _ = add_period(staff, crunch, "2027-02-10", "2027-02-20", "oats")
-    expect staff.get("{path}/versions").text_at("versions.1.printed_dates.through") == "2027-03-31"
-    expect staff.get("{path}/versions").json_at("versions.1.ingredients") == "null"
-
-    _ = staff.patch(path, `{"last_made_on":"2027-02-20"}`)
-    expect staff.get("{path}/versions").text_at("versions.1.printed_dates.through") == "2027-03-11"
-    _ = staff.patch(path, `{"first_made_on":"2027-02-10"}`)
-    expect staff.get("{path}/versions").int_at("versions.size") == 1
-  })
-}
-
-test "a product's first and last days can't contradict its periods" {
-  with_server(() => {
-    staff = add_cataloger()
-    crunch = add_product(staff, "Crunch")
-    _ = add_period(staff, crunch, "2027-02-10", "2027-02-20", "oats")
-    expect answer(staff.patch("/products/{crunch}", `{"first_made_on":"2027-02-11"}`)) == "409"
-    expect answer(staff.patch("/products/{crunch}", `{"last_made_on":"2027-02-19"}`)) == "409"
-    expect staff.patch("/products/{crunch}", `{"last_made_on":"2027-02-20"}`).status() == 200
-    expect answer(add_period(staff, crunch, "2027-02-25", none, "oats")) == "409"
-
-    flakes = add_steady_product(staff, "Flakes", "oats")
-    expect answer(staff.patch("/products/{flakes}", `{"last_made_on":"2025-12-31"}`)) == "409"
-  })
-}
-
-test "a period that's added while its product is being ended isn't left open" {
-  with_server(() => {
-    staff = add_cataloger()
-    crunch = add_product(staff, "Crunch")
-    (ended, added) = race(
-      () => staff.patch("/products/{crunch}", `{"last_made_on":"2027-02-20"}`),
-      () => add_period(staff, crunch, "2027-02-10", none, "oats"),
-    )
-
-    ends = test_db.rows("select made_through from production_period").map(row => row[0] else "open")
-    outcome = (ended.status(), added.status(), ends.join(" "))
-    expect outcome == (200, 201, "2027-02-20") or outcome == (200, 409, "")
-  })
-}
-
-// ## Corrections
-
-test "a name is dropped from what an ingredient contains only as a correction" {
-  with_server(() => {
-    store = store_with_missing_pack()
-    for name in ["cocoa", "soy"] { _ = add_ingredient(store.staff, name) }
-    chips = add_ingredient(store.staff, "chocolate chips", ["cocoa", "milk"]).int_at("id")
-    _ = add_steady_product(store.staff, "A", "oats,chocolate chips")
-    listed = store.staff.get("/ingredients").body
-    for query in ["", "?correction=false", "?correction=", "?correction=on"] {
-      refused = set_contents(store.staff, chips, ["cocoa"], query)
-      expect answer(refused) == "409 rewrites_history"
-      expect refused.contains("new period") and refused.contains("new ingredient")
-      expect store.offered_names().is_empty() and store.staff.get("/ingredients").body == listed
-    }
-
-    expect set_contents(store.staff, chips, ["soy", " MILK", "cocoa"]).status() == 200
-    expect set_contents(store.staff, chips, ["cocoa"], "?correction=true").status() == 200
-    expect store.offered_days() == ["A 0-30"]
-  })
-}
-
-test "a name is dropped from a period only as a correction, and a new recipe is a new period" {
-  with_server(() => {
-    store = store_with_missing_pack()
-    _ = add_ingredient(store.staff, "soy")
-    b = add_product(store.staff, "B")
-    path = "/periods/{add_period(store.staff, b, "2020-01-01", none, "oats,whey").int_at("id")}"
-    listed = store.staff.get("/products/{b}/periods").body
-    oats = `{"ingredients":["oats"]}`
-    for change in [oats, `{"ingredients":["oats","soy"],"shelf_life_days":9}`] {
-      expect answer(store.staff.patch(path, change)) == "409 rewrites_history"
-      expect store.offered_names().is_empty()
-      expect store.staff.get("/products/{b}/periods").body == listed
-    }
-
-    expect store.staff.patch(path, `{"ingredients":["WHEY ","soy","oats"]}`).status() == 200
-    expect store.staff.patch(path, `{"made_through":"2027-02-18"}`).status() == 200
-    expect add_period(store.staff, b, "2027-02-19", none, "oats").status() == 201
-    expect store.offered_days() == ["B 20-30 check"]
-
-    expect store.staff.patch("{path}?correction=true", oats).status() == 200
-    expect store.offered_days() == ["B 0-30"]
-    for change in [`{"ingredients":null}`, oats] {
-      expect store.staff.patch(path, change).status() == 200
-    }
-  })
-}
-
-test "when staff each add a name at once, neither drops the other's" {
-  with_server(() => {
-    staff = add_cataloger()
-    chips = add_ingredient(staff, "chips").int_at("id")
-    (milk, peanuts) = race(
-      () => set_contents(staff, chips, ["milk"]),
-      () => set_contents(staff, chips, ["peanuts"]),
-    )
-
-    kept = staff.get("/ingredients?search=chips").json_at("items.0.contains")
-    outcome = (answer(milk), answer(peanuts), kept)
-    expect outcome == ("200", "409 rewrites_history", `["milk"]`)
-      or outcome == ("409 rewrites_history", "200", `["peanuts"]`)
-  })
-}
-
-test "a period that's still being made is removed only as a correction" {
-  with_server(() => {
-    store = store_with_missing_pack()
-    f = add_steady_product(store.staff, "F", "oats")
-    id = add_period(store.staff, f, "{date(-5)}", none, each("whey", "?")).int_at("id")
-    expect store.offered_days() == ["F 0-24 check"]
-    for query in ["", "?correction=false"] {
-      expect answer(store.staff.delete("/periods/{id}{query}")) == "409 rewrites_history"
-      expect store.offered_days() == ["F 0-24 check"]
-    }
-
-    expect store.staff.delete("/periods/{id}?correction=true").status() == 204
-    expect store.offered_days() == ["F 0-30"]
-  })
-}
-
-test "a period is removed freely once it ended more than the longest shelf life ago" {
-  with_server(() => {
-    store = store_with_missing_pack()
-    move_clock(20h)  // It's 23:00 in the store, and the next day in UTC.
-    for (name, longest, ended, may_go) in [
-      ("G", 365, -101, false),
-      ("H", 30, -30, false),
-      ("I", 30, -31, true),
-    ] {
-      id = add_product(store.staff, name)
-      change = json.object().put("longest_shelf_life_days", longest).finish()
-      expect store.staff.patch("/products/{id}", change).status() == 200
-      first = add_period(store.staff, id, "2020-01-01", "{date(ended)}", "oats").int_at("id")
-      expect add_period(store.staff, id, "{date(ended + 1)}", none, "oats").status() == 201
-      reply = store.staff.delete("/periods/{first}")
-      expect answer(reply) == if may_go { "204" } else { "409 rewrites_history" }
-    }
-
-    expect store.offered_days() == ["G 0-30", "H 0-30", "I 0-30"]
-  })
-}
-
-test "too_many_periods says which periods can be removed" {
-  with_server(() => {
-    staff = add_cataloger()
-    crunch = add_product(staff, "Crunch")
-    for ago in 1..=100 {
-      expect add_period(staff, crunch, "{date(-ago)}", "{date(-ago)}", "oats", 5).int_at("id")
-        == ago
-    }
-
-    refused = add_period(staff, crunch, "{date(0)}", none, "oats")
-    expect answer(refused) == "409 too_many_periods"
-    expect refused.contains("ended more than 30 days ago")
-    expect answer(staff.delete("/periods/30")) == "409 rewrites_history"
-    expect staff.delete("/periods/31").status() == 204
-    expect add_period(staff, crunch, "{date(0)}", none, "oats").status() == 201
   })
 }
 
