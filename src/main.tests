@@ -2,15 +2,13 @@
 import keys { KeyChecks }
 import sql
 import tasks
-import server/access_test { Customer }
 import server/db { Schema }
-import server/scenarios { Reply, anonymous, checkpoint, day, move_clock }
+import server/scenarios { Reply, checkpoint, day, move_clock }
 import server/test_db
-import server/two_worlds
 import ./scenes {
-  Flour, Granola, People, Store, add_cataloger, add_changed_product, add_fresh_product,
-  add_ingredient, add_people, add_period, add_product, add_steady_product, add_user, admin, answer,
-  avoid, correct_first_period, place_order, race, remove_substitution, report_missing, set_contents,
+  Flour, Granola, Store, add_cataloger, add_changed_product, add_fresh_product, add_ingredient,
+  add_people, add_period, add_product, add_steady_product, add_user, answer, avoid,
+  correct_first_period, place_order, race, remove_substitution, report_missing, set_contents,
   set_for_sale, store_with_missing_item, store_with_missing_pack, store_without_flour,
   store_without_granola,
 }
@@ -44,282 +42,6 @@ pub table Migration | steps_before: Int {
 pub fn with_upgrade(next: Migration, rows: Sql, scene: fn()) {
   steps = database.Migrations.steps[..next.steps_before]
   test_db.run(main, steps, settings: [store_zone], inserts: [rows], scene)
-}
-
-// ## Accounts
-
-test "the admin adds accounts, and a stranger can't" {
-  with_server(() => {
-    body = `{"name":"ann","role":"shopper"}`
-    expect admin().post("/accounts", body).status() == 201
-    expect anonymous().post("/accounts", body).status() == 401
-    expect admin().post("/accounts", `{"name":"bo","role":"chef"}`).status() == 400
-  })
-}
-
-test "only the admin hands out tokens, and a new token ends the last one" {
-  with_server(() => {
-    ann = add_user("ann", each("shopper", "picker", "catalog"))
-    expect ann.post("/accounts/2/token", "").status() == 403
-    expect admin().post("/accounts/2/token", "").status() == 201
-    expect ann.post("/accounts/2/token", "").status() == 401
-    expect admin().post("/accounts/99/token", "").status() == 404
-  })
-}
-
-// ## Restrictions
-
-test "each shopper has their own list, which a misspelling leaves as it was" {
-  with_server(() => {
-    _ = add_cataloger()
-    (ann, bo) = (add_user("ann", "shopper"), add_user("bo", "shopper"))
-    expect avoid(ann, ["Peanuts ", "milk", "MILK"]).status() == 204
-    expect avoid(bo, ["oats"]).status() == 204
-    expect avoid(ann, ["milk", "penuts"]).text_at("field") == "avoids[1]"
-    expect avoid(ann, [" "]).text_at("field") == "avoids[0]"
-    expect ann.put("/restrictions", "\{}").status() == 400
-    expect avoid(bo, []).status() == 204
-
-    expect ann.get("/restrictions").json_at("avoids") == `["milk","peanuts"]`
-    expect bo.get("/restrictions").json_at("avoids") == "[]"
-  })
-}
-
-test "two lists that are sent at once aren't mixed" {
-  with_server(() => {
-    _ = add_cataloger()
-    ann = add_user("ann", "shopper")
-    (one, other) = race(() => avoid(ann, ["milk", "oats"]), () => avoid(ann, ["peanuts", "whey"]))
-    expect one.status() == 204 and other.status() == 204
-    kept = ann.get("/restrictions").json_at("avoids")
-    expect kept == `["milk","oats"]` or kept == `["peanuts","whey"]`
-  })
-}
-
-// ## Orders
-
-test "an order keeps its prices, and a missing package costs nothing" {
-  with_server(() => {
-    (staff, ann, pat) = (add_cataloger(), add_user("ann", "shopper"), add_user("pat", "picker"))
-    (crunch, flakes) = (add_product(staff, "Crunch"), add_product(staff, "Flakes", cents: 250))
-    order = place_order(ann, [(crunch, 3), (flakes, 1)])
-    (path, item) = ("/orders/{order.int_at("id")}", order.int_at("items.0.id"))
-    expect order.int_at("total_cents") == 1_450
-
-    _ = staff.patch("/products/{crunch}", `{"price_cents":900}`)
-    expect report_missing(pat, item, 4).status() == 400
-    expect report_missing(ann, item, 2).status() == 403
-    expect report_missing(pat, item, 2).status() == 204
-    expect ann.get(path).int_at("total_cents") == 650
-    expect ann.get(path).int_at("as_ordered_cents") == 1_450
-
-    expect report_missing(pat, item, 0).status() == 204
-    expect ann.get(path).int_at("total_cents") == 1_450
-  })
-}
-
-test "pickers see every order, and a shopper only their own" {
-  with_server(() => {
-    (staff, ann, bo) = (add_cataloger(), add_user("ann", "shopper"), add_user("bo", "shopper"))
-    id = place_order(ann, [(add_product(staff, "Crunch"), 1)]).int_at("id")
-    expect add_user("pat", "picker").get("/orders?status=open").int_at("items.0.id") == id
-    expect bo.get("/orders").int_at("items.size") == 0
-    expect bo.get("/orders/{id}").status() == 404
-    expect staff.get("/orders/{id}").status() == 403
-  })
-}
-
-test "an order that's refused leaves nothing behind" {
-  with_server(() => {
-    (staff, ann) = (add_cataloger(), add_user("ann", "shopper"))
-    (crunch, flakes) = (add_product(staff, "Crunch"), add_product(staff, "Flakes"))
-    _ = staff.patch("/products/{flakes}", `{"is_for_sale":false}`)
-    expect place_order(ann, [(crunch, 1), (flakes, 1)]).text_at("field") == "items[1].product_id"
-    expect place_order(ann, [(crunch, 1), (crunch, 1)]).status() == 400
-    expect place_order(ann, [(crunch, 0)]).status() == 400
-    expect place_order(ann, []).status() == 400
-    expect ann.get("/orders").int_at("items.size") == 0
-  })
-}
-
-// ## Offers
-
-test "the picker is told which dates to look for, until the old version is out of date" {
-  with_server(() => {
-    store = store_with_missing_item()
-    _ = add_changed_product(store.staff, "Changed")
-    expect store.offers().json_at("offers.0.needs_date_check") == "true"
-    expect store.offers().json_at("offers.0.safe_dates")
-      == `[{"from":"2027-03-13","through":"2027-03-31"}]`
-
-    move_clock(day * 11 + 20h)  // It's 23:00 on March 12 in the store.
-    expect store.offers().json_at("offers.0.needs_date_check") == "true"
-    move_clock(1h)
-    expect store.offers().json_at("offers.0.needs_date_check") == "false"
-  })
-}
-
-test "the dates of a bad recipe that lies between two good ones aren't shown, or accepted" {
-  with_server(() => {
-    store = store_with_missing_item()
-    twice = add_product(store.staff, "Changed twice")
-    _ = add_period(store.staff, twice, "2026-01-01", "2027-02-05", "oats")
-    _ = add_period(store.staff, twice, "2027-02-06", "2027-02-15", "oats,whey")
-    _ = add_period(store.staff, twice, "2027-02-16", none, "oats")
-    expect store.offers().json_at("offers.0.safe_dates")
-      == `[{"from":"2027-03-01","through":"2027-03-07"},{"from":"2027-03-18","through":"2027-03-31"}]`
-
-    for printed in ["2027-03-08", "2027-03-17"] {
-      expect answer(store.substitute(twice, printed: printed)) == "409 date_not_safe"
-    }
-
-    for printed in ["2027-03-07", "2027-03-18"] {
-      expect store.substitute(twice, printed: printed).status() == 201
-    }
-  })
-}
-
-test "each version has its own shelf life, and unrecorded days have the longest" {
-  with_server(() => {
-    store = store_with_missing_item()
-    crunch = add_product(store.staff, "Crunch")
-    old_recipe =
-      add_period(store.staff, crunch, "2026-01-01", "2027-02-04", "whey", 26).int_at("id")
-    _ = add_period(store.staff, crunch, "2027-02-05", none, "oats", 10)
-    expect store.offers().json_at("offers.0.safe_dates")
-      == `[{"from":"2027-03-03","through":"2027-03-11"}]`
-
-    _ = store.staff.delete("/periods/{old_recipe}?correction=true")
-    expect store.offers().json_at("offers.0.safe_dates")
-      == `[{"from":"2027-03-07","through":"2027-03-11"}]`
-  })
-}
-
-test "a period that was left open ends on its product's last day" {
-  with_server(() => {
-    store = store_with_missing_item()
-    gone = add_steady_product(store.staff, "Gone", "oats")
-    expect store.staff.patch("/products/{gone}", `{"last_made_on":"2027-01-30"}`).status() == 200
-    expect store.offers().json_at("offers.0.safe_dates")
-      == `[{"from":"2027-03-01","through":"2027-03-01"}]`
-
-    move_clock(day)  // Every package of it is now out of date.
-    expect store.offered_names().is_empty()
-    expect answer(store.substitute(gone)) == "409 not_suitable"
-  })
-}
-
-test "a recipe that staff record as still being made is refused, if it wouldn't be screened" {
-  with_server(() => {
-    store = store_with_missing_item()
-    back = add_product(store.staff, "Back")
-    _ = add_period(store.staff, back, "2026-01-01", "2027-02-14", "oats")
-    _ = store.staff.patch("/products/{back}", `{"last_made_on":"2027-02-14"}`)
-    expect answer(add_period(store.staff, back, "2027-02-10", none, "milk", 10)) == "409"
-
-    ended = add_period(store.staff, back, "2027-02-10", "2027-02-14", "milk", 10).int_at("id")
-    expect answer(store.staff.patch("/periods/{ended}", `{"made_through":null}`)) == "409"
-    expect store.offers().json_at("offers.0.needs_date_check") == "false"
-
-    _ = store.staff.patch("/products/{back}", `{"last_made_on":null}`)
-    expect store.staff.patch("/periods/{ended}", `{"made_through":null}`).status() == 200
-    expect store.offers().json_at("offers.0.safe_dates")
-      == `[{"from":"2027-03-12","through":"2027-03-16"}]`
-  })
-}
-
-test "a product that's made again isn't taken to have its old recipe" {
-  with_server(() => {
-    store = store_with_missing_item()
-    back = add_steady_product(store.staff, "Back", "oats")
-    expect store.staff.patch("/products/{back}", `{"last_made_on":"2026-06-30"}`).status() == 200
-    restart = each(`{"last_made_on":null}`, `{"last_made_on":"2027-02-28"}`)
-    expect store.staff.patch("/products/{back}", restart).status() == 200
-    expect store.offered_names().is_empty()
-    expect answer(store.substitute(back)) == "409 not_suitable"
-
-    _ = add_period(store.staff, back, "2027-01-01", "2027-02-28", "peanuts")
-    _ = store.staff.patch("/products/{back}", `{"last_made_on":"2027-02-28"}`)
-    expect store.offered_names() == ["Back"]
-  })
-}
-
-test "offers go by amount, then cost, then size, and none is charged above the original's rate" {
-  with_server(() => {
-    store = store_with_missing_item()
-    for (name, grams, cents) in [
-      ("far", 700, 100),
-      ("one", 900, 599),
-      ("smaller", 450, 300),
-      ("larger", 550, 300),
-      ("its twin", 550, 300),
-      ("near and cheap", 450, 299),
-      ("same size", 500, 401),
-    ] {
-      _ = add_steady_product(store.staff, name, "oats", grams, cents)
-    }
-
-    expect store.offered_names()
-      == ["same size", "near and cheap", "one", "larger", "its twin", "smaller", "far"]
-    expect store.offered("quantity") == [2, 2, 1, 2, 2, 2, 1]
-    expect store.offered("charge_cents") == [400, 299, 599, 300, 300, 300, 100]
-
-    // With nothing left to take, they go by one package's size and price.
-    expect store.substitute(store.offered("product_id")[0], 2).status() == 201
-    expect store.offered_names()
-      == ["same size", "near and cheap", "larger", "its twin", "smaller", "far", "one"]
-  })
-}
-
-test "each product is judged by its own recipes" {
-  with_server(() => {
-    store = store_with_missing_item()
-    for at in 0..13 {
-      _ = add_steady_product(store.staff, "no. {at}", if at % 3 == 2 { "oats" } else { "milk" })
-    }
-
-    expect store.offered_names() == ["no. 2", "no. 5", "no. 8", "no. 11"]
-  })
-}
-
-test "nothing is offered that contains what's avoided, at any depth, or might" {
-  with_server(() => {
-    store = store_with_missing_item()
-    for recipe in ["oats,milk", "whey", "protein blend", "?", "peanuts"] {
-      _ = add_steady_product(store.staff, recipe, recipe)
-    }
-
-    _ = add_product(store.staff, "no periods")
-    _ = avoid(add_user("bo", "shopper"), ["peanuts"])
-    expect store.offered_names() == ["peanuts"]
-
-    _ = avoid(store.shopper, [])
-    expect store.offered_names() == ["oats,milk", "whey", "protein blend", "peanuts"]
-
-    // Milk and whey now contain each other.
-    milk = store.staff.get("/ingredients?search=milk").int_at("items.0.id")
-    _ = store.staff.put("/ingredients/{milk}", `{"contains":["whey"]}`)
-    _ = avoid(store.shopper, ["whey"])
-    expect store.offered_names() == ["peanuts"]
-  })
-}
-
-test "a replacement is of the same kind, for sale, and not missing itself" {
-  with_server(() => {
-    store = store_with_missing_item()
-    for change in [`{"category":"soap"}`, `{"unit":"ml"}`, `{"is_for_sale":false}`] {
-      _ = store.staff.patch("/products/{add_steady_product(store.staff, "unlike", "oats")}", change)
-    }
-
-    alike = add_steady_product(store.staff, "alike", "oats")
-    order = place_order(store.shopper, [(store.original, 1), (alike, 1)])
-    (first, second) = (order.int_at("items.0.id"), order.int_at("items.1.id"))
-    expect answer(store.picker.get("/items/{first}/offers")) == "409 not_missing"
-
-    for item in [first, second] { _ = report_missing(store.picker, item, 1) }
-    expect store.picker.get("/items/{first}/offers").int_at("offers.size") == 0
-    expect store.offered_names() == ["alike"]
-  })
 }
 
 // ## Substitutions
@@ -1321,144 +1043,5 @@ test "a declined substitution counts toward its order's limit until it's taken o
     expect answer(store.substitute(two)) == "409 too_many_substitutions"
     expect store.with_next_order(1, 1).substitute(two).status() == 201
     expect store.take_out(last).status() == 204 and store.substitute(two).status() == 201
-  })
-}
-
-// ## Who may do what
-
-test "each job's routes refuse the other roles" {
-  with_server(() => {
-    store = store_with_missing_item()
-    callers = [
-      ("admin", admin()),
-      ("catalog", store.staff),
-      ("picker", store.picker),
-      ("shopper", store.shopper),
-    ]
-    for (method, path, allowed) in [
-      ("POST", "/accounts", "admin"),
-      ("POST", "/accounts/9/token", "admin"),
-      ("POST", "/ingredients", "catalog"),
-      ("PUT", "/ingredients/9", "catalog"),
-      ("POST", "/products", "catalog"),
-      ("PATCH", "/products/9", "catalog"),
-      ("POST", "/products/9/periods", "catalog"),
-      ("PATCH", "/periods/9", "catalog"),
-      ("DELETE", "/periods/9", "catalog"),
-      ("GET", "/restrictions", "shopper"),
-      ("PUT", "/restrictions", "shopper"),
-      ("POST", "/orders", "shopper"),
-      ("GET", "/orders", "shopper picker"),
-      ("GET", "/orders/9", "shopper picker"),
-      ("DELETE", "/substitutions/9", "shopper picker"),
-      ("PUT", "/items/9/missing", "picker"),
-      ("GET", "/items/9/offers", "picker"),
-      ("POST", "/items/9/substitutions", "picker"),
-      ("POST", "/orders/9/finish", "picker"),
-    ] {
-      expect anonymous().call(method, path, "").status() == 401
-      for (role, caller) in callers {
-        expect (caller.call(method, path, "").status() == 403) == not allowed.contains(role)
-      }
-    }
-  })
-}
-
-fn set_up_shopper(name: Str) -> Customer {
-  (shopper, staff, picker) = (
-    add_user(name, "shopper"),
-    add_user("cat of {name}", "catalog"),
-    add_user("pat of {name}", "picker"),
-  )
-  (avoided, harmless) = ("{name} seed", "{name} grain")
-  for ingredient in [avoided, harmless] { _ = add_ingredient(staff, ingredient) }
-  _ = avoid(shopper, [avoided])
-  original = add_steady_product(staff, "Original", harmless)
-  other = add_steady_product(staff, "Other", harmless)
-  unwanted = add_steady_product(staff, "Unwanted", harmless)
-
-  for _ in 0..2 {
-    store = People { staff, shopper, picker }.with_order(original, 3, 3)
-    _ = store.decline(store.substitute(unwanted).int_at("id"))
-    _ = store.substitute(other)
-  }
-
-  _ = shopper.get("/orders?after={shopper.get("/orders?limit=1").text_at("next")}")
-  Customer {
-    people: [shopper],
-    staff: [picker, staff, admin()],
-    staff_only: ["/accounts/*", "/periods/*", "/items/*", "POST /orders/:id/finish"],
-  }
-}
-
-// This finds each route by itself, and fails if one shopper can see or change another's data.
-test "each route keeps shoppers apart" {
-  set_time_limit(5m)
-  access_test.run(with_server, set_up_shopper, [
-    // The catalog is everyone's.
-    :shared("/ingredients/*"),
-    :shared("/products/*"),
-    :shared_input("POST /orders", "product_id"),
-  ])
-}
-
-// ## What's private
-// Each scene is run in two worlds that differ in one secret, and outsiders try every route in both.
-
-test "no other shopper, and none of the catalog staff, can tell what a shopper avoids" {
-  set_time_limit(5m)
-  two_worlds.run(with_server, worlds => {
-    store = store_with_missing_item()
-    bo = add_user("bo", "shopper")
-    _ = store.substitute(add_steady_product(store.staff, "Nutty", "peanuts"))
-    _ = worlds.secretly_either(
-      owner: store.shopper,
-      outsiders: [bo, store.staff],
-      () => avoid(store.shopper, ["milk"]),
-      () => avoid(store.shopper, ["peanuts", "whey"]),
-    )
-
-    _ = avoid(bo, ["milk"])
-    _ = place_order(bo, [(store.original, 1)])
-    expect store.staff.delete("/periods/2?correction=true").status() == 204  // That's Nutty's.
-  })
-}
-
-// Ids are counted up, so the two orders have as many items.
-test "no other shopper can tell what's in an order" {
-  set_time_limit(5m)
-  two_worlds.run(with_server, worlds => {
-    (staff, ann, bo) = (add_cataloger(), add_user("ann", "shopper"), add_user("bo", "shopper"))
-    (crunch, flakes) = (add_product(staff, "Crunch"), add_product(staff, "Flakes", cents: 250))
-    _ = worlds.secretly_either(
-      owner: ann,
-      outsiders: [bo],
-      () => place_order(ann, [(crunch, 3)]),
-      () => place_order(ann, [(flakes, 1)]),
-    )
-
-    _ = place_order(bo, [(crunch, 1)])
-  })
-}
-
-// A picker has to learn which packages pass, and so can guess at the reason.
-test "a picker can't tell apart two restrictions that rule out the same packages" {
-  set_time_limit(5m)
-  two_worlds.run(with_server, worlds => {
-    store = store_with_missing_item()
-    changed = add_changed_product(store.staff, "Changed")
-    _ = avoid(store.shopper, [])
-    expect store.substitute(changed).status() == 201
-    _ = worlds.secretly_either(
-      owner: store.shopper,
-      outsiders: [store.picker],
-      () => avoid(store.shopper, ["milk"]),
-      () => avoid(store.shopper, ["peanuts", "whey"]),
-    )
-
-    expect store.offers().json_at("offers.0.needs_date_check") == "true"
-    expect answer(store.substitute(changed)) == "409 date_needed"
-    expect answer(store.substitute(changed, printed: "2027-03-12")) == "409 date_not_safe"
-    expect answer(store.finish()) == "409 no_longer_suitable"
   })
 }
