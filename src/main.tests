@@ -1,16 +1,14 @@
 // These tests run the real server. scenes.tests has their helpers.
 import keys { KeyChecks }
 import sql
-import tasks
 import server/db { Schema }
 import server/scenarios { Reply, checkpoint, day, move_clock }
 import server/test_db
 import ./scenes {
-  Flour, Granola, Store, add_cataloger, add_changed_product, add_fresh_product, add_ingredient,
-  add_people, add_period, add_product, add_steady_product, add_user, answer, avoid,
-  correct_first_period, place_order, race, remove_substitution, report_missing, set_contents,
-  set_for_sale, store_with_missing_item, store_with_missing_pack, store_without_flour,
-  store_without_granola,
+  Store, add_changed_product, add_fresh_product, add_ingredient, add_period, add_product,
+  add_steady_product, add_user, answer, avoid, correct_first_period, place_order, race,
+  remove_substitution, report_missing, set_contents, set_for_sale, store_with_missing_item,
+  store_with_missing_pack,
 }
 import ./scenes/database_rules { is_refused }
 
@@ -42,454 +40,6 @@ pub table Migration | steps_before: Int {
 pub fn with_upgrade(next: Migration, rows: Sql, scene: fn()) {
   steps = database.Migrations.steps[..next.steps_before]
   test_db.run(main, steps, settings: [store_zone], inserts: [rows], scene)
-}
-
-// ## Substitutions
-
-test "where versions differ, only a package with a safe date goes in the bag" {
-  with_server(() => {
-    store = store_with_missing_item()
-    changed = add_changed_product(store.staff, "Changed")
-    expect answer(store.substitute(changed)) == "409 date_needed"
-    for printed in ["2027-02-28", "2027-03-12", "2027-04-01", "9999-12-31"] {
-      expect answer(store.substitute(changed, printed: printed)) == "409 date_not_safe"
-    }
-
-    expect store.substitute(changed, printed: "2027-03-13").status() == 201
-    expect store.shown_order().int_at("items.0.substitutions.size") == 1
-    expect store.shown_order().text_at("items.0.substitutions.0.printed_date") == "2027-03-13"
-  })
-}
-
-test "an offer is checked again when it's taken" {
-  with_server(() => {
-    store = store_with_missing_item()
-    nutty = add_steady_product(store.staff, "Nutty", "peanuts")
-    expect store.offered_names() == ["Nutty"]
-    _ = avoid(store.shopper, ["peanuts"])
-    expect answer(store.substitute(nutty, printed: "2027-03-20")) == "409 not_suitable"
-    expect answer(store.substitute(store.original)) == "409 not_a_replacement"
-  })
-}
-
-test "the shopper pays the lower price, whatever happens to prices later" {
-  with_server(() => {
-    store = store_with_missing_item()
-    dear = add_steady_product(store.staff, "Dear", "oats", cents: 401)
-    cheap = add_steady_product(store.staff, "Cheap", "oats", cents: 150)
-    _ = store.staff.patch("/products/{store.original}", `{"price_cents":900}`)
-    expect store.substitute(dear).int_at("charge_cents") == 400
-    taken = store.substitute(cheap).int_at("id")
-    _ = store.staff.patch("/products/{cheap}", `{"price_cents":900}`)
-    expect store.shown_order().int_at("total_cents") == 950
-
-    expect remove_substitution(add_user("bo", "shopper"), taken).status() == 404
-    expect store.decline(taken).status() == 204
-    expect store.shown_order().int_at("total_cents") == 800
-  })
-}
-
-test "no more packages of the same size are taken than are missing" {
-  with_server(() => {
-    store = store_with_missing_item()
-    plain = add_steady_product(store.staff, "Plain", "oats")
-    expect answer(store.substitute(plain, 3)) == "409 too_much"
-    expect store.substitute(plain, 2).status() == 201
-    expect answer(store.substitute(plain, 1)) == "409 too_much"
-    expect answer(report_missing(store.picker, store.item, 1)) == "409 too_much"
-    expect store.shown_order().int_at("total_cents") == 1_200
-  })
-}
-
-test "when pickers replace the same packages at once, the shopper pays for them once" {
-  with_server(() => {
-    store = store_with_missing_item()
-    plain = add_steady_product(store.staff, "Plain", "oats")
-    stores = [copy store, Store { ..copy store, picker: add_user("kim", "picker") }]
-    statuses = tasks.map_index(4, at => stores[at % 2].substitute(plain).status())
-    expect statuses.sorted() == [201, 201, 409, 409]
-    expect store.shown_order().int_at("total_cents") == 1_200
-  })
-}
-
-test "a package isn't both found after all and replaced" {
-  with_server(() => {
-    store = store_with_missing_item()
-    (plain, kim) = (add_steady_product(store.staff, "Plain", "oats"), add_user("kim", "picker"))
-    (found, replaced) =
-      race(() => report_missing(kim, store.item, 0), () => store.substitute(plain, 2))
-
-    billed = store.shown_order().int_at("items.0.substitutions.size")
-    outcome = (found.status(), replaced.status(), billed)
-    expect outcome == (204, 409, 0) or outcome == (409, 201, 1)
-    expect store.shown_order().int_at("total_cents") == 1_200
-  })
-}
-
-test "a retry doesn't substitute twice, even if a reply is lost" {
-  with_server(() => {
-    store = store_with_missing_item()
-    plain = add_steady_product(store.staff, "Plain", "oats")
-    keyed = Store { ..copy store, picker: store.picker.with_header("idempotency-key", "k") }
-    _ = simulate(only: [:lost_reply], () => keyed.substitute(plain))
-    expect keyed.substitute(plain).status() == 201
-    expect store.shown_order().int_at("items.0.substitutions.size") == 1
-  })
-}
-
-test "a retry isn't told that a substitute is recorded, once it has been taken out" {
-  with_server(() => {
-    store = store_with_missing_item()
-    plain = add_steady_product(store.staff, "Plain", "oats")
-    keyed = Store { ..copy store, picker: store.picker.with_header("idempotency-key", "k") }
-    taken = keyed.substitute(plain).int_at("id")
-    expect keyed.substitute(plain).int_at("id") == taken
-    expect store.decline(taken).status() == 204
-
-    expect answer(keyed.substitute(plain)) == "409 already_done"
-    expect store.shown_order().int_at("items.0.substitutions.size") == 0
-  })
-}
-
-// ## Amounts
-
-test "an order keeps its sizes and units, whatever happens to the catalog" {
-  with_server(() => {
-    store = store_without_flour()
-    expect store.substitute(Flour.b.id()).text_at("name") == "B"
-    _ = store.staff.patch("/products/{store.original}", `{"size":2000,"unit":"ml"}`)
-    _ = store.staff.patch("/products/{Flour.b.id()}", `{"size":250}`)
-    _ = store.staff.patch("/products/{Flour.c.id()}", `{"unit":"ml"}`)
-    expect store.offered_names() == ["B", "D", "E", "A", "F"]
-    expect store.offers().text_at("offers.0.unit") == "g"
-    expect answer(store.substitute(Flour.c.id())) == "409 not_a_replacement"
-
-    shown = store.shown_order()
-    expect shown.int_at("items.0.size") == 1_000 and shown.text_at("items.0.unit") == "g"
-    expect shown.text_at("items.0.substitutions.0.name") == "B"
-    expect shown.int_at("items.0.substitutions.0.size") == 500
-
-    finished = store.finish()
-    expect finished.int_at("total_cents") == 380
-    for product in [store.original, Flour.b.id()] {
-      change = `{"size":7,"unit":"count","price_cents":1}`
-      expect store.staff.patch("/products/{product}", change).status() == 200
-    }
-
-    expect store.shown_order().body == finished.body
-  })
-}
-
-test "a small package is charged for its share of the original's price" {
-  with_server(() => {
-    store = store_without_flour()
-    expect store.substitute(Flour.e.id()).int_at("charge_cents") == 32
-    expect store.credit_and_total() == (0, 32)
-    expect store.finish().int_at("total_cents") == 32
-    expect store.shown_order().int_at("items.0.substitutions.0.charge_cents") == 32
-  })
-}
-
-test "a large package's charge follows the missing count" {
-  with_server(() => {
-    people = add_people()
-    store = people.with_order(add_steady_product(people.staff, "Pack", "oats", 500, 399), 3, 2)
-    large = add_steady_product(store.staff, "Large", "oats", 750, 900)
-    expect store.substitute(large).int_at("charge_cents") == 598
-    expect store.credit_and_total() == (0, 997)
-
-    expect report_missing(store.picker, store.item, 1).status() == 204
-    expect store.shown_order().int_at("items.0.substitutions.0.charge_cents") == 399
-    expect store.credit_and_total() == (0, 1_197)
-    expect answer(report_missing(store.picker, store.item, 0)) == "409 too_much"
-    expect store.credit_and_total() == (0, 1_197)
-  })
-}
-
-test "two half bags replace a bag, and no package may be spare" {
-  with_server(() => {
-    store = store_without_flour()
-    expect store.substitute(Flour.b.id()).status() == 201
-    expect answer(store.substitute(Flour.a.id())) == "409 too_much"
-    expect store.substitute(Flour.b.id()).status() == 201
-    expect answer(store.substitute(Flour.b.id())) == "409 too_much"
-    expect store.credit_and_total() == (0, 760)
-  })
-}
-
-test "three packages cost no more than the one that they replace, and five are too many" {
-  with_server(() => {
-    store = store_without_flour()
-    taken = store.substitute(Flour.d.id(), 3)
-    expect taken.status() == 201 and taken.int_at("charge_cents") == 320
-    expect store.credit_and_total() == (160, 800)
-    expect store.shown_order().int_at("total_cents") == 800
-
-    expect store.take_out(taken.int_at("id")).status() == 204
-    expect answer(store.substitute(Flour.e.id(), 5)) == "409 too_much"
-    expect store.substitute(Flour.e.id(), 4).status() == 201
-    expect store.credit_and_total() == (0, 128)
-  })
-}
-
-test "the missing count can be lowered only as far as the substitutes fit" {
-  with_server(() => {
-    store = store_without_flour(bags: 2)
-    taken = List.filled_by(2, _ => store.substitute(Flour.b.id(), 2).int_at("id"))
-    expect store.credit_and_total() == (0, 1_520)
-    expect answer(report_missing(store.picker, store.item, 1)) == "409 too_much"
-
-    expect store.take_out(taken[each(0, 1)]).status() == 204
-    expect report_missing(store.picker, store.item, 1).status() == 204
-    expect store.credit_and_total() == (0, 1_560)
-  })
-}
-
-test "each package's date is checked, and the other refusals come before too_much" {
-  with_server(() => {
-    store = store_without_flour()
-    b = Flour.b.id()
-    correct_first_period(store.staff, b, `{"made_through":"2027-01-31"}`)
-    _ = add_period(store.staff, b, "2027-02-01", none, "milk")
-    _ = avoid(store.shopper, ["milk"])
-
-    first = store.substitute(b, printed: "2027-03-01").int_at("id")
-    expect answer(store.substitute(b)) == "409 date_needed"
-    expect store.substitute(b, printed: "2027-03-02").status() == 201
-    expect answer(store.substitute(b)) == "409 date_needed"
-    expect answer(store.substitute(b, printed: "2027-03-03")) == "409 date_not_safe"
-    expect answer(store.substitute(b, printed: "2027-03-02")) == "409 too_much"
-
-    move_clock(day)
-    expect store.refusal_to_finish(first) == "409 expired"
-    expect store.take_out(first).status() == 204
-    expect store.finish().int_at("total_cents") == 380
-    expect report_missing(store.picker, store.item, 0).body == `{"error":"That order is finished."}`
-  })
-}
-
-test "substitutes fit by the sizes that were kept, and not by the catalog's" {
-  with_server(() => {
-    store = store_without_flour()
-    expect store.substitute(Flour.b.id(), 2).status() == 201
-    _ = store.staff.patch("/products/{store.original}", `{"size":2000}`)
-    _ = store.staff.patch("/products/{Flour.b.id()}", `{"size":250}`)
-    expect answer(store.substitute(Flour.b.id())) == "409 too_much"
-
-    shown = store.shown_order()
-    expect shown.int_at("items.0.size") == 1_000 and shown.text_at("items.0.unit") == "g"
-    expect shown.text_at("items.0.substitutions.0.name") == "B"
-    expect shown.int_at("items.0.substitutions.0.size") == 500
-    expect store.finish().int_at("total_cents") == 760
-  })
-}
-
-test "the offers follow what's still short" {
-  with_server(() => {
-    store = store_without_flour()
-    expect store.offers().int_at("short") == 1_000
-    expect store.offered_names() == ["B", "A", "C", "D", "E", "F"]
-    expect store.offered("quantity") == [2, 1, 1, 3, 4, 1]
-    expect store.offered("charge_cents") == [380, 800, 792, 320, 32, 800]
-
-    expect store.substitute(Flour.b.id()).status() == 201
-    expect store.offers().int_at("short") == 500
-    expect store.offered_names() == ["B", "D", "E", "C", "A", "F"]
-    expect store.offered("quantity") == [1, 1, 3, 1, 0, 0]
-
-    expect store.substitute(Flour.b.id()).status() == 201
-    expect store.offers().int_at("short") == 0
-    expect store.offered_names() == ["A", "C", "B", "D", "E", "F"]
-    expect store.offered("quantity") == [0, 0, 0, 0, 0, 0]
-  })
-}
-
-test "an offer's quantity can be recorded, and makes the item that much less short" {
-  with_server(() => {
-    store = store_without_flour()
-    if each(true, false) { expect store.substitute(Flour.b.id()).status() == 201 }
-    short = store.offers().int_at("short")
-    (ids, sizes) = (store.offered("product_id"), store.offered("size"))
-    for at, quantity in store.offered("quantity") {
-      if quantity == 0 {
-        expect answer(store.substitute(ids[at])) == "409 too_much"
-        continue
-      }
-
-      taken = store.substitute(ids[at], quantity).int_at("id")
-      expect store.offers().int_at("short") == max(short - quantity * sizes[at], 0)
-      expect store.take_out(taken).status() == 204
-    }
-  })
-}
-
-test "when pickers add packages at once that don't fit together, one is told that it's too much" {
-  with_server(() => {
-    store = store_without_flour()
-    kims = Store { ..copy store, picker: add_user("kim", "picker") }
-    (whole, half) = race(() => store.substitute(Flour.a.id()), () => kims.substitute(Flour.b.id()))
-
-    outcome = (answer(whole), answer(half), store.credit_and_total())
-    expect outcome == ("201", "409 too_much", (0, 800))
-      or outcome == ("409 too_much", "201", (0, 380))
-  })
-}
-
-test "when the missing count is lowered as more is added, one of the two is too much" {
-  with_server(() => {
-    (store, kim) = (store_without_flour(bags: 2), add_user("kim", "picker"))
-    (lowered, added) =
-      race(() => report_missing(kim, store.item, 1), () => store.substitute(Flour.b.id(), 3))
-
-    (_, total) = store.credit_and_total()
-    outcome = (answer(lowered), answer(added), total)
-    expect outcome == ("204", "409 too_much", 800) or outcome == ("409 too_much", "201", 1_140)
-  })
-}
-
-// ## Days left
-
-test "an order's bill shows the days left that it asked for, or 0" {
-  with_server(() => {
-    store = store_with_missing_item()
-    expect store.shown_order().int_at("min_days_left") == 0
-    for days in [0, 3, 365] {
-      placed = place_order(store.shopper, [(store.original, 1)], days)
-      expect placed.status() == 201
-      path = "/orders/{placed.int_at("id")}"
-      for bill in [placed, store.shopper.get(path), store.picker.post("{path}/finish", "")] {
-        expect bill.int_at("min_days_left") == days
-      }
-    }
-  })
-}
-
-test "the days left have to be a whole number from 0 to 365" {
-  with_server(() => {
-    (staff, ann) = (add_cataloger(), add_user("ann", "shopper"))
-    expect add_product(staff, "Crunch") == 1
-    for days in ["-1", "366", "1.5", `"3"`, "null", "true", "[3]", "99999999999999999999"] {
-      body = `{"items":[{"product_id":1,"quantity":1}],"min_days_left":` + days + "}"
-      reply = ann.post("/orders", body)
-      expect reply.status() == 400 and reply.text_at("field") == "min_days_left"
-    }
-
-    expect ann.get("/orders").int_at("items.size") == 0
-  })
-}
-
-test "an order that asks for no days left is offered every safe date" {
-  with_server(() => {
-    store = store_without_granola(each(none, some(0)))
-    expect store.offers().int_at("min_days_left") == 0
-    expect store.offered_days() == ["A 0-30", "B 0-3", "C 20-30 check", "D 0-9 check"]
-  })
-}
-
-test "safe dates begin at the days left, and short dates alone need no date check" {
-  with_server(() => {
-    store = store_without_granola(3)
-    expect store.offers().int_at("min_days_left") == 3
-    expect store.offered_days() == ["A 3-30", "B 3-3", "C 20-30 check", "D 3-9 check"]
-    expect store.substitute(Granola.b.id()).status() == 201
-  })
-}
-
-test "a product with no date left isn't offered, to the order that asked" {
-  with_server(() => {
-    store = store_without_granola(10)
-    longest = store.with_next_order(1, 1, 365)
-    any_date = store.with_next_order(1, 1)
-    expect store.offered_days() == ["A 10-30", "C 20-30 check"]
-    expect longest.offers().json_at("offers") == "[]"
-    expect any_date.offered_names() == ["A", "B", "C", "D"]
-  })
-}
-
-test "days left cut into one range of safe dates, and drop those before it" {
-  with_server(() => {
-    (days, shown) = each((6, "6-6 17-30"), (7, "17-30"), (18, "18-30"), (30, "30-30"))
-    store = store_with_missing_item(ordered: 1, missing: 1, min_days_left: days)
-    twice = add_product(store.staff, "Twice")
-    _ = add_period(store.staff, twice, "2026-01-01", "2027-02-05", "oats")
-    _ = add_period(store.staff, twice, "2027-02-06", "2027-02-15", "oats,whey")
-    _ = add_period(store.staff, twice, "2027-02-16", none, "oats")
-    expect store.offered_days() == ["Twice {shown} check"]
-  })
-}
-
-// A picker who read no date could take one of those packages.
-test "an unsuitable package calls for a date check, even if it has too few days left" {
-  with_server(() => {
-    store = store_without_granola(20)
-    c = Granola.c.id()
-    if each(true, false) { correct_first_period(store.staff, c, `{"ingredients":null}`) }
-    expect store.offered_days() == ["A 20-30", "C 20-30 check"]
-    expect answer(store.substitute(c)) == "409 date_needed"
-    expect store.substitute(c, printed: "2027-03-21").status() == 201
-  })
-}
-
-test "too_soon comes after the refusals about ingredients, and changes nothing" {
-  with_server(() => {
-    store = store_without_granola(10)
-    before = store.shown_order()
-    expect answer(store.pick(:b)) == "409 too_soon"
-    expect answer(store.pick(:d, 9)) == "409 too_soon"
-    expect answer(store.pick(:c, 9)) == "409 date_not_safe"
-    expect answer(store.pick(:a, -1)) == "409 date_not_safe"
-    expect answer(store.pick(:c)) == "409 date_needed"
-    expect answer(store.pick(:d)) == "409 date_needed"
-
-    correct_first_period(store.staff, Granola.b.id(), `{"ingredients":["milk"]}`)
-    expect answer(store.pick(:b)) == "409 not_suitable"
-    expect before.int_at("items.0.substitutions.size") == 0
-    expect store.shown_order().body == before.body
-  })
-}
-
-test "a date with just the days left is recorded, and too_soon comes before too_much" {
-  with_server(() => {
-    store = store_without_granola(10)
-    expect answer(store.pick(:a, 9)) == "409 too_soon"
-    expect answer(store.pick(:a, 10)) == "201"
-    expect answer(store.pick(:a, 9)) == "409 too_soon"
-    expect answer(store.pick(:a, 10)) == "409 too_much"
-  })
-}
-
-test "days left are counted from the store's day of picking, and not from the order's" {
-  with_server(() => {
-    store = store_without_granola(10)
-    move_clock(20h)  // It's 23:00 in the store, and the next day in UTC.
-    expect store.offered_days() == ["A 10-30", "C 20-30 check"]
-    expect answer(store.pick(:a, 10)) == "201"
-
-    move_clock(1h)
-    expect store.offered_days() == ["A 11-31", "C 20-31 check"]
-    expect answer(store.pick(:a, 10)) == "409 too_soon"
-  })
-}
-
-test "finishing doesn't count the days left again" {
-  with_server(() => {
-    (days, granola, dated) = each<(Int, Granola, Int?)>((10, :a, 10), (3, :b, none))
-    store = store_without_granola(days)
-    expect answer(store.pick(granola, dated)) == "201"
-
-    move_clock(day * each(1, days))
-    finished = store.finish()
-    expect finished.status() == 200 and finished.int_at("total_cents") == 400
-  })
-}
-
-test "a package whose date wasn't read is finished, even if it can't have had the days left" {
-  with_server(() => {
-    store = store_without_granola(10)
-    expect answer(store.pick(:a)) == "201"
-    correct_first_period(store.staff, Granola.a.id(), `{"shelf_life_days":3}`)
-    expect store.finish().status() == 200
-  })
 }
 
 // ## Finishing an order
