@@ -49,6 +49,19 @@ test "an ingredient contains only what's on the list, and that can be corrected"
   })
 }
 
+test "a search takes % and _ as they're written, and ignores case and outer spaces" {
+  with_server(() => {
+    staff = add_user("cat", "catalog")
+    for name in ["oats", "milk", "2% milk + iron"] { _ = add_ingredient(staff, name) }
+    for word in ["%", " 2% MILK"] {
+      found = staff.get("/ingredients?search={word.percent_encode()}")
+      expect found.int_at("items.size") == 1 and found.text_at("items.0.name") == "2% milk + iron"
+    }
+
+    expect staff.get("/ingredients?search=_").int_at("items.size") == 0
+  })
+}
+
 // ## Products
 
 test "catalog staff add and change products, and anyone who's signed in reads them" {
@@ -81,6 +94,8 @@ test "a product's details have to make sense" {
     }
   })
 }
+
+// ## Names
 
 test "no space or invisible character makes a twin of an ingredient or a category" {
   with_server(() => {
@@ -169,5 +184,27 @@ test "a name that's already stored with odd spacing can still be used" {
     expect staff.patch("/products/1", `{"is_for_sale":false}`).text_at("category") == "ice  cream"
     expect add_period(staff, 1, "2027-01-01", none, "tree  nuts").status() == 201
     expect avoid(add_user("ann", "shopper"), ["tree  nuts"]).status() == 204
+  })
+}
+
+test "a new name's digits are decimal ones, of any script" {
+  with_server(() => {
+    staff = add_user("cat", "catalog")
+    expect add_name(staff, "vitamin b\u{661}\u{662}") == (201, 201)
+    for name in ["½ fat", "vitamin b²"] { expect add_name(staff, name) == (400, 400) }
+  })
+}
+
+test "an oddly spelled category is stored only for as long as some product has it" {
+  old_rows: Sql = """
+    insert into product (name, category, size, unit, price_cents, is_for_sale, longest_shelf_life_days)
+    values ('Loaf', 'baker’s', 1, 'g', 1, true, 30)
+    """
+
+  with_stored_rows(old_rows, () => {
+    staff = add_user("cat", "catalog")
+    expect staff.patch("/products/1", `{"category":"bread"}`).status() == 200
+    expect staff.patch("/products/1", `{"category":"baker’s"}`).status() == 400
+    expect add_name(staff, "baker’s") == (400, 400)
   })
 }

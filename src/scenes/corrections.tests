@@ -91,6 +91,29 @@ test "a period that's still being made is removed only as a correction" {
   })
 }
 
+test "only the word true allows dropping a name, even one that another ingredient contains" {
+  with_server(() => {
+    staff = add_cataloger()
+    id = add_period(staff, add_product(staff, "F"), "2020-01-01", none, "oats,milk,whey")
+      .int_at("id")
+    for query in ["", "?correction=TRUE", "?correction=1"] {
+      expect answer(staff.patch("/periods/{id}{query}", `{"ingredients":["oats","whey"]}`))
+        == "409 rewrites_history"
+    }
+  })
+}
+
+test "a period that hasn't begun is removed only as a correction, and is then not found" {
+  with_server(() => {
+    staff = add_cataloger()
+    f = add_steady_product(staff, "F", "oats,milk,whey")
+    path = "/periods/{add_period(staff, f, "{date(5)}", none, "oats").int_at("id")}"
+    expect answer(staff.delete(path)) == "409 rewrites_history"
+    expect staff.delete("{path}?correction=true").status() == 204
+    expect staff.delete(path).status() == 404
+  })
+}
+
 test "a period is removed freely once it ended more than the longest shelf life ago" {
   with_server(() => {
     store = store_with_missing_pack()

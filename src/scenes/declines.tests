@@ -108,6 +108,30 @@ test "finishing names the lowest declined id first, even if the item has since b
   })
 }
 
+test "an order shows its products' current names, in to_take_out and once it's finished" {
+  with_server(() => {
+    store = store_with_missing_pack()
+    (a, b) =
+      (add_steady_product(store.staff, "A", "oats"), add_steady_product(store.staff, "B", "oats"))
+    declined = store.substitute(a).int_at("id")
+    expect store.decline(declined).status() == 204
+    expect store.substitute(b).status() == 201
+    expect store.staff.patch("/products/{a}", `{"name":"New A"}`).status() == 200
+    expect store.shown_order().text_at("items.0.to_take_out.0.name") == "New A"
+
+    expect store.take_out(declined).status() == 204
+    finished = store.finish()
+    expect finished.status() == 200 and finished.int_at("total_cents") == 400
+
+    expect store.staff.patch("/products/{b}", `{"name":"New B"}`).status() == 200
+    expect store.staff.patch("/products/{store.original}", `{"name":"New O"}`).status() == 200
+    shown = store.shown_order()
+    expect shown.text_at("items.0.name") == "New O"
+    expect shown.text_at("items.0.substitutions.0.name") == "New B"
+    expect shown.int_at("total_cents") == 400
+  })
+}
+
 test "a decline that races the finish either stops it or is refused" {
   with_server(() => {
     store = store_with_missing_pack()

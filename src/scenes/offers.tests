@@ -4,7 +4,7 @@ import server/scenarios { day, move_clock }
 import ../main { with_server }
 import ../scenes {
   add_changed_product, add_period, add_product, add_steady_product, add_user, answer, avoid,
-  place_order, report_missing, store_with_missing_item,
+  place_order, report_missing, store_with_missing_item, store_with_missing_pack,
 }
 
 with scenarios
@@ -185,5 +185,21 @@ test "a replacement is of the same kind, for sale, and not missing itself" {
     for item in [first, second] { _ = report_missing(store.picker, item, 1) }
     expect store.picker.get("/items/{first}/offers").int_at("offers.size") == 0
     expect store.offered_names() == ["alike"]
+  })
+}
+
+test "a replacement has the category that the ordered product has now" {
+  with_server(() => {
+    store = store_with_missing_pack()
+    (c, d) =
+      (add_steady_product(store.staff, "C", "oats"), add_steady_product(store.staff, "D", "oats"))
+    to_cereal = `{"category":"cereal"}`
+    expect store.staff.patch("/products/{d}", to_cereal).status() == 200
+    expect store.offered_names() == ["C"]
+
+    expect store.staff.patch("/products/{store.original}", to_cereal).status() == 200
+    expect store.offered_names() == ["D"]
+    expect answer(store.substitute(c)) == "409 not_a_replacement"
+    expect store.substitute(d).status() == 201
   })
 }

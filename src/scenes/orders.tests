@@ -2,7 +2,10 @@
 import keys { KeyChecks }
 import server/scenarios
 import ../main { with_server }
-import ../scenes { add_cataloger, add_product, add_user, avoid, place_order, race, report_missing }
+import ../scenes {
+  People, add_cataloger, add_people, add_product, add_user, answer, avoid, place_order, race,
+  report_missing,
+}
 
 with scenarios
 with Keys, KeyChecks = scenes.server_keys()
@@ -79,5 +82,20 @@ test "an order that's refused leaves nothing behind" {
     expect place_order(ann, [(crunch, 0)]).status() == 400
     expect place_order(ann, []).status() == 400
     expect ann.get("/orders").int_at("items.size") == 0
+  })
+}
+
+test "each shopper may have 100 open orders, and a finished one doesn't count" {
+  with_server(() => {
+    People { staff, shopper, picker } = add_people()
+    items = [(add_product(staff, "Crunch"), 1)]
+    ids = List.filled_by(100, _ => place_order(shopper, items).int_at("id"))
+    expect answer(place_order(shopper, items)) == "409 too_many_orders"
+    expect place_order(add_user("bo", "shopper"), items).status() == 201
+
+    expect picker.post("/orders/{ids[0]}/finish", "").status() == 200
+    expect place_order(shopper, items).status() == 201
+    finished = shopper.get("/orders?status=finished")
+    expect finished.int_at("items.size") == 1 and finished.int_at("items.0.id") == ids[0]
   })
 }

@@ -115,3 +115,22 @@ test "a retry isn't told that a substitute is recorded, once it has been taken o
     expect store.shown_order().int_at("items.0.substitutions.size") == 0
   })
 }
+
+test "a retry gets its first reply, though the charge has changed since" {
+  with_server(() => {
+    store = store_with_missing_item(ordered: 2, missing: 2)
+    large = add_steady_product(store.staff, "E", "oats", grams: 750, cents: 900)
+    keyed = Store { ..copy store, picker: store.picker.with_header("idempotency-key", "k") }
+    first = keyed.substitute(large)
+    expect first.status() == 201 and first.int_at("charge_cents") == 600
+
+    expect report_missing(store.picker, store.item, 1).status() == 204
+    again = keyed.substitute(large)
+    expect again.status() == 201 and again.body == first.body
+
+    shown = store.shown_order()
+    expect shown.int_at("items.0.substitutions.size") == 1
+    expect shown.int_at("items.0.substitutions.0.charge_cents") == 400
+    expect shown.int_at("total_cents") == 800
+  })
+}
