@@ -13,6 +13,7 @@ import ./access { Role }
 import ./accounts
 import ./calendar
 import ./database
+import ./finishing
 import ./ingredients
 import ./offers
 import ./orders
@@ -26,9 +27,9 @@ claim never uses access.substitutions_for_picker except [substitutions.save]
 claim never uses substitutions.save except [substitutions.substitute]
 
 // Nor can one finish an order without the last check.
-claim never uses access.orders_to_pick except [substitutions.mark_finished]
+claim never uses access.orders_to_pick except [finishing.mark_finished]
 claim never uses access.own_orders except [orders.place_order]
-claim never uses substitutions.mark_finished except [substitutions.finish]
+claim never uses finishing.mark_finished except [finishing.finish]
 
 // Nor can one take a substitute off the bill without telling the picker.
 claim never uses access.remove_substitution except [substitutions.take_out]
@@ -48,6 +49,7 @@ fn add_routes(edit router: http.Router<Text>) {
   orders.add_routes(edit router)
   offers.add_routes(edit router)
   substitutions.add_routes(edit router)
+  finishing.add_routes(edit router)
   router.health("/healthz", () => true)
 }
 
