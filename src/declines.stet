@@ -1,12 +1,56 @@
-// The substitutions that a shopper has declined. Each is off the bill, but its packages are in the
-// bag until a picker confirms that they're out. Its row is kept after that, to bar its product.
+// Taking a substitution off the bill. A picker who undoes one takes its packages out of the bag
+// themselves. One that a shopper declines is in the bag until a picker confirms that it's out, and
+// its row is kept after that, to bar its product.
 import error
 import json { Json }
 import sql { Row }
 import time { Date }
 import server/db { Tx }
+import server/http
 import server/row_ids { Id }
+import server/verbs { Verbs }
 import ./access { Declines, OrderParty, Picker, Products, Shopper }
+
+pub fn add_routes(edit router: http.Router<Text>) {
+  router.change("DELETE /substitutions/:id", take_out)
+}
+
+// The shopper may decline a substitution. The picker may undo one, or confirm that a declined one
+// is out of the bag.
+fn take_out(party: OrderParty, edit tx: Tx, id: Int) {
+  // A shopper takes nothing off the bill without the picker being told.
+  claim before access.remove_substitution(_, removed) {
+    party.who() is :picker(_) or record(id: removed) returned _
+  }
+
+  match party.who() {
+    :shopper(shopper) => record(shopper, edit tx, id)
+    :picker(picker) => if confirm(picker, edit tx, id) { return }
+  }
+
+  tx.must_change(access.remove_substitution(party, id))
+}
+
+data NewDecline is Row {
+  id: Int,
+  item_id: Int,
+  product_id: Int,
+  quantity: Int,
+  printed_date: Date?,
+}
+
+// Fails with 404 unless that's one of the shopper's substitutions.
+fn record(shopper: Shopper, edit tx: Tx, id: Int) {
+  declined = error.found(tx.find<NewDecline>(access.substitutions(shopper.party()), id))
+  tx.insert(access.own_declines(shopper), declined)
+}
+
+// Returns false unless that was declined, and was still to be taken out.
+fn confirm(picker: Picker, edit tx: Tx, id: Int) -> Bool {
+  tx.execute_and_count(access.mark_taken_out(picker, id)) > 0
+}
+
+// ## Reading
 
 // `id` is the one that the substitution had.
 pub data DeclineView {
@@ -37,23 +81,4 @@ pub fn to_take_out(party: OrderParty, edit tx: Tx, order_id: Int) -> List<Declin
 pub fn barred_products(picker: Picker, edit tx: Tx, item_id: Int) -> Set<Int> {
   rows = access.declines(picker.party())
   Set.of(tx.all<Int>("select distinct product_id from {rows} where item_id = {item_id}"))
-}
-
-data NewDecline is Row {
-  id: Int,
-  item_id: Int,
-  product_id: Int,
-  quantity: Int,
-  printed_date: Date?,
-}
-
-// Fails with 404 unless that's one of the shopper's substitutions.
-pub fn record(shopper: Shopper, edit tx: Tx, id: Int) {
-  declined = error.found(tx.find<NewDecline>(access.substitutions(shopper.party()), id))
-  tx.insert(access.own_declines(shopper), declined)
-}
-
-// Returns false unless that was declined, and was still to be taken out.
-pub fn confirm(picker: Picker, edit tx: Tx, id: Int) -> Bool {
-  tx.execute_and_count(access.mark_taken_out(picker, id)) > 0
 }

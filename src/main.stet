@@ -13,6 +13,7 @@ import ./access { Role }
 import ./accounts
 import ./calendar
 import ./database
+import ./declines
 import ./finishing
 import ./ingredients
 import ./offers
@@ -32,7 +33,7 @@ claim never uses access.own_orders except [orders.place_order]
 claim never uses finishing.mark_finished except [finishing.finish]
 
 // Nor can one take a substitute off the bill without telling the picker.
-claim never uses access.remove_substitution except [substitutions.take_out]
+claim never uses access.remove_substitution except [declines.take_out]
 
 // Nor can a picker's route read a shopper's restrictions, except for an order that's open.
 claim never uses access.restrictions_of except [restrictions.ruled_out]
@@ -49,6 +50,7 @@ fn add_routes(edit router: http.Router<Text>) {
   orders.add_routes(edit router)
   offers.add_routes(edit router)
   substitutions.add_routes(edit router)
+  declines.add_routes(edit router)
   finishing.add_routes(edit router)
   router.health("/healthz", () => true)
 }

@@ -6,7 +6,7 @@ import server/db { Tx }
 import server/http { Created }
 import server/row
 import server/verbs { Verbs }
-import ./access { OrderParty, Picker }
+import ./access { Picker }
 import ./amounts { Batch }
 import ./billing { Amount, Cents, Quantity }
 import ./calendar
@@ -19,7 +19,6 @@ import ./screening { Clearance, may_use, might_be_in_date }
 
 pub fn add_routes(edit router: http.Router<Text>) {
   router.change("POST /items/:id/substitutions", substitute)
-  router.change("DELETE /substitutions/:id", take_out)
 }
 
 // Finishing an order screens them all in one request.
@@ -244,20 +243,4 @@ spec fn is_too_soon(product: Product, missing: MissingItem, day: Date, printed: 
         picked_on + missing.min_days_left,
       )
   }
-}
-
-// The shopper may decline a substitution. The picker may undo one, or confirm that a declined one
-// is out of the bag.
-fn take_out(party: OrderParty, edit tx: Tx, id: Int) {
-  // A shopper takes nothing off the bill without the picker being told.
-  claim before access.remove_substitution(_, removed) {
-    party.who() is :picker(_) or declines.record(id: removed) returned _
-  }
-
-  match party.who() {
-    :shopper(shopper) => declines.record(shopper, edit tx, id)
-    :picker(picker) => if declines.confirm(picker, edit tx, id) { return }
-  }
-
-  tx.must_change(access.remove_substitution(party, id))
 }
