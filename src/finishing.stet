@@ -64,7 +64,7 @@ fn Standing.objection(self, printed: Date?, today: Date) -> Objection? {
   day = printed.map(date => date.day_number())
   if not clearance.accepts(day) { return :no_longer_suitable }
   if not @is_for_sale { return :not_for_sale }
-  if clearance.has_expired(day, today.day_number()) { return :expired }
+  if clearance.expires_before(day, today.day_number()) { return :expired }
   none
 }
 

@@ -159,16 +159,17 @@ pub fn Clearance.lasting_through(self, day: Int) -> Clearance? {
   Clearance { needs_date_check: @needs_date_check, safe_dates }
 }
 
-// Whether a package that this accepted is known to be past its date by `by_day`.
-pub fn Clearance.has_expired(self, printed: DayNumber?, by_day: Int) -> Bool {
+// Whether a package that this accepted is known to have a date before `limit`. If its date
+// wasn't read, it could have any of the safe ones.
+pub fn Clearance.expires_before(self, printed: DayNumber?, limit: Int) -> Bool {
   claim if printed is none {
     result == every day: Int {
-      if covers(@safe_dates, day) { day < by_day }
+      if covers(@safe_dates, day) { day < limit }
     }
   }
 
   prove every span in @safe_dates { covers(@safe_dates, span.last) }
-  if printed is some(day) { day < by_day } else { @safe_dates.all(span => span.last < by_day) }
+  if printed is some(day) { day < limit } else { @safe_dates.all(span => span.last < limit) }
 }
 
 // ## The harm, from the side of a package that's really on the shelf
@@ -231,8 +232,8 @@ pub proof fn a_package_in_date_is_never_called_expired(
   require history.periods.has(period), is_during(period, made)
   require made <= picked_on <= today <= printed, printed == made + period.shelf_life
   claim if screen(history, avoided, picked_on) is some(clearance) {
-    not clearance.has_expired(printed, today)
-      and if clearance.accepts(none) { not clearance.has_expired(none, today) }
+    not clearance.expires_before(printed, today)
+      and if clearance.accepts(none) { not clearance.expires_before(none, today) }
   }
 
   prove period_sells(period, picked_on, printed)
@@ -254,6 +255,6 @@ pub proof fn asking_for_no_days_changes_nothing(
   }
 
   claim if screen(history, avoided, today) is some(clearance) and clearance.accepts(printed) {
-    not clearance.has_expired(printed, today)
+    not clearance.expires_before(printed, today)
   }
 }

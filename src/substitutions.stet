@@ -197,7 +197,7 @@ fn refusal(screened: Clearance?, printed: Date?, needed_through: Int) -> Refusal
     return if day is none { :date_needed } else { :date_not_safe }
   }
 
-  if clearance.has_expired(day, needed_through) { return :too_soon }
+  if clearance.expires_before(day, needed_through) { return :too_soon }
   none
 }
 
