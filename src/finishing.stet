@@ -7,11 +7,12 @@ import server/verbs { Verbs }
 import ./access { Picker }
 import ./calendar
 import ./declines
-import ./orders { Order, OrderView, Status, Substitution }
+import ./orders { Order, OrderView, Status }
 import ./periods
 import ./products
 import ./restrictions
 import ./screening { Clearance, may_use, might_be_in_date }
+import ./substitutions { Substitution }
 
 pub fn add_routes(edit router: http.Router<Text>) {
   router.change("POST /orders/:id/finish", finish)
@@ -76,7 +77,7 @@ fn screen_again(picker: Picker, edit tx: Tx, order: Order) -> (Int, Objection)? 
   // always deserved, by the first substitution that deserves one.
   claim if succeeds {
     any restrictions.ruled_out(_, _, screened) returned avoided {
-      screened == order and any orders.substitutions_in(_, _, asked) returned bag {
+      screened == order and any substitutions.in_order(_, _, asked) returned bag {
         asked == order and any calendar.today returned today {
           if result is some((id, reason)) {
             any at in 0..bag.size {
@@ -93,7 +94,7 @@ fn screen_again(picker: Picker, edit tx: Tx, order: Order) -> (Int, Objection)? 
   }
 
   avoided = restrictions.ruled_out(picker, edit tx, order)
-  bag = orders.substitutions_in(picker.party(), edit tx, order)
+  bag = substitutions.in_order(picker.party(), edit tx, order)
   today = calendar.today()
 
   // A product's recipes can run to megabytes, so it's screened once for each day that it was

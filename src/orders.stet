@@ -2,18 +2,18 @@
 import error
 import json { Json }
 import sql { Row }
-import time { Date }
 import server/db { Page, Tx }
 import server/http { Created }
 import server/owned
 import server/row
 import server/row_ids { Id }
 import server/verbs { Verbs }
-import ./access { OrderParty, Picker, Products, Shopper, Substitutions }
+import ./access { OrderParty, Picker, Products, Shopper }
 import ./amounts { Batch, Gap }
 import ./billing { Amount, Cents, Line, Missing, Quantity, Substitute, Terms }
 import ./declines { Decline, DeclineView }
 import ./products { Product, Unit }
+import ./substitutions { Substitution, SubstitutionView }
 
 pub fn add_routes(edit router: http.Router<Text>) {
   router.change("POST /orders", place_order)
@@ -74,22 +74,6 @@ pub fn Item.terms(self, order: Order) -> Terms {
   }
 }
 
-// `size` and `price_cents` are the substitute's own when it was picked, and it may be charged less.
-// `name` is read from its product.
-pub data Substitution {
-  id: Id<Substitutions>,
-  item_id: Int,
-  product_id: Id<Products>,
-  name: Text,
-  size: Amount,
-  quantity: Quantity,
-  price_cents: Cents,
-  printed_date: Date?,
-  picked_on: Date,
-}
-
-pub Substitution is Row
-
 // ## Reading
 
 pub fn find_order(party: OrderParty, edit tx: Tx, id: Int) -> Order {
@@ -106,42 +90,6 @@ fn list_orders(party: OrderParty, filter: Filter, paging: owned.Wanted<100>) -> 
   var rows = access.orders(party)
   if filter.status is some(status) { rows = rows.where("status = {status}") }
   db.page<Order>(rows, "id", paging.page())
-}
-
-// Its `Id` keeps a retry from being sent this again once it has been taken out.
-pub data SubstitutionView {
-  id: Id<Substitutions>,
-  product_id: Id<Products>,
-  name: Text,
-  size: Int,
-  quantity: Int,
-  printed_date: Date?,
-  charge_cents: Int,
-}
-
-pub SubstitutionView is Json { writes_null = true }
-
-pub fn Substitution.view(self, terms: Terms) -> SubstitutionView {
-  claim is_listed(result, self, terms)
-
-  SubstitutionView {
-    id: @id,
-    product_id: @product_id,
-    name: @name,
-    size: @size,
-    quantity: @quantity,
-    printed_date: @printed_date,
-    charge_cents: terms.charge(@size, @price_cents),
-  }
-}
-
-pub fn substitutions_in(party: OrderParty, edit tx: Tx, order: Order) -> List<Substitution> {
-  tx.all<Substitution>("""
-    select substitution.*, product.name
-    from {access.substitutions(party)} join {access.items(party)} on order_item.id = substitution.item_id
-      join {access.products()} on product.id = substitution.product_id
-    where order_item.order_id = {order.id} order by substitution.id
-    """)
 }
 
 pub fn find_gap(party: OrderParty, edit tx: Tx, item: Item) -> Gap {
@@ -202,7 +150,7 @@ pub fn show_order(party: OrderParty, edit tx: Tx, id: Int) -> OrderView {
   claim if succeeds {
     any find_order(_, _, asked) returned order {
       asked == id and any items_in(_, _, items_of) returned named {
-        items_of == order and any substitutions_in(_, _, bag_of) returned bag {
+        items_of == order and any substitutions.in_order(_, _, bag_of) returned bag {
           bag_of == order and result.items.size == named.size and every at in 0..named.size {
             is_billed(result.items[at], order, named[at].item, bag)
           }
@@ -213,20 +161,19 @@ pub fn show_order(party: OrderParty, edit tx: Tx, id: Int) -> OrderView {
 
   order = find_order(party, edit tx, id)
   named = items_in(party, edit tx, order)
-  substitutions = substitutions_in(party, edit tx, order)
+  bag = substitutions.in_order(party, edit tx, order)
   declined = declines.to_take_out(party, edit tx, order.id)
 
   var lines = List<Line>(), items = List<ItemView>()
   for at, each_named in named {
-    invariant items.size == at and every done in 0..at {
-      is_billed(items[done], order, named[done].item, substitutions)
-    }
+    invariant items.size == at
+      and every done in 0..at { is_billed(items[done], order, named[done].item, bag) }
 
     invariant items.sum(shown => shown.total_cents) == lines.sum(line => billing.owed(line))
     invariant items.sum(shown => shown.quantity * shown.price_cents)
       == lines.sum(line => line.ordered * line.terms.price)
 
-    (shown, line) = bill_item(order, each_named, substitutions, declined)
+    (shown, line) = bill_item(order, each_named, bag, declined)
     items.push(shown)
     lines.push(line)
   }
@@ -301,21 +248,13 @@ spec fn is_billed(shown: ItemView, order: Order, item: Item, bag: [Substitution]
     and shown.unit == item.unit
     and shown.missing == item.missing
     and shown.substitutions.size == own.size
-    and (every at in 0..own.size { is_listed(shown.substitutions[at], own[at], terms) })
+    and (every at in 0..own.size {
+      substitutions.is_listed(shown.substitutions[at], own[at], terms)
+    })
     and shown.credit_cents == max(charges - item.missing * item.price_cents, 0)
     and shown.total_cents
       == (item.quantity - item.missing) * item.price_cents + charges - shown.credit_cents
     and shown.total_cents <= item.quantity * item.price_cents
-}
-
-spec fn is_listed(shown: SubstitutionView, picked: Substitution, terms: Terms) -> Bool {
-  shown.id == picked.id
-    and shown.product_id == picked.product_id
-    and shown.name == picked.name
-    and shown.size == picked.size
-    and shown.quantity == picked.quantity
-    and shown.printed_date == picked.printed_date
-    and shown.charge_cents == billing.due(terms, picked.size, picked.price_cents)
 }
 
 // ## Placing an order

@@ -1,18 +1,20 @@
 // What the picker put in the bag in place of a missing package.
 import error
 import json { Json }
+import sql { Row }
 import time { Date }
 import server/db { Tx }
 import server/http { Created }
 import server/row
+import server/row_ids { Id }
 import server/verbs { Verbs }
-import ./access { Picker }
+import ./access { OrderParty, Picker, Products, Substitutions }
 import ./amounts { Batch }
-import ./billing { Amount, Cents, Quantity }
+import ./billing { Amount, Cents, Quantity, Terms }
 import ./calendar
 import ./declines
 import ./offers { MissingItem }
-import ./orders { Substitution, SubstitutionView }
+import ./orders { Order }
 import ./periods
 import ./products { Product }
 import ./screening { Clearance, may_use, might_be_in_date }
@@ -20,6 +22,71 @@ import ./screening { Clearance, may_use, might_be_in_date }
 pub fn add_routes(edit router: http.Router<Text>) {
   router.change("POST /items/:id/substitutions", substitute)
 }
+
+// `size` and `price_cents` are the substitute's own when it was picked, and it may be charged less.
+// `name` is read from its product.
+pub data Substitution {
+  id: Id<Substitutions>,
+  item_id: Int,
+  product_id: Id<Products>,
+  name: Text,
+  size: Amount,
+  quantity: Quantity,
+  price_cents: Cents,
+  printed_date: Date?,
+  picked_on: Date,
+}
+
+pub Substitution is Row
+
+// Returns them by id.
+pub fn in_order(party: OrderParty, edit tx: Tx, order: Order) -> List<Substitution> {
+  tx.all<Substitution>("""
+    select substitution.*, product.name
+    from {access.substitutions(party)} join {access.items(party)} on order_item.id = substitution.item_id
+      join {access.products()} on product.id = substitution.product_id
+    where order_item.order_id = {order.id} order by substitution.id
+    """)
+}
+
+// Its `Id` keeps a retry from being sent this again once it has been taken out.
+pub data SubstitutionView {
+  id: Id<Substitutions>,
+  product_id: Id<Products>,
+  name: Text,
+  size: Int,
+  quantity: Int,
+  printed_date: Date?,
+  charge_cents: Int,
+}
+
+pub SubstitutionView is Json { writes_null = true }
+
+pub fn Substitution.view(self, terms: Terms) -> SubstitutionView {
+  claim is_listed(result, self, terms)
+
+  SubstitutionView {
+    id: @id,
+    product_id: @product_id,
+    name: @name,
+    size: @size,
+    quantity: @quantity,
+    printed_date: @printed_date,
+    charge_cents: terms.charge(@size, @price_cents),
+  }
+}
+
+pub spec fn is_listed(shown: SubstitutionView, picked: Substitution, terms: Terms) -> Bool {
+  shown.id == picked.id
+    and shown.product_id == picked.product_id
+    and shown.name == picked.name
+    and shown.size == picked.size
+    and shown.quantity == picked.quantity
+    and shown.printed_date == picked.printed_date
+    and shown.charge_cents == billing.due(terms, picked.size, picked.price_cents)
+}
+
+// ## Recording one
 
 // Finishing an order screens them all in one request.
 const max_substitutions_per_order = 2_000
