@@ -7,7 +7,8 @@ import server/verbs { Verbs }
 import ./access { Picker }
 import ./calendar
 import ./declines
-import ./orders { Order, OrderView, Status }
+import ./order_views { OrderView }
+import ./orders { Order, Status }
 import ./periods
 import ./products
 import ./restrictions
@@ -47,7 +48,7 @@ fn finish(picker: Picker, edit tx: Tx, id: Int) -> OrderView {
     mark_finished(picker, edit tx, order)
   }
 
-  orders.show_order(picker.party(), edit tx, id)
+  order_views.show_order(picker.party(), edit tx, id)
 }
 
 fn must_come_out(substitution_id: Int, take code: error.Sentence) -> error.Error {

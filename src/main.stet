@@ -17,6 +17,7 @@ import ./declines
 import ./finishing
 import ./ingredients
 import ./offers
+import ./order_views
 import ./orders
 import ./periods
 import ./products
@@ -48,6 +49,7 @@ fn add_routes(edit router: http.Router<Text>) {
   periods.add_routes(edit router)
   restrictions.add_routes(edit router)
   orders.add_routes(edit router)
+  order_views.add_routes(edit router)
   offers.add_routes(edit router)
   substitutions.add_routes(edit router)
   declines.add_routes(edit router)
