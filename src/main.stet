@@ -16,6 +16,7 @@ import ./database
 import ./declines
 import ./finishing
 import ./ingredients
+import ./missing_items
 import ./offers
 import ./order_views
 import ./orders
@@ -50,6 +51,7 @@ fn add_routes(edit router: http.Router<Text>) {
   restrictions.add_routes(edit router)
   orders.add_routes(edit router)
   order_views.add_routes(edit router)
+  missing_items.add_routes(edit router)
   offers.add_routes(edit router)
   substitutions.add_routes(edit router)
   declines.add_routes(edit router)

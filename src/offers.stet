@@ -1,108 +1,24 @@
 // The replacements that a picker is offered for a missing item. They're worked out afresh on every
 // request, from the recipes and restrictions as they then are.
-import error
 import json { Json }
-import sql
 import time { Date }
 import server/db { Tx }
 import server/http
 import server/verbs { Verbs }
-import ./access { Picker, Products }
-import ./amounts { Gap }
-import ./billing { Terms }
+import ./access { Picker }
+import ./amounts
+import ./billing
 import ./calendar { DateRange }
-import ./declines
-import ./orders { Item, MinDaysLeft, Order }
+import ./missing_items { MissingItem }
 import ./periods
 import ./products { Product, Unit }
 import ./ranking { Offer }
-import ./restrictions
 import ./screening { is_safe_date, might_harm }
 import ./shelf { History }
 import ./spans { covers }
 
 pub fn add_routes(edit router: http.Router<Text>) {
   router.query("GET /items/:id/offers", list_offers)
-}
-
-pub data MissingItem {
-  item: Item,
-  terms: Terms,
-  gap: Gap,
-  original: Product,
-  avoided: Set<Text>,
-  barred: Set<Int>,  // The ids of the products that its shopper has declined for it.
-  min_days_left: MinDaysLeft,
-}
-
-// Fails with 409 unless the item has been reported missing, and its order is open.
-pub fn find_missing(picker: Picker, edit tx: Tx, id: Int) -> MissingItem {
-  claim if succeeds {
-    any orders.find_item(_, _, asked) returned item { asked == id and item == result.item }
-  }
-
-  claim if succeeds {
-    any products.find(_, asked) returned product {
-      asked == result.item.product_id.value and product == result.original
-    }
-  }
-
-  // The restrictions and the days left are those of the order that has this item.
-  claim if succeeds {
-    any orders.find_order(_, _, asked) returned order {
-      asked == result.item.order_id
-        and restrictions.were_loaded(order, result.avoided)
-        and result.min_days_left == order.min_days_left
-        and result.terms == result.item.terms(order)
-    }
-  }
-
-  claim if succeeds {
-    any declines.barred_products(_, _, asked) returned ids {
-      asked == result.item.id and identical(ids, result.barred)
-    }
-  }
-
-  claim if succeeds { result.terms.pricing is :by_amount }
-
-  claim if succeeds {
-    any orders.find_gap(_, _, asked) returned gap { asked == result.item and gap == result.gap }
-  }
-
-  claim if succeeds {
-    result.gap.size == result.item.size and result.gap.missing == result.item.missing
-  }
-
-  item = orders.find_item(picker.party(), edit tx, id)
-  order = orders.find_order(picker.party(), edit tx, item.order_id)
-  if order.status is not :open {
-    fail error.conflict("That order is finished.", code: "finished")
-  }
-
-  if item.missing == 0 {
-    fail error.conflict("Report it missing first.", code: "not_missing")
-  }
-
-  MissingItem {
-    terms: item.terms(order),
-    gap: orders.find_gap(picker.party(), edit tx, item),
-    original: products.find(edit tx, item.product_id.value),
-    avoided: restrictions.ruled_out(picker, edit tx, order),
-    barred: declines.barred_products(picker, edit tx, item.id),
-    min_days_left: order.min_days_left,
-    item,
-  }
-}
-
-// The products of the same kind, leaving out any that this order's picker has found missing.
-pub fn candidates(picker: Picker, missing: MissingItem) -> sql.Rows<Products> {
-  original = missing.original.details.value
-  access.products().where("""
-    category = {original.category} and unit = {missing.item.unit} and is_for_sale
-    and id not in (
-      select order_item.product_id from {access.items(picker.party())}
-      where order_item.order_id = {missing.item.order_id} and order_item.missing > 0)
-    """)
 }
 
 data OfferView is Json {
@@ -124,7 +40,7 @@ fn list_offers(picker: Picker, edit tx: Tx, id: Int) -> Offers {
 
   // The reply is right for this item, its shopper and the candidates that were found.
   claim if succeeds {
-    any find_missing(_, _, item_id) returned missing {
+    any missing_items.find(_, _, item_id) returned missing {
       item_id == id and any all_candidates(_, _, replaced) returned alike {
         identical(replaced, missing)
           and result.min_days_left == missing.min_days_left
@@ -143,7 +59,7 @@ fn list_offers(picker: Picker, edit tx: Tx, id: Int) -> Offers {
 
   // Nothing that was declined for this item is offered again.
   claim if succeeds {
-    any find_missing(_, _, item_id) returned missing {
+    any missing_items.find(_, _, item_id) returned missing {
       item_id == id and every shown in result.offers { not missing.barred.has(shown.product_id) }
     }
   }
@@ -153,7 +69,7 @@ fn list_offers(picker: Picker, edit tx: Tx, id: Int) -> Offers {
     every shown in result.offers { has_days_left(shown, result.today, result.min_days_left) }
   }
 
-  missing = find_missing(picker, edit tx, id)
+  missing = missing_items.find(picker, edit tx, id)
   today = calendar.today()
   alike = all_candidates(picker, edit tx, missing)
 
@@ -188,7 +104,7 @@ fn list_offers(picker: Picker, edit tx: Tx, id: Int) -> Offers {
 
 // Leaves out those that were declined.
 fn all_candidates(picker: Picker, edit tx: Tx, missing: MissingItem) -> List<Product> {
-  tx.all<Product>("select * from {candidates(picker, missing)} order by id")
+  tx.all<Product>("select * from {missing_items.candidates(picker, missing)} order by id")
     .filter(product => not missing.barred.has(product.id.value))
 }
 

@@ -1,4 +1,4 @@
-// Orders, their items, and what's missing from them.
+// Orders and their items, and placing one.
 import error
 import json { Json }
 import sql { Row }
@@ -8,8 +8,7 @@ import server/owned
 import server/row
 import server/row_ids { Id }
 import server/verbs { Verbs }
-import ./access { OrderParty, Picker, Products, Shopper }
-import ./amounts { Batch, Gap }
+import ./access { OrderParty, Products, Shopper }
 import ./billing { Amount, Cents, Missing, Quantity, Terms }
 import ./order_views { OrderView }
 import ./products { Product, Unit }
@@ -17,7 +16,6 @@ import ./products { Product, Unit }
 pub fn add_routes(edit router: http.Router<Text>) {
   router.change("POST /orders", place_order)
   router.read("GET /orders", list_orders)
-  router.change("PUT /items/:id/missing", report_missing)
 }
 
 const max_open_orders_per_shopper = 100
@@ -90,16 +88,6 @@ fn list_orders(party: OrderParty, filter: Filter, paging: owned.Wanted<100>) -> 
   db.page<Order>(rows, "id", paging.page())
 }
 
-pub fn find_gap(party: OrderParty, edit tx: Tx, item: Item) -> Gap {
-  claim if succeeds { result.size == item.size and result.missing == item.missing }
-
-  batches = tx.all<Batch>(
-    "select quantity, size from {access.substitutions(party)} where item_id = {item.id}"
-  )
-
-  Gap { size: item.size, missing: item.missing, batches }
-}
-
 // ## Placing an order
 
 data NewItem is Json { product_id: Int, quantity: Quantity }
@@ -154,47 +142,4 @@ fn place_order(shopper: Shopper, edit tx: Tx, new: NewOrder) -> Created<OrderVie
 
   _ = tx.insert_all(access.own_items(shopper), priced)
   Created(order_views.show_order(shopper.party(), edit tx, order_id))
-}
-
-// ## Missing items
-
-data Report is Json { quantity: Missing }
-
-pub fn too_much() -> error.Error {
-  error.conflict("That's more than is needed to replace what's missing.", code: "too_much")
-}
-
-// This sets the count and doesn't add to it, so a picker who finds the item after all reports 0.
-fn report_missing(picker: Picker, edit tx: Tx, id: Int, report: Report) {
-  claim if succeeds {
-    any find_item(_, _, asked) returned item {
-      asked == id and any find_gap(_, _, gap_of) returned gap {
-        gap_of == item and amounts.fit(item.size, report.quantity, gap.batches)
-      }
-    }
-  }
-
-  claim before too_much() {
-    any find_item(_, _, asked) returned item {
-      asked == id and any find_gap(_, _, gap_of) returned gap {
-        gap_of == item and not amounts.fit(item.size, report.quantity, gap.batches)
-      }
-    }
-  }
-
-  item = find_item(picker.party(), edit tx, id)
-  if report.quantity > item.quantity {
-    fail error.with_field(error.bad_request("That's more than were ordered."), "quantity")
-  }
-
-  if find_order(picker.party(), edit tx, item.order_id).status is not :open {
-    fail error.conflict("That order is finished.")
-  }
-
-  gap = Gap { ..find_gap(picker.party(), edit tx, item), missing: report.quantity }
-  if not gap.fits() { fail too_much() }
-
-  tx.must_change(
-    "update {access.items_to_pick(picker)} set missing = {report.quantity} where id = {id}"
-  )
 }

@@ -13,7 +13,7 @@ import ./amounts { Batch }
 import ./billing { Amount, Cents, Quantity, Terms }
 import ./calendar
 import ./declines
-import ./offers { MissingItem }
+import ./missing_items { MissingItem }
 import ./orders { Order }
 import ./periods
 import ./products { Product }
@@ -117,7 +117,7 @@ fn substitute(picker: Picker, edit tx: Tx, id: Int, choice: Choice) -> Created<S
   // It's the product that was asked for, at its own size and price. It passed for this item's
   // shopper, and it fits with the item's other substitutes.
   claim before save(_, _, saved) {
-    any offers.find_missing(_, _, item_id) returned missing {
+    any missing_items.find(_, _, item_id) returned missing {
       item_id == id
         and saved.item_id == missing.item.id
         and any find_candidate(_, _, replaced, product_id) returned product {
@@ -138,14 +138,14 @@ fn substitute(picker: Picker, edit tx: Tx, id: Int, choice: Choice) -> Created<S
 
   // Nothing that was declined for this item is recorded again.
   claim before save(_, _, saved) {
-    any offers.find_missing(_, _, item_id) returned missing {
+    any missing_items.find(_, _, item_id) returned missing {
       item_id == id and not missing.barred.has(saved.product_id)
     }
   }
 
   // No date is recorded with fewer days left than the order asks for.
   claim before save(_, _, saved) {
-    any offers.find_missing(_, _, item_id) returned missing {
+    any missing_items.find(_, _, item_id) returned missing {
       item_id == id
         and if saved.printed_date is some(printed) {
           printed.day_number() - saved.picked_on.day_number() >= missing.min_days_left
@@ -156,7 +156,7 @@ fn substitute(picker: Picker, edit tx: Tx, id: Int, choice: Choice) -> Created<S
   // Only a package that's suitable, and can't have those days left, is refused as too soon.
   claim before Refusal.error(reason) {
     if reason is :too_soon {
-      any offers.find_missing(_, _, item_id) returned missing {
+      any missing_items.find(_, _, item_id) returned missing {
         item_id == id and any find_candidate(_, _, _, product_id) returned product {
           product_id == choice.product_id and any calendar.today returned today {
             is_too_soon(product, missing, today, choice.printed_date)
@@ -167,8 +167,8 @@ fn substitute(picker: Picker, edit tx: Tx, id: Int, choice: Choice) -> Created<S
   }
 
   // Only what wouldn't fit is refused as too much, so an offer's quantity never is.
-  claim before orders.too_much() {
-    any offers.find_missing(_, _, item_id) returned missing {
+  claim before missing_items.too_much() {
+    any missing_items.find(_, _, item_id) returned missing {
       item_id == id and any find_candidate(_, _, _, product_id) returned product {
         batch = Batch { quantity: choice.quantity, size: product.details.value.size }
         product_id == choice.product_id
@@ -183,7 +183,7 @@ fn substitute(picker: Picker, edit tx: Tx, id: Int, choice: Choice) -> Created<S
 
   claim if succeeds { save.calls.size == 1 }
 
-  missing = offers.find_missing(picker, edit tx, id)
+  missing = missing_items.find(picker, edit tx, id)
   product = find_candidate(picker, edit tx, missing, choice.product_id)
   if missing.barred.has(product.id.value) {
     fail error.conflict("The shopper has declined that product for this item.", code: "declined")
@@ -199,7 +199,7 @@ fn substitute(picker: Picker, edit tx: Tx, id: Int, choice: Choice) -> Created<S
   }
 
   batch = Batch { quantity: choice.quantity, size: product.details.value.size }
-  if not missing.gap.has_room_for(batch) { fail orders.too_much() }
+  if not missing.gap.has_room_for(batch) { fail missing_items.too_much() }
 
   picked = Picked {
     item_id: missing.item.id,
@@ -215,7 +215,7 @@ fn substitute(picker: Picker, edit tx: Tx, id: Int, choice: Choice) -> Created<S
 }
 
 fn find_candidate(picker: Picker, edit tx: Tx, missing: MissingItem, id: Int) -> Product {
-  tx.find<Product>(offers.candidates(picker, missing), id)
+  tx.find<Product>(missing_items.candidates(picker, missing), id)
     else fail error.conflict("That product can't replace this one.", code: "not_a_replacement")
 }
 
