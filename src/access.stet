@@ -138,11 +138,6 @@ pub fn editable_ingredients(_: Cataloger) -> sql.Writable<Ingredients, sql.Every
   Ingredients.rows()
 }
 
-// A lock takes writable rows. Only the statement is given out, so a picker can't change them.
-pub fn lock_ingredients(_: Picker, names: [Text]) -> sql.Statement<Int> {
-  "select id from {Ingredients.rows()} where name = any({names}) order by id for share"
-}
-
 pub type Parts {}
 Parts is tables.Shared { name = "ingredient_part" }
 
@@ -214,11 +209,6 @@ pub fn own_orders(shopper: Shopper) -> sql.Writable<Orders, sql.Everyone> {
   Orders.rows().restrict_to("shopper_id = {shopper.id}")
 }
 
-// This rewrites the rows as they are. Only the statement is given out, so it can't finish an order.
-pub fn mark_open_orders(shopper: Shopper) -> sql.Statement {
-  "update {Orders.rows()} set status = status where shopper_id = {shopper.id} and status = 'open'"
-}
-
 pub fn orders_to_pick(_: Picker) -> sql.Writable<Orders, sql.Everyone> { Orders.rows() }
 
 pub type Items {}
@@ -262,18 +252,6 @@ pub fn substitutions_for_picker(_: Picker) -> sql.Writable<Substitutions, sql.Ev
   Substitutions.rows()
 }
 
-// A lock takes writable rows. Only the statement is given out, so a picker can't change a product.
-pub fn lock_substitute_products(picker: Picker, order_id: Int) -> sql.Statement<Int> {
-  in_bag = Products.rows().where("""
-    id in (
-      select substitution.product_id
-      from {substitutions(picker.party())}
-        join {items(picker.party())} on order_item.id = substitution.item_id
-      where order_item.order_id = {order_id})
-    """)
-  "select id from {in_bag} order by id for share"
-}
-
 pub type Declines {}
 Declines is tables.Shared { name = "decline" }
 
@@ -291,6 +269,28 @@ pub fn own_declines(shopper: Shopper) -> sql.Writable<Declines, sql.Everyone> {
     .restrict_to("not is_taken_out and item_id in (select id from {items(shopper.party())})")
 }
 
-pub fn mark_taken_out(_: Picker, id: Int) -> sql.Statement {
+pub fn confirm_decline(_: Picker, id: Int) -> sql.Statement {
   "update {Declines.rows()} set is_taken_out = true where id = {id} and not is_taken_out"
+}
+
+// ## Statements for finish_locks.stet
+// Each takes rows that its caller mustn't change, so only the statement is given out.
+
+pub fn lock_substitute_products(picker: Picker, order_id: Int) -> sql.Statement<Int> {
+  in_bag = Products.rows().where("""
+    id in (
+      select substitution.product_id
+      from {substitutions(picker.party())}
+        join {items(picker.party())} on order_item.id = substitution.item_id
+      where order_item.order_id = {order_id})
+    """)
+  "select id from {in_bag} order by id for share"
+}
+
+pub fn lock_ingredients(_: Picker, names: [Text]) -> sql.Statement<Int> {
+  "select id from {Ingredients.rows()} where name = any({names}) order by id for share"
+}
+
+pub fn touch_open_orders(shopper: Shopper) -> sql.Statement {
+  "update {Orders.rows()} set status = status where shopper_id = {shopper.id} and status = 'open'"
 }

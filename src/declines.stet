@@ -47,7 +47,7 @@ fn record(shopper: Shopper, edit tx: Tx, id: Int) {
 
 // Returns false unless that was declined, and was still to be taken out.
 fn confirm(picker: Picker, edit tx: Tx, id: Int) -> Bool {
-  tx.execute_and_count(access.mark_taken_out(picker, id)) > 0
+  tx.execute_and_count(access.confirm_decline(picker, id)) > 0
 }
 
 // ## Reading

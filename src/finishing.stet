@@ -7,6 +7,7 @@ import server/verbs { Verbs }
 import ./access { Picker }
 import ./calendar
 import ./declines
+import ./finish_locks
 import ./order_views { OrderView }
 import ./orders { Order, Status }
 import ./periods
@@ -23,17 +24,34 @@ pub fn add_routes(edit router: http.Router<Text>) {
 // each is screened again, against what could have been on the shelf on the day that it was picked.
 // It may also have expired or gone off sale while the order waited.
 fn finish(picker: Picker, edit tx: Tx, id: Int) -> OrderView {
-  claim before mark_finished(_, _, finished) {
+  // It's the order that was asked for, and it passed by what its own shopper avoids. What it
+  // passed by has been locked.
+  claim before save_as_finished(_, _, finished) {
     (any orders.find_order(_, _, asked) returned order { asked == id and order == finished })
-      and screen_again(order: finished) returned none
+      and any first_objection(_, _, checked, avoided) returned none {
+        checked == finished
+          and any finish_locks.lock_what_was_checked(_, _, locked, names) returned _ {
+            locked == finished and identical(names, avoided)
+          }
+      }
+  }
+
+  claim before first_objection(_, _, checked, avoided) {
+    restrictions.were_loaded(checked, avoided)
   }
 
   // Nothing that the shopper declined is still in the bag.
-  claim before mark_finished(_, _, finished) {
+  claim before save_as_finished(_, _, finished) {
     any declines.to_take_out(_, _, asked) returned left { asked == finished.id and left.is_empty() }
   }
 
-  claim after screen_again(_, _, passed) returned none { mark_finished(order: passed) called }
+  claim after first_objection(_, _, passed, _) returned none {
+    finish_locks.lock_what_was_checked(order: passed) called
+  }
+
+  claim after finish_locks.lock_what_was_checked(_, _, locked, _) returned _ {
+    save_as_finished(order: locked) called
+  }
 
   order = orders.find_order(picker.party(), edit tx, id)
   if order.status is :open {
@@ -41,11 +59,13 @@ fn finish(picker: Picker, edit tx: Tx, id: Int) -> OrderView {
       fail must_come_out(declined.view.id.value, "declined")
     }
 
-    if screen_again(picker, edit tx, order) is some((taken, reason)) {
+    avoided = restrictions.ruled_out(picker, edit tx, order)
+    if first_objection(picker, edit tx, order, avoided) is some((taken, reason)) {
       fail must_come_out(taken, "{reason}")
     }
 
-    mark_finished(picker, edit tx, order)
+    finish_locks.lock_what_was_checked(picker, edit tx, order, avoided)
+    save_as_finished(picker, edit tx, order)
   }
 
   order_views.show_order(picker.party(), edit tx, id)
@@ -71,30 +91,32 @@ fn Standing.objection(self, printed: Date?, today: Date) -> Objection? {
 }
 
 // Returns the id of the first substitution that has to come out, and why, or none if all may stay.
-fn screen_again(picker: Picker, edit tx: Tx, order: Order) -> (Int, Objection)? {
+fn first_objection(
+  picker: Picker,
+  edit tx: Tx,
+  order: Order,
+  avoided: Set<Text>,
+) -> (Int, Objection)? {
   proved require order.status is :open
 
   // Nothing that's unsuitable, off sale or known to be past its date goes out. And a refusal is
   // always deserved, by the first substitution that deserves one.
   claim if succeeds {
-    any restrictions.ruled_out(_, _, screened) returned avoided {
-      screened == order and any substitutions.in_order(_, _, asked) returned bag {
-        asked == order and any calendar.today returned today {
-          if result is some((id, reason)) {
-            any at in 0..bag.size {
-              bag[at].id.value == id
-                and deserves(bag[at], reason, avoided, today)
-                and every earlier in bag[..at] { may_stay(earlier, avoided, today) }
-            }
-          } else {
-            every picked in bag { may_stay(picked, avoided, today) }
+    any substitutions.in_order(_, _, asked) returned bag {
+      asked == order and any calendar.today returned today {
+        if result is some((id, reason)) {
+          any at in 0..bag.size {
+            bag[at].id.value == id
+              and deserves(bag[at], reason, avoided, today)
+              and every earlier in bag[..at] { may_stay(earlier, avoided, today) }
           }
+        } else {
+          every picked in bag { may_stay(picked, avoided, today) }
         }
       }
     }
   }
 
-  avoided = restrictions.ruled_out(picker, edit tx, order)
   bag = substitutions.in_order(picker.party(), edit tx, order)
   today = calendar.today()
 
@@ -116,12 +138,6 @@ fn screen_again(picker: Picker, edit tx: Tx, order: Order) -> (Int, Objection)? 
     }
   }
 
-  // Being serializable isn't enough: an order could finish after a recall was answered, and count
-  // as having come first. With the locks, a product or an ingredient that has changed since it was
-  // read makes this transaction run again, as new restrictions do through the order's own row.
-  // They're taken last, so that a change doesn't wait for a long check.
-  _ = tx.all<Int>(access.lock_substitute_products(picker, order.id))
-  _ = tx.all<Int>(access.lock_ingredients(picker, avoided.keys()))
   none
 }
 
@@ -188,7 +204,7 @@ spec fn deserves(picked: Substitution, reason: Objection, avoided: Set<Text>, to
   }
 }
 
-fn mark_finished(picker: Picker, edit tx: Tx, order: Order) {
+fn save_as_finished(picker: Picker, edit tx: Tx, order: Order) {
   tx.must_change("""
     update {access.orders_to_pick(picker)}
     set status = {Status.finished}, was_finished_by_amount = true where id = {order.id}

@@ -11,6 +11,7 @@ import server/row_ids { Id }
 import server/verbs { Verbs }
 import ./access { Cataloger, Ingredients }
 import ./corrections { Intent }
+import ./finish_locks
 import ./spelling
 
 pub fn add_routes(edit router: http.Router<Text>) {
@@ -109,18 +110,10 @@ fn change_contents(
   contains = look_up(edit tx, "contains", new.contains)
   if drops_a_name(ingredient.contains, contains) { intent.require_correction() }
 
-  mark_newly_contained(staff, edit tx, contains.filter(name => not ingredient.contains.has(name)))
+  added = contains.filter(name => not ingredient.contains.has(name))
+  finish_locks.touch_ingredients(staff, edit tx, added)
   parts = access.editable_parts(staff)
   tx.execute("delete from {parts} where whole = {ingredient.name}")
   _ = tx.insert_all(parts, contains.map(part => Part { whole: ingredient.name, part }))
   Ingredient { ..ingredient, contains }
-}
-
-// Finishing an order locks the rows of what's ruled out for it, and only a new link to one of those
-// can rule out more. So they have to be rewritten for it to notice one that's made while it runs.
-// They're locked in the order that it takes them in.
-fn mark_newly_contained(staff: Cataloger, edit tx: Tx, names: [Text]) {
-  rows = access.editable_ingredients(staff)
-  ids = tx.all<Int>("select id from {rows} where name = any({names}) order by id for no key update")
-  tx.execute("update {rows} set id = id where id = any({ids})")
 }

@@ -30,9 +30,9 @@ claim never uses access.substitutions_for_picker except [substitutions.save]
 claim never uses substitutions.save except [substitutions.substitute]
 
 // Nor can one finish an order without the last check.
-claim never uses access.orders_to_pick except [finishing.mark_finished]
+claim never uses access.orders_to_pick except [finishing.save_as_finished]
 claim never uses access.own_orders except [orders.place_order]
-claim never uses finishing.mark_finished except [finishing.finish]
+claim never uses finishing.save_as_finished except [finishing.finish]
 
 // Nor can one take a substitute off the bill without telling the picker.
 claim never uses access.remove_substitution except [declines.take_out]
@@ -40,8 +40,21 @@ claim never uses access.remove_substitution except [declines.take_out]
 // Nor can a picker's route read a shopper's restrictions, except for an order that's open.
 claim never uses access.restrictions_of except [restrictions.ruled_out]
 
-// Nor can one add a link between ingredients, unseen by a finish that's under way.
+// Nor can one change links, periods or restrictions unseen by a finish that's under way. Read
+// finish_locks.stet before you add to these lists.
 claim never uses access.editable_parts except [ingredients.change_contents]
+
+claim never uses access.editable_periods except [
+  periods.add_period,
+  periods.change_period,
+  periods.remove_period,
+  products.change_product,
+]
+
+claim never uses access.own_restrictions except [
+  restrictions.show_restrictions,
+  restrictions.replace_restrictions,
+]
 
 fn add_routes(edit router: http.Router<Text>) {
   accounts.add_routes(edit router)

@@ -12,6 +12,7 @@ import server/verbs { Verbs }
 import ./access { Cataloger, Periods }
 import ./calendar { DateRange }
 import ./corrections { Intent }
+import ./finish_locks
 import ./ingredients
 import ./products { Product }
 import ./shelf { History, ShelfLife }
@@ -84,7 +85,7 @@ fn add_period(staff: Cataloger, edit tx: Tx, id: Int, given: Details) -> Created
     )
   }
 
-  products.mark_changed(staff, edit tx, id)
+  finish_locks.touch_product(staff, edit tx, id)
   names = new.ingredients else []  // A statement can't take an optional list.
   Created(row.required(tx.execute_one<Period>("""
     insert into {periods} (product_id, made_from, made_through, shelf_life_days, ingredients)
@@ -122,7 +123,7 @@ fn change_period(
   }
 
   after = Period { ..copy before, details: Flat(details) }
-  products.mark_changed(staff, edit tx, before.product_id)
+  finish_locks.touch_product(staff, edit tx, before.product_id)
   tx.save(access.editable_periods(staff), before, after)
   after
 }
@@ -151,7 +152,7 @@ fn remove_period(staff: Cataloger, edit tx: Tx, id: Int, intent: Intent) {
     period.details.value.made_through is some(last) and last.day_number() < oldest_in_date
   if not is_out_of_date { intent.require_correction() }
 
-  products.mark_changed(staff, edit tx, period.product_id)
+  finish_locks.touch_product(staff, edit tx, period.product_id)
   tx.must_change("delete from {access.editable_periods(staff)} where id = {id}")
 }
 

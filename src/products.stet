@@ -54,12 +54,6 @@ pub fn find(edit tx: Tx, id: Int) -> Product {
   error.found(tx.find<Product>(access.products(), id))
 }
 
-// Call this before changing a product's periods. Finishing an order locks only the product's row,
-// so that has to be rewritten for it to notice a change that's made while it runs.
-pub fn mark_changed(staff: Cataloger, edit tx: Tx, id: Int) {
-  tx.must_change("update {access.editable_products(staff)} set name = name where id = {id}")
-}
-
 data Filter is http.Query { category: Text? = none }
 
 fn list_products(_: SignedIn<Text>, filter: Filter, paging: owned.Wanted<100>) -> Page<Product> {

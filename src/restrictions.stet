@@ -5,6 +5,7 @@ import server/db { Tx }
 import server/http
 import server/verbs { Verbs }
 import ./access { Picker, Shopper }
+import ./finish_locks
 import ./ingredients
 import ./orders { Order }
 
@@ -25,9 +26,7 @@ data Avoided is Row { shopper_id: Int, ingredient: Text }
 fn replace_restrictions(shopper: Shopper, edit tx: Tx, new: Restrictions) {
   names = ingredients.look_up(edit tx, "avoids", new.avoids)
 
-  // Finishing an order rewrites its row too, so a finish that has read the old list runs again.
-  tx.execute(access.mark_open_orders(shopper))
-
+  finish_locks.touch_open_orders(shopper, edit tx)
   rows = access.own_restrictions(shopper)
   tx.execute("delete from {rows}")
   _ = tx.insert_all(rows, names.map(name => Avoided { shopper_id: shopper.id, ingredient: name }))
