@@ -139,8 +139,9 @@ pub fn find(picker: Picker, edit tx: Tx, id: Int) -> MissingItem {
   }
 }
 
-// The products of the same kind, leaving out any that this order's picker has found missing.
-pub fn candidates(picker: Picker, missing: MissingItem) -> sql.Rows<Products> {
+// The products of the same kind, leaving out any that this order's picker has found missing. They
+// include those that were declined, so that recording one gets a refusal of its own.
+pub fn replacements(picker: Picker, missing: MissingItem) -> sql.Rows<Products> {
   original = missing.original.details.value
   access.products().where("""
     category = {original.category} and unit = {missing.item.unit} and is_for_sale

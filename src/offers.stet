@@ -41,7 +41,7 @@ fn list_offers(picker: Picker, edit tx: Tx, id: Int) -> Offers {
   // The reply is right for this item, its shopper and the candidates that were found.
   claim if succeeds {
     any missing_items.find(_, _, item_id) returned missing {
-      item_id == id and any all_candidates(_, _, replaced) returned alike {
+      item_id == id and any find_candidates(_, _, replaced) returned alike {
         identical(replaced, missing)
           and result.min_days_left == missing.min_days_left
           and result.short == amounts.short_by(missing.gap)
@@ -71,7 +71,7 @@ fn list_offers(picker: Picker, edit tx: Tx, id: Int) -> Offers {
 
   missing = missing_items.find(picker, edit tx, id)
   today = calendar.today()
-  alike = all_candidates(picker, edit tx, missing)
+  alike = find_candidates(picker, edit tx, missing)
 
   // One product's recipes can run to megabytes. Reading ten at once overran a request's CPU time.
   var suitable = List<Offer>()
@@ -102,9 +102,9 @@ fn list_offers(picker: Picker, edit tx: Tx, id: Int) -> Offers {
   Offers { today, min_days_left: missing.min_days_left, short: missing.gap.short(), offers }
 }
 
-// Leaves out those that were declined.
-fn all_candidates(picker: Picker, edit tx: Tx, missing: MissingItem) -> List<Product> {
-  tx.all<Product>("select * from {missing_items.candidates(picker, missing)} order by id")
+// The candidates are the replacements that weren't declined.
+fn find_candidates(picker: Picker, edit tx: Tx, missing: MissingItem) -> List<Product> {
+  tx.all<Product>("select * from {missing_items.replacements(picker, missing)} order by id")
     .filter(product => not missing.barred.has(product.id.value))
 }
 

@@ -120,7 +120,7 @@ fn substitute(picker: Picker, edit tx: Tx, id: Int, choice: Choice) -> Created<S
     any missing_items.find(_, _, item_id) returned missing {
       item_id == id
         and saved.item_id == missing.item.id
-        and any find_candidate(_, _, replaced, product_id) returned product {
+        and any find_replacement(_, _, replaced, product_id) returned product {
           identical(replaced, missing)
             and product_id == choice.product_id
             and saved.product_id == product.id.value
@@ -157,7 +157,7 @@ fn substitute(picker: Picker, edit tx: Tx, id: Int, choice: Choice) -> Created<S
   claim before Refusal.error(reason) {
     if reason is :too_soon {
       any missing_items.find(_, _, item_id) returned missing {
-        item_id == id and any find_candidate(_, _, _, product_id) returned product {
+        item_id == id and any find_replacement(_, _, _, product_id) returned product {
           product_id == choice.product_id and any calendar.today returned today {
             is_too_soon(product, missing, today, choice.printed_date)
           }
@@ -169,7 +169,7 @@ fn substitute(picker: Picker, edit tx: Tx, id: Int, choice: Choice) -> Created<S
   // Only what wouldn't fit is refused as too much, so an offer's quantity never is.
   claim before missing_items.too_much() {
     any missing_items.find(_, _, item_id) returned missing {
-      item_id == id and any find_candidate(_, _, _, product_id) returned product {
+      item_id == id and any find_replacement(_, _, _, product_id) returned product {
         batch = Batch { quantity: choice.quantity, size: product.details.value.size }
         product_id == choice.product_id
           and not amounts.fit(
@@ -184,7 +184,7 @@ fn substitute(picker: Picker, edit tx: Tx, id: Int, choice: Choice) -> Created<S
   claim if succeeds { save.calls.size == 1 }
 
   missing = missing_items.find(picker, edit tx, id)
-  product = find_candidate(picker, edit tx, missing, choice.product_id)
+  product = find_replacement(picker, edit tx, missing, choice.product_id)
   if missing.barred.has(product.id.value) {
     fail error.conflict("The shopper has declined that product for this item.", code: "declined")
   }
@@ -214,8 +214,8 @@ fn substitute(picker: Picker, edit tx: Tx, id: Int, choice: Choice) -> Created<S
   Created(save(picker, edit tx, picked).view(missing.terms))
 }
 
-fn find_candidate(picker: Picker, edit tx: Tx, missing: MissingItem, id: Int) -> Product {
-  tx.find<Product>(missing_items.candidates(picker, missing), id)
+fn find_replacement(picker: Picker, edit tx: Tx, missing: MissingItem, id: Int) -> Product {
+  tx.find<Product>(missing_items.replacements(picker, missing), id)
     else fail error.conflict("That product can't replace this one.", code: "not_a_replacement")
 }
 
