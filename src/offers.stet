@@ -8,32 +8,19 @@ import server/verbs { Verbs }
 import ./access { Picker }
 import ./amounts
 import ./billing
-import ./calendar { DateRange }
+import ./calendar
 import ./missing_items { MissingItem }
 import ./periods
-import ./products { Product, Unit }
+import ./products { Product }
 import ./ranking { Offer }
 import ./screening { is_safe_date, might_harm }
 import ./shelf { History }
-import ./spans { covers }
 
 pub fn add_routes(edit router: http.Router<Text>) {
   router.query("GET /items/:id/offers", list_offers)
 }
 
-data OfferView is Json {
-  product_id: Int,
-  name: Text,
-  size: Int,
-  unit: Unit,
-  price_cents: Int,
-  charge_cents: Int,
-  quantity: Int,
-  needs_date_check: Bool,
-  safe_dates: List<DateRange>,
-}
-
-data Offers is Json { today: Date, min_days_left: Int, short: Int, offers: List<OfferView> }
+data Offers is Json { today: Date, min_days_left: Int, short: Int, offers: List<Offer> }
 
 fn list_offers(picker: Picker, edit tx: Tx, id: Int) -> Offers {
   claim if succeeds { calendar.today returned result.today }
@@ -52,7 +39,7 @@ fn list_offers(picker: Picker, edit tx: Tx, id: Int) -> Offers {
             has_no_date_left(product, missing, result.today)
               or any shown in result.offers { shown.product_id == product.id.value }
           })
-          and is_best_first(result.offers, result.short, missing.item.size)
+          and ranking.is_best_first(result.offers, result.short, missing.item.size)
       }
     }
   }
@@ -77,7 +64,7 @@ fn list_offers(picker: Picker, edit tx: Tx, id: Int) -> Offers {
   var suitable = List<Offer>()
   for at, product in alike {
     invariant every offer in suitable {
-      any earlier in alike { was_screened(offer, earlier, missing, today) }
+      any earlier in alike { is_true_of(offer, earlier, missing, today) }
     }
 
     invariant every earlier in alike[..at] {
@@ -88,18 +75,9 @@ fn list_offers(picker: Picker, edit tx: Tx, id: Int) -> Offers {
     if offer_of(edit tx, product, missing, today) is some(offer) { suitable.push(offer) }
   }
 
-  // Without these two steps, the last claim takes most of a minute to prove.
-  prove every offer in suitable {
-    every printed: Int {
-      if covers(offer.clearance.safe_dates, printed) {
-        printed - today.day_number() >= missing.min_days_left
-      }
-    }
-  }
-
-  offers = ranked_views(suitable, missing)
-  prove every shown in offers { has_days_left(shown, today, missing.min_days_left) }
-  Offers { today, min_days_left: missing.min_days_left, short: missing.gap.short(), offers }
+  short = missing.gap.short()
+  offers = ranking.rank(suitable, short, missing.item.size)
+  Offers { today, min_days_left: missing.min_days_left, short, offers }
 }
 
 // The candidates are the replacements that weren't declined.
@@ -109,7 +87,7 @@ fn find_candidates(picker: Picker, edit tx: Tx, missing: MissingItem) -> List<Pr
 }
 
 fn offer_of(edit tx: Tx, product: Product, missing: MissingItem, today: Date) -> Offer? {
-  claim if succeeds and result is some(offer) { was_screened(offer, product, missing, today) }
+  claim if succeeds and result is some(offer) { is_true_of(offer, product, missing, today) }
   claim if succeeds and result is none { has_no_date_left(product, missing, today) }
 
   history = periods.history(edit tx, product)
@@ -120,40 +98,12 @@ fn offer_of(edit tx: Tx, product: Product, missing: MissingItem, today: Date) ->
     product_id: product.id.value,
     name: details.name,
     size: details.size,
-    price: details.price_cents,
-    quantity: missing.gap.best_quantity(details.size),
-    clearance,
-  }
-}
-
-fn ranked_views(take suitable: List<Offer>, missing: MissingItem) -> List<OfferView> {
-  claim every shown in result {
-    any offer in old suitable { shows(shown, offer, missing) }
-  }
-
-  claim every offer in old suitable {
-    any shown in result { shown.product_id == offer.product_id }
-  }
-
-  claim is_best_first(result, amounts.short_by(missing.gap), missing.item.size)
-
-  ranking.rank(suitable, missing.gap.short(), missing.item.size).map(offer => view(offer, missing))
-}
-
-fn view(offer: Offer, missing: MissingItem) -> OfferView {
-  claim result.needs_date_check == offer.clearance.needs_date_check
-  claim shows(result, offer, missing)
-
-  OfferView {
-    product_id: offer.product_id,
-    name: offer.name,
-    size: offer.size,
     unit: missing.item.unit,
-    price_cents: offer.price,
-    charge_cents: missing.terms.charge(offer.size, offer.price),
-    quantity: offer.quantity,
-    needs_date_check: offer.clearance.needs_date_check,
-    safe_dates: calendar.date_ranges(offer.clearance.safe_dates),
+    price_cents: details.price_cents,
+    charge_cents: missing.terms.charge(details.size, details.price_cents),
+    quantity: missing.gap.best_quantity(details.size),
+    needs_date_check: clearance.needs_date_check,
+    safe_dates: calendar.date_ranges(clearance.safe_dates),
   }
 }
 
@@ -166,7 +116,7 @@ spec fn will_do(history: History, missing: MissingItem, today: Int, printed: Int
 }
 
 // Whether all that the picker is told is true of this product, by the history that was read for it.
-spec fn is_true_of(shown: OfferView, product: Product, missing: MissingItem, today: Date) -> Bool {
+spec fn is_true_of(shown: Offer, product: Product, missing: MissingItem, today: Date) -> Bool {
   details = product.details.value
   day = today.day_number()
   shown.product_id == product.id.value
@@ -193,54 +143,8 @@ spec fn has_no_date_left(product: Product, missing: MissingItem, today: Date) ->
   }
 }
 
-spec fn has_days_left(shown: OfferView, today: Date, days: Int) -> Bool {
+spec fn has_days_left(shown: Offer, today: Date, days: Int) -> Bool {
   every printed: Int {
     if calendar.includes(shown.safe_dates, printed) { printed - today.day_number() >= days }
   }
-}
-
-spec fn is_best_first(offers: [OfferView], short: Int, ordered_size: Int) -> Bool {
-  every at in 1..offers.size {
-    (a, b) = (offers[at - 1], offers[at])
-    if b.quantity != 0 {
-      (a_off, b_off) = ((a.quantity * a.size - short).abs(), (b.quantity * b.size - short).abs())
-      (a_cost, b_cost) = (a.quantity * a.price_cents, b.quantity * b.price_cents)
-      a.quantity != 0 and (a_off < b_off or (a_off == b_off and a_cost <= b_cost))
-    } else {
-      (a_off, b_off) = ((a.size - ordered_size).abs(), (b.size - ordered_size).abs())
-      a.quantity != 0 or a_off < b_off or (a_off == b_off and a.price_cents <= b.price_cents)
-    }
-  }
-}
-
-spec fn was_screened(offer: Offer, product: Product, missing: MissingItem, today: Date) -> Bool {
-  details = product.details.value
-  day = today.day_number()
-  offer.product_id == product.id.value
-    and offer.name == details.name
-    and offer.size == details.size
-    and offer.price == details.price_cents
-    and amounts.is_best_quantity(missing.gap, details.size, offer.quantity)
-    and any periods.history(_, asked) returned history {
-      asked == product
-        and (any printed: Int { will_do(history, missing, day, printed) })
-        and (every printed: Int {
-          covers(offer.clearance.safe_dates, printed) == will_do(history, missing, day, printed)
-        })
-        and offer.clearance.needs_date_check
-          == any printed: Int { might_harm(history, missing.avoided, day, printed) }
-    }
-}
-
-spec fn shows(shown: OfferView, offer: Offer, missing: MissingItem) -> Bool {
-  shown.product_id == offer.product_id
-    and shown.name == offer.name
-    and shown.size == offer.size
-    and shown.price_cents == offer.price
-    and shown.quantity == offer.quantity
-    and shown.charge_cents == billing.due(missing.terms, offer.size, offer.price)
-    and shown.needs_date_check == offer.clearance.needs_date_check
-    and every printed: Int {
-      calendar.includes(shown.safe_dates, printed) == covers(offer.clearance.safe_dates, printed)
-    }
 }
