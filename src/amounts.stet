@@ -7,7 +7,7 @@ pub data Batch { quantity: Quantity, size: Amount }
 pub Batch is Row
 
 // An item's missing packages, each of this `size`, and what's in the bag in their place.
-pub data Gap { size: Amount, missing: Missing, batches: List<Batch> }
+pub data Gap { size: Amount, missing: Missing, batches: [Batch] }
 
 const max_packages_per_missing_one = 4
 

@@ -7,9 +7,9 @@ import server/http
 import server/verbs { Verbs }
 import ./access { OrderParty, Picker, Products }
 import ./amounts { Batch, Gap }
-import ./billing { Missing, Terms }
+import ./billing { Missing }
 import ./declines
-import ./orders { Item, MinDaysLeft }
+import ./orders { Item, Order }
 import ./products { Product }
 import ./restrictions
 
@@ -27,16 +27,16 @@ pub fn too_much() -> error.Error {
 fn report_missing(picker: Picker, edit tx: Tx, id: Int, report: Report) {
   claim if succeeds {
     any orders.find_item(_, _, asked) returned item {
-      asked == id and any find_gap(_, _, gap_of) returned gap {
-        gap_of == item and amounts.fit(item.size, report.quantity, gap.batches)
+      asked == id and any batches_in(_, _, batches_of) returned batches {
+        batches_of == item and amounts.fit(item.size, report.quantity, batches)
       }
     }
   }
 
   claim before too_much() {
     any orders.find_item(_, _, asked) returned item {
-      asked == id and any find_gap(_, _, gap_of) returned gap {
-        gap_of == item and not amounts.fit(item.size, report.quantity, gap.batches)
+      asked == id and any batches_in(_, _, batches_of) returned batches {
+        batches_of == item and not amounts.fit(item.size, report.quantity, batches)
       }
     }
   }
@@ -50,7 +50,8 @@ fn report_missing(picker: Picker, edit tx: Tx, id: Int, report: Report) {
     fail error.conflict("That order is finished.")
   }
 
-  gap = Gap { ..find_gap(picker.party(), edit tx, item), missing: report.quantity }
+  batches = batches_in(picker.party(), edit tx, item)
+  gap = Gap { size: item.size, missing: report.quantity, batches }
   if not gap.fits() { fail too_much() }
 
   tx.must_change(
@@ -58,26 +59,27 @@ fn report_missing(picker: Picker, edit tx: Tx, id: Int, report: Report) {
   )
 }
 
-fn find_gap(party: OrderParty, edit tx: Tx, item: Item) -> Gap {
-  claim if succeeds { result.size == item.size and result.missing == item.missing }
-
-  batches = tx.all<Batch>(
+fn batches_in(party: OrderParty, edit tx: Tx, item: Item) -> List<Batch> {
+  tx.all<Batch>(
     "select quantity, size from {access.substitutions(party)} where item_id = {item.id}"
   )
-
-  Gap { size: item.size, missing: item.missing, batches }
 }
 
 // ## Replacing one
 
 pub data MissingItem {
   item: Item,
-  terms: Terms,
-  gap: Gap,
-  original: Product,
+  order: Order,
+  original: Product,     // What was ordered, as the catalog has it now.
+  batches: List<Batch>,  // What's in the bag in its place.
   avoided: Set<Text>,
   barred: Set<Int>,  // The ids of the products that its shopper has declined for it.
-  min_days_left: MinDaysLeft,
+}
+
+pub fn MissingItem.gap(self) -> Gap {
+  claim result.size == @item.size and result.missing == @item.missing and result.batches == @batches
+
+  Gap { size: @item.size, missing: @item.missing, batches: @batches }
 }
 
 // Fails with 409 unless the item has been reported missing, and its order is open.
@@ -92,13 +94,12 @@ pub fn find(picker: Picker, edit tx: Tx, id: Int) -> MissingItem {
     }
   }
 
-  // The restrictions and the days left are those of the order that has this item.
+  // The order and the restrictions are those of this item.
   claim if succeeds {
     any orders.find_order(_, _, asked) returned order {
       asked == result.item.order_id
+        and order == result.order
         and restrictions.were_loaded(order, result.avoided)
-        and result.min_days_left == order.min_days_left
-        and result.terms == result.item.terms(order)
     }
   }
 
@@ -108,14 +109,12 @@ pub fn find(picker: Picker, edit tx: Tx, id: Int) -> MissingItem {
     }
   }
 
-  claim if succeeds { result.terms.pricing is :by_amount }
+  claim if succeeds { result.item.terms(result.order).pricing is :by_amount }
 
   claim if succeeds {
-    any find_gap(_, _, asked) returned gap { asked == result.item and gap == result.gap }
-  }
-
-  claim if succeeds {
-    result.gap.size == result.item.size and result.gap.missing == result.item.missing
+    any batches_in(_, _, asked) returned batches {
+      asked == result.item and batches == result.batches
+    }
   }
 
   item = orders.find_item(picker.party(), edit tx, id)
@@ -129,13 +128,12 @@ pub fn find(picker: Picker, edit tx: Tx, id: Int) -> MissingItem {
   }
 
   MissingItem {
-    terms: item.terms(order),
-    gap: find_gap(picker.party(), edit tx, item),
+    batches: batches_in(picker.party(), edit tx, item),
     original: products.find(edit tx, item.product_id.value),
     avoided: restrictions.ruled_out(picker, edit tx, order),
     barred: declines.barred_products(picker, edit tx, item.id),
-    min_days_left: order.min_days_left,
     item,
+    order,
   }
 }
 

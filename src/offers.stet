@@ -30,8 +30,8 @@ fn list_offers(picker: Picker, edit tx: Tx, id: Int) -> Offers {
     any missing_items.find(_, _, item_id) returned missing {
       item_id == id and any find_candidates(_, _, replaced) returned alike {
         identical(replaced, missing)
-          and result.min_days_left == missing.min_days_left
-          and result.short == amounts.short_by(missing.gap)
+          and result.min_days_left == missing.order.min_days_left
+          and result.short == amounts.short_by(missing.gap())
           and (every shown in result.offers {
             any product in alike { is_true_of(shown, product, missing, result.today) }
           })
@@ -75,9 +75,9 @@ fn list_offers(picker: Picker, edit tx: Tx, id: Int) -> Offers {
     if offer_of(edit tx, product, missing, today) is some(offer) { suitable.push(offer) }
   }
 
-  short = missing.gap.short()
+  short = missing.gap().short()
   offers = ranking.rank(suitable, short, missing.item.size)
-  Offers { today, min_days_left: missing.min_days_left, short, offers }
+  Offers { today, min_days_left: missing.order.min_days_left, short, offers }
 }
 
 // The candidates are the replacements that weren't declined.
@@ -92,7 +92,7 @@ fn offer_of(edit tx: Tx, product: Product, missing: MissingItem, today: Date) ->
 
   history = periods.history(edit tx, product)
   screened = try screening.screen(history, missing.avoided, today.day_number())
-  clearance = try screened.lasting_through(today.day_number() + missing.min_days_left)
+  clearance = try screened.lasting_through(today.day_number() + missing.order.min_days_left)
   details = product.details.value
   Offer {
     product_id: product.id.value,
@@ -100,8 +100,8 @@ fn offer_of(edit tx: Tx, product: Product, missing: MissingItem, today: Date) ->
     size: details.size,
     unit: missing.item.unit,
     price_cents: details.price_cents,
-    charge_cents: missing.terms.charge(details.size, details.price_cents),
-    quantity: missing.gap.best_quantity(details.size),
+    charge_cents: missing.item.terms(missing.order).charge(details.size, details.price_cents),
+    quantity: missing.gap().best_quantity(details.size),
     needs_date_check: clearance.needs_date_check,
     safe_dates: calendar.date_ranges(clearance.safe_dates),
   }
@@ -112,19 +112,20 @@ fn offer_of(edit tx: Tx, product: Product, missing: MissingItem, today: Date) ->
 // Whether a printed date is safe for this order's shopper, and has the days left that it asks for.
 spec fn will_do(history: History, missing: MissingItem, today: Int, printed: Int) -> Bool {
   is_safe_date(history, missing.avoided, today, printed)
-    and printed - today >= missing.min_days_left
+    and printed - today >= missing.order.min_days_left
 }
 
 // Whether all that the picker is told is true of this product, by the history that was read for it.
 spec fn is_true_of(shown: Offer, product: Product, missing: MissingItem, today: Date) -> Bool {
   details = product.details.value
+  terms = missing.item.terms(missing.order)
   day = today.day_number()
   shown.product_id == product.id.value
     and shown.name == details.name
     and shown.size == details.size
     and shown.price_cents == details.price_cents
-    and shown.charge_cents == billing.due(missing.terms, details.size, details.price_cents)
-    and amounts.is_best_quantity(missing.gap, details.size, shown.quantity)
+    and shown.charge_cents == billing.due(terms, details.size, details.price_cents)
+    and amounts.is_best_quantity(missing.gap(), details.size, shown.quantity)
     and any periods.history(_, asked) returned history {
       asked == product
         and (any printed: Int { will_do(history, missing, day, printed) })

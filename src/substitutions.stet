@@ -130,7 +130,7 @@ fn substitute(picker: Picker, edit tx: Tx, id: Int, choice: Choice) -> Created<S
             and amounts.fit(
               missing.item.size,
               missing.item.missing,
-              missing.gap.batches + [Batch { quantity: saved.quantity, size: saved.size }],
+              missing.batches + [Batch { quantity: saved.quantity, size: saved.size }],
             )
         }
     }
@@ -148,7 +148,7 @@ fn substitute(picker: Picker, edit tx: Tx, id: Int, choice: Choice) -> Created<S
     any missing_items.find(_, _, item_id) returned missing {
       item_id == id
         and if saved.printed_date is some(printed) {
-          printed.day_number() - saved.picked_on.day_number() >= missing.min_days_left
+          printed.day_number() - saved.picked_on.day_number() >= missing.order.min_days_left
         }
     }
   }
@@ -172,11 +172,7 @@ fn substitute(picker: Picker, edit tx: Tx, id: Int, choice: Choice) -> Created<S
       item_id == id and any find_replacement(_, _, _, product_id) returned product {
         batch = Batch { quantity: choice.quantity, size: product.details.value.size }
         product_id == choice.product_id
-          and not amounts.fit(
-            missing.item.size,
-            missing.item.missing,
-            missing.gap.batches + [batch],
-          )
+          and not amounts.fit(missing.item.size, missing.item.missing, missing.batches + [batch])
       }
     }
   }
@@ -191,7 +187,7 @@ fn substitute(picker: Picker, edit tx: Tx, id: Int, choice: Choice) -> Created<S
 
   today = calendar.today()
   screened = screen_product(edit tx, product, missing.avoided, today)
-  needed_through = today.day_number() + missing.min_days_left
+  needed_through = today.day_number() + missing.order.min_days_left
   if refusal(screened, choice.printed_date, needed_through) is some(reason) { fail reason.error() }
 
   if count_in_order(picker, edit tx, missing.item.order_id) >= max_substitutions_per_order {
@@ -199,7 +195,7 @@ fn substitute(picker: Picker, edit tx: Tx, id: Int, choice: Choice) -> Created<S
   }
 
   batch = Batch { quantity: choice.quantity, size: product.details.value.size }
-  if not missing.gap.has_room_for(batch) { fail missing_items.too_much() }
+  if not missing.gap().has_room_for(batch) { fail missing_items.too_much() }
 
   picked = Picked {
     item_id: missing.item.id,
@@ -211,7 +207,7 @@ fn substitute(picker: Picker, edit tx: Tx, id: Int, choice: Choice) -> Created<S
     picked_on: today,
   }
 
-  Created(save(picker, edit tx, picked).view(missing.terms))
+  Created(save(picker, edit tx, picked).view(missing.item.terms(missing.order)))
 }
 
 fn find_replacement(picker: Picker, edit tx: Tx, missing: MissingItem, id: Int) -> Product {
@@ -292,7 +288,7 @@ spec fn has_passed(product: Product, missing: MissingItem, day: Date, printed: D
     asked == product
       and identical(names, missing.avoided)
       and picked_on == day
-      and refusal(screened, printed, day.day_number() + missing.min_days_left) is none
+      and refusal(screened, printed, day.day_number() + missing.order.min_days_left) is none
   }
 }
 
@@ -307,7 +303,7 @@ spec fn is_too_soon(product: Product, missing: MissingItem, day: Date, printed: 
         missing.avoided,
         picked_on,
         dated,
-        picked_on + missing.min_days_left,
+        picked_on + missing.order.min_days_left,
       )
   }
 }
