@@ -72,13 +72,7 @@ fn list_ingredients(
 data NewIngredient is Json { name: Name, contains: Names }
 
 fn add_ingredient(staff: Cataloger, edit tx: Tx, new: NewIngredient) -> Created<Ingredient> {
-  // A stored name is said to be taken, however it's spelled, or staff would retype it and make a
-  // twin.
-  key = spelling.new_key("name", new.name) catch refusal {
-    stored = access.ingredients().where("name = {unicode.name_key(new.name)}")
-    tx.one<Text>("select name from {stored}") else fail refusal
-  }
-
+  key = spelling.checked_key("name", new.name, name => is_listed(edit tx, name))
   name = error.check_field("name", Name.of(key), "is blank or too long")
   id = tx.execute_one<Int>("""
     insert into {access.editable_ingredients(staff)} (name) values ({name})
@@ -87,6 +81,10 @@ fn add_ingredient(staff: Cataloger, edit tx: Tx, new: NewIngredient) -> Created<
     else fail error.conflict("That ingredient is already on the list.", code: "name_taken")
 
   Created(change_contents(staff, edit tx, id, Intent {}, Contents { contains: new.contains }))
+}
+
+fn is_listed(edit tx: Tx, name: Str) -> Bool {
+  tx.one<Text>("select name from {access.ingredients()} where name = {name}") is not none
 }
 
 data Contents is Json { contains: Names }

@@ -67,25 +67,27 @@ fn list_products(_: SignedIn<Text>, filter: Filter, paging: owned.Wanted<100>) -
 
 fn show_product(_: SignedIn<Text>, edit tx: Tx, id: Int) -> Product { find(edit tx, id) }
 
-// Returns the details as they're stored, or fails with 400. A category that's already stored can be
-// used, however it's spelled.
-fn checked(edit tx: Tx, take details: Details, current_category: Str? = none) -> Details {
-  if details.first_made_on is some(first) and details.last_made_on is some(last) and last < first {
+// Fails with 400 if its last day is before its first.
+fn Details.check_days(self) {
+  if @first_made_on is some(first) and @last_made_on is some(last) and last < first {
     fail error.with_field(error.bad_request("That's before first_made_on."), "last_made_on")
   }
+}
 
-  if current_category == details.category { return details }
-  key = spelling.new_key("category", details.category) catch refusal {
-    stored = access.products().where("category = {unicode.name_key(details.category)}")
-    tx.one<Text>("select category from {stored} limit 1") else fail refusal
-  }
+// Returns a category as it's stored, or fails with 400.
+fn checked_category(edit tx: Tx, typed: Str) -> Label {
+  key = spelling.checked_key("category", typed, category => is_in_use(edit tx, category))
+  error.check_field("category", Label.of(key), "is blank or too long")
+}
 
-  category = error.check_field("category", Label.of(key), "is blank or too long")
-  Details { ..details, category }
+fn is_in_use(edit tx: Tx, category: Str) -> Bool {
+  rows = access.products().where("category = {category}")
+  tx.one<Text>("select category from {rows} limit 1") is not none
 }
 
 fn add_product(staff: Cataloger, edit tx: Tx, given: Details) -> Created<Product> {
-  new = checked(edit tx, given)
+  given.check_days()
+  new = Details { ..given, category: checked_category(edit tx, given.category) }
   Created(row.required(tx.execute_one<Product>("""
     insert into {access.editable_products(staff)} (
       name, category, size, unit, price_cents, is_for_sale,
@@ -99,8 +101,14 @@ fn add_product(staff: Cataloger, edit tx: Tx, given: Details) -> Created<Product
 
 fn change_product(staff: Cataloger, edit tx: Tx, id: Int, patch: http.Patch<Details>) -> Product {
   before = find(edit tx, id)
-  current = before.details.value
-  details = checked(edit tx, patch.applied_to(current), current.category)
+  var details = patch.applied_to(before.details.value)
+  details.check_days()
+
+  // Checking a category can take a query, which a recall or a new price has no need to pay for.
+  if details.category != before.details.value.category {
+    details.category = checked_category(edit tx, details.category)
+  }
+
   after = Product { id: before.id, details: Flat(details) }
   tx.save(access.editable_products(staff), before, after)
   if after.details.value.last_made_on is some(last) { end_open_periods(staff, edit tx, id, last) }

@@ -2,11 +2,14 @@
 import error
 import unicode
 
-// Returns a new name as it's stored. Fails with 400 unless it's plainly spelled, since it could
-// then look just like another name and never match it.
-pub fn new_key(field: Str, typed: Str) -> Text {
+// Returns a name as it's stored, or would be. Fails with 400 unless it's plainly spelled, since it
+// could then look just like another name and never match it.
+//
+// A name that's already stored is accepted however it's spelled, or staff would retype it and make
+// a twin. `is_stored` is only asked about one that isn't plain.
+pub fn checked_key(field: Str, typed: Str, is_stored: fn(Str) -> Bool fails error.Error) -> Text {
   key = unicode.name_key(typed)
-  if not is_plain(key) {
+  if not is_plain(key) and not is_stored(key) {
     refusal =
       error.bad_request("Use only letters, digits, ASCII punctuation and single, plain spaces.")
     fail error.with_field(refusal, field)

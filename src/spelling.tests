@@ -10,7 +10,7 @@ fn code_points(property: Str) -> Set<Int> {
 }
 
 fn is_accepted(typed: Str) -> Bool {
-  _ = new_key("name", typed) catch _ { return false }
+  _ = checked_key("name", typed, _ => false) catch _ { return false }
   true
 }
 
