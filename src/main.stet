@@ -1,6 +1,7 @@
 // A grocery substitution service on Postgres. Any number of copies can share the database.
-// database.stet has the tables, and access.stet says who may do what. NOTES.md lists the rules that
-// must always hold.
+// database.stet has the tables, and access.stet says who may do what. An order is placed in
+// orders.stet, and goes on through missing_items.stet, offers.stet, substitutions.stet and
+// declines.stet to finishing.stet. NOTES.md lists the rules that must always hold.
 
 import cores
 import keys
